@@ -1,0 +1,19 @@
+// What the tests share. Unless a test says otherwise, it's Thursday 14 May 2026, in UTC.
+import time { Date }
+import zone { Zone }
+import ./timeline { Span }
+
+pub const thursday = Date { year: 2026, month: 5, day: 14 }
+
+pub fn utc() -> Zone { Zone.new_utc() }
+
+// Its clocks go forward on 29 March 2026, and back on 25 October.
+pub fn berlin() -> Zone {
+  zone.parse_posix("CET-1CEST,M3.5.0,M10.5.0/3") else panic("it's a zone")
+}
+
+pub fn at(clock: Str) -> Moment {
+  time.parse("2026-05-14T{clock}:00Z") else panic("it's a time")
+}
+
+pub fn span(start: Str, end: Str) -> Span { Span { start: at(start), end: at(end) } }
