@@ -1,0 +1,90 @@
+// The bookkeeping. A *change* is the difference between one reading and the next, and change `i`
+// runs from reading `i` to reading `i + 1`. Each has exactly one cause, and nothing is estimated
+// or rounded, which is why the causes add up.
+import ./logs { Reading }
+import ./timeline { Span }
+
+// What the bees carry in, less what they dry off and eat, is what they've stored.
+pub table Cause | title: Str         | is_nectar: Bool {
+  departure     | "Foragers leaving" | true
+  arrival       | "Loaded return"    | true
+  drying        | "Overnight drying" | true
+  resting       | "Quiet hours"      | true
+  handling      | "Your handling"    | false
+  rain          | "Rain"             | false
+  runoff        | "Rain drying off"  | false
+  shared        | "Whole yard"       | false
+  swarm         | "Possible swarm"   | false
+  unexplained   | "Unexplained"      | false
+  gap           | "Scale silent"     | false
+}
+
+// The changes from `first` up to `last`, which are also the readings at its two ends.
+pub data Stretch { first: Size, last: Size } where first <= last
+
+pub fn Stretch.of_change(index: Size) -> Stretch { Stretch { first: index, last: index + 1 } }
+
+// The changes that end after the span starts, and no later than it ends. So spans that meet, such
+// as two days, share no change and leave none out. Returns none if there aren't any.
+pub fn Stretch.ending_in(readings: [Reading], span: Span) -> Stretch? {
+  first = max(readings.partition_point(reading => reading.at <= span.start) - 1, 0)
+  last = readings.partition_point(reading => reading.at <= span.end) - 1
+  if first < last { Stretch { first, last } } else { none }
+}
+
+pub fn Stretch.span(self, readings: [Reading]) -> Span {
+  Span { start: readings[@first].at, end: readings[@last].at }
+}
+
+pub fn Stretch.grams(self, readings: [Reading]) -> Int {
+  readings[@last].grams - readings[@first].grams
+}
+
+pub fn change_count(readings: [Reading]) -> Size { max(readings.size - 1, 0) }
+
+pub type Totals { pub readonly by_cause: List<Int>, pub readonly measured: Int }
+  claim @by_cause.size == Cause.all.size
+  // **Rule 1.** The labeled changes add up to the measured change, to the gram.
+  claim @by_cause.sum() == @measured
+
+pub fn Totals.new(readings: [Reading], causes: [Cause], stretch: Stretch) -> Totals {
+  require stretch.last < readings.size and stretch.last <= causes.size
+
+  claim result.measured == readings[stretch.last].grams - readings[stretch.first].grams
+  claim every cause: Cause {
+    result.of(cause) == grams_labeled(cause, readings, causes, stretch.first, stretch.last)
+  }
+
+  var by_cause = List.filled(Cause.all.size, 0)
+  for i in stretch.first..stretch.last {
+    invariant by_cause.size == Cause.all.size
+    invariant by_cause.sum() == readings[i].grams - readings[stretch.first].grams
+    invariant every cause: Cause {
+      by_cause[Int(cause)] == grams_labeled(cause, readings, causes, stretch.first, i)
+    }
+
+    by_cause[Int(causes[i])] += readings[i + 1].grams - readings[i].grams
+  }
+
+  Totals { by_cause, measured: stretch.grams(readings) }
+}
+
+spec fn grams_labeled(
+  cause: Cause,
+  readings: [Reading],
+  causes: [Cause],
+  first: Int,
+  last: Int,
+) -> Int {
+  if not (0 <= first < last < readings.size and last <= causes.size) { return 0 }
+  own = if causes[last - 1] == cause { readings[last].grams - readings[last - 1].grams } else { 0 }
+  grams_labeled(cause, readings, causes, first, last - 1) + own
+}
+
+pub fn Totals.of(self, cause: Cause) -> Int { @by_cause[Int(cause)] }
+
+pub fn Totals.nectar(self) -> Int {
+  claim result == Cause.all.sum(cause => if cause.is_nectar { @of(cause) } else { 0 })
+
+  @of(:departure) + @of(:arrival) + @of(:drying) + @of(:resting)
+}
