@@ -1,0 +1,121 @@
+// The keeper's notes, and the CSV text that they're kept in. The keeper may edit that by hand, so a
+// change leaves the other rows exactly as they were written.
+import csv
+import zone { Zone }
+import ./timeline { Span }
+
+// A case's name is what the file calls it.
+pub table Kind | title: Str    | is_handling: Bool {
+  inspection   | "Inspection"  | true
+  box_added    | "Box added"   | true
+  box_removed  | "Box removed" | true
+  feeding      | "Feeding"     | true
+  remark       | "Remark"      | false
+  notice_seen  | "Notice seen" | false
+}
+
+// A note with an empty `hive` is about the whole yard.
+pub data Note { span: Span, hive: Text, kind: Kind, text: Text = "" }
+
+pub fn Note.is_about(self, hive: Str) -> Bool {
+  claim result == (@hive == "" or @hive == hive)
+
+  @hive.is_empty() or @hive == hive
+}
+
+pub table Problem | message: LogLine {
+  bad_csv         | "it isn't valid CSV"
+  bad_header      | "the first line must be from,to,hive,kind,text"
+  bad_columns     | "expected from,to,hive,kind,text, with quotes around text that has a comma"
+  bad_time        | "expected times such as 2026-05-14 09:30"
+  ends_first      | "the note ends before it starts"
+  bad_kind        | "the kind must be inspection, box_added, box_removed, feeding or remark"
+}
+
+pub data BadNotes { line: Int, problem: Problem }
+
+pub BadNotes is Shown {
+  fn text(self) -> LogLine { "notes.csv, line {@line}: {@problem.message}" }
+}
+
+const header = "from,to,hive,kind,text"
+
+type Row { number: Size, note: Note }
+
+// One bad row fails the whole file. Skipping it could drop an inspection, and announce a swarm.
+pub fn parse(contents: Str, local: Zone) -> List<Note> {
+  parse_rows(contents, local).map(row => row.note)
+}
+
+// Adding a note that's already there changes nothing, so a save that seemed to fail can be
+// repeated.
+pub fn with_added(contents: Str, note: Note, local: Zone) -> Text {
+  if parse(contents, local).has(note) { return contents }
+
+  cells: List<Text> = [
+    format_time(note.span.start, local),
+    format_time(note.span.end, local),
+    note.hive,
+    note.kind.name,
+    note.text,
+  ]
+  changed(if is_blank(contents) { "{header}\n" } else { contents }, [:append(cells)])
+}
+
+pub fn with_removed(contents: Str, note: Note, local: Zone) -> Text {
+  matching = parse_rows(contents, local).filter(row => row.note == note)
+  changed(contents, matching.map(row => csv.Change.remove(row.number)))
+}
+
+fn changed(contents: Str, changes: [csv.Change]) -> Text {
+  csv.with_changes(contents, csv.Writer.for_people(','), changes) catch _ {
+    panic("these rows were just read")
+  }
+}
+
+fn is_blank(contents: Str) -> Bool { contents.trim_prefix("\u{feff}").is_blank() }
+
+fn parse_rows(contents: Str, local: Zone) -> List<Row> {
+  var reader = csv.reader(contents, ','), rows = List<Row>()
+  if is_blank(contents) { return rows }
+
+  if not next_row(edit reader) or reader.row.map(cell => cell.trim()).join(",") != header {
+    fail BadNotes { line: reader.line, problem: :bad_header }
+  }
+
+  while next_row(edit reader) {
+    if reader.row.all(cell => cell.is_blank()) { continue }
+    note = parse_note(reader.row, local) catch problem {
+      fail BadNotes { line: reader.line, problem }
+    }
+
+    rows.push(Row { number: reader.row_number, note })
+  }
+
+  rows
+}
+
+fn next_row(edit reader: csv.Reader) -> Bool {
+  reader.next() catch e { fail BadNotes { line: e.line, problem: :bad_csv } }
+}
+
+fn parse_note(cells: [Text], local: Zone) -> Note {
+  if cells.size is not 4..=5 { fail Problem.bad_columns }
+
+  start = timeline.parse(cells[0].trim(), local) else fail Problem.bad_time
+  end = timeline.parse(cells[1].trim(), local) else fail Problem.bad_time
+  if end < start { fail Problem.ends_first }
+
+  Note {
+    span: Span { start, end },
+    hive: csv.unescape_formula(cells[2].trim()),
+    kind: Kind.from_name(cells[3].trim().lower_ascii()) else fail Problem.bad_kind,
+    text: if cells.size == 5 { csv.unescape_formula(cells[4]) } else { "" },
+  }
+}
+
+// The offset is only written for the hour that comes twice when the clocks go back.
+fn format_time(moment: Moment, local: Zone) -> Text {
+  plain = local.format("%Y-%m-%d %H:%M", moment)
+  if timeline.parse(plain, local) == moment { plain } else { plain + local.format("%z", moment) }
+}

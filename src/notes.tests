@@ -1,0 +1,49 @@
+import time
+import ./helpers { at, berlin, span, utc }
+
+const by_hand =
+  "from,to,hive,kind,text\r\n2026-05-14 11:00, 2026-05-14 11:30, Aster, Inspection\r\n"
+
+fn inspection() -> Note {
+  Note { span: span("11:00", "11:30"), hive: "Aster", kind: :inspection }
+}
+
+test "a file that was written by hand is read" {
+  expect parse(by_hand, utc()) == [inspection()]
+  expect parse(each("", "\n", "\u{feff}", "\u{feff}from,to,hive,kind,text\n,,,,\n"), utc())
+    .is_empty()
+}
+
+test "a bad row is refused, with its line" {
+  (row, problem) = each(
+    ("2026-05-14 11:00,Aster,inspection", Problem.bad_columns),
+    ("2026-05-14 11:00,,Aster,inspection,", Problem.bad_time),
+    ("2026-05-14 11:00,2026-05-14 10:00,Aster,inspection,", Problem.ends_first),
+    ("2026-05-14 11:00,2026-05-14 11:30,Aster,inspecton,", Problem.bad_kind),
+    ("2026-05-14 11:00,2026-05-14 11:30,Aster,remark,\"open", Problem.bad_csv),
+  )
+  expect parse(by_hand + row, utc()) fails BadNotes(found)
+    and found == BadNotes { line: 3, problem }
+  expect with_added(by_hand + row, inspection(), utc()) fails BadNotes { line: 3, .. }
+}
+
+test "a file with no header is refused" {
+  expect parse("2026-05-14 11:00,2026-05-14 11:30,Aster,remark,", utc()) fails BadNotes {
+    problem: :bad_header,
+    ..,
+  }
+}
+
+test "any note reads back, and removing it leaves the file as it was" (kind: Kind, text: Text) {
+  note = Note { span: span("12:00", "12:00"), hive: each("", "007", "=A, \"b\""), kind, text }
+  added = with_added(by_hand, note, utc())
+  expect parse(added, utc()) == [inspection(), note]
+  expect with_added(added, note, utc()) == added
+  expect with_removed(added, note, utc()) == by_hand
+}
+
+test "a note in the hour that comes twice keeps its time" {
+  start = time.parse("2026-10-25T00:45:00Z") else panic("it's a time")
+  note = Note { ..inspection(), span: Span { start, end: start + 30m } }
+  expect parse(with_added("", note, berlin()), berlin()) == [note]
+}
