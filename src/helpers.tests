@@ -1,6 +1,7 @@
 // What the tests share. Unless a test says otherwise, it's Thursday 14 May 2026, in UTC.
 import time { Date }
 import zone { Zone }
+import ./logs { Reading }
 import ./timeline { Span }
 
 pub const thursday = Date { year: 2026, month: 5, day: 14 }
@@ -17,3 +18,20 @@ pub fn at(clock: Str) -> Moment {
 }
 
 pub fn span(start: Str, end: Str) -> Span { Span { start: at(start), end: at(end) } }
+
+// From the first time to the second, the weight changes evenly by that many grams.
+pub type Slope = (Str, Str, Int)
+
+// A reading for each minute from midnight to `until`, starting from 40 kg.
+pub fn curve(slopes: [Slope], until: Str = "23:59") -> List<Reading> {
+  spans = slopes.map(((start, end, grams)) => (span(start, end), grams))
+  List.filled_by((at(until) - at("00:00")).seconds() / 60 + 1, minute => {
+    now = at("00:00") + 1m * minute
+    moved = spans.sum(((during, grams)) => {
+      length = during.length().seconds()
+      grams * (now - during.start).seconds().clamp(0, length) / length
+    })
+
+    Reading { at: now, grams: 40_000 + moved }
+  })
+}

@@ -1,0 +1,86 @@
+// One scale's readings, and the sudden steps in them.
+import ./ledger { Stretch, change_count }
+import ./logs { Reading }
+import ./timeline { Span }
+
+// Foragers shift a hive by up to about 20 g a minute, and a swarm by 100 g or more.
+pub const step_grams = 200
+const step_window = 5m
+
+// A step's edges are where the weight moves by less than this from one reading to the next.
+const calm_grams = 25
+const longest_pause = 2m
+const longest_silence = 30m
+
+pub data Step { stretch: Stretch, span: Span, grams: Int, largest_jump: Int }
+
+pub type Scale {
+  pub readonly name: Text,
+  pub readonly readings: List<Reading>,
+  // These are in order, and don't overlap.
+  pub readonly steps: List<Step>,
+}
+
+// The readings have to be in order of time.
+pub fn Scale.new(name: Str, take readings: List<Reading>) -> Scale {
+  steps = sudden_stretches(readings).map(stretch => measure(stretch, readings))
+  Scale { name, readings, steps }
+}
+
+pub fn Scale.steps_touching(self, span: Span) -> [Step] {
+  later = @steps[@steps.partition_point(step => step.span.end < span.start)..]
+  later[..later.partition_point(step => step.span.start <= span.end)]
+}
+
+// Whether this is so long to go without a reading that anything could have happened.
+pub fn is_silence(span: Span) -> Bool { span.length() > longest_silence }
+
+fn sudden_stretches(readings: [Reading]) -> List<Stretch> {
+  var found = List<Stretch>()
+  for i, is_sudden in sudden_changes(readings) {
+    if not is_sudden { continue }
+    if edit found.last() is some(open)
+        and readings[i].at - readings[open.last].at <= longest_pause {
+      open.last = i + 1
+    } else {
+      found.push(Stretch.of_change(i))
+    }
+  }
+
+  found
+}
+
+fn sudden_changes(readings: [Reading]) -> List<Bool> {
+  var is_sudden = List.filled(change_count(readings), false)
+  for first in 0..is_sudden.size {
+    for last in first + 1..readings.size {
+      window = Stretch { first, last }
+      span = window.span(readings)
+      if is_silence(span) or (last > first + 1 and span.length() > step_window) { break }
+      if window.grams(readings).abs() < step_grams { continue }
+
+      core = without_calm_edges(window, readings)
+      for i in core.first..core.last { is_sudden[i] = true }
+    }
+  }
+
+  is_sudden
+}
+
+fn without_calm_edges(window: Stretch, readings: [Reading]) -> Stretch {
+  var first = window.first, last = window.last
+  while first < last and jump(first, readings) < calm_grams { first += 1 }
+  while first < last and jump(last - 1, readings) < calm_grams { last -= 1 }
+  Stretch { first, last }
+}
+
+// The size of one change, whichever way it goes.
+pub fn jump(index: Size, readings: [Reading]) -> Int {
+  Stretch.of_change(index).grams(readings).abs()
+}
+
+fn measure(stretch: Stretch, readings: [Reading]) -> Step {
+  var largest_jump = 0
+  for i in stretch.first..stretch.last { largest_jump = max(largest_jump, jump(i, readings)) }
+  Step { stretch, span: stretch.span(readings), grams: stretch.grams(readings), largest_jump }
+}
