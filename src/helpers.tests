@@ -1,7 +1,11 @@
 // What the tests share. Unless a test says otherwise, it's Thursday 14 May 2026, in UTC.
 import time { Date }
 import zone { Zone }
+import ./findings { Records }
 import ./logs { Reading }
+import ./notes { Kind, Note }
+import ./rain { Shower }
+import ./scale { Scale }
 import ./timeline { Span }
 
 pub const thursday = Date { year: 2026, month: 5, day: 14 }
@@ -35,3 +39,21 @@ pub fn curve(slopes: [Slope], until: Str = "23:59") -> List<Reading> {
     Reading { at: now, grams: 40_000 + moved }
   })
 }
+
+const hive_names = ["Aster", "Borage", "Clover"]
+
+// A yard whose hives are named Aster, Borage and Clover, in that order.
+pub fn records_of(
+  curves: [List<Reading>],
+  written: [Note] = [],
+  showers: [Shower] = [],
+) -> Records {
+  scales = List.filled_by(curves.size, i => Frozen.of(Scale(hive_names[i], curves[i])))
+  Records { scales, showers, notes: written, local: utc() }
+}
+
+pub fn noted(kind: Kind, start: Str, end: Str, hive: Str = "Aster") -> Note {
+  Note { span: span(start, end), hive, kind }
+}
+
+pub fn shower(start: Str, end: Str, mm: F64) -> Shower { Shower { span: span(start, end), mm } }

@@ -32,6 +32,11 @@ pub fn Scale.steps_touching(self, span: Span) -> [Step] {
   later[..later.partition_point(step => step.span.start <= span.end)]
 }
 
+pub fn Scale.was_reporting(self, span: Span) -> Bool {
+  next = @readings.get(@readings.partition_point(reading => reading.at < span.start))
+  next is some(reading) and reading.at <= span.end
+}
+
 // Whether this is so long to go without a reading that anything could have happened.
 pub fn is_silence(span: Span) -> Bool { span.length() > longest_silence }
 

@@ -1,0 +1,133 @@
+// Compares each of a hive's steps with the keeper's notes, the rainfall, the neighboring hives and
+// what the weight did next.
+import zone { Zone }
+import ./ledger { Stretch }
+import ./notes { Kind, Note }
+import ./rain { Shower }
+import ./scale { Scale, Step }
+import ./timeline { Span }
+import ./verdict { Aftermath, Evidence, Neighbors, Verdict }
+
+// Times are noted from memory, with sticky hands.
+const note_margin = 10m
+
+// The scales' clocks may not agree.
+const neighbor_margin = 5m
+
+const first_swarm_hour = 8
+const last_swarm_hour = 18
+const time_to_last = 30m
+
+// Steps cancel if they're this close, as when a cat sleeps on the roof and then leaves.
+const time_to_cancel = 3h
+const most_left_after_canceling = 500
+
+// All that has been recorded in the yard.
+pub data Records {
+  scales: List<Frozen<Scale>>,
+  showers: List<Shower> = [],
+  notes: List<Note> = [],
+  local: Zone,
+}
+
+pub data Finding { step: Step, evidence: Evidence, verdict: Verdict }
+
+// Returns a finding for each of the scale's steps, in order.
+pub fn for_scale(own: Scale, records: Records) -> List<Finding> {
+  evidence = own.steps.map(step => gather(own.name, step, records))
+  var is_accounted_for = List.filled_by(own.steps.size, i => {
+    verdict.explanation(own.steps[i], evidence[i]) is not none
+  })
+
+  mark_canceling(own.steps, edit is_accounted_for)
+
+  List.filled_by(own.steps.size, i => {
+    // For a step that has an explanation, the aftermath doesn't matter.
+    after: Aftermath = if is_accounted_for[i] {
+      :came_back
+    } else {
+      aftermath(own, i, is_accounted_for)
+    }
+
+    step = own.steps[i]
+    Finding { step, evidence: evidence[i], verdict: verdict.judge(step, evidence[i], after) }
+  })
+}
+
+fn gather(hive: Str, step: Step, records: Records) -> Evidence {
+  Evidence {
+    noted: noted_handling(hive, step.span, records.notes),
+    rain_mm: rain.mm_around(records.showers, step.span),
+    neighbors: compare_neighbors(hive, step, records),
+    is_daytime: first_swarm_hour
+      <= timeline.hour_of(step.span.start, records.local)
+      <= last_swarm_hour,
+  }
+}
+
+fn noted_handling(hive: Str, span: Span, written: [Note]) -> Kind? {
+  near = span.widened(note_margin)
+  written.first_where(
+    note => note.span.touches(near) and note.kind.is_handling and note.is_about(hive)
+  )?.kind
+}
+
+// A neighbor that the keeper was working on says nothing about the weather.
+fn compare_neighbors(hive: Str, step: Step, records: Records) -> Neighbors {
+  near = step.span.widened(neighbor_margin)
+  var neighbors = Neighbors {}
+  for other in records.scales {
+    if other.name == hive or not other.was_reporting(near) { continue }
+
+    neighbors.reporting += 1
+    if other.steps_touching(near).any(theirs => {
+      are_alike(step.grams, theirs.grams)
+        and noted_handling(other.name, theirs.span, records.notes) is none
+    }) {
+      neighbors.alike += 1
+    }
+  }
+
+  neighbors
+}
+
+fn are_alike(a: Int, b: Int) -> Bool {
+  a.sign() == b.sign() and a.abs() <= 2 * b.abs() and b.abs() <= 2 * a.abs()
+}
+
+// Marks each run of unmarked steps that leaves the weight about where it was.
+fn mark_canceling(steps: [Step], edit is_marked: [Bool]) {
+  for first, opening in steps {
+    if is_marked[first] { continue }
+
+    tolerance = (opening.grams.abs() / 4).clamp(scale.step_grams / 2, most_left_after_canceling)
+    var net = 0
+    for last in first..steps.size {
+      if steps[last].span.start - opening.span.end > time_to_cancel { break }
+      if not is_marked[last] { net += steps[last].grams }
+      if net.abs() > tolerance { continue }
+
+      for i in first..=last { is_marked[i] = true }
+      break
+    }
+  }
+}
+
+// A step has lasted if half of it is still there half an hour later. Steps that are accounted for
+// are left out, so that adding a box just after a swarm doesn't hide it.
+fn aftermath(own: Scale, index: Size, is_accounted_for: [Bool]) -> Aftermath {
+  step = own.steps[index]
+  last = own.readings.partition_point(reading => reading.at < step.span.end + time_to_last)
+  if last == own.readings.size { return :too_soon }
+
+  var remaining = Stretch { first: step.stretch.first, last }.grams(own.readings)
+  for i in index + 1..own.steps.size {
+    later = own.steps[i].stretch
+    if later.first >= last { break }
+    if is_accounted_for[i] {
+      remaining -= Stretch { ..later, last: min(later.last, last) }.grams(own.readings)
+    }
+  }
+
+  if remaining * step.grams.sign() * 2 >= step.grams.abs() { :lasted } else { :came_back }
+}

@@ -1,0 +1,93 @@
+import ./helpers { Slope, curve, noted, records_of, shower }
+
+const swarm: Slope = ("12:00", "12:10", -2000)
+
+// The verdicts on the first hive's steps.
+fn verdicts(records: Records) -> List<Verdict> {
+  for_scale(records.scales[0].value, records).map(finding => finding.verdict)
+}
+
+fn alone(slopes: [Slope]) -> List<Verdict> { verdicts(records_of([curve(slopes)])) }
+
+test "a daytime drop is a swarm once it has lasted half an hour" {
+  expect verdicts(records_of([curve([swarm], until: "12:39")])) == [:watching]
+  expect verdicts(records_of([curve([swarm], until: "12:40")])) == [:swarm]
+}
+
+test "a swarm weighs from 700 g to 6 kg" {
+  expect alone([("12:00", "12:05", -699)]) == [:small_drop]
+  expect alone([("12:00", "12:05", each(-700, -6000))]) == [:swarm]
+  expect alone([("12:00", "12:05", -6001)]) == [:heavy_drop]
+}
+
+test "a swarm leaves from 08:00 until 19:00" {
+  expect alone([("07:59", "08:05", -2000), ("19:00", "19:05", -2000)]) == [:night_drop, :night_drop]
+  expect alone([("08:00", "08:05", -2000), ("18:59", "19:05", -2000)]) == [:swarm, :swarm]
+}
+
+test "the hours are the yard's own" {
+  records = records_of([curve([("06:30", "06:35", -2000), ("17:30", "17:35", -2000)])])
+  expect verdicts(Records { ..records, local: helpers.berlin() }) == [:swarm, :night_drop]
+}
+
+test "a drop within ten minutes of noted handling is the keeper's" {
+  note = each(
+    noted(:inspection, "11:30", "11:50"),
+    noted(:inspection, "12:05", "12:05", hive: ""),
+    noted(:box_removed, "12:20", "12:30"),
+  )
+  expect verdicts(records_of([curve([swarm])], [note])) == [:noted]
+}
+
+test "no other note hides a swarm" {
+  note = each(
+    noted(:inspection, "11:30", "11:49"),
+    noted(:inspection, "12:21", "12:50"),
+    noted(:inspection, "12:00", "12:10", hive: "Borage"),
+    noted(:remark, "12:00", "12:10"),
+    noted(:notice_seen, "12:00", "12:10"),
+  )
+  expect verdicts(records_of([curve([swarm])], [note])) == [:swarm]
+}
+
+test "a drop that most of the neighbors share isn't a swarm" {
+  (dropped, level) = (curve([swarm]), curve([]))
+  expect verdicts(records_of([dropped, dropped, dropped])) == [:shared]
+  expect verdicts(records_of([dropped, dropped, curve([], until: "09:00")])) == [:shared]
+  expect verdicts(records_of([dropped, dropped, level])) == [:swarm]
+}
+
+test "a neighbor's step doesn't count if it's unlike this one, or the keeper's" {
+  unlike = curve([("12:00", "12:01", each(2000, -900, -4100))])
+  expect verdicts(records_of([curve([swarm]), unlike])) == [:swarm]
+
+  next_door = noted(:inspection, "12:00", "12:10", hive: "Borage")
+  expect verdicts(records_of([curve([swarm]), curve([swarm])], [next_door])) == [:swarm]
+}
+
+test "rain explains a rise that it could have caused, and nothing else" {
+  (slope, mm, expected) = each(
+    (("12:00", "12:10", 600), 4.0, Verdict.rain),
+    (("12:00", "12:10", 600), 0.2, Verdict.rise),
+    (("12:00", "12:01", 1500), 20.0, Verdict.rise),
+    (swarm, 20.0, Verdict.swarm),
+  )
+  expect verdicts(records_of([curve([slope])], showers: [shower("12:00", "13:00", mm)]))
+    == [expected]
+}
+
+test "weight that comes back isn't a swarm" {
+  // A roof is put back, a cat leaves, and young bees drift home from their first flight.
+  expect alone([("12:00", "12:01", -2000), ("13:00", "13:01", 1950)]) == [:passing, :passing]
+  expect alone([("12:00", "12:01", 4000), ("14:30", "14:31", -4000)]) == [:passing, :passing]
+  expect alone([("12:00", "12:05", -800), ("12:10", "12:45", 800)]) == [:passing]
+}
+
+test "a swarm is found among other steps" {
+  expect alone([("10:00", "10:05", -2000), ("10:40", "10:45", 2000), swarm])
+    == [:passing, :passing, :swarm]
+  expect alone([swarm, ("12:39", "12:40", 9000), ("12:40", "12:41", -9000)]) == [:swarm, :passing]
+
+  with_box = curve([swarm, ("12:30", "12:31", 2000)])
+  expect verdicts(records_of([with_box], [noted(:box_added, "12:30", "12:31")])) == [:swarm, :noted]
+}
