@@ -57,3 +57,11 @@ pub fn noted(kind: Kind, start: Str, end: Str, hive: Str = "Aster") -> Note {
 }
 
 pub fn shower(start: Str, end: Str, mm: F64) -> Shower { Shower { span: span(start, end), mm } }
+
+// The hive gains 1,200 g over the whole day.
+pub const fair_day: List<Slope> = [
+  ("00:00", "07:00", -280),
+  ("07:00", "09:00", -600),
+  ("09:00", "19:00", 2300),
+  ("19:00", "23:59", -220),
+]
