@@ -1,0 +1,105 @@
+import ./helpers { Slope, at, curve, fair_day, noted, records_of, shower, thursday, utc }
+import ./logs { Reading }
+import ./notes { Note }
+import ./timeline { Span }
+
+fn first_hive(records: Records) -> Hive { Hive(records.scales[0], records) }
+
+fn day_of(records: Records) -> Day {
+  first_hive(records).day(thursday, utc()) else panic("there are readings on that day")
+}
+
+fn fair_day_with(slopes: [Slope]) -> List<Reading> { curve(fair_day + slopes) }
+
+test "a fair day is a departure, a return and a night's drying" {
+  day = day_of(records_of([curve(fair_day)]))
+  expect day.stores() == 1200 and day.totals.measured == 1200
+  for (cause, grams) in [(Cause.departure, -600), (Cause.arrival, 2300), (Cause.drying, -500)] {
+    expect (day.totals.of(cause) - grams).abs() <= 10
+  }
+}
+
+test "foragers that are out aren't lost stores" {
+  day = day_of(records_of([curve(fair_day, until: "09:00")]))
+  expect day.totals.measured == -880 and (day.stores() + 280).abs() <= 10
+}
+
+test "a swarm isn't lost stores" {
+  day = day_of(records_of([curve([("12:00", "12:10", -2000)])]))
+  expect day.totals.of(:swarm) == -2000 and day.stores() == 0
+}
+
+test "syrup that's poured slowly is handling" {
+  day = day_of(records_of([curve([("12:00", "12:30", 900)])], [noted(:feeding, "12:00", "12:30")]))
+  expect day.totals.of(:handling) == 900 and day.stores() == 0
+}
+
+test "rain that soaks in and dries off is neither a gain nor a loss" {
+  soaking: Slope = ("14:00", each("14:10", "15:00"), 600)
+  readings = curve([soaking, ("16:00", "22:00", -900)])
+  day = day_of(records_of([readings], showers: [shower("14:00", "15:00", 5.0)]))
+  expect day.totals.of(:rain) == 600 and day.totals.of(:runoff) == -600 and day.stores() == -300
+}
+
+test "a drizzle doesn't take the credit for an hour's nectar" {
+  readings = curve([("14:00", "15:00", 600)])
+  day = day_of(records_of([readings], showers: [shower("14:00", "15:00", 0.2)]))
+  expect day.totals.of(:rain) == 100 and day.stores() == 500
+}
+
+test "nothing that happens while the scale is silent is nectar" {
+  readings = curve([("12:00", "13:00", 150)])
+    .filter(reading => { not (at("11:00") < reading.at < at("14:00")) })
+  day = day_of(records_of([readings]))
+  expect day.totals.of(:gap) == 150 and day.stores() == 0
+}
+
+type Minute = Int where 1 <= it < 1440
+type BoxGrams = Int where 1000 <= it <= 40_000
+
+test "a box, noted or not, moves the stores by no more than the bees do in that minute" (
+  minute: Minute,
+  grams: BoxGrams,
+  is_removed: Bool,
+  is_noted: Bool,
+) {
+  moment = at("00:00") + 1m * minute
+  var readings = curve(fair_day), written = List<Note>()
+  for edit reading in readings[minute..] {
+    reading.grams += if is_removed { -grams } else { grams }
+  }
+
+  if is_noted {
+    written.push(Note { span: Span { start: moment, end: moment }, hive: "", kind: :box_added })
+  }
+
+  showers = [shower("13:00", "14:00", 0.4)]
+  without = day_of(records_of([curve(fair_day)], showers: showers))
+  expect (day_of(records_of([readings], written, showers)).stores() - without.stores()).abs() <= 10
+}
+
+test "the days add up to all that the scale measured, however wild, across a clock change" (
+  moves: List<(u8, i16)>,
+) {
+  local = helpers.berlin()
+  first_date = Date { year: 2026, month: 10, day: 24 }
+  var latest = Reading { at: timeline.at_hour(first_date, 22, local), grams: 0 }
+  var readings: List<Reading> = [latest]
+  for (minutes, grams) in moves {
+    latest = Reading { at: latest.at + 1m * (Int(minutes) + 1), grams: latest.grams + grams }
+    readings.push(latest)
+  }
+
+  hive = first_hive(Records { ..records_of([readings]), local })
+  days =
+    first_date.through(timeline.date_of(latest.at, local)).filter_map(date => hive.day(date, local))
+  expect days.sum(day => Cause.all.sum(cause => day.totals.of(cause))) == latest.grams
+}
+
+test "a week runs from Monday to Sunday" {
+  // The hive gains a gram every ten minutes, from the Sunday before until Friday begins.
+  readings = List.filled_by(5 * 144 + 1, i => Reading { at: at("00:00") - 96h + 10m * i, grams: i })
+  week = first_hive(records_of([readings])).week(thursday, utc())
+  expect week.days.map(day => day.1) == [144, 144, 144, 144, none, none, none]
+  expect week.stores() == 576
+}

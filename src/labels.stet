@@ -1,0 +1,96 @@
+// Gives each change its cause. Every change starts as the bees' own. Each pass then takes some
+// away from them, and none gives any back.
+import zone { Zone }
+import ./findings { Finding, Records }
+import ./ledger { Cause, Stretch, change_count }
+import ./logs { Reading }
+import ./rain { Shower }
+import ./rhythm
+import ./scale { Scale }
+import ./timeline { Span }
+import ./verdict
+
+const time_to_dry_off = 24h
+
+pub fn assign(own: Scale, found: [Finding], records: Records) -> List<Cause> {
+  var causes = List.filled_by(change_count(own.readings), i => by_itself(own.readings, i))
+  label_steps(edit causes, found)
+  for note in records.notes {
+    if note.kind.is_handling and note.is_about(own.name) {
+      label_handling(edit causes, own.readings, note.span)
+    }
+  }
+
+  label_rhythm(edit causes, own.readings, records.local)
+  for spell in rain.wet_spells(records.showers) {
+    label_soaking(edit causes, own.readings, spell, records.showers)
+  }
+
+  label_runoff(edit causes, own.readings)
+  causes
+}
+
+// A jump is kept from the bees here, so that rule 2 doesn't depend on how steps are found.
+fn by_itself(readings: [Reading], index: Size) -> Cause {
+  if scale.is_silence(Stretch.of_change(index).span(readings)) { return :gap }
+  if scale.jump(index, readings) >= scale.step_grams { :unexplained } else { :resting }
+}
+
+fn label_steps(edit causes: [Cause], found: [Finding]) {
+  for finding in found {
+    for i in finding.step.stretch.first..finding.step.stretch.last {
+      causes[i] = finding.verdict.cause
+    }
+  }
+}
+
+// While the hive is open even a slow change, such as syrup being poured, is the keeper's.
+fn label_handling(edit causes: [Cause], readings: [Reading], span: Span) {
+  first = max(readings.partition_point(reading => reading.at < span.start) - 1, 0)
+  end = min(readings.partition_point(reading => reading.at <= span.end), causes.size)
+  for i in first..end {
+    if causes[i] is not :gap { causes[i] = :handling }
+  }
+}
+
+fn label_rhythm(edit causes: [Cause], readings: [Reading], local: Zone) {
+  var i = 0
+  while i < causes.size {
+    date = timeline.date_of(readings[i + 1].at, local)
+    today = rhythm.of_day(readings, causes, date, local)
+    midnight = timeline.day_span(date, local).end
+    loop {
+      if causes[i].is_nectar { causes[i] = today.cause_at(readings[i + 1].at) }
+      i += 1
+      if i == causes.size or readings[i + 1].at >= midnight { break }
+    }
+  }
+}
+
+// What a hive gains slowly in the rain is water, up to what that much rain could weigh.
+fn label_soaking(edit causes: [Cause], readings: [Reading], spell: Span, showers: [Shower]) {
+  stretch = Stretch.ending_in(readings, spell) else return
+  limit = verdict.most_rain_grams(rain.mm_around(showers, spell))
+  var gained = 0, most_gained = 0, wettest = stretch.first
+  for i in stretch.first..stretch.last {
+    if causes[i].is_nectar or causes[i] is :rain { gained += Stretch.of_change(i).grams(readings) }
+    if gained > limit { break }
+    if gained > most_gained { (most_gained, wettest) = (gained, i + 1) }
+  }
+
+  for i in stretch.first..wettest {
+    if causes[i].is_nectar { causes[i] = :rain }
+  }
+}
+
+// The water leaves again, which mustn't count as lost stores. So the next losses are the rain's,
+// until they make up what it added.
+fn label_runoff(edit causes: [Cause], readings: [Reading]) {
+  var water = 0, dry_by = Moment.epoch()
+  for i in 0..causes.size {
+    if readings[i].at >= dry_by { water = 0 }
+    if causes[i] is :rain { dry_by = readings[i + 1].at + time_to_dry_off }
+    if water > 0 and causes[i] is :departure | :drying | :resting { causes[i] = :runoff }
+    if causes[i] is :rain | :runoff { water += Stretch.of_change(i).grams(readings) }
+  }
+}
