@@ -1,0 +1,135 @@
+// The yard's folder, which has hives/NAME.csv for each scale, and may have rain.csv and notes.csv.
+import io
+import zone { Zone }
+import ./findings { Records }
+import ./logs { Damage, DeviceLog }
+import ./notes { Note }
+import ./rain { Shower }
+import ./scale { Scale }
+
+// The logs grow large, so each is only read again when its Stat changes.
+type ScaleFile { stat: io.Stat?, scale: Frozen<Scale>, damage: Damage? }
+
+type RainFile {
+  stat: io.Stat? = none,
+  log: DeviceLog<Shower> = DeviceLog { entries: [], damage: none },
+}
+
+// What the folder held when it was last read.
+pub type Snapshot {
+  local: Zone,
+  scales: List<ScaleFile> = [],
+  gauge: RainFile = RainFile {},
+  notes: List<Note>,
+  failures: List<Text> = [],
+}
+
+pub type NoHives {}
+
+pub NoHives is Shown {
+  fn text(self) -> LogLine {
+    "the folder has no readable scale's log, such as hives/Aster.csv"
+  }
+}
+
+// Fails if the notes can't be read, since without them an inspection could pass for a swarm.
+pub fn open(path: Path, local: Zone) -> Snapshot {
+  var snapshot = Snapshot { local, notes: read_notes(path, local) }
+  _ = snapshot.refresh(path)
+  if snapshot.scales.is_empty() { fail NoHives {} }
+  snapshot
+}
+
+// Returns whether the records changed. For a file that can't be read, it keeps what that last held,
+// and has a warning.
+pub fn Snapshot.refresh(edit self, path: Path) -> Bool {
+  before = @version()
+  @failures.clear()
+
+  { @notes = read_notes(path, @local) } catch e { @failures.push("Using older notes: {e}") }
+  @refresh_scales(path) catch e { @failures.push("Using older readings: {e}") }
+  @refresh_rain(path) catch e { @failures.push("Can't read {e.unquoted()}") }
+
+  @version() != before
+}
+
+fn Snapshot.version(self) -> (List<(Text, io.Stat?)>, io.Stat?, List<Note>) {
+  (@scales.map(file => (file.scale.name, file.stat)), @gauge.stat, @notes)
+}
+
+fn Snapshot.refresh_scales(edit self, path: Path) {
+  var current = List<ScaleFile>()
+  for name in hive_names(path) {
+    known: ScaleFile? = @scales.first_where(file => file.scale.name == name)
+    current.push(read_scale(path, name, known, @local) catch e {
+      @failures.push("Can't read {e.unquoted()}")
+      known else continue
+    })
+  }
+
+  if current.is_empty() { fail NoHives {} }
+  @scales = current
+}
+
+fn hive_names(path: Path) -> List<Text> {
+  visible = io.list_names("{path}/hives").filter(name => not name.starts_with("."))
+  visible.filter_map(name => name.strip_suffix(".csv").map(stem => Text(stem)))
+}
+
+fn read_scale(path: Path, name: Str, known: ScaleFile?, local: Zone) -> ScaleFile {
+  file: Path = "{path}/hives/{name}.csv"
+
+  // This comes before the read, so that a line that's added meanwhile is noticed next time.
+  stat = io.stat(file)
+  if known is some(unchanged) and unchanged.stat == stat { return unchanged }
+
+  log = logs.parse_scale(io.read(file), local)
+  ScaleFile { stat, scale: Frozen.of(Scale(name, log.entries)), damage: log.damage }
+}
+
+fn Snapshot.refresh_rain(edit self, path: Path) {
+  file: Path = "{path}/rain.csv"
+  stat = io.stat(file)
+  if stat == @gauge.stat { return }
+  @gauge = if stat is none {
+    RainFile {}
+  } else {
+    RainFile { stat, log: rain.parse(io.read(file), @local) }
+  }
+}
+
+fn read_notes(path: Path, local: Zone) -> List<Note> {
+  notes.parse(
+    io.read_text("{path}/notes.csv") catch io.Error { reason: :missing, .. } { "" },
+    local,
+  )
+}
+
+pub fn Snapshot.records(self) -> Records {
+  Records {
+    scales: @scales.map(file => file.scale),
+    showers: @gauge.log.entries,
+    notes: @notes,
+    local: @local,
+  }
+}
+
+pub fn Snapshot.warnings(self) -> List<Text> {
+  var found = copy @failures
+  for note in @notes {
+    if not @scales.any(file => note.is_about(file.scale.name)) and not note.hive.is_empty() {
+      found.push_unique("notes.csv names {note.hive}, which has no scale")
+    }
+  }
+
+  for file in @scales {
+    if file.damage is some(damage) { found.push(describe("{file.scale.name}.csv", damage)) }
+  }
+
+  if @gauge.log.damage is some(damage) { found.push(describe("rain.csv", damage)) }
+  found
+}
+
+fn describe(file: Str, damage: Damage) -> Text {
+  "{file}: skipped {damage.lines.with_noun("bad line", "bad lines")}, from line {damage.first_line}"
+}
