@@ -1,0 +1,43 @@
+// How weights, dates and causes are written and colored, wherever they appear.
+import time { Date }
+import zone { Zone }
+import extra/tui { Color, Style }
+import ./ledger { Cause }
+
+pub const heading = Style { bold: true }
+pub const muted = Style { dim: true }
+
+pub table color(cause: Cause) -> Color {
+  :departure                                  => :cyan
+  :arrival                                    => :yellow
+  :drying                                     => :magenta
+  :handling                                   => :green
+  :rain or :runoff                            => :numbered(12)
+  :swarm                                      => :red
+  :resting or :shared or :unexplained or :gap => :usual
+}
+
+// These tell the causes apart without color.
+pub table symbol(cause: Cause) -> Str {
+  :departure   => "↓"
+  :arrival     => "↑"
+  :drying      => "·"
+  :resting     => "-"
+  :handling    => "#"
+  :rain        => "/"
+  :runoff      => "~"
+  :shared      => "="
+  :swarm       => "!"
+  :unexplained => "?"
+  :gap         => "x"
+}
+
+pub fn signed_grams(grams: Int) -> Text {
+  "{if grams > 0 { "+" } else { "" }}{grams.with_commas()} g"
+}
+
+pub fn kilograms(grams: Int, places: Size) -> Text { (F64(grams) / 1000.0).to_fixed(places) }
+
+pub fn date_text(date: Date, pattern: Str) -> Text {
+  Zone.new_utc().format(pattern, date.start_of_day())
+}
