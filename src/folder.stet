@@ -133,3 +133,12 @@ pub fn Snapshot.warnings(self) -> List<Text> {
 fn describe(file: Str, damage: Damage) -> Text {
   "{file}: skipped {damage.lines.with_noun("bad line", "bad lines")}, from line {damage.first_line}"
 }
+
+// Refuses a folder that has anything in it, so that made-up files never mix with real ones.
+pub fn create(path: Path, files: [(Text, Text)]) {
+  yard = io.Folder.open_or_create(path)
+  if not yard.list_names("").is_empty() { fail io.error(path, :not_empty) }
+
+  yard.make_folders("hives")
+  for (name, contents) in files { yard.save_new(name, contents) }
+}

@@ -10,11 +10,15 @@ import zone
 import extra/term_ui as ui
 import ./app { App }
 import ./folder { Snapshot }
+import ./sample
 import ./view
 
 // Explains the changes in each hive's weight. FOLDER has hives/NAME.csv for each scale, and may
 // have rain.csv and notes.csv.
-data Options { folder: cli.File }
+data Options {
+  folder: cli.File,
+  sample: Bool,  // first fill FOLDER, which must be new or empty, with a made-up yard
+}
 
 Options is cli.Cli { folder as "FOLDER" }
 
@@ -31,8 +35,11 @@ fn State.refresh(edit self, path: Path) {
   @app.now = Clock.now()
 }
 
-fn load(path: Path) -> State {
-  snapshot = folder.open(path, zone.local(system.time_zone()))
+fn load(path: Path, makes_sample: Bool) -> State {
+  local = zone.local(system.time_zone())
+  if makes_sample { folder.create(path, sample.files(Clock.now(), local)) }
+
+  snapshot = folder.open(path, local)
   var app = App(snapshot.records(), Clock.now())
   app.warnings = snapshot.warnings()
   State { app, snapshot }
@@ -58,7 +65,7 @@ fn run_on_screen(path: Path, edit state: State) -> ui.Ending {
 fn main() -> u8 {
   options = cli.read<Options>("hiveweighs") catch e { return cli.report(e) }
   path = options.folder.path()
-  var state = load(path) catch e { return io.report(1, "hiveweighs: {e}") }
+  var state = load(path, options.sample) catch e { return io.report(1, "hiveweighs: {e}") }
   ending = run_on_screen(path, edit state) catch e {
     return io.report(1, "hiveweighs: can't use the terminal: {e}")
   }

@@ -42,3 +42,9 @@ test "it says so if there's no terminal" {
   Terminal.attached = false
   expect main() == 1 and Log.lines.any(line => line.contains("can't use the terminal"))
 }
+
+test "a sample is never written into a real yard" {
+  run_as_written()
+  Env.arguments.push("--sample")
+  expect main() == 1 and Fs.files == disk_with_a_hive().files
+}
