@@ -1,6 +1,7 @@
 // What the keeper is looking at, and how they can move around. There are no ports here, so the
 // caller supplies the records and the time.
 import time { Date }
+import ./chart { Curve }
 import ./findings { Records }
 import ./hive { Day, Hive }
 import ./timeline
@@ -11,6 +12,7 @@ pub type App {
   pub readonly hive_index: Size = 0,
   // While this is none, the screen follows the latest day.
   chosen_date: Date? = none,
+  pub readonly curve: Curve = :measured,
   pub now: Moment,
   pub warnings: List<Text> = [],
 }
@@ -48,6 +50,10 @@ pub fn App.select_hive(edit self, index: Size) {
 
 pub fn App.cycle_hives(edit self, places: Int) {
   @select_hive((@hive_index + places).floor_mod(@hives.size))
+}
+
+pub fn App.switch_curve(edit self) {
+  @curve = if @curve is :measured { :bees_only } else { :measured }
 }
 
 // Stops at the first and the last day that any scale recorded.

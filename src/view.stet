@@ -2,6 +2,7 @@
 import extra/term_ui as ui
 import extra/tui { Run, Style }
 import ./app { App }
+import ./chart { Chart }
 import ./figures
 import ./look
 
@@ -9,11 +10,15 @@ pub fn show(edit app: App) {
   ui.column(height: :fill, padding: (1, 0), () => {
     header(app)
     ui.row(height: :fill, gap: 2, () => {
-      ui.column(width: :fill, () => warnings(app))
+      ui.column(width: :fill, () => {
+        day_chart(app)
+        warnings(app)
+      })
+
       ui.column(width: :fixed(figures.width), () => figures.show(app))
     })
 
-    ui.label("←→ day  Tab hive  q quit", style: look.muted)
+    ui.label("←→ day  Tab hive  b bees only  q quit", style: look.muted)
   })
 
   handle_keys(edit app)
@@ -45,6 +50,14 @@ fn hive_tabs(app: App, columns: Size) -> List<Run> {
   tabs[first..]
 }
 
+fn day_chart(app: App) {
+  ui.label(app.curve.title, style: look.heading)
+  day = app.day() else return ui.spacer()
+  ui.canvas((edit frame) => {
+    Chart(app.hive(), day.stretch, app.curve, app.date(), app.records.local).draw(edit frame)
+  })
+}
+
 fn warnings(app: App) {
   first = app.warnings.first() else return
   more = if app.warnings.size > 1 { " (and {app.warnings.size - 1} more)" } else { "" }
@@ -64,5 +77,6 @@ fn handle_keys(edit app: App) {
     if ui.is_pressed(:char(digit)) { app.select_hive(index) }
   }
 
+  if ui.is_pressed(:char('b')) { app.switch_curve() }
   if ui.is_pressed(:char('q')) { ui.quit() }
 }

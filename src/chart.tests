@@ -1,0 +1,38 @@
+import ./helpers { at, curve, noted, records_of, thursday, utc }
+import ./findings { Records }
+
+// Draws the first hive with a column for each hour.
+fn drawn(records: Records, shown: Curve = :measured) -> List<Text> {
+  hive = Hive(records.scales[0], records)
+  day = hive.day(thursday, utc()) else panic("there are readings on that day")
+  var frame = Frame.new((margin + 24, 5))
+  Chart(hive, day.stretch, shown, thursday, records.local).draw(edit frame)
+  frame.text().lines().map(line => Text(line))
+}
+
+test "a swarm is a cliff with a mark below it" {
+  expect drawn(records_of([curve([("12:10", "12:20", -2000)])])) == [
+    " 40.00┤⠉⠉⠉⠉⠉⠉⠉⠉⠉⠉⠉⠉⡇",
+    " 39.00┤            ⡇",
+    " 38.00┤            ⣇⣀⣀⣀⣀⣀⣀⣀⣀⣀⣀⣀",
+    "       ········----!-----······",
+    "       0h    6h    12h   18h",
+  ]
+}
+
+test "the bees' own curve leaves a box out" {
+  lines = drawn(records_of([curve([("12:10", "12:11", 8000)])]), :bees_only)
+  expect lines[1] == "  0.00┤" + "⠒".repeat(24)
+}
+
+test "an inspection doesn't set the chart's range" {
+  opened = curve([("12:00", "12:01", -20_000), ("12:20", "12:21", 20_000)])
+  expect drawn(records_of([opened], [noted(:inspection, "12:00", "12:21")]))[2]
+    .starts_with(" 39.90")
+}
+
+test "no curve is drawn across a silence" {
+  readings = curve([]).filter(reading => not (at("09:59") < reading.at < at("13:00")))
+  lines = drawn(records_of([readings]))
+  expect lines[1].contains("⠒   ⠒") and lines[3].contains("xxx")
+}
