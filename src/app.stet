@@ -2,9 +2,19 @@
 // caller supplies the records and the time.
 import time { Date }
 import ./chart { Curve }
-import ./findings { Records }
+import ./findings { Finding, Records }
 import ./hive { Day, Hive }
-import ./timeline
+import ./notes { Note }
+import ./timeline { Span }
+
+pub type Event = step(Finding) | note(Note)
+
+pub fn Event.span(self) -> Span {
+  match self {
+    :step(finding) => finding.step.span
+    :note(note) => note.span
+  }
+}
 
 pub type App {
   pub readonly records: Frozen<Records>,
@@ -13,6 +23,7 @@ pub type App {
   // While this is none, the screen follows the latest day.
   chosen_date: Date? = none,
   pub readonly curve: Curve = :measured,
+  pub event_index: Size = 0,
   pub now: Moment,
   pub warnings: List<Text> = [],
 }
@@ -44,8 +55,20 @@ pub fn App.today(self) -> Date { @date_of(@now) }
 
 pub fn App.day(self) -> Day? { @hive().day(@date(), @records.local) }
 
+// The steps and notes of the hive and the day on the screen, in order of time.
+pub fn App.events(self) -> List<Event> {
+  day = timeline.day_span(@date(), @records.local)
+  written =
+    @records.notes.filter(note => note.span.touches(day) and note.is_about(@hive().scale.name))
+  found = @hive().findings.filter(finding => finding.step.span.touches(day))
+  events = written.map(note => Event.note(note)) + found.map(finding => Event.step(finding))
+  events.sorted_by(event => event.span().start)
+}
+
 pub fn App.select_hive(edit self, index: Size) {
-  if index < @hives.size { @hive_index = index }
+  if index >= @hives.size { return }
+  @hive_index = index
+  @event_index = 0
 }
 
 pub fn App.cycle_hives(edit self, places: Int) {
@@ -66,6 +89,7 @@ pub fn App.go_to_latest(edit self) { @go_to(@latest_date()) }
 
 fn App.go_to(edit self, date: Date) {
   @chosen_date = if date == @latest_date() { none } else { date }
+  @event_index = 0
 }
 
 // A scale whose clock jumped ahead doesn't take the screen with it.

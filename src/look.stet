@@ -3,6 +3,7 @@ import time { Date }
 import zone { Zone }
 import extra/tui { Color, Style }
 import ./ledger { Cause }
+import ./timeline { Span }
 
 pub const heading = Style { bold: true }
 pub const muted = Style { dim: true }
@@ -40,4 +41,8 @@ pub fn kilograms(grams: Int, places: Size) -> Text { (F64(grams) / 1000.0).to_fi
 
 pub fn date_text(date: Date, pattern: Str) -> Text {
   Zone.new_utc().format(pattern, date.start_of_day())
+}
+
+pub fn span_text(span: Span, local: Zone) -> Text {
+  "{local.format("%H:%M", span.start)}-{local.format("%H:%M", span.end)}"
 }

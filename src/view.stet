@@ -3,6 +3,7 @@ import extra/term_ui as ui
 import extra/tui { Run, Style }
 import ./app { App }
 import ./chart { Chart }
+import ./diary
 import ./figures
 import ./look
 
@@ -12,13 +13,14 @@ pub fn show(edit app: App) {
     ui.row(height: :fill, gap: 2, () => {
       ui.column(width: :fill, () => {
         day_chart(app)
+        diary.show(edit app)
         warnings(app)
       })
 
       ui.column(width: :fixed(figures.width), () => figures.show(app))
     })
 
-    ui.label("←→ day  Tab hive  b bees only  q quit", style: look.muted)
+    ui.label("←→ day  Tab hive  ↑↓ step  b bees only  q quit", style: look.muted)
   })
 
   handle_keys(edit app)

@@ -1,6 +1,6 @@
 import extra/tui
 import ./findings { Records }
-import ./helpers { at, curve, fair_day, records_of }
+import ./helpers { at, curve, fair_day, noted, records_of, shower }
 import ./logs { Reading }
 
 // The program on a terminal of 80 by 24.
@@ -21,6 +21,7 @@ fn Screen.press(edit self, keys: Str) -> Text {
 }
 
 const left = "\x1b[D"
+const down = "\x1b[B"
 const right = "\x1b[C"
 
 // The number of grams beside a title in the column of figures.
@@ -74,4 +75,20 @@ test "a reading from the far future doesn't move the screen" {
   var screen =
     Screen(records_of([eleven_days() + [Reading { at: at("00:00") + 999_999h, grams: 0 }]]))
   expect screen.press("").contains("Thu 14 May 2026")
+}
+
+test "a day's steps and notes are listed, each step with its evidence" {
+  own = curve([("09:00", "09:01", 8000), ("14:00", "14:10", 600)])
+  written = [noted(:box_added, "08:55", "09:05"), noted(:feeding, "10:00", "10:05", hive: "Borage")]
+  var screen = Screen(records_of([own, curve([("14:00", "14:10", 500)])], written, [
+    shower("14:00", "14:10", 7.0),
+  ]))
+  text = screen.press("")
+  expect text.contains("08:55-09:05 » Box added") and not text.contains("Feeding")
+  expect screen.press(down).contains("Noted: Box added")
+  expect screen.press(down)
+    .contains(each("Rain: 7.0 mm", "Neighbors: 1 of 1", "14:00-14:10 / Rain"))
+
+  // The list doesn't keep Tab to itself.
+  expect screen.press("\t").contains("Feeding")
 }
