@@ -5,6 +5,7 @@ import ./chart { Curve }
 import ./findings { Finding, Records }
 import ./hive { Day, Hive }
 import ./notes { Note }
+import ./scale { Step }
 import ./timeline { Span }
 
 pub type Event = step(Finding) | note(Note)
@@ -15,6 +16,9 @@ pub fn Event.span(self) -> Span {
     :note(note) => note.span
   }
 }
+
+// A possible swarm that the keeper hasn't yet said they've seen.
+pub data Notice { hive_index: Size, step: Step }
 
 pub type App {
   pub readonly records: Frozen<Records>,
@@ -38,13 +42,13 @@ pub fn App.new(take records: Records, now: Moment) -> App {
 pub fn App.update(edit self, take records: Records) {
   require not records.scales.is_empty()
 
-  @hive_index = records.scales.find_where(scale => scale.name == @hive().scale.name) else 0
+  @hive_index = records.scales.find_where(own => own.name == @hive().scale.name) else 0
   @hives = analyzed(records)
   @records = Frozen.of(records)
 }
 
 fn analyzed(records: Records) -> List<Frozen<Hive>> {
-  records.scales.map(scale => Frozen.of(Hive(scale, records)))
+  records.scales.map(own => Frozen.of(Hive(own, records)))
 }
 
 pub fn App.hive(self) -> read Hive { @hives[@hive_index].value }
@@ -63,6 +67,29 @@ pub fn App.events(self) -> List<Event> {
   found = @hive().findings.filter(finding => finding.step.span.touches(day))
   events = written.map(note => Event.note(note)) + found.map(finding => Event.step(finding))
   events.sorted_by(event => event.span().start)
+}
+
+// The whole yard's notices, with the newest last.
+pub fn App.notices(self) -> List<Notice> {
+  var raised = List<Notice>()
+  for hive_index, each in @hives {
+    for step in each.unseen_swarms(@records.notes) { raised.push(Notice { hive_index, step }) }
+  }
+
+  raised.sorted_by(notice => notice.step.span.start)
+}
+
+pub fn App.go_to_notice(edit self) {
+  notice = @notices().last() else return
+  @select_hive(notice.hive_index)
+  @go_to(@date_of(notice.step.span.start))
+  @event_index = @events().find_where(event => event is :step(found) and found.step == notice.step)
+    else panic("a step is listed on the day that it starts")
+}
+
+// A scale that has stopped can't see a swarm, so having no notice for its hive means nothing.
+pub fn App.silent_hives(self) -> List<Text> {
+  @records.scales.filter_map(own => if own.is_silent(@now) { some(own.name) } else { none })
 }
 
 pub fn App.select_hive(edit self, index: Size) {
@@ -99,8 +126,8 @@ fn App.latest_date(self) -> Date {
 }
 
 fn App.recorded_dates(self) -> (Date, Date) {
-  start = @records.scales.filter_map(scale => scale.readings.first()?.at).min() else @now
-  end = @records.scales.filter_map(scale => scale.readings.last()?.at).max() else @now
+  start = @records.scales.filter_map(own => own.readings.first()?.at).min() else @now
+  end = @records.scales.filter_map(own => own.readings.last()?.at).max() else @now
 
   // A reading at midnight closes the day before it.
   (@date_of(start), @date_of(max(end - 1s, start)))

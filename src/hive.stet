@@ -4,8 +4,9 @@ import zone { Zone }
 import ./findings { Finding, Records }
 import ./labels
 import ./ledger { Cause, Stretch, Totals }
+import ./notes { Note }
 import ./rhythm
-import ./scale { Scale }
+import ./scale { Scale, Step }
 import ./timeline
 
 pub type Hive {
@@ -17,6 +18,21 @@ pub type Hive {
 pub fn Hive.new(own: Frozen<Scale>, records: Records) -> Hive {
   found = findings.for_scale(own.value, records)
   Hive { scale: own, causes: labels.assign(own.value, found, records), findings: found }
+}
+
+// The steps to announce, which are the possible swarms that the keeper hasn't marked as seen.
+pub fn Hive.unseen_swarms(self, written: [Note]) -> List<Step> {
+  unseen =
+    @findings.filter(finding => finding.verdict is :swarm and not @was_seen(finding.step, written))
+  unseen.map(finding => finding.step)
+}
+
+fn Hive.was_seen(self, step: Step, written: [Note]) -> Bool {
+  written.any(
+    note => note.kind is :notice_seen
+      and note.span.touches(step.span)
+      and note.is_about(@scale.name)
+  )
 }
 
 // `foragers_out` is the weight of the bees that were still away when the day's readings stopped.

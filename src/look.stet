@@ -7,6 +7,8 @@ import ./timeline { Span }
 
 pub const heading = Style { bold: true }
 pub const muted = Style { dim: true }
+pub const warning = Style { color: :red }
+pub const alarm = Style { color: :red, bold: true, reverse: true }
 
 pub table color(cause: Cause) -> Color {
   :departure                                  => :cyan

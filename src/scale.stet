@@ -37,6 +37,10 @@ pub fn Scale.was_reporting(self, span: Span) -> Bool {
   next is some(reading) and reading.at <= span.end
 }
 
+pub fn Scale.is_silent(self, now: Moment) -> Bool {
+  not @was_reporting(Span { start: now - longest_silence, end: now })
+}
+
 // Whether this is so long to go without a reading that anything could have happened.
 pub fn is_silence(span: Span) -> Bool { span.length() > longest_silence }
 

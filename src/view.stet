@@ -10,6 +10,7 @@ import ./look
 pub fn show(edit app: App) {
   ui.column(height: :fill, padding: (1, 0), () => {
     header(app)
+    banner(app)
     ui.row(height: :fill, gap: 2, () => {
       ui.column(width: :fill, () => {
         day_chart(app)
@@ -33,6 +34,19 @@ fn header(app: App) {
       (columns, _) => ui.styled_text(hive_tabs(app, columns), wraps: false),
     )
     ui.label(look.date_text(app.date(), "%a %-d %b %Y"), style: look.heading)
+  })
+}
+
+fn banner(app: App) {
+  notices = app.notices()
+  newest = notices.last() else return ui.separator()
+  count = if notices.size > 1 { " (1 of {notices.size})" } else { "" }
+  name = app.hives[newest.hive_index].scale.name
+  lost = look.kilograms(-newest.step.grams, 1)
+  when = app.records.local.format("%-d %b at %H:%M", newest.step.span.start)
+  ui.row(style: look.alarm, () => {
+    ui.label(" Swarm?{count} {name} lost {lost} kg on {when}", style: look.alarm, width: :fill)
+    ui.label(" s show ", style: look.alarm)
   })
 }
 
@@ -61,9 +75,14 @@ fn day_chart(app: App) {
 }
 
 fn warnings(app: App) {
+  silent = app.silent_hives()
+  if not silent.is_empty() {
+    ui.label("No recent readings: {silent.join(", ")}", style: look.warning)
+  }
+
   first = app.warnings.first() else return
   more = if app.warnings.size > 1 { " (and {app.warnings.size - 1} more)" } else { "" }
-  ui.text("{first}{more}", style: Style { color: :red })
+  ui.text("{first}{more}", style: look.warning)
 }
 
 fn handle_keys(edit app: App) {
@@ -79,6 +98,7 @@ fn handle_keys(edit app: App) {
     if ui.is_pressed(:char(digit)) { app.select_hive(index) }
   }
 
+  if ui.is_pressed(:char('s')) { app.go_to_notice() }
   if ui.is_pressed(:char('b')) { app.switch_curve() }
   if ui.is_pressed(:char('q')) { ui.quit() }
 }

@@ -92,3 +92,24 @@ test "a day's steps and notes are listed, each step with its evidence" {
   // The list doesn't keep Tab to itself.
   expect screen.press("\t").contains("Feeding")
 }
+
+fn swarming() -> List<Reading> { curve([("12:00", "12:10", -2000)]) }
+
+test "a swarm is announced whichever hive is on the screen, and s goes to it" {
+  var screen =
+    Screen(records_of([eleven_days(), swarming()], [noted(:remark, "09:00", "09:00", hive: "")]))
+  expect screen.press(left).contains("Swarm? Borage lost 2.0 kg on 14 May at 12:00")
+  expect figure(screen.press("s"), "Possible swarm") == -2000
+  expect ui.highlighted_text(screen.frame()).contains("12:00-12:10")
+}
+
+test "the same drop in a noted inspection isn't announced" {
+  var screen = Screen(records_of([swarming()], [noted(:inspection, "11:45", "12:15")]))
+  expect not screen.press("").lower_ascii().contains("swarm")
+}
+
+test "a scale that has stopped is named" {
+  var screen =
+    Screen(records_of([curve([], until: "11:30"), curve([], until: "11:29")]), now: "12:00")
+  expect screen.press("").contains("No recent readings: Borage ")
+}
