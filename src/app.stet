@@ -30,6 +30,9 @@ pub type App {
   pub event_index: Size = 0,
   pub now: Moment,
   pub warnings: List<Text> = [],
+  // A change to the notes, for the caller to take and save. It then calls `finish_save`.
+  pub unsaved: notes.Change? = none,
+  pub save_failure: Text? = none,
 }
 
 pub fn App.new(take records: Records, now: Moment) -> App {
@@ -86,6 +89,14 @@ pub fn App.go_to_notice(edit self) {
   @event_index = @events().find_where(event => event is :step(found) and found.step == notice.step)
     else panic("a step is listed on the day that it starts")
 }
+
+pub fn App.mark_notice_seen(edit self) {
+  notice = @notices().last() else return
+  name = @hives[notice.hive_index].scale.name
+  @unsaved = :add(Note { span: notice.step.span, hive: name, kind: :notice_seen })
+}
+
+pub fn App.finish_save(edit self, take failure: Text?) { @save_failure = failure }
 
 // A scale that has stopped can't see a swarm, so having no notice for its hive means nothing.
 pub fn App.silent_hives(self) -> List<Text> {

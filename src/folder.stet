@@ -7,6 +7,8 @@ import ./notes { Note }
 import ./rain { Shower }
 import ./scale { Scale }
 
+const wait_for_other_screens = 5s
+
 // The logs grow large, so each is only read again when its Stat changes.
 type ScaleFile { stat: io.Stat?, scale: Frozen<Scale>, damage: Damage? }
 
@@ -103,6 +105,25 @@ fn read_notes(path: Path, local: Zone) -> List<Note> {
     io.read_text("{path}/notes.csv") catch io.Error { reason: :missing, .. } { "" },
     local,
   )
+}
+
+// This starts from what the file holds now, since another screen or an editor may have changed it.
+pub fn change_notes(path: Path, change: notes.Change, local: Zone) {
+  file: Path = "{path}/notes.csv"
+  io.update(file, wait: wait_for_other_screens, had => {
+    contents = if had is some(bytes) {
+      bytes.utf8() else fail io.error(file, :not_utf8)
+    } else {
+      ""
+    }
+
+    changed = match change {
+      :add(note) => notes.with_added(contents, note, local)
+      :remove(note) => notes.with_removed(contents, note, local)
+    }
+
+    changed.into_bytes()
+  })
 }
 
 pub fn Snapshot.records(self) -> Records {

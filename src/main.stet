@@ -35,6 +35,13 @@ fn State.refresh(edit self, path: Path) {
   @app.now = Clock.now()
 }
 
+fn State.save_notes(edit self, path: Path) {
+  change = @app.unsaved.take() else return
+  folder.change_notes(path, change, @app.records.local) catch e { return @app.finish_save("{e}") }
+  @app.finish_save(none)
+  @refresh(path)
+}
+
 fn load(path: Path, makes_sample: Bool) -> State {
   local = zone.local(system.time_zone())
   if makes_sample { folder.create(path, sample.files(Clock.now(), local)) }
@@ -52,6 +59,7 @@ fn run_on_screen(path: Path, edit state: State) -> ui.Ending {
       ui.Options { uses_mouse: false },
       (edit draft, edit provider) => with ui.View = edit provider {
         view.show(edit draft.app)
+        draft.save_notes(path)
         if ui.every("refresh", refresh_interval) { draft.refresh(path) }
       },
     )

@@ -23,6 +23,8 @@ pub fn Note.is_about(self, hive: Str) -> Bool {
   @hive.is_empty() or @hive == hive
 }
 
+pub type Change = add(Note) | remove(Note)
+
 pub table Problem | message: LogLine {
   bad_csv         | "it isn't valid CSV"
   bad_header      | "the first line must be from,to,hive,kind,text"

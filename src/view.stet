@@ -46,7 +46,7 @@ fn banner(app: App) {
   when = app.records.local.format("%-d %b at %H:%M", newest.step.span.start)
   ui.row(style: look.alarm, () => {
     ui.label(" Swarm?{count} {name} lost {lost} kg on {when}", style: look.alarm, width: :fill)
-    ui.label(" s show ", style: look.alarm)
+    ui.label(" s show  a mark seen ", style: look.alarm)
   })
 }
 
@@ -75,6 +75,8 @@ fn day_chart(app: App) {
 }
 
 fn warnings(app: App) {
+  if app.save_failure is some(failure) { ui.text("Not saved: {failure}", style: look.warning) }
+
   silent = app.silent_hives()
   if not silent.is_empty() {
     ui.label("No recent readings: {silent.join(", ")}", style: look.warning)
@@ -99,6 +101,7 @@ fn handle_keys(edit app: App) {
   }
 
   if ui.is_pressed(:char('s')) { app.go_to_notice() }
+  if ui.is_pressed(:char('a')) { app.mark_notice_seen() }
   if ui.is_pressed(:char('b')) { app.switch_curve() }
   if ui.is_pressed(:char('q')) { ui.quit() }
 }

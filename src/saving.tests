@@ -1,0 +1,53 @@
+// These tests run the whole program on a simulated machine, and type into its terminal.
+import extra/tui
+import server/scenarios { HostProcess, becomes_true, read_file, start_command, write_file }
+import ./main
+
+const level = "time,grams\n2025-05-14 11:50,40000\n2025-05-14 12:00,40000\n"
+const swarmed = level + "2025-05-14 12:10,38000\n2025-05-14 12:40,38000\n"
+const header = "from,to,hive,kind,text\n"
+
+fn in_yard(log: Str, scene: fn()) {
+  scenarios.run(main.main, autostart: false, files: [("yard/hives/Aster.csv", log)], scene)
+}
+
+fn screen(program: HostProcess) -> Text {
+  var pane = tui.Pane.new(80, 24, 0)
+  _ = pane.push(program.terminal_output().bytes)
+  pane.frame(0).text()
+}
+
+fn shows(program: HostProcess, text: Str) -> Bool {
+  becomes_true(15s, () => screen(program).contains(text))
+}
+
+fn start() -> HostProcess {
+  program = start_command("yard", has_terminal: true)
+  expect shows(program, "Aster")
+  program
+}
+
+fn quit(program: HostProcess) {
+  program.type_text("q")
+  expect program.wait_for_exit(10s) == 0
+}
+
+test "a swarm is announced as the scale writes it, and stays seen after a restart" with scenarios {
+  in_yard(level, () => {
+    first = start()
+    expect not screen(first).contains("Swarm?")
+    write_file("yard/hives/Aster.csv", swarmed)
+    expect shows(first, "Swarm? Aster lost 2.0 kg")
+
+    first.type_text("a")
+    expect shows(first, "Notice seen")
+    quit(first)
+
+    second = start()
+    expect screen(second).contains("Possible swarm") and not screen(second).contains("Swarm?")
+    quit(second)
+    expect read_file("yard/notes.csv")
+      == header + "2025-05-14 12:00,2025-05-14 12:10,Aster,notice_seen,\n"
+    expect read_file("yard/hives/Aster.csv") == swarmed
+  })
+}
