@@ -2,9 +2,11 @@
 // caller supplies the records and the time.
 import time { Date }
 import ./chart { Curve }
+import ./draft { Draft }
 import ./findings { Finding, Records }
 import ./hive { Day, Hive }
-import ./notes { Note }
+import ./look
+import ./notes { Kind, Note }
 import ./scale { Step }
 import ./timeline { Span }
 
@@ -20,6 +22,8 @@ pub fn Event.span(self) -> Span {
 // A possible swarm that the keeper hasn't yet said they've seen.
 pub data Notice { hive_index: Size, step: Step }
 
+pub type Dialog = choosing_kind(Draft) | writing(Kind, Draft) | removing(Note)
+
 pub type App {
   pub readonly records: Frozen<Records>,
   pub readonly hives: List<Frozen<Hive>>,
@@ -28,6 +32,7 @@ pub type App {
   chosen_date: Date? = none,
   pub readonly curve: Curve = :measured,
   pub event_index: Size = 0,
+  pub dialog: Dialog? = none,
   pub now: Moment,
   pub warnings: List<Text> = [],
   // A change to the notes, for the caller to take and save. It then calls `finish_save`.
@@ -96,7 +101,24 @@ pub fn App.mark_notice_seen(edit self) {
   @unsaved = :add(Note { span: notice.step.span, hive: name, kind: :notice_seen })
 }
 
-pub fn App.finish_save(edit self, take failure: Text?) { @save_failure = failure }
+pub fn App.begin_note(edit self, suggested: Span? = none) {
+  times = if suggested is some(span) { look.span_text(span, @records.local) } else { "" }
+  @dialog = :choosing_kind(Draft { hive: @hive().scale.name, date: @date(), suggested, times })
+}
+
+pub fn App.explain_selected_step(edit self) {
+  if @events().get(@event_index) is some(:step(finding)) { @begin_note(finding.step.span) }
+}
+
+pub fn App.ask_to_remove_selected_note(edit self) {
+  if @events().get(@event_index) is some(:note(note)) { @dialog = :removing(note) }
+}
+
+// After a failure the dialog stays open, so that what was typed isn't lost.
+pub fn App.finish_save(edit self, take failure: Text?) {
+  if failure is none { @dialog = none }
+  @save_failure = failure
+}
 
 // A scale that has stopped can't see a swarm, so having no notice for its hive means nothing.
 pub fn App.silent_hives(self) -> List<Text> {

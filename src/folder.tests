@@ -1,5 +1,7 @@
+import sim
 import system { FakeDisk }
-import ./helpers { utc }
+import tasks
+import ./helpers { noted, utc }
 
 with Fs, Disk, FileInfo, FileControl = FakeDisk.new()
 
@@ -66,4 +68,21 @@ test "the hives stay if all of their logs disappear" {
   var snapshot = opened()
   io.remove("yard/hives/Aster.csv")
   expect not snapshot.refresh("yard") and snapshot.warnings()[0].starts_with("Using older readings")
+}
+
+fn try_to_add(note: Note) -> Bool {
+  change_notes("yard", :add(note), utc()) catch _ { return false }
+  true
+}
+
+test "no saved note is lost to a second writer, a failing disk or a power cut" {
+  Fs.files["yard/notes.csv"] = copy one_note.bytes
+  (feeding, remark) = (noted(:feeding, "09:00", "09:05"), noted(:remark, "10:00", "10:00"))
+  (is_fed, is_remarked) =
+    simulate(() => tasks.all(() => try_to_add(feeding), () => try_to_add(remark)))
+  Disk.restart(Sim.below(9))
+
+  kept = read_notes("yard", utc())
+  expect kept.has(noted(:inspection, "11:00", "11:30"))
+  expect (kept.has(feeding) or not is_fed) and (kept.has(remark) or not is_remarked)
 }

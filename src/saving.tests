@@ -51,3 +51,43 @@ test "a swarm is announced as the scale writes it, and stays seen after a restar
     expect read_file("yard/hives/Aster.csv") == swarmed
   })
 }
+
+test "noting an inspection withdraws a notice, and removing the note brings it back"
+    with scenarios {
+  in_yard(swarmed, () => {
+    program = start()
+    program.type_text("\riqueen seen, quite calm\r")
+    expect shows(program, "# Your handling") and not screen(program).contains("Swarm?")
+    expect read_file("yard/notes.csv")
+      == header + "2025-05-14 12:00,2025-05-14 12:10,Aster,inspection,\"queen seen, quite calm\"\n"
+
+    program.type_text("xy")
+    expect shows(program, "Swarm?") and read_file("yard/notes.csv") == header
+    quit(program)
+  })
+}
+
+test "a note that can't be saved stays on the screen, to be tried again" with scenarios {
+  in_yard(level, () => {
+    program = start()
+    write_file("yard/notes.csv", "half an edit")
+    program.type_text("nf9:00\rsyrup\r")
+    expect shows(program, "Not saved") and read_file("yard/notes.csv") == "half an edit"
+
+    write_file("yard/notes.csv", header)
+    program.type_text("\r")
+    expect shows(program, "» Feeding  syrup") and not screen(program).contains("Not saved")
+    quit(program)
+  })
+}
+
+test "two screens that save at once both keep their notes" with scenarios {
+  in_yard(level, () => {
+    (kitchen, shed) = (start(), start())
+    kitchen.type_text("nm9:00\rfrom the kitchen\r")
+    shed.type_text("nm9:00\rfrom the shed\r")
+    expect shows(kitchen, "from the shed") and shows(shed, "from the kitchen")
+    quit(kitchen)
+    quit(shed)
+  })
+}

@@ -3,6 +3,7 @@ import extra/term_ui as ui
 import extra/tui { Run, Style }
 import ./app { App }
 import ./chart { Chart }
+import ./dialogs
 import ./diary
 import ./figures
 import ./look
@@ -21,10 +22,11 @@ pub fn show(edit app: App) {
       ui.column(width: :fixed(figures.width), () => figures.show(app))
     })
 
-    ui.label("←→ day  Tab hive  ↑↓ step  b bees only  q quit", style: look.muted)
+    ui.label("←→ day  Tab hive  ↑↓ step  Enter explain  n note  b curve  q quit", style: look.muted)
   })
 
   handle_keys(edit app)
+  dialogs.show(edit app)
 }
 
 fn header(app: App) {
@@ -102,6 +104,10 @@ fn handle_keys(edit app: App) {
 
   if ui.is_pressed(:char('s')) { app.go_to_notice() }
   if ui.is_pressed(:char('a')) { app.mark_notice_seen() }
+  if ui.is_pressed(:char('n')) { app.begin_note() }
+  if ui.is_pressed(:enter) { app.explain_selected_step() }
+  if ui.is_pressed(:char('x')) { app.ask_to_remove_selected_note() }
+
   if ui.is_pressed(:char('b')) { app.switch_curve() }
   if ui.is_pressed(:char('q')) { ui.quit() }
 }

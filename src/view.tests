@@ -113,3 +113,9 @@ test "a scale that has stopped is named" {
     Screen(records_of([curve([], until: "11:30"), curve([], until: "11:29")]), now: "12:00")
   expect screen.press("").contains("No recent readings: Borage ")
 }
+
+test "a mistyped time is pointed out, and Esc saves nothing" {
+  var screen = Screen(records_of([curve([])]))
+  expect screen.press("ninoon\r\r").contains("Write the time as")
+  expect not screen.press("\x1b").contains("Words") and screen.app.unsaved is none
+}

@@ -1,0 +1,83 @@
+// The boxes that open over the screen, to write a note or remove one.
+import extra/term_ui as ui
+import ./app { App }
+import ./draft { Draft }
+import ./look
+import ./notes { Kind, Note }
+
+const kind_keys = [
+  ('i', Kind.inspection),
+  ('a', Kind.box_added),
+  ('r', Kind.box_removed),
+  ('f', Kind.feeding),
+  ('m', Kind.remark),
+]
+
+pub fn show(edit app: App) {
+  match app.dialog else return {
+    :choosing_kind(draft) => choose_kind(edit app, draft)
+    :writing(kind, draft) => write(edit app, kind, draft)
+    :removing(note) => confirm_removal(edit app, note)
+  }
+}
+
+fn choose_kind(edit app: App, draft: Draft) {
+  ui.dialog("kind", "A note for {subject(draft)}", () => {
+    for (key, kind) in kind_keys {
+      ui.label("{key}  {kind.title}")
+      if ui.is_pressed(:char(key)) { app.dialog = :writing(kind, draft) }
+    }
+
+    footer(edit app, "Esc cancel")
+  })
+}
+
+fn write(edit app: App, kind: Kind, take draft: Draft) {
+  ui.dialog("note", "{kind.title}: {subject(draft)}", () => {
+    if draft.suggested is not none { ui.autofocus("Words") }
+    if field("Time", edit draft.times, "11:00-11:30") { ui.focus("Words") }
+    if field("Words", edit draft.words, "optional") { submit(edit app, kind, edit draft) }
+    if draft.mistake is some(mistake) { ui.text(mistake.message, style: look.warning) }
+
+    app.dialog = :writing(kind, draft)
+    footer(edit app, "Tab move  Enter next, then save  Esc cancel")
+  })
+}
+
+// Returns true at Enter.
+fn field(name: Str, edit value: Text, placeholder: Str) -> Bool {
+  var is_entered = false
+  ui.row(() => {
+    ui.label(name, width: :fixed(7))
+    is_entered = ui.text_input(name, edit value, placeholder: placeholder)
+  })
+
+  is_entered
+}
+
+fn submit(edit app: App, kind: Kind, edit draft: Draft) {
+  draft.mistake = none
+  note = draft.to_note(kind, app.records.local) catch mistake {
+    draft.mistake = mistake
+    return ui.focus("Time")
+  }
+
+  app.unsaved = :add(note)
+}
+
+fn confirm_removal(edit app: App, note: Note) {
+  ui.dialog("remove", "Remove this note?", () => {
+    ui.text("{look.span_text(note.span, app.records.local)} {note.kind.title}  {note.text}")
+    if note.hive.is_empty() { ui.text("It's a note for every hive.") }
+    if ui.is_pressed(:char('y')) { app.unsaved = :remove(note) }
+    footer(edit app, "y remove  Esc keep")
+  })
+}
+
+fn footer(edit app: App, keys: Str) {
+  if app.save_failure is some(failure) { ui.text("Not saved: {failure}", style: look.warning) }
+  ui.label(keys, style: look.muted)
+  if ui.is_pressed(:escape) { (app.dialog, app.save_failure) = (none, none) }
+}
+
+fn subject(draft: Draft) -> Text { "{draft.hive}, {look.date_text(draft.date, "%a %-d %b")}" }

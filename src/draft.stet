@@ -1,0 +1,41 @@
+// A note that's being typed. Its hive and date are fixed when it's begun, since the screen behind
+// it moves on as readings arrive.
+import time { Date }
+import zone { Zone }
+import ./look
+import ./notes { Kind, Note }
+import ./timeline { Span }
+
+pub data Draft {
+  hive: Text,
+  date: Date,
+  // The times of the step that the note is about, if it was begun from one.
+  suggested: Span? = none,
+  times: Text = "",
+  words: Text = "",
+  mistake: Mistake? = none,
+}
+
+pub table Mistake | message: Str {
+  not_times       | "Write the time as 11:00 or 11:00-11:30."
+  ends_first      | "That ends before it starts."
+}
+
+pub fn Draft.to_note(self, kind: Kind, local: Zone) -> Note {
+  Note { span: @span(local), hive: @hive, kind, text: @words.trim() }
+}
+
+// Times that were typed never run past midnight, or a slip could hide a whole day's swarms.
+fn Draft.span(self, local: Zone) -> Span {
+  if @suggested is some(span) and @times == look.span_text(span, local) { return span }
+
+  (first, second) = @times.cut('-')
+  typed = Span { start: @moment(first, local), end: @moment(second else first, local) }
+  if typed.end < typed.start { fail Mistake.ends_first }
+  typed
+}
+
+fn Draft.moment(self, typed: Str, local: Zone) -> Moment {
+  clock = time.TimeOfDay.parse(typed.trim().pad_start(5, '0')) else fail Mistake.not_times
+  timeline.parse("{@date} {clock}", local) else panic("the date and the time are both valid")
+}
