@@ -22,7 +22,7 @@ pub fn Event.span(self) -> Span {
 // A possible swarm that the keeper hasn't yet said they've seen.
 pub data Notice { hive_index: Size, step: Step }
 
-pub type Dialog = choosing_kind(Draft) | writing(Kind, Draft) | removing(Note)
+pub type Dialog = help | choosing_kind(Draft) | writing(Kind, Draft) | removing(Note)
 
 pub type App {
   pub readonly records: Frozen<Records>,

@@ -1,4 +1,4 @@
-// The boxes that open over the screen, to write a note or remove one.
+// The boxes that open over the screen, to list the keys, write a note or remove one.
 import extra/term_ui as ui
 import ./app { App }
 import ./draft { Draft }
@@ -13,12 +13,36 @@ const kind_keys = [
   ('m', Kind.remark),
 ]
 
+const keys_explained = [
+  ("← →", "the day before or after"),
+  ("[ ]", "a week before or after"),
+  ("t", "the latest day"),
+  ("Tab 1-9", "another hive"),
+  ("b", "the scale's curve, or the bees' alone"),
+  ("↑ ↓", "choose a step or a note"),
+  ("Enter", "note what you did at that step"),
+  ("n", "write a note for this hive and day"),
+  ("x", "remove the chosen note"),
+  ("s", "show the swarm in the notice"),
+  ("a", "mark that notice as seen"),
+  ("q", "quit"),
+]
+
 pub fn show(edit app: App) {
   match app.dialog else return {
+    :help => list_keys(edit app)
     :choosing_kind(draft) => choose_kind(edit app, draft)
     :writing(kind, draft) => write(edit app, kind, draft)
     :removing(note) => confirm_removal(edit app, note)
   }
+}
+
+fn list_keys(edit app: App) {
+  ui.dialog("help", "What the Hive Weighs", () => {
+    for (keys, effect) in keys_explained { ui.label("{keys.pad_end(9)}{effect}") }
+    if ui.is_pressed(:char('?')) or ui.is_pressed(:char('q')) { app.dialog = none }
+    footer(edit app, "Esc close")
+  })
 }
 
 fn choose_kind(edit app: App, draft: Draft) {

@@ -8,7 +8,22 @@ import ./diary
 import ./figures
 import ./look
 
+// Any smaller, and a cause could be cut off, so that the figures wouldn't seem to add up.
+const least_columns = 70
+const least_rows = 17
+
 pub fn show(edit app: App) {
+  ui.with_size((columns, rows) => {
+    if columns >= least_columns and rows >= least_rows { return panes(edit app) }
+    banner(app)
+    ui.text("Make this window at least {least_columns} by {least_rows}, or press q to quit.")
+  })
+
+  handle_keys(edit app)
+  dialogs.show(edit app)
+}
+
+fn panes(edit app: App) {
   ui.column(height: :fill, padding: (1, 0), () => {
     header(app)
     banner(app)
@@ -22,11 +37,11 @@ pub fn show(edit app: App) {
       ui.column(width: :fixed(figures.width), () => figures.show(app))
     })
 
-    ui.label("←→ day  Tab hive  ↑↓ step  Enter explain  n note  b curve  q quit", style: look.muted)
+    ui.label(
+      "←→ day  Tab hive  ↑↓ step  Enter explain  n note  b curve  ? keys  q quit",
+      style: look.muted,
+    )
   })
-
-  handle_keys(edit app)
-  dialogs.show(edit app)
 }
 
 fn header(app: App) {
@@ -109,5 +124,6 @@ fn handle_keys(edit app: App) {
   if ui.is_pressed(:char('x')) { app.ask_to_remove_selected_note() }
 
   if ui.is_pressed(:char('b')) { app.switch_curve() }
+  if ui.is_pressed(:char('?')) { app.dialog = :help }
   if ui.is_pressed(:char('q')) { ui.quit() }
 }

@@ -1,6 +1,7 @@
 import extra/tui
 import ./findings { Records }
 import ./helpers { at, curve, fair_day, noted, records_of, shower }
+import ./ledger { Cause }
 import ./logs { Reading }
 
 // The program on a terminal of 80 by 24.
@@ -118,4 +119,57 @@ test "a mistyped time is pointed out, and Esc saves nothing" {
   var screen = Screen(records_of([curve([])]))
   expect screen.press("ninoon\r\r").contains("Write the time as")
   expect not screen.press("\x1b").contains("Words") and screen.app.unsaved is none
+}
+
+// Every cause has a part in the first hive's day.
+fn eventful_yard() -> Records {
+  gust: helpers.Slope = ("03:00", "03:02", -400)
+  own = curve([
+    ("00:00", "07:00", -280),
+    gust,
+    ("07:00", "09:00", -600),
+    ("09:00", "16:00", 2300),
+    ("10:00", "10:01", 8000),
+    ("12:00", "12:10", -2000),
+    ("16:00", "23:59", -700),
+    ("19:00", "19:05", 300),
+    ("22:00", "22:01", 450),
+  ]).filter(reading => not (at("01:00") < reading.at < at("02:00")))
+  records_of(
+    [own, curve([gust]), []],
+    [noted(:box_added, "10:00", "10:01")],
+    [shower("19:00", "19:05", 3.0)],
+  )
+}
+
+test "on the busiest day all of the figures fit, and add up as they're printed" {
+  var screen = Screen(eventful_yard())
+  expect screen.press("").contains("Sun 17")
+
+  screen.session.resize((80, each(24, least_rows)))
+  text = screen.press("")
+  printed = Cause.all.filter_map(cause => figure(text, "{look.symbol(cause)} {cause.title}"))
+  expect printed.size == Cause.all.size and figure(text, "Measured change") == printed.sum()
+}
+
+test "a window that's too small still shows a notice" {
+  var screen = Screen(eventful_yard())
+  screen.session.resize((60, 10))
+  expect screen.press("").contains(each("Swarm? Aster", "at least 70 by 17"))
+}
+
+test "? lists the keys" {
+  var screen = Screen(records_of([curve([])]))
+  expect screen.press("?").contains("the latest day")
+    and not screen.press("?").contains("the latest day")
+}
+
+test "no keys break the screen, at any size" (choices: [u8; 20], columns: u8, rows: u8) {
+  var screen = Screen(eventful_yard())
+  screen.session.resize((Int(columns), Int(rows) / 4))
+  for choice in choices {
+    _ = screen.frame()
+    events = screen.session.active_events()
+    screen.session.send_event(events[choice % events.size])
+  }
 }
