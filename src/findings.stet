@@ -34,6 +34,10 @@ pub data Finding { step: Step, evidence: Evidence, verdict: Verdict }
 
 // Returns a finding for each of the scale's steps, in order.
 pub fn for_scale(own: Scale, records: Records) -> List<Finding> {
+  claim every finding in result {
+    if finding.verdict is :swarm { not is_handled(own.name, finding.step.span, records.notes) }
+  }
+
   evidence = own.steps.map(step => gather(own.name, step, records))
   var is_accounted_for = List.filled_by(own.steps.size, i => {
     verdict.explanation(own.steps[i], evidence[i]) is not none
@@ -54,7 +58,15 @@ pub fn for_scale(own: Scale, records: Records) -> List<Finding> {
   })
 }
 
+spec fn is_handled(hive: Str, span: Span, written: [Note]) -> Bool {
+  any note in written {
+    note.kind.is_handling and note.is_about(hive) and note.span.touches(span)
+  }
+}
+
 fn gather(hive: Str, step: Step, records: Records) -> Evidence {
+  claim if is_handled(hive, step.span, records.notes) { result.noted is not none }
+
   Evidence {
     noted: noted_handling(hive, step.span, records.notes),
     rain_mm: rain.mm_around(records.showers, step.span),

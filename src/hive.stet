@@ -16,12 +16,52 @@ pub type Hive {
 }
 
 pub fn Hive.new(own: Frozen<Scale>, records: Records) -> Hive {
+  spec readings = own.readings
+  claim identical(result.scale, own) and result.causes.size == max(readings.size - 1, 0)
+  claim result.findings.size == own.steps.size
+  claim every i in 0..own.steps.size { result.findings[i].step == own.steps[i] }
+
+  // **Rule 2.** A box is never nectar: not while a note says that one is being moved, and not when
+  // the weight jumps by even a part of one.
+  claim every note in records.notes {
+    if note.kind is :box_added | :box_removed and note.is_about(own.name) {
+      every i in 0..result.causes.size {
+        if readings[i].at <= note.span.end and note.span.start <= readings[i + 1].at {
+          not result.causes[i].is_nectar
+        }
+      }
+    }
+  }
+
+  claim every i in 0..result.causes.size {
+    if result.causes[i].is_nectar { -200 < readings[i + 1].grams - readings[i].grams < 200 }
+  }
+
+  // **Rule 3.** A swarm is wholly before or wholly after each of the hive's noted inspections.
+  claim every finding in result.findings {
+    every note in records.notes {
+      if finding.verdict is :swarm and note.kind is :inspection and note.is_about(own.name) {
+        finding.step.span.end < note.span.start or note.span.end < finding.step.span.start
+      }
+    }
+  }
+
   found = findings.for_scale(own.value, records)
   Hive { scale: own, causes: labels.assign(own.value, found, records), findings: found }
 }
 
 // The steps to announce, which are the possible swarms that the keeper hasn't marked as seen.
 pub fn Hive.unseen_swarms(self, written: [Note]) -> List<Step> {
+  claim every step in result {
+    any finding in @findings { finding.step == step and finding.verdict is :swarm }
+  }
+
+  claim every finding in @findings {
+    if finding.verdict is :swarm and not @was_seen(finding.step, written) {
+      result.has(finding.step)
+    }
+  }
+
   unseen =
     @findings.filter(finding => finding.verdict is :swarm and not @was_seen(finding.step, written))
   unseen.map(finding => finding.step)
@@ -43,6 +83,8 @@ pub fn Day.stores(self) -> Int { @totals.nectar() + @foragers_out }
 
 // Returns none if the scale measured no change on that date.
 pub fn Hive.day(self, date: Date, local: Zone) -> Day? {
+  claim if result is some(day) { day.totals == Totals(@scale.readings, @causes, day.stretch) }
+
   stretch = try Stretch.ending_in(@scale.readings, timeline.day_span(date, local))
   totals = Totals(@scale.readings, @causes, stretch)
   is_cut_short = @scale.readings[stretch.last].at < rhythm.flying_time(date, local).end

@@ -4,6 +4,7 @@ import zone { Zone }
 import ./findings { Finding, Records }
 import ./ledger { Cause, Stretch, change_count }
 import ./logs { Reading }
+import ./notes { Note }
 import ./rain { Shower }
 import ./rhythm
 import ./scale { Scale }
@@ -13,9 +14,22 @@ import ./verdict
 const time_to_dry_off = 24h
 
 pub fn assign(own: Scale, found: [Finding], records: Records) -> List<Cause> {
+  claim result.size == change_count(own.readings)
+  claim every i in 0..result.size {
+    if result[i].is_nectar {
+      (own.readings[i + 1].grams - own.readings[i].grams).abs() < scale.step_grams
+    }
+  }
+
+  claim leaves_out_handling(result, own, records.notes)
+
   var causes = List.filled_by(change_count(own.readings), i => by_itself(own.readings, i))
   label_steps(edit causes, found)
-  for note in records.notes {
+  spec before_notes = causes
+  for done, note in records.notes {
+    invariant adds_no_nectar(before_notes, causes)
+    invariant leaves_out_handling(causes, own, records.notes[..done])
+
     if note.kind.is_handling and note.is_about(own.name) {
       label_handling(edit causes, own.readings, note.span)
     }
@@ -30,6 +44,25 @@ pub fn assign(own: Scale, found: [Finding], records: Records) -> List<Cause> {
   causes
 }
 
+spec fn adds_no_nectar(before: [Cause], after: [Cause]) -> Bool {
+  before.size == after.size
+    and every i in 0..after.size { before[i].is_nectar or not after[i].is_nectar }
+}
+
+spec fn leaves_out_handling(causes: [Cause], own: Scale, written: [Note]) -> Bool {
+  every note in written {
+    if note.kind.is_handling and note.is_about(own.name) {
+      has_no_nectar_in(note.span, causes, own.readings)
+    }
+  }
+}
+
+spec fn has_no_nectar_in(span: Span, causes: [Cause], readings: [Reading]) -> Bool {
+  every i in 0..min(causes.size, readings.size - 1) {
+    if readings[i].at <= span.end and span.start <= readings[i + 1].at { not causes[i].is_nectar }
+  }
+}
+
 // A jump is kept from the bees here, so that rule 2 doesn't depend on how steps are found.
 fn by_itself(readings: [Reading], index: Size) -> Cause {
   if scale.is_silence(Stretch.of_change(index).span(readings)) { return :gap }
@@ -37,6 +70,8 @@ fn by_itself(readings: [Reading], index: Size) -> Cause {
 }
 
 fn label_steps(edit causes: [Cause], found: [Finding]) {
+  claim adds_no_nectar(old causes, causes)
+
   for finding in found {
     for i in finding.step.stretch.first..finding.step.stretch.last {
       causes[i] = finding.verdict.cause
@@ -46,6 +81,9 @@ fn label_steps(edit causes: [Cause], found: [Finding]) {
 
 // While the hive is open even a slow change, such as syrup being poured, is the keeper's.
 fn label_handling(edit causes: [Cause], readings: [Reading], span: Span) {
+  claim if scale.is_in_order(readings) { has_no_nectar_in(span, causes, readings) }
+  claim adds_no_nectar(old causes, causes)
+
   first = max(readings.partition_point(reading => reading.at < span.start) - 1, 0)
   end = min(readings.partition_point(reading => reading.at <= span.end), causes.size)
   for i in first..end {
@@ -54,6 +92,8 @@ fn label_handling(edit causes: [Cause], readings: [Reading], span: Span) {
 }
 
 fn label_rhythm(edit causes: [Cause], readings: [Reading], local: Zone) {
+  claim adds_no_nectar(old causes, causes)
+
   var i = 0
   while i < causes.size {
     date = timeline.date_of(readings[i + 1].at, local)
@@ -69,6 +109,8 @@ fn label_rhythm(edit causes: [Cause], readings: [Reading], local: Zone) {
 
 // What a hive gains slowly in the rain is water, up to what that much rain could weigh.
 fn label_soaking(edit causes: [Cause], readings: [Reading], spell: Span, showers: [Shower]) {
+  claim adds_no_nectar(old causes, causes)
+
   stretch = Stretch.ending_in(readings, spell) else return
   limit = verdict.most_rain_grams(rain.mm_around(showers, spell))
   var gained = 0, most_gained = 0, wettest = stretch.first
@@ -86,6 +128,8 @@ fn label_soaking(edit causes: [Cause], readings: [Reading], spell: Span, showers
 // The water leaves again, which mustn't count as lost stores. So the next losses are the rain's,
 // until they make up what it added.
 fn label_runoff(edit causes: [Cause], readings: [Reading]) {
+  claim adds_no_nectar(old causes, causes)
+
   var water = 0, dry_by = Moment.epoch()
   for i in 0..causes.size {
     if readings[i].at >= dry_by { water = 0 }

@@ -20,9 +20,27 @@ pub type Scale {
   // These are in order, and don't overlap.
   pub readonly steps: List<Step>,
 }
+  claim is_in_order(@readings)
+  // A step's times and weight are what the scale recorded.
+  claim every step in @steps { is_measured(step, @readings) }
 
-// The readings have to be in order of time.
+spec fn is_measured(step: Step, readings: [Reading]) -> Bool {
+  readings.get(step.stretch.first) is some(before)
+    and readings.get(step.stretch.last) is some(after)
+    and step.span.start == before.at
+    and step.span.end == after.at
+    and step.grams == after.grams - before.grams
+}
+
+pub spec fn is_in_order(readings: [Reading]) -> Bool {
+  every i in 0..readings.size {
+    every j in 0..i { readings[j].at <= readings[i].at }
+  }
+}
+
 pub fn Scale.new(name: Str, take readings: List<Reading>) -> Scale {
+  require readings.is_sorted_by(reading => reading.at)
+
   steps = sudden_stretches(readings).map(stretch => measure(stretch, readings))
   Scale { name, readings, steps }
 }
