@@ -22,6 +22,9 @@ data Options {
 
 Options is cli.Cli { folder as "FOLDER" }
 
+// **Rule 5.** Only the notes and a new sample are ever written.
+claim never uses files except [files.read, folder.change_notes, folder.create]
+
 const refresh_interval = 10s
 
 // How long the program has to finish after a signal such as SIGTERM.
