@@ -62,7 +62,7 @@ fn Snapshot.version(self) -> (List<(Text, io.Stat?)>, io.Stat?, List<Note>) {
 fn Snapshot.refresh_scales(edit self, path: Path) {
   var current = List<ScaleFile>()
   for name in hive_names(path) {
-    known: ScaleFile? = @scales.first_where(file => file.scale.name == name)
+    known: ScaleFile? = @scales.first_where(file => file.scale.name == name.trim())
     current.push(read_scale(path, name, known, @local) catch e {
       @failures.push("Can't read {e.unquoted()}")
       known else continue
@@ -86,7 +86,9 @@ fn read_scale(path: Path, name: Str, known: ScaleFile?, local: Zone) -> ScaleFil
   if known is some(unchanged) and unchanged.stat == stat { return unchanged }
 
   log = logs.parse_scale(io.read(file), local)
-  ScaleFile { stat, scale: Frozen.of(Scale(name, log.entries)), damage: log.damage }
+
+  // The names in notes.csv are trimmed too, and have to match.
+  ScaleFile { stat, scale: Frozen.of(Scale(name.trim(), log.entries)), damage: log.damage }
 }
 
 fn Snapshot.refresh_rain(edit self, path: Path) {

@@ -86,3 +86,12 @@ test "no saved note is lost to a second writer, a failing disk or a power cut" {
   expect kept.has(noted(:inspection, "11:00", "11:30"))
   expect (kept.has(feeding) or not is_fed) and (kept.has(remark) or not is_remarked)
 }
+
+test "a note reaches a hive whose file's name has a stray space" {
+  var snapshot = opened()
+  io.save("yard/hives/Borage .csv", one_reading)
+  _ = snapshot.refresh("yard")
+  name = snapshot.records().scales[1].name
+  change_notes("yard", :add(noted(:inspection, "09:00", "09:30", hive: name)), utc())
+  expect read_notes("yard", utc())[1].is_about(name)
+}

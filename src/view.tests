@@ -173,3 +173,21 @@ test "no keys break the screen, at any size" (choices: [u8; 20], columns: u8, ro
     screen.session.send_event(events[choice % events.size])
   }
 }
+
+test "a scale's clock may say anything" {
+  stamp = each(
+    "0000-01-01 00:00",
+    "0000-01-01 00:00+14:00",
+    "1970-01-01 00:00",
+    "9999-12-31 23:59",
+    "9999-12-31 23:59-12:00",
+  )
+  log = logs.parse_scale(
+    "{stamp},5\n{stamp.replace(":00", ":01").replace(":59", ":58")},-5000\n",
+    helpers.utc(),
+  )
+  var screen = Screen(records_of([log.entries]))
+  for keys in ["", "[", "]", "s", "t", "b", "nm9:00\r\r"] {
+    expect screen.press(keys).contains("Aster")
+  }
+}
