@@ -5,6 +5,7 @@
 - The spec gives no thresholds. Mine come from general beekeeping figures, and haven't been tried on a real scale's log.
 - Hives that swarm in the same few minutes look like weather, if they're most of the yard. Their drops are listed as shared with the neighbors, and raise no notice. Should they?
 - A light box that's taken off by day with no note looks like a swarm. It raises a notice until it's noted, since a missed swarm costs more than a false alarm.
+- A swarm that leaves within three hours of an unnoted box of its own weight being added looks like that box coming off again, and raises no notice until the box is noted.
 
 ## Rules that must always hold
 1. The labeled changes add up to the change that my scale measured, to the gram.
@@ -12,3 +13,33 @@
 3. A drop during an inspection that I noted is never announced as a swarm.
 4. When a swarm's weight leaves by day and stays away, and nothing else explains it, I'm told.
 5. A note that I saved is never lost, and my scales' files are never changed.
+
+## Other rules
+
+### Days and stores
+- A day runs from local midnight to midnight, and a week from Monday to Sunday. A change belongs to the day on which it ends.
+- Stores are the departure, the return, the drying and the quiet hours together. Feeding doesn't add to them, and a harvest or a swarm doesn't take from them.
+- If a day's readings stop before 22:00, the weight that has left and not yet returned counts as bees that are out, and not as lost stores.
+- The return is the largest rise between 04:00 and 22:00, if it's 50 g or more. The departure starts where the curve bends down before it. The rest is quiet hours from 08:00 to 18:00, and otherwise overnight drying.
+- All that happens during a step or during noted handling takes that label, including what the bees bring in those minutes.
+- A change across more than 30 minutes without a reading is "Scale silent", and is neither nectar nor a swarm. A scale that has been silent that long is named on the screen.
+
+### Steps
+- A step is 200 g or more within five minutes, or between two readings. Steps up to two minutes apart are one.
+- A step within ten minutes of a noted inspection, box or feeding is the keeper's. A remark explains nothing.
+- Otherwise a rise is rain if it was raining, up to 500 g a millimeter and 3 kg in all, unless it jumps by 1 kg at once.
+- Otherwise a step is the whole yard's if more than half of the other working scales stepped the same way within five minutes, by half to twice as much, with no handling noted for them.
+- Other steps that cancel within three hours "came and went". So did a step of which less than half is left after 30 minutes.
+- A remaining drop of 700 g to 6 kg that starts from 08:00 until 19:00 is a possible swarm, and is announced 30 minutes after it ends.
+- A notice stays, however old, until it's explained, the weight steps back, or it's marked as seen. Marking it writes a `notice_seen` note, and removing that note brings it back.
+
+### Rain
+- A line of rain.csv covers at most the hour before it.
+- Slow gains in the rain are water too, up to the same limits. The next losses within 24 hours are that water drying off, until they make it up.
+
+### Files
+- A bad line in a scale's or the gauge's log is skipped, with a warning. A last line with no line ending is left until it's finished.
+- Readings are sorted by time, and only the first of each minute is kept.
+- A bad row in notes.csv stops the program from starting. One that's already running warns, keeps its older notes, and saves none until the row is mended.
+- Hive names are matched exactly, apart from spaces around them. A note for a hive with no scale gets a warning.
+- Times that are typed for a note can't run past midnight.
