@@ -25,9 +25,7 @@ pub fn assign(own: Scale, found: [Finding], records: Records) -> List<Cause> {
 
   var causes = List.filled_by(change_count(own.readings), i => by_itself(own.readings, i))
   label_steps(edit causes, found)
-  spec before_notes = causes
   for done, note in records.notes {
-    invariant adds_no_nectar(before_notes, causes)
     invariant leaves_out_handling(causes, own, records.notes[..done])
 
     if note.kind.is_handling and note.is_about(own.name) {

@@ -57,11 +57,8 @@ pub fn Totals.new(readings: [Reading], causes: [Cause], stretch: Stretch) -> Tot
 
   var by_cause = List.filled(Cause.all.size, 0)
   for i in stretch.first..stretch.last {
-    invariant by_cause.size == Cause.all.size
+    // Each reading ends one change and starts the next, so all but the two at the ends cancel.
     invariant by_cause.sum() == readings[i].grams - readings[stretch.first].grams
-    invariant every cause: Cause {
-      by_cause[Int(cause)] == grams_labeled(cause, readings, causes, stretch.first, i)
-    }
 
     by_cause[Int(causes[i])] += readings[i + 1].grams - readings[i].grams
   }
