@@ -126,7 +126,8 @@ fn mark_canceling(steps: [Step], edit is_marked: [Bool]) {
 }
 
 // A step has lasted if half of it is still there half an hour later. Steps that are accounted for
-// are left out, so that adding a box just after a swarm doesn't hide it.
+// are left out, and so are those that overshoot it, so that adding a box just after a swarm doesn't
+// hide it.
 fn aftermath(own: Scale, index: Size, is_accounted_for: [Bool]) -> Aftermath {
   step = own.steps[index]
   last = own.readings.partition_point(reading => reading.at < step.span.end + time_to_last)
@@ -136,10 +137,15 @@ fn aftermath(own: Scale, index: Size, is_accounted_for: [Bool]) -> Aftermath {
   for i in index + 1..own.steps.size {
     later = own.steps[i].stretch
     if later.first >= last { break }
-    if is_accounted_for[i] {
+    if is_accounted_for[i] or overshoots(own.steps[i], step) {
       remaining -= Stretch { ..later, last: min(later.last, last) }.grams(own.readings)
     }
   }
 
   if remaining * step.grams.sign() * 2 >= step.grams.abs() { :lasted } else { :came_back }
+}
+
+// Whether a later step goes back so much further that it can't be the same weight returning.
+fn overshoots(later: Step, step: Step) -> Bool {
+  -later.grams * step.grams.sign() > step.grams.abs() + most_left_after_canceling
 }

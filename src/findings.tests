@@ -91,3 +91,19 @@ test "a swarm is found among other steps" {
   with_box = curve([swarm, ("12:30", "12:31", 2000)])
   expect verdicts(records_of([with_box], [noted(:box_added, "12:30", "12:31")])) == [:swarm, :noted]
 }
+
+test "an unnoted box doesn't hide a swarm, unless it could be the swarm's weight coming back" {
+  (box, expected) = each(
+    (9000, [Verdict.swarm, :rise]),
+    (2501, [Verdict.swarm, :rise]),
+    (2500, [Verdict.passing, :passing]),
+    (1001, [Verdict.passing, :rise]),
+    (1000, [Verdict.swarm, :rise]),
+  )
+  expect alone([("12:00", "12:08", -2000), ("12:20", "12:21", box)]) == expected
+}
+
+test "a heavy box doesn't make a swarm of weight that came back" {
+  expect alone([("12:00", "12:05", -800), ("12:10", "12:45", 800), ("12:20", "12:21", 9000)])
+    == [:passing, :rise]
+}
