@@ -4,6 +4,7 @@
 - The spec gives no file formats. I chose a folder of CSV files, which README.md describes. Do the real scales write something else?
 - The spec gives no thresholds. Mine come from general beekeeping figures, and haven't been tried on a real scale's log.
 - Hives that swarm in the same few minutes look like weather, if they're most of the yard. Their drops are listed as shared with the neighbors, and raise no notice. Should they?
+- A fall of 700 g at over 25 g a minute is taken to be too quick for foragers. A very strong colony that leaves faster than that after 08:00 would raise a notice. Do any?
 - A light box that's taken off by day with no note looks like a swarm. It raises a notice until it's noted, since a missed swarm costs more than a false alarm.
 - A swarm that leaves within three hours of an unnoted box of its own weight being added looks like that box coming off again, and raises no notice until the box is noted.
 
@@ -26,6 +27,7 @@
 
 ### Steps
 - A step is 200 g or more within five minutes, or between two readings. Steps up to two minutes apart are one.
+- Steps down of under 700 g, and slower falls that keep up over 25 g a minute, are joined into one step if they come to 700 g. A lull of over 15 minutes ends that, and so does any other step.
 - A step within ten minutes of a noted inspection, box or feeding is the keeper's. A remark explains nothing.
 - Otherwise a rise is rain if it was raining, up to 500 g a millimeter and 3 kg in all, unless it jumps by 1 kg at once.
 - Otherwise a step is the whole yard's if more than half of the other working scales stepped the same way within five minutes, by half to twice as much, with no handling noted for them.

@@ -107,3 +107,15 @@ test "a heavy box doesn't make a swarm of weight that came back" {
   expect alone([("12:00", "12:05", -800), ("12:10", "12:45", 800), ("12:20", "12:21", 9000)])
     == [:passing, :rise]
 }
+
+test "a swarm that leaves slowly or in bursts is found" {
+  slopes: List<Slope> = each(
+    [("12:00", "12:01", -600), ("12:06", "12:07", -600), ("12:12", "12:13", -600)],
+    [("12:00", "12:01", -350), ("12:07", "12:08", -350), ("12:14", "12:15", -210)],
+    [("12:00", "12:35", -1500)],
+  )
+  expect alone(slopes) == [:swarm] and alone(helpers.fair_day + slopes) == [:swarm]
+
+  inspection = noted(:inspection, "12:10", "12:11")
+  expect verdicts(records_of([curve(slopes)], [inspection])) == [:noted]
+}

@@ -1,3 +1,4 @@
+import random
 import ./helpers { Slope, at, curve, fair_day, noted, records_of, shower, thursday, utc }
 import ./logs { Reading }
 import ./notes { Note }
@@ -76,6 +77,31 @@ test "a box, noted or not, moves the stores by no more than the bees do in that 
   showers = [shower("13:00", "14:00", 0.4)]
   without = day_of(records_of([curve(fair_day)], showers: showers))
   expect (day_of(records_of([readings], written, showers)).stores() - without.stores()).abs() <= 10
+}
+
+// The limits of 700 g and 6 kg are on the step. That includes the foragers of those minutes, and
+// may miss a last burst of under 200 g.
+type SwarmGrams = Int where 1000 <= it <= 5600
+type SwarmMinute = Int where 8 * 60 + 10 <= it < 19 * 60
+type GramsPerMinute = Int where 35 <= it <= 1000
+type BurstMinutes = Int where 1 <= it <= 12
+
+test "a swarm is announced however it leaves, on a noisy scale and a working day" (
+  grams: SwarmGrams,
+  latest_start: SwarmMinute,
+  pace: GramsPerMinute,
+  minutes_between_bursts: BurstMinutes,
+  seed: u32,
+) {
+  // It's gone by 19:00, since a step that starts later isn't in swarming hours.
+  start = min(latest_start, 19 * 60 - grams.ceil_div(pace))
+  var readings = curve(fair_day), noise = random.new(seed)
+  for minute, edit reading in readings {
+    bursts = max(minute - start, 0).ceil_div(minutes_between_bursts)
+    reading.grams += noise.between(-5, 5) - min(bursts * minutes_between_bursts * pace, grams)
+  }
+
+  expect not first_hive(records_of([readings])).unseen_swarms([]).is_empty()
 }
 
 test "the days add up to all that the scale measured, however wild, across a clock change" (

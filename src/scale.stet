@@ -3,9 +3,15 @@ import ./ledger { Stretch, change_count }
 import ./logs { Reading }
 import ./timeline { Span }
 
-// Foragers shift a hive by up to about 20 g a minute, and a swarm by 100 g or more.
+// Foragers shift a hive by up to about 20 g a minute, and most swarms by 100 g or more.
 pub const step_grams = 200
 const step_window = 5m
+
+// A swarm may also leave slowly, or in bursts. A *slide* is a run of small drops, and of falls that
+// are too quick for foragers. It's one step if it adds up to a small cast.
+pub const lightest_swarm = 700
+const slide_grams_per_minute = 25
+const longest_lull = 15m
 
 // A step's edges are where the weight moves by less than this from one reading to the next.
 const calm_grams = 25
@@ -63,8 +69,22 @@ pub fn Scale.is_silent(self, now: Moment) -> Bool {
 pub fn is_silence(span: Span) -> Bool { span.length() > longest_silence }
 
 fn sudden_stretches(readings: [Reading]) -> List<Stretch> {
+  var is_sudden = sudden_changes(readings), first = 0
+
+  // A slide takes in small drops, but stops at any other step, which may be a box.
+  for step in joined(is_sudden, readings) {
+    if -lightest_swarm < step.grams(readings) < 0 { continue }
+    mark_slides(edit is_sudden[first..step.first], readings[first..=step.first])
+    first = step.last
+  }
+
+  mark_slides(edit is_sudden[first..], readings[first..])
+  joined(is_sudden, readings)
+}
+
+fn joined(marks: [Bool], readings: [Reading]) -> List<Stretch> {
   var found = List<Stretch>()
-  for i, is_sudden in sudden_changes(readings) {
+  for i, is_sudden in marks {
     if not is_sudden { continue }
     if edit found.last() is some(open)
         and readings[i].at - readings[open.last].at <= longest_pause {
@@ -99,6 +119,40 @@ fn without_calm_edges(window: Stretch, readings: [Reading]) -> Stretch {
   while first < last and jump(first, readings) < calm_grams { first += 1 }
   while first < last and jump(last - 1, readings) < calm_grams { last -= 1 }
   Stretch { first, last }
+}
+
+fn mark_slides(edit is_sudden: [Bool], readings: [Reading]) {
+  var first = 0
+  while first < is_sudden.size {
+    slide = slide_from(first, readings, is_sudden)
+    if slide.grams(readings) <= -lightest_swarm {
+      for i in slide.first..slide.last { is_sudden[i] = true }
+    }
+
+    first = max(slide.last, first + 1)
+  }
+}
+
+// The stretch is empty if the weight isn't falling quickly there.
+fn slide_from(first: Size, readings: [Reading], is_drop: [Bool]) -> Stretch {
+  var last = first
+  for i in first..is_drop.size {
+    is_after_drop = last > first and is_drop[last - 1]
+    goes_on = is_drop[i] or is_after_drop or outpaces_foragers(readings[first], readings[i + 1])
+    if not goes_on
+        or readings[i].at - readings[last].at > longest_lull
+        or is_silence(Stretch.of_change(i).span(readings)) {
+      break
+    }
+
+    if is_drop[i] or outpaces_foragers(readings[last], readings[i + 1]) { last = i + 1 }
+  }
+
+  Stretch { first, last }
+}
+
+fn outpaces_foragers(before: Reading, after: Reading) -> Bool {
+  (before.grams - after.grams) * 60 > slide_grams_per_minute * (after.at - before.at).seconds()
 }
 
 // The size of one change, whichever way it goes.

@@ -33,3 +33,35 @@ test "a drop is a step across a few missed readings, but not across a long silen
   expect steps_in(readings.filter(reading => not (at("12:00") < reading.at < at("12:31"))))
     .is_empty()
 }
+
+test "a slow fall is a step if it reaches 700 g, at over 25 g a minute" {
+  expect steps_in(curve([("12:00", "12:20", -700)])) == [(span("12:00", "12:20"), -700)]
+  expect steps_in(curve([("12:00", "13:00", -1560)])) == [(span("12:00", "13:00"), -1560)]
+  slope: Slope = each(("12:00", "12:20", -699), ("12:00", "13:00", -1500), ("12:00", "12:20", 700))
+  expect steps_in(curve([slope])).is_empty()
+}
+
+test "small drops up to 15 minutes apart are one step, if they add up to 700 g" {
+  first: Slope = ("12:00", "12:01", -600)
+  expect steps_in(curve([first, ("12:16", "12:17", -600)])) == [(span("12:00", "12:17"), -1200)]
+  expect steps_in(curve([first, ("12:17", "12:18", -600)])).size == 2
+  expect steps_in(curve([("12:00", "12:01", -300), ("12:06", "12:07", -399)])).size == 2
+  expect steps_in(curve([("12:00", "12:01", -200), ("12:16", "12:17", -500)])).size == 1
+}
+
+test "a slide takes in no box, and no silence" {
+  slide: Slope = ("12:00", "12:30", -1000)
+  box = each(-9000, -700, 9000)
+  expect steps_in(curve([slide, ("12:35", "12:36", box)]))
+    == [(span("12:00", "12:30"), -1000), (span("12:35", "12:36"), box)]
+
+  readings = curve([slide, ("12:35", "12:36", -2000)])
+  expect steps_in(readings.filter(reading => not (at("12:30") < reading.at < at("13:01"))))
+    == [(span("12:00", "12:30"), -1000)]
+}
+
+test "the quickest foragers aren't a slide, even on a noisy scale" (seed: u32) {
+  var readings = curve([("08:00", "10:00", -2400)]), rng = random.new(seed)
+  for edit reading in readings { reading.grams += rng.between(-40, 40) }
+  expect steps_in(readings).is_empty()
+}

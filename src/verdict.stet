@@ -1,10 +1,9 @@
 // Decides what a sudden step was, from the evidence about it.
 import ./ledger { Cause }
 import ./notes { Kind }
-import ./scale { Step }
+import ./scale { Step, lightest_swarm }
 
-// These run from a small cast to a very large prime swarm.
-const lightest_swarm = 700
+// This is a very large prime swarm.
 const heaviest_swarm = 6000
 
 // A millimeter on a roof and a landing board is about 300 g, and most of a downpour runs off.
