@@ -79,6 +79,16 @@ test "a box, noted or not, moves the stores by no more than the bees do in that 
   expect (day_of(records_of([readings], written, showers)).stores() - without.stores()).abs() <= 10
 }
 
+test "an unnoted box that's caught half on in the rain doesn't add to the stores" {
+  (first, second) = each((900, 900), (500, 500), (975, 25), (25, 975), (990, 10))
+  drying: Slope = ("16:00", "22:00", -900)
+  readings = curve([("14:00", "14:01", first), ("14:01", "14:02", second), drying])
+  day = day_of(records_of([readings], showers: [shower("14:00", "15:00", 5.0)]))
+
+  // A change of under 25 g can't be told from the bees' own.
+  expect day.stores() == -900 + if second < 25 { second } else { 0 }
+}
+
 // The limits of 700 g and 6 kg are on the step. That includes the foragers of those minutes, and
 // may miss a last burst of under 200 g.
 type SwarmGrams = Int where 1000 <= it <= 5600

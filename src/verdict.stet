@@ -10,8 +10,8 @@ const heaviest_swarm = 6000
 const most_grams_per_mm = 500.0
 const most_rain_held = 3000
 
-// No rain falls this fast, and an empty box weighs more.
-pub const lightest_box = 1000
+// No rain falls this fast. An empty box weighs twice as much, but a reading may catch it half on.
+const half_a_box = 500
 
 // `reporting` is how many other scales were working at the time, and `alike` is how many of those
 // stepped the same way.
@@ -68,7 +68,7 @@ pub fn explanation(step: Step, evidence: Evidence) -> Verdict? {
 }
 
 fn could_be_rain(step: Step, mm: F64) -> Bool {
-  0 < step.grams <= most_rain_grams(mm) and step.largest_jump < lightest_box
+  0 < step.grams <= most_rain_grams(mm) and step.largest_jump < half_a_box
 }
 
 // The most weight that this much rain could leave on a hive.
