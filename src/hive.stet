@@ -14,10 +14,11 @@ pub type Hive {
   pub readonly findings: List<Finding>,
   pub readonly causes: List<Cause>,
 }
+  claim @causes.size == max(@scale.readings.size - 1, 0)
 
 pub fn Hive.new(own: Frozen<Scale>, records: Records) -> Hive {
   spec readings = own.readings
-  claim identical(result.scale, own) and result.causes.size == max(readings.size - 1, 0)
+  claim identical(result.scale, own)
   claim result.findings.size == own.steps.size
   claim every i in 0..own.steps.size { result.findings[i].step == own.steps[i] }
 
@@ -83,6 +84,23 @@ pub fn Day.stores(self) -> Int { @totals.nectar() + @foragers_out }
 
 // Returns none if the scale measured no change on that date.
 pub fn Hive.day(self, date: Date, local: Zone) -> Day? {
+  spec readings = @scale.readings
+
+  // **Rule 1.** A day has just the changes that end in it, and they add up to the difference
+  // between the readings at their two ends.
+  claim if date.plus_days(1) is some(next) {
+    every i in 0..readings.size - 1 {
+      has_change(result, i)
+        == (local.start_of_day(date) < readings[i + 1].at <= local.start_of_day(next))
+    }
+  }
+
+  claim if result is some(day) {
+    day.stretch.first < day.stretch.last < readings.size
+      and day.totals.measured
+        == readings[day.stretch.last].grams - readings[day.stretch.first].grams
+  }
+
   claim if result is some(day) { day.totals == Totals(@scale.readings, @causes, day.stretch) }
 
   stretch = try Stretch.ending_in(@scale.readings, timeline.day_span(date, local))
@@ -90,6 +108,27 @@ pub fn Hive.day(self, date: Date, local: Zone) -> Day? {
   is_cut_short = @scale.readings[stretch.last].at < rhythm.flying_time(date, local).end
   not_home = max(-(totals.of(:departure) + totals.of(:arrival)), 0)
   Day { stretch, totals, foragers_out: if is_cut_short { not_home } else { 0 } }
+}
+
+spec fn has_change(day: Day?, change: Int) -> Bool {
+  day is some(known) and known.stretch.has(change)
+}
+
+// **Rule 1.** A day starts from the reading that ended the day before. Of the changes that end in
+// the two days, none is left out and none is counted twice.
+pub proof fn days_meet(hive: Hive, date: Date, next: Date, after: Date, local: Zone) {
+  require 0 < date.year and after.year < 9999
+  require date.plus_days(1) == next and next.plus_days(1) == after
+
+  spec readings = hive.scale.readings
+  claim if hive.day(date, local) returns one and hive.day(next, local) returns other {
+    (if one is some(first) and other is some(second) { first.stretch.last == second.stretch.first })
+      and every i in 0..readings.size - 1 {
+        if local.start_of_day(date) < readings[i + 1].at <= local.start_of_day(after) {
+          has_change(one, i) != has_change(other, i)
+        }
+      }
+  }
 }
 
 // The stores gained on each day from Monday to Sunday, or none for a day with no readings.

@@ -132,6 +132,16 @@ test "the days add up to all that the scale measured, however wild, across a clo
   expect days.sum(day => Cause.all.sum(cause => day.totals.of(cause))) == latest.grams
 }
 
+test "a change belongs to the day on which it ends, even after days of silence" {
+  readings = [(-73h, 0), (-72h, 1), (1m, 11), (24h, 111), (24h + 1m, 1111)].map(
+    ((offset, grams)) => Reading { at: at("00:00") + offset, grams }
+  )
+  hive = first_hive(records_of([readings]))
+  dates = Date { ..thursday, day: 9 }.through(Date { ..thursday, day: 16 })
+  expect dates.map(date => hive.day(date, utc())?.totals.measured)
+    == [none, 1, none, none, none, 110, 1000, none]
+}
+
 test "a week runs from Monday to Sunday" {
   // The hive gains a gram every ten minutes, from the Sunday before until Friday begins.
   readings = List.filled_by(5 * 144 + 1, i => Reading { at: at("00:00") - 96h + 10m * i, grams: i })

@@ -2,6 +2,7 @@
 // runs from reading `i` to reading `i + 1`. Each has exactly one cause, and nothing is estimated
 // or rounded, which is why the causes add up.
 import ./logs { Reading }
+import ./scale
 import ./timeline { Span }
 
 // What the bees carry in, less what they dry off and eat, is what they've stored.
@@ -22,11 +23,20 @@ pub table Cause | title: Str         | is_nectar: Bool {
 // The changes from `first` up to `last`, which are also the readings at its two ends.
 pub data Stretch { first: Size, last: Size } where first <= last
 
+pub spec fn Stretch.has(self, change: Int) -> Bool { @first <= change < @last }
+
 pub fn Stretch.of_change(index: Size) -> Stretch { Stretch { first: index, last: index + 1 } }
 
 // The changes that end after the span starts, and no later than it ends. So spans that meet, such
 // as two days, share no change and leave none out. Returns none if there aren't any.
 pub fn Stretch.ending_in(readings: [Reading], span: Span) -> Stretch? {
+  claim if result is some(stretch) { stretch.first < stretch.last < readings.size }
+  claim if scale.is_in_order(readings) {
+    every i in 0..readings.size - 1 {
+      (result is some(stretch) and stretch.has(i)) == (span.start < readings[i + 1].at <= span.end)
+    }
+  }
+
   first = max(readings.partition_point(reading => reading.at <= span.start) - 1, 0)
   last = readings.partition_point(reading => reading.at <= span.end) - 1
   if first < last { Stretch { first, last } } else { none }
