@@ -1,4 +1,6 @@
 // One hive's whole history with every change labeled. The screen gets all of its numbers here.
+part proofs/hive
+
 import time { Date }
 import zone { Zone }
 import ./findings { Finding, Records }
@@ -13,30 +15,31 @@ pub type Hive {
   pub readonly scale: Frozen<Scale>,
   pub readonly findings: List<Finding>,
   pub readonly causes: List<Cause>,
+  // What the findings and the causes were worked out from.
+  pub readonly records: ProofOnly<Records>,
 }
   claim @causes.size == max(@scale.readings.size - 1, 0)
+  // **Rule 2.** A box is never nectar.
+  claim every i, cause in @causes {
+    if cause.is_nectar { not could_be_box(@scale.value, i, @records.notes) }
+  }
+
+// Whether a note says that a box was being moved, or the weight jumped by even a part of one.
+spec fn could_be_box(own: Scale, change: Int, written: [Note]) -> Bool {
+  before = own.readings.get(change) else return false
+  after = own.readings.get(change + 1) else return false
+  not (-200 < after.grams - before.grams < 200) or any note in written {
+    note.kind is :box_added | :box_removed
+      and note.is_about(own.name)
+      and before.at <= note.span.end
+      and note.span.start <= after.at
+  }
+}
 
 pub fn Hive.new(own: Frozen<Scale>, records: Records) -> Hive {
-  spec readings = own.readings
-  claim identical(result.scale, own)
+  claim identical(result.scale, own) and identical(result.records, records)
   claim result.findings.size == own.steps.size
   claim every i in 0..own.steps.size { result.findings[i].step == own.steps[i] }
-
-  // **Rule 2.** A box is never nectar: not while a note says that one is being moved, and not when
-  // the weight jumps by even a part of one.
-  claim every note in records.notes {
-    if note.kind is :box_added | :box_removed and note.is_about(own.name) {
-      every i in 0..result.causes.size {
-        if readings[i].at <= note.span.end and note.span.start <= readings[i + 1].at {
-          not result.causes[i].is_nectar
-        }
-      }
-    }
-  }
-
-  claim every i in 0..result.causes.size {
-    if result.causes[i].is_nectar { -200 < readings[i + 1].grams - readings[i].grams < 200 }
-  }
 
   // **Rule 3.** A swarm is wholly before or wholly after each of the hive's noted inspections.
   claim every finding in result.findings {
@@ -48,7 +51,8 @@ pub fn Hive.new(own: Frozen<Scale>, records: Records) -> Hive {
   }
 
   found = findings.for_scale(own.value, records)
-  Hive { scale: own, causes: labels.assign(own.value, found, records), findings: found }
+  causes = labels.assign(own.value, found, records)
+  Hive { scale: own, findings: found, causes, records: proof_only(records) }
 }
 
 // The steps to announce, which are the possible swarms that the keeper hasn't marked as seen.
@@ -103,11 +107,54 @@ pub fn Hive.day(self, date: Date, local: Zone) -> Day? {
 
   claim if result is some(day) { day.totals == Totals(@scale.readings, @causes, day.stretch) }
 
+  // Bees only count as out until 22:00, and only the weight that left and hasn't come home.
+  claim if result is some(day) {
+    flown = day.totals.of(:departure) + day.totals.of(:arrival)
+    is_early = readings[day.stretch.last].at < timeline.at_hour(date, 22, local)
+    day.foragers_out == if is_early and flown < 0 { -flown } else { 0 }
+  }
+
+  // **Rule 2.** The stores are the sum of the bees' own changes, less their flights while they're
+  // out. So they're within what the hive gained and lost with no box in question.
+  claim if result is some(day) {
+    day.stores() == @grams_stored(day.stretch.first, day.stretch.last, day.foragers_out > 0)
+      and @losses_without_boxes(day.stretch.first, day.stretch.last)
+        <= day.stores()
+        <= @gains_without_boxes(day.stretch.first, day.stretch.last)
+  }
+
   stretch = try Stretch.ending_in(@scale.readings, timeline.day_span(date, local))
   totals = Totals(@scale.readings, @causes, stretch)
   is_cut_short = @scale.readings[stretch.last].at < rhythm.flying_time(date, local).end
   not_home = max(-(totals.of(:departure) + totals.of(:arrival)), 0)
+  proof stores_by_label(self, stretch.first, stretch.last, is_cut_short and not_home > 0)
+  proof stores_have_no_box(self, stretch.first, stretch.last, is_cut_short and not_home > 0)
   Day { stretch, totals, foragers_out: if is_cut_short { not_home } else { 0 } }
+}
+
+spec fn Hive.grams_stored(self, first: Int, last: Int, are_bees_out: Bool) -> Int {
+  range_list(first, last).sum(i => match @causes.get(i) {
+    some(:drying | :resting) => @change(i)
+    some(:departure | :arrival) if not are_bees_out => @change(i)
+    else => 0
+  })
+}
+
+spec fn Hive.gains_without_boxes(self, first: Int, last: Int) -> Int {
+  range_list(first, last).sum(i => max(@change_unless_box(i), 0))
+}
+
+spec fn Hive.losses_without_boxes(self, first: Int, last: Int) -> Int {
+  range_list(first, last).sum(i => min(@change_unless_box(i), 0))
+}
+
+spec fn Hive.change_unless_box(self, i: Int) -> Int {
+  if could_be_box(@scale.value, i, @records.notes) { 0 } else { @change(i) }
+}
+
+spec fn Hive.change(self, i: Int) -> Int {
+  readings = @scale.readings
+  if 0 <= i < readings.size - 1 { readings[i + 1].grams - readings[i].grams } else { 0 }
 }
 
 spec fn has_change(day: Day?, change: Int) -> Bool {
@@ -134,9 +181,29 @@ pub proof fn days_meet(hive: Hive, date: Date, next: Date, after: Date, local: Z
 // The stores gained on each day from Monday to Sunday, or none for a day with no readings.
 pub data Week { days: List<(Date, Int?)> }
 
-pub fn Week.stores(self) -> Int { @days.filter_map(day => day.1).sum() }
+pub fn Week.stores(self) -> Int {
+  claim result == @days.sum(day => day.1 else 0)
+
+  @days.filter_map(day => day.1).sum()
+}
 
 pub fn Hive.week(self, date: Date, local: Zone) -> Week {
+  // **Rule 2.** A week has its own seven days, once each, and nothing but their stores.
+  claim if date.year < 9999 {
+    result.days.size == 7
+      and every i, day in result.days { day.0.day_number() == date.monday().day_number() + i }
+  }
+
+  claim every listed in result.days {
+    if @day(listed.0, local) returns found {
+      if found is some(day) {
+        listed.1 is some(grams) and grams == day.stores()
+      } else {
+        listed.1 is none
+      }
+    }
+  }
+
   dates = [0, 1, 2, 3, 4, 5, 6].filter_map(days => date.monday().plus_days(days))
   Week { days: dates.map(each => (each, @day(each, local).map(day => day.stores()))) }
 }

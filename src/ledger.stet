@@ -76,7 +76,7 @@ pub fn Totals.new(readings: [Reading], causes: [Cause], stretch: Stretch) -> Tot
   Totals { by_cause, measured: stretch.grams(readings) }
 }
 
-spec fn grams_labeled(
+pub spec fn grams_labeled(
   cause: Cause,
   readings: [Reading],
   causes: [Cause],

@@ -3,6 +3,7 @@ import ./findings { Records }
 import ./helpers { at, curve, fair_day, noted, records_of, shower }
 import ./ledger { Cause }
 import ./logs { Reading }
+import ./notes { Note }
 
 // The program on a terminal of 80 by 24.
 type Screen { app: App, session: ui.Session }
@@ -43,6 +44,22 @@ test "the screen breaks down the day, and shows the week's stores" {
   expect text.contains("Thu 14 May 2026")
   expect figure(text, each("Foragers leaving", "Loaded return", "Overnight drying")) is not none
   expect figure(text, "Measured change") == 1200 and figure(text, "Stores this week") == 1200
+}
+
+test "the stores on the screen leave out boxes, and allow for bees that are out" {
+  boxes: List<helpers.Slope> = [("06:00", "06:01", 8000), ("06:30", "06:31", -3000)]
+  today = curve([("00:00", "05:00", -300), ("07:00", "09:00", -600)] + boxes, until: "09:00")
+  yesterday = curve(fair_day + [("11:00", "11:01", -1200)])
+    .map(reading => Reading { ..reading, at: reading.at - 24h })
+  written: List<Note> =
+    each([], [noted(:box_added, "06:00", "06:01"), noted(:box_removed, "06:30", "06:31")])
+  var screen = Screen(records_of([yesterday + today], written), now: "09:00")
+  text = screen.press("")
+  expect figure(text, "Measured change") == 4100 and text.contains("g of bees are out")
+
+  // The 3 g that the bees brought in as Wednesday's box came off go with the box.
+  expect (figure(text, "Wed 13"), figure(text, "▸ Thu 14")) == (1197, -300)
+  expect figure(text, "Stores this week") == 897
 }
 
 test "the arrows and brackets move through the recorded days, and t comes back" {
