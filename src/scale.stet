@@ -23,12 +23,19 @@ pub data Step { stretch: Stretch, span: Span, grams: Int, largest_jump: Int }
 pub type Scale {
   pub readonly name: Text,
   pub readonly readings: List<Reading>,
-  // These are in order, and don't overlap.
   pub readonly steps: List<Step>,
 }
   claim is_in_order(@readings)
   // A step's times and weight are what the scale recorded.
   claim every step in @steps { is_measured(step, @readings) }
+  claim are_apart(@steps)
+
+// The steps are in order, and no two share a change.
+pub spec fn are_apart(steps: [Step]) -> Bool {
+  every i in 0..steps.size {
+    every j in 0..i { steps[j].stretch.last <= steps[i].stretch.first }
+  }
+}
 
 spec fn is_measured(step: Step, readings: [Reading]) -> Bool {
   readings.get(step.stretch.first) is some(before)
@@ -47,16 +54,35 @@ pub spec fn is_in_order(readings: [Reading]) -> Bool {
 pub fn Scale.new(name: Str, take readings: List<Reading>) -> Scale {
   require readings.is_sorted_by(reading => reading.at)
 
-  steps = sudden_stretches(readings).map(stretch => measure(stretch, readings))
+  claim result.name == name and result.readings == old readings
+
+  // No jump of 200 g is missed, unless the scale was silent for over half an hour.
+  claim every i in 0..result.readings.size - 1 {
+    if is_jump(result.readings[i], result.readings[i + 1]) {
+      any step in result.steps { step.stretch.has(i) }
+    }
+  }
+
+  stretches = sudden_stretches(readings)
+  steps = stretches.map(stretch => measure(stretch, readings))
+  prove every i, stretch in stretches { steps[i].stretch == stretch }
   Scale { name, readings, steps }
 }
 
+spec fn is_jump(before: Reading, after: Reading) -> Bool {
+  (after.grams - before.grams).abs() >= 200 and after.at - before.at <= 30m
+}
+
 pub fn Scale.steps_touching(self, span: Span) -> [Step] {
+  claim every step in result { @steps.has(step) and step.span.touches(span) }
+
   later = @steps[@steps.partition_point(step => step.span.end < span.start)..]
   later[..later.partition_point(step => step.span.start <= span.end)]
 }
 
 pub fn Scale.was_reporting(self, span: Span) -> Bool {
+  claim result == any reading in @readings { span.start <= reading.at <= span.end }
+
   next = @readings.get(@readings.partition_point(reading => reading.at < span.start))
   next is some(reading) and reading.at <= span.end
 }
@@ -69,10 +95,18 @@ pub fn Scale.is_silent(self, now: Moment) -> Bool {
 pub fn is_silence(span: Span) -> Bool { span.length() > longest_silence }
 
 fn sudden_stretches(readings: [Reading]) -> List<Stretch> {
+  claim every i in 0..readings.size - 1 {
+    if is_jump(readings[i], readings[i + 1]) {
+      any stretch in result { stretch.has(i) }
+    }
+  }
+
   var is_sudden = sudden_changes(readings), first = 0
 
   // A slide takes in small drops, but stops at any other step, which may be a box.
   for step in joined(is_sudden, readings) {
+    invariant has_every_jump(is_sudden, readings, readings.size)
+
     if -lightest_swarm < step.grams(readings) < 0 { continue }
     mark_slides(edit is_sudden[first..step.first], readings[first..=step.first])
     first = step.last
@@ -83,8 +117,20 @@ fn sudden_stretches(readings: [Reading]) -> List<Stretch> {
 }
 
 fn joined(marks: [Bool], readings: [Reading]) -> List<Stretch> {
+  claim every i in 0..result.size {
+    every j in 0..i { result[j].last <= result[i].first }
+  }
+
+  claim every i, is_sudden in marks {
+    if is_sudden {
+      any stretch in result { stretch.has(i) }
+    }
+  }
+
   var found = List<Stretch>()
   for i, is_sudden in marks {
+    invariant every stretch in found { stretch.last <= i }
+
     if not is_sudden { continue }
     if edit found.last() is some(open)
         and readings[i].at - readings[open.last].at <= longest_pause {
@@ -97,10 +143,22 @@ fn joined(marks: [Bool], readings: [Reading]) -> List<Stretch> {
   found
 }
 
+spec fn has_every_jump(marks: [Bool], readings: [Reading], end: Int) -> Bool {
+  every i in 0..min(end, readings.size - 1) {
+    if is_jump(readings[i], readings[i + 1]) { marks.get(i) == true }
+  }
+}
+
 fn sudden_changes(readings: [Reading]) -> List<Bool> {
+  claim has_every_jump(result, readings, readings.size)
+
   var is_sudden = List.filled(change_count(readings), false)
   for first in 0..is_sudden.size {
+    invariant has_every_jump(is_sudden, readings, first)
+
     for last in first + 1..readings.size {
+      invariant has_every_jump(is_sudden, readings, min(last - 1, first + 1))
+
       window = Stretch { first, last }
       span = window.span(readings)
       if is_silence(span) or (last > first + 1 and span.length() > step_window) { break }
@@ -122,6 +180,8 @@ fn without_calm_edges(window: Stretch, readings: [Reading]) -> Stretch {
 }
 
 fn mark_slides(edit is_sudden: [Bool], readings: [Reading]) {
+  claim every i in 0..is_sudden.size { is_sudden[i] or not (old is_sudden)[i] }
+
   var first = 0
   while first < is_sudden.size {
     slide = slide_from(first, readings, is_sudden)
