@@ -38,6 +38,19 @@ pub fn for_scale(own: Scale, records: Records) -> List<Finding> {
     if finding.verdict is :swarm { not is_handled(own.name, finding.step.span, records.notes) }
   }
 
+  claim result.size == own.steps.size
+  claim every i, step in own.steps {
+    result[i].step == step
+      and identical(result[i].evidence, gather(own.name, step, records))
+      and any after: Aftermath {
+        result[i].verdict == verdict.judge(step, result[i].evidence, after)
+      }
+  }
+
+  claim every i in 0..own.steps.size {
+    if is_plainly_a_swarm(own, i, records) { result[i].verdict is :swarm }
+  }
+
   evidence = own.steps.map(step => gather(own.name, step, records))
   var is_accounted_for = List.filled_by(own.steps.size, i => {
     verdict.explanation(own.steps[i], evidence[i]) is not none
@@ -58,14 +71,63 @@ pub fn for_scale(own: Scale, records: Records) -> List<Finding> {
   })
 }
 
-spec fn is_handled(hive: Str, span: Span, written: [Note]) -> Bool {
+// Rule 4's condition, in terms of the readings and the notes. A swarm's weight leaves by day and
+// stays away, and there's nothing else that might explain it.
+pub spec fn is_plainly_a_swarm(own: Scale, index: Int, records: Records) -> Bool {
+  step = own.steps.get(index) else return false
+  -6000 <= step.grams <= -700
+    and starts_by_day(step, records.local)
+    and stays_away(own, index)
+    and not has_rise_near(own.steps, step)
+    and not is_handled(own.name, step.span, records.notes)
+    and 2 * records.scales.count(other => also_dropped(own.name, step, other.value))
+      <= records.scales.count(other => was_working(own.name, step, other.value))
+}
+
+spec fn starts_by_day(step: Step, local: Zone) -> Bool {
+  8 <= local.to_local(step.span.start).time.hour < 19
+}
+
+// There's no other step for half an hour, and the next reading is still down by half of the drop.
+spec fn stays_away(own: Scale, index: Int) -> Bool {
+  step = own.steps.get(index) else return false
+  before = own.readings.get(step.stretch.first) else return false
+  (every i in index + 1..own.steps.size { own.steps[i].span.start >= step.span.end + 30m })
+    and any i in 1..own.readings.size {
+      own.readings[i - 1].at < step.span.end + 30m <= own.readings[i].at
+        and 2 * (own.readings[i].grams - before.grams) <= step.grams
+    }
+}
+
+spec fn has_rise_near(steps: [Step], step: Step) -> Bool {
+  any other in steps { other.grams > 0 and are_within(3h, other.span, step.span) }
+}
+
+pub spec fn is_handled(hive: Str, span: Span, written: [Note]) -> Bool {
   any note in written {
-    note.kind.is_handling and note.is_about(hive) and note.span.touches(span)
+    note.kind is :inspection | :box_added | :box_removed | :feeding
+      and note.is_about(hive)
+      and are_within(10m, note.span, span)
   }
 }
 
+spec fn was_working(hive: Str, step: Step, other: Scale) -> Bool {
+  other.name != hive
+    and any reading in other.readings { step.span.start - 5m <= reading.at <= step.span.end + 5m }
+}
+
+spec fn also_dropped(hive: Str, step: Step, other: Scale) -> Bool {
+  other.name != hive
+    and any theirs in other.steps { theirs.grams < 0 and are_within(5m, theirs.span, step.span) }
+}
+
+spec fn are_within(margin: Duration, a: Span, b: Span) -> Bool {
+  a.start <= b.end + margin and b.start - margin <= a.end
+}
+
 fn gather(hive: Str, step: Step, records: Records) -> Evidence {
-  claim if is_handled(hive, step.span, records.notes) { result.noted is not none }
+  claim (result.noted is not none) == is_handled(hive, step.span, records.notes)
+  claim result.is_daytime == starts_by_day(step, records.local)
 
   Evidence {
     noted: noted_handling(hive, step.span, records.notes),
@@ -86,6 +148,11 @@ fn noted_handling(hive: Str, span: Span, written: [Note]) -> Kind? {
 
 // A neighbor that the keeper was working on says nothing about the weather.
 fn compare_neighbors(hive: Str, step: Step, records: Records) -> Neighbors {
+  claim result.reporting == records.scales.count(other => was_working(hive, step, other.value))
+  claim if step.grams < 0 {
+    result.alike <= records.scales.count(other => also_dropped(hive, step, other.value))
+  }
+
   near = step.span.widened(neighbor_margin)
   var neighbors = Neighbors {}
   for other in records.scales {
@@ -109,12 +176,25 @@ fn are_alike(a: Int, b: Int) -> Bool {
 
 // Marks each run of unmarked steps that leaves the weight about where it was.
 fn mark_canceling(steps: [Step], edit is_marked: [Bool]) {
+  proved require scale.are_in_time_order(steps)
+
+  claim every i, step in steps {
+    if step.grams < -500 and not has_rise_near(steps, step) {
+      is_marked.get(i) == (old is_marked).get(i)
+    }
+  }
+
   for first, opening in steps {
     if is_marked[first] { continue }
 
     tolerance = (opening.grams.abs() / 4).clamp(scale.step_grams / 2, most_left_after_canceling)
     var net = 0
     for last in first..steps.size {
+      invariant every i in first..last { steps[i].span.start - opening.span.end <= 3h }
+      invariant if every i in first..last { steps[i].grams <= 0 } {
+        net <= 0 and every i in first..last { is_marked.get(i) == true or net <= steps[i].grams }
+      }
+
       if steps[last].span.start - opening.span.end > time_to_cancel { break }
       if not is_marked[last] { net += steps[last].grams }
       if net.abs() > tolerance { continue }
@@ -129,6 +209,8 @@ fn mark_canceling(steps: [Step], edit is_marked: [Bool]) {
 // are left out, and so are those that overshoot it, so that adding a box just after a swarm doesn't
 // hide it.
 fn aftermath(own: Scale, index: Size, is_accounted_for: [Bool]) -> Aftermath {
+  claim if stays_away(own, index) and own.steps[index].grams < 0 { result is :lasted }
+
   step = own.steps[index]
   last = own.readings.partition_point(reading => reading.at < step.span.end + time_to_last)
   if last == own.readings.size { return :too_soon }

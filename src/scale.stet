@@ -28,12 +28,18 @@ pub type Scale {
   claim is_in_order(@readings)
   // A step's times and weight are what the scale recorded.
   claim every step in @steps { is_measured(step, @readings) }
-  claim are_apart(@steps)
+  claim are_apart(@steps) and are_in_time_order(@steps)
 
 // The steps are in order, and no two share a change.
 pub spec fn are_apart(steps: [Step]) -> Bool {
   every i in 0..steps.size {
     every j in 0..i { steps[j].stretch.last <= steps[i].stretch.first }
+  }
+}
+
+pub spec fn are_in_time_order(steps: [Step]) -> Bool {
+  every i, step in steps {
+    step.span.start <= step.span.end and every j in 0..i { steps[j].span.end <= step.span.start }
   }
 }
 
