@@ -19,10 +19,32 @@ pub type Hive {
   pub readonly records: ProofOnly<Records>,
 }
   claim @causes.size == max(@scale.readings.size - 1, 0)
+  claim @findings.size == @scale.steps.size
+    and every i, finding in @findings { finding.step == @scale.steps[i] }
   // **Rule 2.** A box is never nectar.
   claim every i, cause in @causes {
     if cause.is_nectar { not could_be_box(@scale.value, i, @records.notes) }
   }
+  // **Rule 3.** A swarm is wholly before or wholly after each of the hive's noted inspections.
+  claim every finding in @findings {
+    if finding.verdict is :swarm {
+      avoids_inspections(@scale.name, finding.step, @records.notes)
+    }
+  }
+  // **Rule 4.** A drop that's plainly a swarm is judged to be one.
+  claim every i, finding in @findings {
+    if findings.is_plainly_a_swarm(@scale.value, i, @records) { finding.verdict is :swarm }
+  }
+  // All of a swarm's grams get the swarm's label, and no others do.
+  claim every i, cause in @causes { (cause is :swarm) == labels.is_in_swarm(i, @findings) }
+
+pub spec fn avoids_inspections(hive: Str, step: Step, written: [Note]) -> Bool {
+  every note in written {
+    if note.kind is :inspection and note.is_about(hive) {
+      step.span.end < note.span.start or note.span.end < step.span.start
+    }
+  }
+}
 
 // Whether a note says that a box was being moved, or the weight jumped by even a part of one.
 spec fn could_be_box(own: Scale, change: Int, written: [Note]) -> Bool {
@@ -38,17 +60,7 @@ spec fn could_be_box(own: Scale, change: Int, written: [Note]) -> Bool {
 
 pub fn Hive.new(own: Frozen<Scale>, records: Records) -> Hive {
   claim identical(result.scale, own) and identical(result.records, records)
-  claim result.findings.size == own.steps.size
-  claim every i in 0..own.steps.size { result.findings[i].step == own.steps[i] }
-
-  // **Rule 3.** A swarm is wholly before or wholly after each of the hive's noted inspections.
-  claim every finding in result.findings {
-    every note in records.notes {
-      if finding.verdict is :swarm and note.kind is :inspection and note.is_about(own.name) {
-        finding.step.span.end < note.span.start or note.span.end < finding.step.span.start
-      }
-    }
-  }
+  claim identical(result.findings, findings.for_scale(own.value, records))
 
   found = findings.for_scale(own.value, records)
   causes = labels.assign(own.value, found, records)

@@ -14,6 +14,14 @@ import ./verdict
 const time_to_dry_off = 24h
 
 pub fn assign(own: Scale, found: [Finding], records: Records) -> List<Cause> {
+  proved require found.size == own.steps.size
+  proved require every i, finding in found { finding.step == own.steps[i] }
+  proved require every finding in found {
+    if finding.verdict is :swarm {
+      not findings.is_handled(own.name, finding.step.span, records.notes)
+    }
+  }
+
   claim result.size == change_count(own.readings)
   claim every i in 0..result.size {
     if result[i].is_nectar {
@@ -22,19 +30,27 @@ pub fn assign(own: Scale, found: [Finding], records: Records) -> List<Cause> {
   }
 
   claim leaves_out_handling(result, own, records.notes)
+  claim labels_swarms(result, found)
 
   var causes = List.filled_by(change_count(own.readings), i => by_itself(own.readings, i))
   label_steps(edit causes, found)
   for done, note in records.notes {
     invariant leaves_out_handling(causes, own, records.notes[..done])
+    invariant labels_swarms(causes, found)
 
     if note.kind.is_handling and note.is_about(own.name) {
+      prove every i in 0..causes.size {
+        if is_in_swarm(i, found) { not is_during(note.span, i, own.readings) }
+      }
+
       label_handling(edit causes, own.readings, note.span)
     }
   }
 
   label_rhythm(edit causes, own.readings, records.local)
   for spell in rain.wet_spells(records.showers) {
+    invariant labels_swarms(causes, found)
+
     label_soaking(edit causes, own.readings, spell, records.showers)
   }
 
@@ -45,6 +61,27 @@ pub fn assign(own: Scale, found: [Finding], records: Records) -> List<Cause> {
 spec fn adds_no_nectar(before: [Cause], after: [Cause]) -> Bool {
   before.size == after.size
     and every i in 0..after.size { before[i].is_nectar or not after[i].is_nectar }
+}
+
+pub spec fn is_in_swarm(change: Int, found: [Finding]) -> Bool {
+  any finding in found {
+    finding.verdict is :swarm and finding.step.stretch.has(change)
+  }
+}
+
+spec fn labels_swarms(causes: [Cause], found: [Finding]) -> Bool {
+  every i, cause in causes { (cause is :swarm) == is_in_swarm(i, found) }
+}
+
+spec fn keeps_swarms(before: [Cause], after: [Cause]) -> Bool {
+  before.size == after.size
+    and every i in 0..after.size { (before[i] is :swarm) == (after[i] is :swarm) }
+}
+
+spec fn is_during(span: Span, change: Int, readings: [Reading]) -> Bool {
+  0 <= change < readings.size - 1
+    and readings[change].at <= span.end
+    and span.start <= readings[change + 1].at
 }
 
 spec fn leaves_out_handling(causes: [Cause], own: Scale, written: [Note]) -> Bool {
@@ -68,9 +105,17 @@ fn by_itself(readings: [Reading], index: Size) -> Cause {
 }
 
 fn label_steps(edit causes: [Cause], found: [Finding]) {
-  claim adds_no_nectar(old causes, causes)
+  proved require not causes.has(:swarm)
+  proved require every i in 0..found.size {
+    every j in 0..i { found[j].step.stretch.last <= found[i].step.stretch.first }
+  }
 
-  for finding in found {
+  claim adds_no_nectar(old causes, causes)
+  claim labels_swarms(causes, found)
+
+  for done, finding in found {
+    invariant labels_swarms(causes, found[..done])
+
     for i in finding.step.stretch.first..finding.step.stretch.last {
       causes[i] = finding.verdict.cause
     }
@@ -81,6 +126,11 @@ fn label_steps(edit causes: [Cause], found: [Finding]) {
 fn label_handling(edit causes: [Cause], readings: [Reading], span: Span) {
   claim if scale.is_in_order(readings) { has_no_nectar_in(span, causes, readings) }
   claim adds_no_nectar(old causes, causes)
+  claim if scale.is_in_order(readings) and causes.size == change_count(readings) {
+    every i, cause in causes {
+      cause == (old causes)[i] or (cause is :handling and is_during(span, i, readings))
+    }
+  }
 
   first = max(readings.partition_point(reading => reading.at < span.start) - 1, 0)
   end = min(readings.partition_point(reading => reading.at <= span.end), causes.size)
@@ -90,7 +140,7 @@ fn label_handling(edit causes: [Cause], readings: [Reading], span: Span) {
 }
 
 fn label_rhythm(edit causes: [Cause], readings: [Reading], local: Zone) {
-  claim adds_no_nectar(old causes, causes)
+  claim adds_no_nectar(old causes, causes) and keeps_swarms(old causes, causes)
 
   var i = 0
   while i < causes.size {
@@ -107,7 +157,7 @@ fn label_rhythm(edit causes: [Cause], readings: [Reading], local: Zone) {
 
 // What a hive gains slowly in the rain is water, up to what that much rain could weigh.
 fn label_soaking(edit causes: [Cause], readings: [Reading], spell: Span, showers: [Shower]) {
-  claim adds_no_nectar(old causes, causes)
+  claim adds_no_nectar(old causes, causes) and keeps_swarms(old causes, causes)
 
   stretch = Stretch.ending_in(readings, spell) else return
   limit = verdict.most_rain_grams(rain.mm_around(showers, spell))
@@ -126,7 +176,7 @@ fn label_soaking(edit causes: [Cause], readings: [Reading], spell: Span, showers
 // The water leaves again, which mustn't count as lost stores. So the next losses are the rain's,
 // until they make up what it added.
 fn label_runoff(edit causes: [Cause], readings: [Reading]) {
-  claim adds_no_nectar(old causes, causes)
+  claim adds_no_nectar(old causes, causes) and keeps_swarms(old causes, causes)
 
   var water = 0, dry_by = Moment.epoch()
   for i in 0..causes.size {
