@@ -39,9 +39,20 @@ pub type App {
   pub unsaved: notes.Change? = none,
   pub save_failure: Text? = none,
 }
+  // Every scale has its hive, and no hive was worked out from older readings or notes.
+  claim are_current(@hives, @records.value)
+  claim every method except [update] { identical(@records, old @records) }
+
+spec fn are_current(hives: [Frozen<Hive>], records: Records) -> Bool {
+  hives.size == records.scales.size and every i, each in hives {
+    identical(each.scale, records.scales[i]) and identical(each.value.records, records)
+  }
+}
 
 pub fn App.new(take records: Records, now: Moment) -> App {
   require not records.scales.is_empty()
+
+  claim identical(result.records.value, old records)
 
   App { hives: analyzed(records), records: Frozen.of(records), now }
 }
@@ -50,12 +61,16 @@ pub fn App.new(take records: Records, now: Moment) -> App {
 pub fn App.update(edit self, take records: Records) {
   require not records.scales.is_empty()
 
+  claim identical(@records.value, old records)
+
   @hive_index = records.scales.find_where(own => own.name == @hive().scale.name) else 0
   @hives = analyzed(records)
   @records = Frozen.of(records)
 }
 
 fn analyzed(records: Records) -> List<Frozen<Hive>> {
+  claim are_current(result, records)
+
   records.scales.map(own => Frozen.of(Hive(own, records)))
 }
 
@@ -79,12 +94,42 @@ pub fn App.events(self) -> List<Event> {
 
 // The whole yard's notices, with the newest last.
 pub fn App.notices(self) -> List<Notice> {
+  // **Rule 3.** Each notice is for a step that was judged a swarm, and is clear of the inspections
+  // in the notes as they are now.
+  claim every notice in result { @is_due(notice) }
+  claim every notice in result {
+    @records.scales.get(notice.hive_index) is some(own)
+      and hive.avoids_inspections(own.name, notice.step, @records.notes)
+  }
+
+  // **Rule 4.** Every swarm in the yard has a notice until it's marked as seen.
+  claim every notice: Notice {
+    if @is_due(notice) { result.has(notice) }
+  }
+
+  claim every hive_index, own in @records.scales {
+    every i, step in own.steps {
+      if findings.is_plainly_a_swarm(own.value, i, @records.value)
+          and not hive.is_marked_seen(own.name, step, @records.notes) {
+        result.has(Notice { hive_index, step })
+      }
+    }
+  }
+
+  claim every i in 1..result.size { result[i - 1].step.span.start <= result[i].step.span.start }
+
   var raised = List<Notice>()
   for hive_index, each in @hives {
     for step in each.unseen_swarms(@records.notes) { raised.push(Notice { hive_index, step }) }
   }
 
   raised.sorted_by(notice => notice.step.span.start)
+}
+
+spec fn App.is_due(self, notice: Notice) -> Bool {
+  own = @hives.get(notice.hive_index) else return false
+  not hive.is_marked_seen(own.scale.name, notice.step, @records.notes)
+    and any finding in own.findings { finding.step == notice.step and finding.verdict is :swarm }
 }
 
 pub fn App.go_to_notice(edit self) {

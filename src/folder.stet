@@ -22,7 +22,7 @@ pub type Snapshot {
   local: Zone,
   scales: List<ScaleFile> = [],
   gauge: RainFile = RainFile {},
-  notes: List<Note>,
+  pub readonly notes: List<Note>,
   failures: List<Text> = [],
 }
 
@@ -45,6 +45,10 @@ pub fn open(path: Path, local: Zone) -> Snapshot {
 // Returns whether the records changed. For a file that can't be read, it keeps what that last held,
 // and has a warning.
 pub fn Snapshot.refresh(edit self, path: Path) -> Bool {
+  // The notes are read each time, and a change in them is never missed.
+  claim read_notes called and every read_notes(_, _) returned written { @notes == written }
+  claim result or @notes == old @notes
+
   before = @version()
   @failures.clear()
 

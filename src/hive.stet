@@ -73,8 +73,10 @@ pub fn Hive.unseen_swarms(self, written: [Note]) -> List<Step> {
     any finding in @findings { finding.step == step and finding.verdict is :swarm }
   }
 
+  claim every step in result { not is_marked_seen(@scale.name, step, written) }
+
   claim every finding in @findings {
-    if finding.verdict is :swarm and not @was_seen(finding.step, written) {
+    if finding.verdict is :swarm and not is_marked_seen(@scale.name, finding.step, written) {
       result.has(finding.step)
     }
   }
@@ -82,6 +84,15 @@ pub fn Hive.unseen_swarms(self, written: [Note]) -> List<Step> {
   unseen =
     @findings.filter(finding => finding.verdict is :swarm and not @was_seen(finding.step, written))
   unseen.map(finding => finding.step)
+}
+
+pub spec fn is_marked_seen(hive: Str, step: Step, written: [Note]) -> Bool {
+  any note in written {
+    note.kind is :notice_seen
+      and note.is_about(hive)
+      and note.span.start <= step.span.end
+      and step.span.start <= note.span.end
+  }
 }
 
 fn Hive.was_seen(self, step: Step, written: [Note]) -> Bool {

@@ -31,6 +31,8 @@ const refresh_interval = 10s
 const time_to_stop = 5s
 
 type State { app: App, snapshot: Snapshot }
+  // **Rules 3 and 4.** The screen has the notes that were read last.
+  claim @app.records.notes == @snapshot.notes
 
 fn State.refresh(edit self, path: Path) {
   if @snapshot.refresh(path) { @app.update(@snapshot.records()) }
@@ -39,6 +41,8 @@ fn State.refresh(edit self, path: Path) {
 }
 
 fn State.save_notes(edit self, path: Path) {
+  claim after folder.change_notes(_, _, _) returned _ { folder.Snapshot.refresh called }
+
   change = @app.unsaved.take() else return
   folder.change_notes(path, change, @app.records.local) catch e { return @app.finish_save("{e}") }
   @app.finish_save(none)

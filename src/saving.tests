@@ -67,6 +67,20 @@ test "noting an inspection withdraws a notice, and removing the note brings it b
   })
 }
 
+test "a notice follows notes that are edited by hand" with scenarios {
+  in_yard(swarmed, () => {
+    program = start()
+    expect shows(program, "Swarm?")
+    write_file("yard/notes.csv", header + "2025-05-14 12:05,2025-05-14 12:20,,inspection,\n")
+    expect shows(program, "# Your handling") and not screen(program).contains("Swarm?")
+
+    // The file's size stays the same.
+    write_file("yard/notes.csv", header + "2025-05-13 12:05,2025-05-13 12:20,,inspection,\n")
+    expect shows(program, "Swarm?")
+    quit(program)
+  })
+}
+
 test "a note that can't be saved stays on the screen, to be tried again" with scenarios {
   in_yard(level, () => {
     program = start()

@@ -121,6 +121,20 @@ test "a swarm is announced whichever hive is on the screen, and s goes to it" {
   expect ui.highlighted_text(screen.frame()).contains("12:00-12:10")
 }
 
+test "the banner counts the yard's notices, and shows each in turn from the newest" {
+  curves = [curve([("15:00", "15:05", -1000)]), swarming(), curve([("09:00", "09:05", -3000)])]
+  var screen = Screen(records_of(curves)), written = List<Note>()
+  for banner in ["(1 of 3) Aster lost 1.0", "(1 of 2) Borage lost 2.0", "Clover lost 3.0"] {
+    expect screen.press("").contains("Swarm? {banner}")
+    _ = screen.press("a")
+    some(:add(note)) = screen.app.unsaved.take() else panic("the key asks for a note")
+    written.push(note)
+    screen.app.update(records_of(curves, written))
+  }
+
+  expect not screen.press("").contains("Swarm?")
+}
+
 test "the same drop in a noted inspection isn't announced" {
   var screen = Screen(records_of([swarming()], [noted(:inspection, "11:45", "12:15")]))
   expect not screen.press("").lower_ascii().contains("swarm")
