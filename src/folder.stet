@@ -106,16 +106,23 @@ fn Snapshot.refresh_rain(edit self, path: Path) {
   }
 }
 
+fn notes_file(path: Path) -> Path { "{path}/notes.csv" }
+
+expect notes_file("yard").display() == "yard/notes.csv"
+
 fn read_notes(path: Path, local: Zone) -> List<Note> {
-  notes.parse(
-    io.read_text("{path}/notes.csv") catch io.Error { reason: :missing, .. } { "" },
-    local,
-  )
+  notes.parse(io.read_text(notes_file(path)) catch io.Error { reason: :missing, .. } { "" }, local)
 }
 
 // This starts from what the file holds now, since another screen or an editor may have changed it.
 pub fn change_notes(path: Path, change: notes.Change, local: Zone) {
-  file: Path = "{path}/notes.csv"
+  // **Rule 5.** Saving a note writes notes.csv and no other file.
+  claim never uses files except [io.update]
+  claim before io.update(written, _, _, _) { identical(written, notes_file(path)) }
+
+  claim if succeeds { io.update returned _ }
+
+  file = notes_file(path)
   io.update(file, wait: wait_for_other_screens, had => {
     contents = if had is some(bytes) {
       bytes.utf8() else fail io.error(file, :not_utf8)
@@ -163,6 +170,17 @@ fn describe(file: Str, damage: Damage) -> Text {
 
 // Refuses a folder that has anything in it, so that made-up files never mix with real ones.
 pub fn create(path: Path, files: [(Text, Text)]) {
+  // **Rule 5.** `save_new` never replaces a file.
+  claim never uses files except [
+    files.read,
+    io.Folder.open_or_create,
+    io.Folder.make_folders,
+    io.Folder.save_new,
+  ]
+  claim before io.Folder.save_new(_, _, _) {
+    last io.Folder.list_names returned names and names.is_empty()
+  }
+
   yard = io.Folder.open_or_create(path)
   if not yard.list_names("").is_empty() { fail io.error(path, :not_empty) }
 

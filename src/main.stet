@@ -24,6 +24,8 @@ Options is cli.Cli { folder as "FOLDER" }
 
 // **Rule 5.** Only the notes and a new sample are ever written.
 claim never uses files except [files.read, folder.change_notes, folder.create]
+claim never uses folder.change_notes except [State.save_notes]
+claim never uses folder.create except [load]
 
 const refresh_interval = 10s
 
@@ -41,6 +43,8 @@ fn State.refresh(edit self, path: Path) {
 }
 
 fn State.save_notes(edit self, path: Path) {
+  // **Rule 5.** A note's dialog only closes once the note has been saved.
+  claim before App.finish_save(_, failure) { failure is not none or folder.change_notes returned _ }
   claim after folder.change_notes(_, _, _) returned _ { folder.Snapshot.refresh called }
 
   change = @app.unsaved.take() else return
@@ -50,6 +54,8 @@ fn State.save_notes(edit self, path: Path) {
 }
 
 fn load(path: Path, makes_sample: Bool) -> State {
+  claim if not makes_sample { folder.create never called }
+
   local = zone.local(system.time_zone())
   if makes_sample { folder.create(path, sample.files(Clock.now(), local)) }
 
