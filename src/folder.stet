@@ -121,6 +121,7 @@ pub fn change_notes(path: Path, change: notes.Change, local: Zone) {
   claim before io.update(written, _, _, _) { identical(written, notes_file(path)) }
 
   claim if succeeds { io.update returned _ }
+  claim never uses notes.with_added except [notes.with_change]
 
   file = notes_file(path)
   io.update(file, wait: wait_for_other_screens, had => {
@@ -130,12 +131,7 @@ pub fn change_notes(path: Path, change: notes.Change, local: Zone) {
       ""
     }
 
-    changed = match change {
-      :add(note) => notes.with_added(contents, note, local)
-      :remove(note) => notes.with_removed(contents, note, local)
-    }
-
-    changed.into_bytes()
+    notes.with_change(contents, change, local).into_bytes()
   })
 }
 

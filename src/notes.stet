@@ -40,6 +40,14 @@ pub BadNotes is Shown {
   fn text(self) -> LogLine { "notes.csv, line {@line}: {@problem.message}" }
 }
 
+pub type WouldNotReadBack {}
+
+pub WouldNotReadBack is Shown {
+  fn text(self) -> LogLine {
+    "notes.csv wouldn't read back as it should, so it was left alone"
+  }
+}
+
 const header = "from,to,hive,kind,text"
 
 type Row { number: Size, note: Note }
@@ -47,6 +55,30 @@ type Row { number: Size, note: Note }
 // One bad row fails the whole file. Skipping it could drop an inspection, and announce a swarm.
 pub fn parse(contents: Str, local: Zone) -> List<Note> {
   parse_rows(contents, local).map(row => row.note)
+}
+
+// Reads the new text back, and fails if it doesn't have just that change.
+pub fn with_change(contents: Str, change: Change, local: Zone) -> Text {
+  // **Rule 5.** The only note that goes is one that's being removed, and one that's added is there.
+  claim if succeeds and parse(contents, local) returns before {
+    parse(result, local) returns after
+      and (every note in before { after.has(note) or change == :remove(note) })
+      and match change {
+        :add(note) => after.has(note)
+        :remove(note) => not after.has(note)
+      }
+  }
+
+  before = parse(contents, local)
+  (text, wanted) = match change {
+    :add(note) =>
+      (with_added(contents, note, local), if before.has(note) { before } else { before + [note] })
+    :remove(note) => (with_removed(contents, note, local), before.filter(each => each != note))
+  }
+
+  after = parse(text, local) catch _ { fail WouldNotReadBack {} }
+  if after != wanted { fail WouldNotReadBack {} }
+  text
 }
 
 // Adding a note that's already there changes nothing, so a save that seemed to fail can be
@@ -64,7 +96,7 @@ pub fn with_added(contents: Str, note: Note, local: Zone) -> Text {
   changed(if is_blank(contents) { "{header}\n" } else { contents }, [:append(cells)])
 }
 
-pub fn with_removed(contents: Str, note: Note, local: Zone) -> Text {
+fn with_removed(contents: Str, note: Note, local: Zone) -> Text {
   matching = parse_rows(contents, local).filter(row => row.note == note)
   changed(contents, matching.map(row => csv.Change.remove(row.number)))
 }

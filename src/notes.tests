@@ -47,3 +47,44 @@ test "a note in the hour that comes twice keeps its time" {
   note = Note { ..inspection(), span: Span { start, end: start + 30m } }
   expect parse(with_added("", note, berlin()), berlin()) == [note]
 }
+
+type Word = tea | quoted | two_lines | formula
+type Edit = add(Word) | remove(Word) | leave_blank_row
+
+table words(word: Word) -> Str {
+  :tea       => "tea"
+  :quoted    => "a \"calm\", full hive"
+  :two_lines => "one\r\ntwo"
+  :formula   => "-2 frames"
+}
+
+test "the file agrees with a plain list of notes, and no fair change is refused" (
+  edits: List<Edit>,
+) {
+  var contents = each("", "\u{feff}") + by_hand.trim_suffix(each("", "\r\n"))
+  var model: List<Note> = [inspection()]
+  for step in edits {
+    match step {
+      :add(word) => {
+        note = Note { ..inspection(), text: words(word) }
+        contents = with_change(contents, :add(note), utc())
+        model.push_unique(note)
+      }
+      :remove(word) => {
+        note = Note { ..inspection(), text: words(word) }
+        contents = with_change(contents, :remove(note), utc())
+        model.retain(kept => kept != note)
+      }
+      :leave_blank_row => contents.add("\r\n,,,,\r\n")
+    }
+
+    expect parse(contents, utc()) == model
+  }
+}
+
+test "a note that wouldn't read back is refused" {
+  // A scale's wild clock can put a step past the year 9999.
+  start = timeline.parse("9999-12-31 23:59-12:00", utc()) else panic("it's a time")
+  note = Note { ..inspection(), span: Span { start, end: start } }
+  expect with_change(by_hand, :add(note), utc()) fails WouldNotReadBack {}
+}
