@@ -87,6 +87,61 @@ test "no saved note is lost to a second writer, a failing disk or a power cut" {
   expect (kept.has(feeding) or not is_fed) and (kept.has(remark) or not is_remarked)
 }
 
+// Each of the two writers above gets only some of the faults, so this has one get them all.
+test "whatever fails, a save leaves the old notes or the new, and the scale's log alone" {
+  Fs.files["yard/hives/Aster.csv"] = copy one_reading.bytes
+  Fs.files["yard/notes.csv"] = copy one_note.bytes
+  (inspection, feeding) = (noted(:inspection, "11:00", "11:30"), noted(:feeding, "09:00", "09:05"))
+  is_fed = simulate(() => try_to_add(feeding))
+  Disk.restart(Sim.below(9))
+
+  kept = read_notes("yard", utc())
+  expect kept == [inspection, feeding] or (kept == [inspection] and not is_fed)
+  expect Fs.files["yard/hives/Aster.csv"] == one_reading.bytes
+}
+
+test "a power cut at any point in a save loses no note, and the save can be made again" {
+  _ = opened()
+  (inspection, feeding) = (noted(:inspection, "11:00", "11:30"), noted(:feeding, "09:00", "09:05"))
+  changes = each(0..=12)
+  Fs.power_loss_after = changes
+  is_fed = try_to_add(feeding)
+  if changes is 0 | 12 { expect is_fed == (changes == 12) }  // So no point was left out.
+  Fs.power_loss_after = -1
+  Disk.restart(each(0..9))
+
+  kept = read_notes("yard", utc())
+  expect kept == [inspection, feeding] or (kept == [inspection] and not is_fed)
+  expect try_to_add(feeding) and read_notes("yard", utc()) == [inspection, feeding]
+}
+
+test "a full disk refuses a note at once, and takes it when there's room" {
+  _ = opened()
+  (feeding, started) = (noted(:feeding, "09:00", "09:05"), Clock.monotonic())
+  Disk.free_bytes = each(0, 40)
+  expect change_notes("yard", :add(feeding), utc()) fails io.Error { reason: :full, .. }
+  expect Clock.monotonic() - started < 100ms and io.read_text("yard/notes.csv") == one_note
+
+  Disk.free_bytes = 10_000
+  expect try_to_add(feeding) and read_notes("yard", utc()).has(feeding)
+}
+
+// A long search flags runs like this one for their many waits. Those are the second writer trying
+// the lock every few milliseconds, which it does whether or not the disk is full.
+test "a writer gives up after five seconds on one that has stalled, and can try again" {
+  Fs.files["yard/notes.csv"] = copy one_note.bytes
+  written: List<Note> = [noted(:feeding, "09:00", "09:05"), noted(:remark, "10:00", "10:00")]
+  started = Clock.monotonic()
+  outcomes = simulate(replay: "lag(Fs.read, 2, 37500ms, 27s)", () => tasks.map_index(2, i => {
+    (try_to_add(written[i]), (Clock.monotonic() - started).seconds())
+  }))
+
+  expect outcomes == [(true, 27), (false, 5)]
+
+  expect try_to_add(written[1])
+  expect read_notes("yard", utc()) == [noted(:inspection, "11:00", "11:30")] + written
+}
+
 test "a note reaches a hive whose file's name has a stray space" {
   var snapshot = opened()
   io.save("yard/hives/Borage .csv", one_reading)
