@@ -6,7 +6,8 @@
 - Hives that swarm in the same few minutes look like weather, if they're most of the yard. Their drops are listed as shared with the neighbors, and raise no notice. Should they?
 - A fall of 700 g at over 25 g a minute is taken to be too quick for foragers. A very strong colony that leaves faster than that after 08:00 would raise a notice. Do any?
 - A light box that's taken off by day with no note looks like a swarm. It raises a notice until it's noted, since a missed swarm costs more than a false alarm.
-- A swarm that leaves within three hours of an unnoted box of its own weight being added looks like that box coming off again, and raises no notice until the box is noted.
+- A swarm that leaves within three hours of an unnoted box of its own weight being added looks like that box coming off again, and raises no notice until the box is noted. So does one that's followed within half an hour by an unnoted box of over half its weight, and at most 500 g more than it.
+- Rule 4 also misses a swarm that leaves as slowly as foragers do, and one that's within three minutes of a box. README.md lists where rules 2 and 4 stop. Is any of those worth more false alarms?
 
 ## Rules that must always hold
 1. The labeled changes add up to the change that my scale measured, to the gram.
@@ -26,7 +27,7 @@
 - A change across more than 30 minutes without a reading is "Scale silent", and is neither nectar nor a swarm. A scale that has been silent that long is named on the screen.
 
 ### Steps
-- A step is 200 g or more within five minutes, or between two readings. Steps up to two minutes apart are one.
+- A step is 200 g or more within five minutes, or between two readings. Steps up to two minutes apart are one, and so are those that move 200 g together within the same five minutes.
 - Steps down of under 700 g, and slower falls that keep up over 25 g a minute, are joined into one step if they come to 700 g. A lull of over 15 minutes ends that, and so does any other step.
 - A step within ten minutes of a noted inspection, box or feeding is the keeper's. A remark explains nothing.
 - Otherwise a rise is rain if it was raining, up to 500 g a millimeter and 3 kg in all, unless it jumps by 500 g at once.

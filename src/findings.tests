@@ -121,3 +121,13 @@ test "a swarm that leaves slowly or in bursts is found" {
   inspection = noted(:inspection, "12:10", "12:11")
   expect verdicts(records_of([curve(slopes)], [inspection])) == [:noted]
 }
+
+// README.md lists these, so a change here needs one there.
+test "where rule 4 stops" {
+  expect alone([("12:00", "13:00", -1500)]).is_empty()
+  expect alone([("12:00", "12:01", -600), ("12:17", "12:18", -600)]) == [:small_drop, :small_drop]
+  expect alone([swarm, ("12:13", "12:14", 9000)]) == [:rise]
+  expect alone([swarm, ("12:14", "12:15", 9000)]) == [:swarm, :rise]
+  expect alone([swarm, ("15:10", "15:11", 2000)]) == [:passing, :passing]
+  expect alone([swarm, ("15:11", "15:12", 2000)]) == [:swarm, :rise]
+}
