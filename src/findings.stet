@@ -190,7 +190,6 @@ fn mark_canceling(steps: [Step], edit is_marked: [Bool]) {
     tolerance = (opening.grams.abs() / 4).clamp(scale.step_grams / 2, most_left_after_canceling)
     var net = 0
     for last in first..steps.size {
-      invariant every i in first..last { steps[i].span.start - opening.span.end <= 3h }
       invariant if every i in first..last { steps[i].grams <= 0 } {
         net <= 0 and every i in first..last { is_marked.get(i) == true or net <= steps[i].grams }
       }

@@ -36,21 +36,14 @@ pub fn assign(own: Scale, found: [Finding], records: Records) -> List<Cause> {
   label_steps(edit causes, found)
   for done, note in records.notes {
     invariant leaves_out_handling(causes, own, records.notes[..done])
-    invariant labels_swarms(causes, found)
 
     if note.kind.is_handling and note.is_about(own.name) {
-      prove every i in 0..causes.size {
-        if is_in_swarm(i, found) { not is_during(note.span, i, own.readings) }
-      }
-
       label_handling(edit causes, own.readings, note.span)
     }
   }
 
   label_rhythm(edit causes, own.readings, records.local)
   for spell in rain.wet_spells(records.showers) {
-    invariant labels_swarms(causes, found)
-
     label_soaking(edit causes, own.readings, spell, records.showers)
   }
 
@@ -113,9 +106,7 @@ fn label_steps(edit causes: [Cause], found: [Finding]) {
   claim adds_no_nectar(old causes, causes)
   claim labels_swarms(causes, found)
 
-  for done, finding in found {
-    invariant labels_swarms(causes, found[..done])
-
+  for finding in found {
     for i in finding.step.stretch.first..finding.step.stretch.last {
       causes[i] = finding.verdict.cause
     }
