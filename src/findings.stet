@@ -117,7 +117,7 @@ spec fn was_working(hive: Str, step: Step, other: Scale) -> Bool {
 }
 
 spec fn also_dropped(hive: Str, step: Step, other: Scale) -> Bool {
-  other.name != hive
+  was_working(hive, step, other)
     and any theirs in other.steps { theirs.grams < 0 and are_within(5m, theirs.span, step.span) }
 }
 

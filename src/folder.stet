@@ -174,7 +174,7 @@ pub fn create(path: Path, files: [(Text, Text)]) {
     io.Folder.save_new,
   ]
   claim before io.Folder.save_new(_, _, _) {
-    last io.Folder.list_names returned names and names.is_empty()
+    last io.Folder.list_names(_, below) returned names and below == "" and names.is_empty()
   }
 
   yard = io.Folder.open_or_create(path)

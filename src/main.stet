@@ -43,7 +43,7 @@ fn State.refresh(edit self, path: Path) {
 }
 
 fn State.save_notes(edit self, path: Path) {
-  // **Rule 5.** A note's dialog only closes once the note has been saved.
+  // **Rule 5.** The screen is only told that a note was saved if it was.
   claim before App.finish_save(_, failure) { failure is not none or folder.change_notes returned _ }
   claim after folder.change_notes(_, _, _) returned _ { folder.Snapshot.refresh called }
 
