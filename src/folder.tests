@@ -70,6 +70,15 @@ test "the hives stay if all of their logs disappear" {
   expect not snapshot.refresh("yard") and snapshot.warnings()[0].starts_with("Using older readings")
 }
 
+test "the notes stay while the whole folder is away, and none is saved in its place" {
+  var snapshot = opened()
+  io.rename("yard", "away")
+  io.make_folders("yard")  // as when a disk is unmounted
+  _ = snapshot.refresh("yard")
+  expect snapshot.records().notes == [noted(:inspection, "11:00", "11:30")]
+  expect not try_to_add(noted(:feeding, "09:00", "09:05")) and not io.exists("yard/notes.csv")
+}
+
 fn try_to_add(note: Note) -> Bool {
   change_notes("yard", :add(note), utc()) catch _ { return false }
   true
