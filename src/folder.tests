@@ -84,6 +84,49 @@ fn try_to_add(note: Note) -> Bool {
   true
 }
 
+type Turn = unmount | mount | save | refresh
+
+test "however the folder comes and goes, no note or rain is forgotten" (turns: [Turn; 8]) {
+  var snapshot = opened(), saved: List<Note> = [noted(:inspection, "11:00", "11:30")]
+  io.save("yard/rain.csv", "2026-05-14 09:30,2\n")
+  _ = snapshot.refresh("yard")
+  for i, turn in turns {
+    is_mounted = not io.exists("away")
+    match turn {
+      :unmount => if is_mounted {
+        io.rename("yard", "away")
+        io.make_folders("yard")
+      }
+      :mount => if not is_mounted {
+        io.remove_tree("yard")
+        io.rename("away", "yard")
+      }
+      :save => {
+        note = Note { ..noted(:remark, "10:00", "10:00"), text: "turn {i}" }
+        expect try_to_add(note) == is_mounted
+        if is_mounted { saved.push(note) }
+        _ = snapshot.refresh("yard")
+      }
+      :refresh => {
+        _ = snapshot.refresh("yard")
+        expect snapshot.warnings().is_empty() == is_mounted
+      }
+    }
+
+    expect snapshot.records().notes == saved and snapshot.records().showers.size == 1
+  }
+}
+
+test "notes and rain that are deleted from a folder that's still there are gone" {
+  var snapshot = opened()
+  io.save("yard/rain.csv", "2026-05-14 09:30,2\n")
+  _ = snapshot.refresh("yard")
+  io.remove("yard/notes.csv")
+  io.remove("yard/rain.csv")
+  expect snapshot.refresh("yard") and snapshot.warnings().is_empty()
+  expect snapshot.records().notes.is_empty() and snapshot.records().showers.is_empty()
+}
+
 test "no saved note is lost to a second writer, a failing disk or a power cut" {
   Fs.files["yard/notes.csv"] = copy one_note.bytes
   (feeding, remark) = (noted(:feeding, "09:00", "09:05"), noted(:remark, "10:00", "10:00"))
