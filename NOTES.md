@@ -44,6 +44,7 @@
 - A bad line in a scale's or the gauge's log is skipped, with a warning. A last line with no line ending is left until it's finished.
 - Readings are sorted by time, and only the first of each minute is kept.
 - A bad row in notes.csv stops the program from starting. One that's already running warns, keeps its older notes, and saves none until the row is mended.
+- While hives/ can't be found, as when the disk is unmounted, the screen warns, keeps all that it last read, and starts no new notes.csv.
 - A change to the notes is refused if the file wouldn't read back with just that change.
 - Hive names are matched exactly, apart from spaces around them. A note for a hive with no scale gets a warning.
 - Times that are typed for a note can't run past midnight.

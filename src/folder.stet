@@ -98,7 +98,7 @@ fn read_scale(path: Path, name: Str, known: ScaleFile?, local: Zone) -> ScaleFil
 fn Snapshot.refresh_rain(edit self, path: Path) {
   file: Path = "{path}/rain.csv"
   stat = io.stat(file)
-  if stat == @gauge.stat { return }
+  if stat == @gauge.stat or (stat is none and is_away(path)) { return }
   @gauge = if stat is none {
     RainFile {}
   } else {
@@ -106,18 +106,26 @@ fn Snapshot.refresh_rain(edit self, path: Path) {
   }
 }
 
+// If the folder was moved or its disk unmounted, a file that seems to be missing is still in it.
+fn is_away(path: Path) -> Bool { not io.exists("{path}/hives") }
+
 fn notes_file(path: Path) -> Path { "{path}/notes.csv" }
 
 expect notes_file("yard").display() == "yard/notes.csv"
 
 fn read_notes(path: Path, local: Zone) -> List<Note> {
-  notes.parse(io.read_text(notes_file(path)) catch io.Error { reason: :missing, .. } { "" }, local)
+  contents = io.read_text(notes_file(path)) catch io.Error { reason: :missing, .. } {
+    if is_away(path) { fail NoHives {} }
+    ""
+  }
+
+  notes.parse(contents, local)
 }
 
 // This starts from what the file holds now, since another screen or an editor may have changed it.
 pub fn change_notes(path: Path, change: notes.Change, local: Zone) {
   // **Rule 5.** Saving a note writes notes.csv and no other file.
-  claim never uses files except [io.update]
+  claim never uses files except [files.read, io.update]
   claim before io.update(written, _, _, _) { identical(written, notes_file(path)) }
 
   claim if succeeds { io.update returned _ }
@@ -128,6 +136,7 @@ pub fn change_notes(path: Path, change: notes.Change, local: Zone) {
     contents = if had is some(bytes) {
       bytes.utf8() else fail io.error(file, :not_utf8)
     } else {
+      if is_away(path) { fail NoHives {} }
       ""
     }
 
