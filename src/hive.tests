@@ -89,6 +89,11 @@ test "an unnoted box that's caught half on in the rain doesn't add to the stores
   expect day.stores() == -900 + if second < 25 { second } else { 0 }
 }
 
+test "an unnoted box that goes on in three parts in the rain doesn't add to the stores" {
+  readings = curve([("14:00", "14:03", 1350), ("16:00", "22:00", -900)])
+  expect day_of(records_of([readings], showers: [shower("14:00", "15:00", 5.0)])).stores() == -900
+}
+
 // The limits of 700 g and 6 kg are on the step. That includes the foragers of those minutes, and
 // may miss a last burst of under 200 g.
 type SwarmGrams = Int where 1000 <= it <= 5600
