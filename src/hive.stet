@@ -21,9 +21,11 @@ pub type Hive {
   claim @causes.size == max(@scale.readings.size - 1, 0)
   claim @findings.size == @scale.steps.size
     and every i, finding in @findings { finding.step == @scale.steps[i] }
-  // **Rule 2.** A box is never nectar.
+  // **Rule 2.** A box is never nectar. Nor is it water, whose drying off is spared the stores.
   claim every i, cause in @causes {
-    if cause.is_nectar { not could_be_box(@scale.value, i, @records.notes) }
+    if cause.is_nectar or cause is :rain | :runoff {
+      not could_be_box(@scale.value, i, @records.notes)
+    }
   }
   // **Rule 3.** A swarm is wholly before or wholly after each of the hive's noted inspections.
   claim every finding in @findings {

@@ -24,7 +24,7 @@ pub fn assign(own: Scale, found: [Finding], records: Records) -> List<Cause> {
 
   claim result.size == change_count(own.readings)
   claim every i in 0..result.size {
-    if result[i].is_nectar {
+    if moves_stores(result[i]) {
       (own.readings[i + 1].grams - own.readings[i].grams).abs() < scale.step_grams
     }
   }
@@ -51,9 +51,12 @@ pub fn assign(own: Scale, found: [Finding], records: Records) -> List<Cause> {
   causes
 }
 
-spec fn adds_no_nectar(before: [Cause], after: [Cause]) -> Bool {
+// Rain isn't in the stores, but each gram of it excuses a gram that's lost later.
+spec fn moves_stores(cause: Cause) -> Bool { cause.is_nectar or cause is :rain | :runoff }
+
+spec fn keeps_boxes_out(before: [Cause], after: [Cause]) -> Bool {
   before.size == after.size
-    and every i in 0..after.size { before[i].is_nectar or not after[i].is_nectar }
+    and every i in 0..after.size { moves_stores(before[i]) or not moves_stores(after[i]) }
 }
 
 pub spec fn is_in_swarm(change: Int, found: [Finding]) -> Bool {
@@ -80,14 +83,16 @@ spec fn is_during(span: Span, change: Int, readings: [Reading]) -> Bool {
 spec fn leaves_out_handling(causes: [Cause], own: Scale, written: [Note]) -> Bool {
   every note in written {
     if note.kind.is_handling and note.is_about(own.name) {
-      has_no_nectar_in(note.span, causes, own.readings)
+      is_kept_out(note.span, causes, own.readings)
     }
   }
 }
 
-spec fn has_no_nectar_in(span: Span, causes: [Cause], readings: [Reading]) -> Bool {
+spec fn is_kept_out(span: Span, causes: [Cause], readings: [Reading]) -> Bool {
   every i in 0..min(causes.size, readings.size - 1) {
-    if readings[i].at <= span.end and span.start <= readings[i + 1].at { not causes[i].is_nectar }
+    if readings[i].at <= span.end and span.start <= readings[i + 1].at {
+      not moves_stores(causes[i])
+    }
   }
 }
 
@@ -103,7 +108,13 @@ fn label_steps(edit causes: [Cause], found: [Finding]) {
     every j in 0..i { found[j].step.stretch.last <= found[i].step.stretch.first }
   }
 
-  claim adds_no_nectar(old causes, causes)
+  claim causes.size == (old causes).size
+  claim every i, cause in causes {
+    if moves_stores(cause) and not moves_stores((old causes)[i]) {
+      any finding in found { finding.verdict is :rain and finding.step.stretch.has(i) }
+    }
+  }
+
   claim labels_swarms(causes, found)
 
   for finding in found {
@@ -115,8 +126,8 @@ fn label_steps(edit causes: [Cause], found: [Finding]) {
 
 // While the hive is open even a slow change, such as syrup being poured, is the keeper's.
 fn label_handling(edit causes: [Cause], readings: [Reading], span: Span) {
-  claim if scale.is_in_order(readings) { has_no_nectar_in(span, causes, readings) }
-  claim adds_no_nectar(old causes, causes)
+  claim if scale.is_in_order(readings) { is_kept_out(span, causes, readings) }
+  claim keeps_boxes_out(old causes, causes)
   claim if scale.is_in_order(readings) and causes.size == change_count(readings) {
     every i, cause in causes {
       cause == (old causes)[i] or (cause is :handling and is_during(span, i, readings))
@@ -131,7 +142,7 @@ fn label_handling(edit causes: [Cause], readings: [Reading], span: Span) {
 }
 
 fn label_rhythm(edit causes: [Cause], readings: [Reading], local: Zone) {
-  claim adds_no_nectar(old causes, causes) and keeps_swarms(old causes, causes)
+  claim keeps_boxes_out(old causes, causes) and keeps_swarms(old causes, causes)
 
   var i = 0
   while i < causes.size {
@@ -148,7 +159,7 @@ fn label_rhythm(edit causes: [Cause], readings: [Reading], local: Zone) {
 
 // What a hive gains slowly in the rain is water, up to what that much rain could weigh.
 fn label_soaking(edit causes: [Cause], readings: [Reading], spell: Span, showers: [Shower]) {
-  claim adds_no_nectar(old causes, causes) and keeps_swarms(old causes, causes)
+  claim keeps_boxes_out(old causes, causes) and keeps_swarms(old causes, causes)
 
   stretch = Stretch.ending_in(readings, spell) else return
   limit = verdict.most_rain_grams(rain.mm_around(showers, spell))
@@ -167,7 +178,7 @@ fn label_soaking(edit causes: [Cause], readings: [Reading], spell: Span, showers
 // The water leaves again, which mustn't count as lost stores. So the next losses are the rain's,
 // until they make up what it added.
 fn label_runoff(edit causes: [Cause], readings: [Reading]) {
-  claim adds_no_nectar(old causes, causes) and keeps_swarms(old causes, causes)
+  claim keeps_boxes_out(old causes, causes) and keeps_swarms(old causes, causes)
 
   var water = 0, dry_by = Moment.epoch()
   for i in 0..causes.size {
