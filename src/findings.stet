@@ -38,6 +38,10 @@ pub fn for_scale(own: Scale, records: Records) -> List<Finding> {
     if finding.verdict is :swarm { not is_handled(own.name, finding.step.span, records.notes) }
   }
 
+  claim every finding in result {
+    if finding.verdict is :rain { finding.step.is_gradual }
+  }
+
   claim result.size == own.steps.size
   claim every i, step in own.steps {
     result[i].step == step

@@ -71,7 +71,9 @@ test "rain explains a rise that it could have caused, and nothing else" {
     (("12:00", "12:10", 600), 0.2, Verdict.rise),
     (("12:00", "12:01", 1500), 20.0, Verdict.rise),
     (("12:00", "12:01", 500), 20.0, Verdict.rise),
-    (("12:00", "12:01", 499), 20.0, Verdict.rain),
+    (("12:00", "12:01", 499), 20.0, Verdict.rise),
+    (("12:00", "12:02", 400), 20.0, Verdict.rise),
+    (("12:00", "12:02", 398), 20.0, Verdict.rain),
     (swarm, 20.0, Verdict.swarm),
   )
   expect verdicts(records_of([curve([slope])], showers: [shower("12:00", "13:00", mm)]))

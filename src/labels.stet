@@ -22,6 +22,10 @@ pub fn assign(own: Scale, found: [Finding], records: Records) -> List<Cause> {
     }
   }
 
+  proved require every finding in found {
+    if finding.verdict is :rain { finding.step.is_gradual }
+  }
+
   claim result.size == change_count(own.readings)
   claim every i in 0..result.size {
     if moves_stores(result[i]) {

@@ -18,7 +18,8 @@ const calm_grams = 25
 const longest_pause = 2m
 const longest_silence = 30m
 
-pub data Step { stretch: Stretch, span: Span, grams: Int, largest_jump: Int }
+// A step is gradual if none of its changes would be a step by itself, so that no box is in it.
+pub data Step { stretch: Stretch, span: Span, grams: Int, is_gradual: Bool }
 
 pub type Scale {
   pub readonly name: Text,
@@ -49,6 +50,9 @@ spec fn is_measured(step: Step, readings: [Reading]) -> Bool {
     and step.span.start == before.at
     and step.span.end == after.at
     and step.grams == after.grams - before.grams
+    and step.is_gradual == every i in step.stretch.first..step.stretch.last {
+      (readings[i + 1].grams - readings[i].grams).abs() < 200
+    }
 }
 
 pub spec fn is_in_order(readings: [Reading]) -> Bool {
@@ -101,6 +105,10 @@ pub fn Scale.is_silent(self, now: Moment) -> Bool {
 pub fn is_silence(span: Span) -> Bool { span.length() > longest_silence }
 
 fn sudden_stretches(readings: [Reading]) -> List<Stretch> {
+  claim every i in 0..result.size {
+    every j in 0..i { result[j].last <= result[i].first }
+  }
+
   claim every i in 0..readings.size - 1 {
     if is_jump(readings[i], readings[i + 1]) {
       any stretch in result { stretch.has(i) }
@@ -227,7 +235,12 @@ pub fn jump(index: Size, readings: [Reading]) -> Int {
 }
 
 fn measure(stretch: Stretch, readings: [Reading]) -> Step {
-  var largest_jump = 0
-  for i in stretch.first..stretch.last { largest_jump = max(largest_jump, jump(i, readings)) }
-  Step { stretch, span: stretch.span(readings), grams: stretch.grams(readings), largest_jump }
+  claim result.stretch == stretch and is_measured(result, readings)
+
+  var is_gradual = true
+  for i in stretch.first..stretch.last {
+    if jump(i, readings) >= step_grams { is_gradual = false }
+  }
+
+  Step { stretch, span: stretch.span(readings), grams: stretch.grams(readings), is_gradual }
 }

@@ -10,9 +10,6 @@ const heaviest_swarm = 6000
 const most_grams_per_mm = 500.0
 const most_rain_held = 3000
 
-// No rain falls this fast. An empty box weighs twice as much, but a reading may catch it half on.
-const half_a_box = 500
-
 // `reporting` is how many other scales were working at the time, and `alike` is how many of those
 // stepped the same way.
 pub data Neighbors { reporting: Size = 0, alike: Size = 0 }
@@ -41,6 +38,7 @@ pub table Verdict | cause: Cause | summary: Str {
 
 pub fn judge(step: Step, evidence: Evidence, aftermath: Aftermath) -> Verdict {
   claim (result == :noted) == (evidence.noted is not none)
+  claim if result == :rain { step.is_gradual }
 
   // **Rule 4.** A notice is raised for just these steps.
   claim (result == :swarm)
@@ -68,7 +66,7 @@ pub fn explanation(step: Step, evidence: Evidence) -> Verdict? {
 }
 
 fn could_be_rain(step: Step, mm: F64) -> Bool {
-  0 < step.grams <= most_rain_grams(mm) and step.largest_jump < half_a_box
+  0 < step.grams <= most_rain_grams(mm) and step.is_gradual
 }
 
 // The most weight that this much rain could leave on a hive.
