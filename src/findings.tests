@@ -112,6 +112,16 @@ test "a heavy box doesn't make a swarm of weight that came back" {
     == [:passing, :rise]
 }
 
+test "a shower, slow feeding or a strong flow after a swarm isn't the swarm coming back" {
+  soaked = curve([("12:00", "12:10", -1500), ("12:14", "12:40", 900)])
+  expect verdicts(records_of([soaked], showers: [shower("12:10", "12:40", 5.0)])) == [:swarm]
+
+  fed = curve([("12:00", "12:10", -1000), ("12:21", "12:40", 600)])
+  expect verdicts(records_of([fed], [noted(:feeding, "12:21", "12:40")])) == [:swarm]
+
+  expect alone([("10:00", "19:00", 7000), ("12:00", "12:04", -800)]) == [:swarm]
+}
+
 test "a swarm that leaves slowly or in bursts is found" {
   slopes: List<Slope> = each(
     [("12:00", "12:01", -600), ("12:06", "12:07", -600), ("12:12", "12:13", -600)],
