@@ -122,6 +122,27 @@ test "a shower, slow feeding or a strong flow after a swarm isn't the swarm comi
   expect alone([("10:00", "19:00", 7000), ("12:00", "12:04", -800)]) == [:swarm]
 }
 
+type DropGrams = Int where 800 <= it <= 2000
+type FlowPerMinute = Int where 0 <= it <= 20
+type Afterward = nothing | shower | feeding
+
+test "whatever else a hive is gaining, a drop is a swarm unless its own weight comes back" (
+  grams: DropGrams,
+  flow: FlowPerMinute,
+  afterward: Afterward,
+  comes_back: Bool,
+) {
+  // Together, the gains stay too slow to be a step.
+  spare = (39 - flow) * 19
+  var slopes: List<Slope> = [("10:00", "16:00", 360 * flow), ("12:00", "12:04", -grams)]
+  if afterward is not :nothing { slopes.push(("12:15", "12:34", spare)) }
+  if comes_back { slopes.push(("12:07", "12:10", grams * 3 / 4)) }
+
+  written: List<Note> = if afterward is :feeding { [noted(:feeding, "12:21", "12:34")] } else { [] }
+  showers: List<Shower> = if afterward is :shower { [shower("12:15", "12:34", 2.0)] } else { [] }
+  expect verdicts(records_of([curve(slopes)], written, showers)).has(:swarm) == not comes_back
+}
+
 test "a swarm that leaves slowly or in bursts is found" {
   slopes: List<Slope> = each(
     [("12:00", "12:01", -600), ("12:06", "12:07", -600), ("12:12", "12:13", -600)],
