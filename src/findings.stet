@@ -4,6 +4,7 @@ import zone { Zone }
 import ./ledger { Stretch }
 import ./notes { Kind, Note }
 import ./rain { Shower }
+import ./recovery
 import ./scale { Scale, Step }
 import ./timeline { Span }
 import ./verdict { Aftermath, Evidence, Neighbors, Verdict }
@@ -67,7 +68,7 @@ pub fn for_scale(own: Scale, records: Records) -> List<Finding> {
     after: Aftermath = if is_accounted_for[i] {
       :came_back
     } else {
-      aftermath(own, i, is_accounted_for)
+      aftermath(own, i, is_accounted_for, records)
     }
 
     step = own.steps[i]
@@ -210,8 +211,8 @@ fn mark_canceling(steps: [Step], edit is_marked: [Bool]) {
 
 // A step has lasted if half of it is still there half an hour later. Steps that are accounted for
 // are left out, and so are those that overshoot it, so that adding a box just after a swarm doesn't
-// hide it.
-fn aftermath(own: Scale, index: Size, is_accounted_for: [Bool]) -> Aftermath {
+// hide it. Nor does a slow gain that has an explanation.
+fn aftermath(own: Scale, index: Size, is_accounted_for: [Bool], records: Records) -> Aftermath {
   claim if stays_away(own, index) and own.steps[index].grams < 0 { result is :lasted }
 
   step = own.steps[index]
@@ -225,6 +226,10 @@ fn aftermath(own: Scale, index: Size, is_accounted_for: [Bool]) -> Aftermath {
     if is_accounted_for[i] or overshoots(own.steps[i], step) {
       remaining -= Stretch { ..later, last: min(later.last, last) }.grams(own.readings)
     }
+  }
+
+  if step.grams < 0 {
+    remaining -= recovery.explained(own, step, time_to_last, records)
   }
 
   if remaining * step.grams.sign() * 2 >= step.grams.abs() { :lasted } else { :came_back }

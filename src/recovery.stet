@@ -1,0 +1,43 @@
+// What a hive slowly gains after a drop. That may be the same weight coming back, or may have come
+// anyway.
+import ./findings { Records }
+import ./ledger { Stretch }
+import ./rain
+import ./scale { Scale, Step }
+import ./timeline { Span }
+import ./verdict
+
+// The part of the gain over the drop's next `length` of time that was rain, noted feeding, or the
+// flow that the hive was already in.
+pub fn explained(own: Scale, drop: Step, length: Duration, records: Records) -> Size {
+  before = Span { start: drop.span.start - length, end: drop.span.start }
+  after = Span { start: drop.span.end, end: drop.span.end + length }
+  gained = slow_gain(own, after)
+  if was_fed(own.name, after, records) { return gained }
+
+  water = verdict.most_rain_grams(rain.mm_around(records.showers, after))
+  min(gained, water + slow_gain(own, before))
+}
+
+fn was_fed(hive: Str, span: Span, records: Records) -> Bool {
+  records.notes.any(
+    note => note.kind is :feeding and note.span.touches(span) and note.is_about(hive)
+  )
+}
+
+// Leaves out steps and silences. It's zero if the hive lost weight.
+fn slow_gain(own: Scale, span: Span) -> Size {
+  stretch = Stretch.ending_in(own.readings, span) else return 0
+  steps = own.steps_touching(span)
+  var gained = 0
+  for i in stretch.first..stretch.last {
+    change = Stretch.of_change(i)
+    if scale.is_silence(change.span(own.readings)) or steps.any(step => step.stretch.has(i)) {
+      continue
+    }
+
+    gained += change.grams(own.readings)
+  }
+
+  max(gained, 0)
+}
