@@ -25,6 +25,12 @@ test "foragers that are out aren't lost stores" {
   expect day.totals.measured == -880 and (day.stores() + 280).abs() <= 10
 }
 
+test "bees that rush out and drift home aren't nectar" {
+  readings = fair_day_with([("12:00", "12:05", -800), ("12:10", "12:45", 800)])
+  day = day_of(records_of(List.filled(each(1, 3), readings)))
+  expect (day.stores() - 1200).abs() <= 50
+}
+
 test "a swarm isn't lost stores" {
   day = day_of(records_of([curve([("12:00", "12:10", -2000)])]))
   expect day.totals.of(:swarm) == -2000 and day.stores() == 0
