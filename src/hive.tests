@@ -31,6 +31,14 @@ test "bees that rush out and drift home aren't nectar" {
   expect (day.stores() - 1200).abs() <= 50
 }
 
+// README.md lists these, so a change here needs one there.
+test "where telling foragers from steps stops" {
+  expect day_of(records_of([curve([("07:00", "07:30", -900), ("09:00", "19:00", 900)])])).stores()
+    == 900
+  expect day_of(records_of([curve([("07:00", "09:00", -900), ("16:00", "16:15", 900)])])).stores()
+    == -900
+}
+
 test "a swarm isn't lost stores" {
   day = day_of(records_of([curve([("12:00", "12:10", -2000)])]))
   expect day.totals.of(:swarm) == -2000 and day.stores() == 0
@@ -59,6 +67,36 @@ test "nothing that happens while the scale is silent is nectar" {
     .filter(reading => { not (at("11:00") < reading.at < at("14:00")) })
   day = day_of(records_of([readings]))
   expect day.totals.of(:gap) == 150 and day.stores() == 0
+}
+
+// From the start, the weight changes by `pace` grams a minute until that comes to `grams`.
+fn shift(edit readings: [Reading], start: Int, pace: Int, grams: Int) {
+  for minute, edit reading in readings {
+    reading.grams += grams.sign() * ((minute - start) * pace).clamp(0, grams.abs())
+  }
+}
+
+type FlightMinute = Int where 10 * 60 <= it <= 17 * 60
+type FlightGrams = Int where 300 <= it <= 900
+type LeavingPace = Int where 50 <= it <= 190
+type HomingPace = Int where 20 <= it <= 100
+
+test "bees that rush out leave the stores alone, however quickly they come home" (
+  start: FlightMinute,
+  grams: FlightGrams,
+  leaving: LeavingPace,
+  homing: HomingPace,
+  is_whole_yard: Bool,
+) {
+  var readings = curve(fair_day)
+  shift(edit readings, start, leaving, -grams)
+  shift(edit readings, start + grams.ceil_div(leaving) + 3, homing, grams)
+  records = records_of(List.filled(if is_whole_yard { 3 } else { 1 }, readings))
+
+  // The day's flow is under 4 g a minute, and what it brings during a step goes with the step.
+  // A minute's slow change, of under 40 g, isn't split between two labels.
+  minutes = records.scales[0].steps.sum(step => step.stretch.last - step.stretch.first)
+  expect 1200 - 4 * minutes - 40 < day_of(records).stores() < 1200 + 40
 }
 
 type Minute = Int where 1 <= it < 1440
