@@ -24,6 +24,7 @@
 - If a day's readings stop before 22:00, the weight that has left and not yet returned counts as bees that are out, and not as lost stores.
 - The return is the largest rise between 04:00 and 22:00, if it's 50 g or more. The departure starts where the curve bends down before it. The rest is quiet hours from 08:00 to 18:00, and otherwise overnight drying.
 - All that happens during a step or during noted handling takes that label, including what the bees bring in those minutes.
+- After a drop with no jump of 200 g that came and went, was too small for a swarm or was the whole yard's, the bees may drift home. The next hour's slow gain takes the drop's label, up to what was lost, leaving out feeding, rain and as much as the hive gained in the hour before.
 - A change across more than 30 minutes without a reading is "Scale silent", and is neither nectar nor a swarm. A scale that has been silent that long is named on the screen.
 
 ### Steps

@@ -6,12 +6,14 @@ import ./ledger { Cause, Stretch, change_count }
 import ./logs { Reading }
 import ./notes { Note }
 import ./rain { Shower }
+import ./recovery
 import ./rhythm
 import ./scale { Scale }
 import ./timeline { Span }
 import ./verdict
 
 const time_to_dry_off = 24h
+const time_to_drift_home = 1h
 
 pub fn assign(own: Scale, found: [Finding], records: Records) -> List<Cause> {
   proved require found.size == own.steps.size
@@ -46,6 +48,7 @@ pub fn assign(own: Scale, found: [Finding], records: Records) -> List<Cause> {
     }
   }
 
+  for finding in found { label_homing(edit causes, own, finding, records) }
   label_rhythm(edit causes, own.readings, records.local)
   for spell in rain.wet_spells(records.showers) {
     label_soaking(edit causes, own.readings, spell, records.showers)
@@ -142,6 +145,27 @@ fn label_handling(edit causes: [Cause], readings: [Reading], span: Span) {
   end = min(readings.partition_point(reading => reading.at <= span.end), causes.size)
   for i in first..end {
     if causes[i] is not :gap { causes[i] = :handling }
+  }
+}
+
+// Bees that rush out make a step, which isn't charged to the stores. So as they drift home, their
+// weight gets the step's label too.
+fn label_homing(edit causes: [Cause], own: Scale, finding: Finding, records: Records) {
+  claim keeps_boxes_out(old causes, causes) and keeps_swarms(old causes, causes)
+
+  step = finding.step
+  could_be_bees = step.is_gradual and finding.verdict is :passing | :small_drop | :shared
+  if step.grams >= 0 or not could_be_bees { return }
+
+  afterward = Span { start: step.span.end, end: step.span.end + time_to_drift_home }
+  stretch = Stretch.ending_in(own.readings, afterward) else return
+  var still_out = recovery.returned(own, step, time_to_drift_home, records)
+  for i in stretch.first..stretch.last {
+    if still_out <= 0 { break }
+    if causes[i].is_nectar {
+      causes[i] = finding.verdict.cause
+      still_out -= Stretch.of_change(i).grams(own.readings)
+    }
   }
 }
 

@@ -19,6 +19,12 @@ pub fn explained(own: Scale, drop: Step, length: Duration, records: Records) -> 
   min(gained, water + slow_gain(own, before))
 }
 
+// The rest of that gain, up to what was lost.
+pub fn returned(own: Scale, drop: Step, length: Duration, records: Records) -> Int {
+  gained = slow_gain(own, Span { start: drop.span.end, end: drop.span.end + length })
+  min(gained - explained(own, drop, length, records), -drop.grams)
+}
+
 fn was_fed(hive: Str, span: Span, records: Records) -> Bool {
   records.notes.any(
     note => note.kind is :feeding and note.span.touches(span) and note.is_about(hive)
