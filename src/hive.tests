@@ -56,6 +56,12 @@ test "rain that soaks in and dries off is neither a gain nor a loss" {
   expect day.totals.of(:rain) == 600 and day.totals.of(:runoff) == -600 and day.stores() == -300
 }
 
+test "rain that runs off quickly doesn't excuse the night's drying" {
+  readings = curve([("14:00", "14:10", 600), ("14:20", "14:30", -600), ("16:00", "22:00", -900)])
+  day = day_of(records_of([readings], showers: [shower("14:00", "14:10", 5.0)]))
+  expect day.stores() == -900
+}
+
 test "a drizzle doesn't take the credit for an hour's nectar" {
   readings = curve([("14:00", "15:00", 600)])
   day = day_of(records_of([readings], showers: [shower("14:00", "15:00", 0.2)]))
