@@ -129,6 +129,32 @@ test "a box, noted or not, moves the stores by no more than the bees do in that 
   expect (day_of(records_of([readings], written, showers)).stores() - without.stores()).abs() <= 10
 }
 
+type WaterGrams = Int where 100 <= it <= 690
+type WaterPace = Int where 5 <= it <= 190
+type Disturbance = nothing | gust_up | gust_down | box_off
+
+test "rain leaves the stores alone, however quickly it comes and goes" (
+  grams: WaterGrams,
+  soaking: WaterPace,
+  running_off: WaterPace,
+  disturbance: Disturbance,
+  is_whole_yard: Bool,
+) {
+  meanwhile: List<Slope> = match disturbance {
+    :nothing => []
+    :gust_up => [("12:30", "12:35", 800), ("12:45", "12:50", -800)]
+    :gust_down => [("12:30", "12:35", -800), ("12:45", "12:50", 800)]
+    :box_off => [("12:30", "12:31", -9000)]
+  }
+
+  var readings = curve(meanwhile + [("19:00", "23:00", -900)])
+  shift(edit readings, 10 * 60, soaking, grams)
+  shift(edit readings, 16 * 60, running_off, -grams)
+  curves = List.filled(if is_whole_yard { 3 } else { 1 }, readings)
+  day = day_of(records_of(curves, showers: [shower("10:00", "12:20", 5.0)]))
+  expect (day.stores() + 900).abs() <= 5
+}
+
 test "an unnoted box that's caught half on in the rain doesn't add to the stores" {
   (first, second) = each((900, 900), (500, 500), (975, 25), (25, 975), (990, 10))
   drying: Slope = ("16:00", "22:00", -900)
