@@ -39,7 +39,7 @@
 
 ### Rain
 - A line of rain.csv covers at most the hour before it.
-- Slow gains in the rain are water too, up to the same limits. The next losses within 24 hours are that water drying off, until they make it up.
+- Slow gains in the rain are water too, up to the same limits. The next losses within 24 hours are that water drying off, until they make it up. A step that's unexplained or the whole yard's counts toward that too, unless it has a jump of 200 g.
 
 ### Files
 - A bad line in a scale's or the gauge's log is skipped, with a warning. A last line with no line ending is left until it's finished.

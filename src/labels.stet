@@ -54,7 +54,7 @@ pub fn assign(own: Scale, found: [Finding], records: Records) -> List<Cause> {
     label_soaking(edit causes, own.readings, spell, records.showers)
   }
 
-  label_runoff(edit causes, own.readings)
+  label_runoff(edit causes, own)
   causes
 }
 
@@ -204,15 +204,39 @@ fn label_soaking(edit causes: [Cause], readings: [Reading], spell: Span, showers
 }
 
 // The water leaves again, which mustn't count as lost stores. So the next losses are the rain's,
-// until they make up what it added.
-fn label_runoff(edit causes: [Cause], readings: [Reading]) {
+// until they make up what it added. Some may run off as a step, which keeps its own label.
+fn label_runoff(edit causes: [Cause], own: Scale) {
   claim keeps_boxes_out(old causes, causes) and keeps_swarms(old causes, causes)
 
-  var water = 0, dry_by = Moment.epoch()
+  readings = own.readings
+  abrupt = changes_in_abrupt_steps(own)
+
+  // `stepped` is a net amount, so that a gust that comes and goes doesn't dry the hive.
+  var water = 0, stepped = 0, dry_by = Moment.epoch()
   for i in 0..causes.size {
+    grams = Stretch.of_change(i).grams(readings)
     if readings[i].at >= dry_by { water = 0 }
-    if causes[i] is :rain { dry_by = readings[i + 1].at + time_to_dry_off }
-    if water > 0 and causes[i] is :departure | :drying | :resting { causes[i] = :runoff }
-    if causes[i] is :rain | :runoff { water += Stretch.of_change(i).grams(readings) }
+    if causes[i] is :rain {
+      dry_by = readings[i + 1].at + time_to_dry_off
+
+      // Earlier steps can only have shed water that was there.
+      stepped = stepped.clamp(-max(water, 0), 0)
+    }
+
+    is_wet = water + min(stepped, 0) > 0
+    if is_wet and causes[i] is :departure | :drying | :resting { causes[i] = :runoff }
+    if causes[i] is :rain | :runoff { water += grams }
+    if causes[i] is :shared | :unexplained and not abrupt.has(i) { stepped += grams }
   }
+}
+
+// Any of these may be part of a box.
+fn changes_in_abrupt_steps(own: Scale) -> Set<Int> {
+  var found = Set<Int>()
+  for step in own.steps {
+    if step.is_gradual { continue }
+    for i in step.stretch.first..step.stretch.last { found.add(i) }
+  }
+
+  found
 }
