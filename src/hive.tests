@@ -62,6 +62,14 @@ test "rain that runs off quickly doesn't excuse the night's drying" {
   expect day.stores() == -900
 }
 
+test "rain at dawn isn't taken for the foragers' return" {
+  water: List<Slope> = [("04:00", "05:00", 900), ("05:00", "07:00", -900)]
+  readings = curve(water + [("07:00", "09:00", -600), ("09:00", "19:00", 800)])
+  day = day_of(records_of([readings], showers: [shower("04:00", "05:00", 5.0)]))
+  expect (day.totals.of(:departure) + 600).abs() <= 10
+    and (day.totals.of(:arrival) - 800).abs() <= 10
+}
+
 test "a drizzle doesn't take the credit for an hour's nectar" {
   readings = curve([("14:00", "15:00", 600)])
   day = day_of(records_of([readings], showers: [shower("14:00", "15:00", 0.2)]))
