@@ -2,6 +2,7 @@ import random
 import ./helpers { Slope, at, curve, fair_day, noted, records_of, shower, thursday, utc }
 import ./logs { Reading }
 import ./notes { Note }
+import ./rain
 import ./timeline { Span }
 
 fn first_hive(records: Records) -> Hive { Hive(records.scales[0], records) }
@@ -161,6 +162,27 @@ test "rain leaves the stores alone, however quickly it comes and goes" (
   curves = List.filled(if is_whole_yard { 3 } else { 1 }, readings)
   day = day_of(records_of(curves, showers: [shower("10:00", "12:20", 5.0)]))
   expect (day.stores() + 900).abs() <= 5
+}
+
+type SoakingGrams = Int where 0 <= it <= 1400
+type LoadGrams = Int where 300 <= it <= 3000
+type DryHour = Int where 0 <= it <= 4 or 19 <= it <= 21
+
+test "rain outside their hours doesn't move the foragers' departure or return" (
+  hour: DryHour,
+  water: SoakingGrams,
+  load: LoadGrams,
+) {
+  var readings = curve([("07:00", "09:00", -600), ("09:00", "18:30", load)])
+  shift(edit readings, hour * 60, 24, water)
+  shift(edit readings, hour * 60 + 60, 24, -water)
+  start = at("00:00") + 1h * hour
+  showers = [rain.Shower { span: Span { start, end: start + 1h }, mm: 5.0 }]
+  day = day_of(records_of([readings], showers: showers))
+
+  // Smoothing blurs a turning point by up to five minutes, of about 5 g each.
+  expect (day.totals.of(:departure) + 600).abs() <= 30
+    and (day.totals.of(:arrival) - load).abs() <= 30
 }
 
 test "an unnoted box that's caught half on in the rain doesn't add to the stores" {
