@@ -49,12 +49,15 @@ pub fn assign(own: Scale, found: [Finding], records: Records) -> List<Cause> {
   }
 
   for finding in found { label_homing(edit causes, own, finding, records) }
-  label_rhythm(edit causes, own.readings, records.local)
   for spell in rain.wet_spells(records.showers) {
     label_soaking(edit causes, own.readings, spell, records.showers)
   }
 
+  // Water would pass for a day's turning points, so they're found once the rain is out. Telling its
+  // drying off from the return needs them, and then they're found again without that too.
+  label_rhythm(edit causes, own.readings, records.local)
   label_runoff(edit causes, own)
+  label_rhythm(edit causes, own.readings, records.local)
   causes
 }
 
