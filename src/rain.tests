@@ -19,6 +19,11 @@ test "a span gets the rain of each shower that it overlaps" {
   expect mm_around(showers, span("09:20", "14:00")) == 0.0
 }
 
+test "lines in the same minute are added up" {
+  log = parse("2026-05-14 09:01:10,0.25\n2026-05-14 09:01:40,0.5\n", utc())
+  expect log.entries == [Shower { span: span("08:01", "09:01"), mm: 0.75 }]
+}
+
 test "an impossible amount of rain is a bad line" {
   log = parse("2026-05-14 09:00,{each("-1", "NaN", "inf", "1e999", "")}\n", utc())
   expect log.entries.is_empty() and log.damage is not none
