@@ -1,4 +1,4 @@
-import ./helpers { span, utc }
+import ./helpers { at, span, utc }
 
 const gauge = """
   time,mm
@@ -22,6 +22,16 @@ test "a span gets the rain of each shower that it overlaps" {
 test "lines in the same minute are added up" {
   log = parse("2026-05-14 09:01:10,0.25\n2026-05-14 09:01:40,0.5\n", utc())
   expect log.entries == [Shower { span: span("08:01", "09:01"), mm: 0.75 }]
+}
+
+test "all of a gauge's rain is counted once, however its lines are spaced" (tips: List<(u8, u8)>) {
+  var contents = ""
+  for (offset, quarters) in tips {
+    contents.add("{at("09:00") + 5s * Int(offset)},{F64(quarters) / 4.0}\n")
+  }
+
+  showers = parse(contents, utc()).entries
+  expect mm_around(showers, span("08:00", "10:00")) == F64(tips.sum(tip => Int(tip.1))) / 4.0
 }
 
 test "an impossible amount of rain is a bad line" {
