@@ -38,12 +38,12 @@
 - A notice stays, however old, until it's explained, the weight steps back, or it's marked as seen. Marking it writes a `notice_seen` note, and removing that note brings it back.
 
 ### Rain
-- A line of rain.csv covers at most the hour before it.
+- A line of rain.csv covers at most the hour before it. Lines in the same minute are added up.
 - Slow gains in the rain are water too, up to the same limits. The next losses within 24 hours are that water drying off, until they make it up. A step that's unexplained or the whole yard's counts toward that too, unless it has a jump of 200 g.
 
 ### Files
 - A bad line in a scale's or the gauge's log is skipped, with a warning. A last line with no line ending is left until it's finished.
-- Readings are sorted by time, and only the first of each minute is kept.
+- A scale's readings are sorted by time, and only the first of each minute is kept.
 - A bad row in notes.csv stops the program from starting. One that's already running warns, keeps its older notes, and saves none until the row is mended.
 - While hives/ can't be found, as when the disk is unmounted, the screen warns, keeps all that it last read, and starts no new notes.csv.
 - A change to the notes is refused if the file wouldn't read back with just that change.

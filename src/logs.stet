@@ -11,11 +11,13 @@ pub data Reading { at: Moment, grams: Grams }
 
 pub data Damage { first_line: Int, lines: Int }
 
-// The entries are in order of time, with at most one for each minute.
+// The entries are in order of time.
 pub data DeviceLog<T> { entries: List<T>, damage: Damage? }
 
+// Keeps the first reading of each minute.
 pub fn parse_scale(contents: [u8], local: Zone) -> DeviceLog<Reading> {
-  log = parse_log(contents, "time,grams", local, parse_grams)
+  var log = parse_log(contents, "time,grams", local, parse_grams)
+  log.entries.dedup_by(entry => entry.0)
   DeviceLog { entries: log.entries.map(((at, grams)) => Reading { at, grams }), damage: log.damage }
 }
 
@@ -46,7 +48,6 @@ pub fn parse_log<T: Plain>(
   }
 
   entries.sort_by(entry => entry.0)
-  entries.dedup_by(entry => entry.0)
   DeviceLog { entries, damage }
 }
 

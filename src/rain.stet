@@ -11,11 +11,13 @@ pub data Shower { span: Span, mm: F64 }
 // Each line has the rain that fell since the line before it.
 pub fn parse(contents: [u8], local: Zone) -> DeviceLog<Shower> {
   log = logs.parse_log(contents, "time,mm", local, parse_mm)
-  var showers = List<Shower>()
-  for i, (end, mm) in log.entries {
+  var showers = List<Shower>(), previous: Moment? = none
+  for same_minute in log.entries.chunks_by(entry => entry.0) {
+    (end, mm) = (same_minute[0].0, same_minute.sum(entry => entry.1))
     earliest = end - longest_shower
-    start = if i == 0 { earliest } else { max(log.entries[i - 1].0, earliest) }
+    start = max(previous else earliest, earliest)
     if mm > 0.0 { showers.push(Shower { span: Span { start, end }, mm }) }
+    previous = end
   }
 
   DeviceLog { entries: showers, damage: log.damage }
