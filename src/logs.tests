@@ -36,4 +36,10 @@ test "no reading is lost when the clocks go back" {
   expect readings.size == 120 and readings[119].at - readings[0].at == 119m
 }
 
+test "a repeated line isn't the clocks going back" {
+  contents = "2026-10-25 02:10,1\n2026-10-25 02:10,1\n2026-10-25 02:11,2\n"
+  readings = parse_scale(contents, berlin()).entries
+  expect readings.map(reading => reading.at - readings[0].at) == [0m, 1m]
+}
+
 test "any bytes can be read" (contents: List<u8>) { _ = parse_scale(contents, berlin()) }
