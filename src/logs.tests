@@ -42,4 +42,16 @@ test "a repeated line isn't the clocks going back" {
   expect readings.map(reading => reading.at - readings[0].at) == [0m, 1m]
 }
 
+test "any minutes can be repeated as the clocks go back" (repeated: List<u8>) {
+  start = timeline.parse("2026-10-25 01:00", berlin()) else panic("it's a time")
+  written = List.filled_by(256, minute => Reading { at: start + 1m * minute, grams: minute })
+  var contents = ""
+  for minute, reading in written {
+    line = "{berlin().format("%Y-%m-%d %H:%M", reading.at)},{reading.grams}\n"
+    contents.add(line.repeat(1 + repeated.count(each => each == minute)))
+  }
+
+  expect parse_scale(contents, berlin()).entries == written
+}
+
 test "any bytes can be read" (contents: List<u8>) { _ = parse_scale(contents, berlin()) }
