@@ -44,6 +44,7 @@
 ### Files
 - A bad line in a scale's or the gauge's log is skipped, with a warning. A last line with no line ending is left until it's finished.
 - A scale's readings are sorted by time, and only the first of each minute is kept.
+- In the hour that comes twice, a log's time with no offset is in the first of them until the log's times step back. So an hourly gauge's two lines for that hour both go to the first.
 - A bad row in notes.csv stops the program from starting. One that's already running warns, keeps its older notes, and saves none until the row is mended.
 - While hives/ can't be found, as when the disk is unmounted, the screen warns, keeps all that it last read, and starts no new notes.csv.
 - A change to the notes is refused if the file wouldn't read back with just that change.

@@ -20,7 +20,7 @@ pub fn Span.widened(self, margin: Duration) -> Span {
 pub fn Span.length(self) -> Duration { @end - @start }
 
 // Reads a time such as "2026-05-14 09:30", to the minute. Without an offset, it's local time.
-// When the clocks go back an hour comes twice, and this picks the first that's later than `after`.
+// When the clocks go back an hour comes twice, and this picks the first that isn't before `after`.
 pub fn parse(text: Str, local: Zone, after: Moment? = none) -> Moment? {
   // A date alone would be read as midnight, which its writer can't have meant.
   if text.size <= "2026-05-14".size { return none }
@@ -28,7 +28,7 @@ pub fn parse(text: Str, local: Zone, after: Moment? = none) -> Moment? {
   parsed = try zone.parse_iso8601(text)
   moment = match parsed.moment_in(local) {
     :unique(only) | :skipped(_, only) => only
-    :ambiguous(first, second) => if after is some(t) and first <= t { second } else { first }
+    :ambiguous(first, second) => if after is some(t) and first < t { second } else { first }
   }
 
   moment.round_down(1m)
