@@ -163,4 +163,12 @@ test "where rule 4 stops" {
   expect alone([swarm, ("12:14", "12:15", 9000)]) == [:swarm, :rise]
   expect alone([swarm, ("15:10", "15:11", 2000)]) == [:passing, :passing]
   expect alone([swarm, ("15:11", "15:12", 2000)]) == [:swarm, :rise]
+
+  // A cat of the swarm's weight visits that evening.
+  expect alone([("18:00", "18:10", -2000), ("19:30", "19:31", 2200), ("20:00", "20:01", -2200)])
+    == [:passing, :passing, :night_drop]
+
+  // The only neighbor has its roof off for a while, with no note.
+  opened = curve([("12:05", "12:06", -3000), ("12:20", "12:21", 3000)])
+  expect verdicts(records_of([curve([swarm]), opened])) == [:shared]
 }
