@@ -23,7 +23,7 @@ pub table Cause | title: Str         | is_nectar: Bool {
 // The changes from `first` up to `last`, which are also the readings at its two ends.
 pub data Stretch { first: Size, last: Size } where first <= last
 
-pub fn Stretch.has(self, change: Int) -> Bool { @first <= change < @last }
+pub spec fn Stretch.has(self, change: Int) -> Bool { @first <= change < @last }
 
 pub fn Stretch.of_change(index: Size) -> Stretch { Stretch { first: index, last: index + 1 } }
 

@@ -38,10 +38,8 @@ fn slow_gain(own: Scale, span: Span) -> Size {
   var gained = 0
   for i in stretch.first..stretch.last {
     change = Stretch.of_change(i)
-    if scale.is_silence(change.span(own.readings)) or steps.any(step => step.stretch.has(i)) {
-      continue
-    }
-
+    is_in_step = steps.any(step => step.stretch.first <= i < step.stretch.last)
+    if is_in_step or scale.is_silence(change.span(own.readings)) { continue }
     gained += change.grams(own.readings)
   }
 
