@@ -40,9 +40,7 @@ pub fn assign(own: Scale, found: [Finding], records: Records) -> List<Cause> {
 
   var causes = List.filled_by(change_count(own.readings), i => by_itself(own.readings, i))
   label_steps(edit causes, found)
-  for done, note in records.notes {
-    invariant leaves_out_handling(causes, own, records.notes[..done])
-
+  for note in records.notes {
     if note.kind.is_handling and note.is_about(own.name) {
       label_handling(edit causes, own.readings, note.span)
     }

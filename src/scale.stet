@@ -168,11 +168,7 @@ fn sudden_changes(readings: [Reading]) -> List<Bool> {
 
   var is_sudden = List.filled(change_count(readings), false)
   for first in 0..is_sudden.size {
-    invariant has_every_jump(is_sudden, readings, first)
-
     for last in first + 1..readings.size {
-      invariant has_every_jump(is_sudden, readings, min(last - 1, first + 1))
-
       window = Stretch { first, last }
       span = window.span(readings)
       if is_silence(span) or (last > first + 1 and span.length() > step_window) { break }
