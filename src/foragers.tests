@@ -1,0 +1,108 @@
+// Foragers in a hurry, from the readings to what the screen is given.
+import ./app { App }
+import ./helpers { Slope, at, curve, thursday, utc }
+import ./findings { Records }
+import ./hive { Day }
+import ./logs { Reading }
+import ./scale { Scale }
+import ./verdict { Verdict }
+
+const hive_names = ["Ash", "Bay", "Cedar"]
+
+// A reading for each minute from midnight to midnight, starting from 45 kg.
+fn whole_day(slopes: [Slope]) -> List<Reading> {
+  readings = curve(slopes).map(reading => Reading { ..reading, grams: reading.grams + 5000 })
+  readings + [Reading { at: at("00:00") + 24h, grams: readings[readings.size - 1].grams }]
+}
+
+fn yard_of(curves: [List<Reading>]) -> App {
+  scales = List.filled_by(curves.size, i => Frozen.of(Scale(hive_names[i], curves[i])))
+  App(Records { scales, local: utc() }, at("00:00") + 24h)
+}
+
+// `steps` are those that are listed, and `notices` has the grams of each.
+data Answer { stores: Int, steps: List<(Verdict, Int)> = [], notices: List<Int> = [] }
+
+fn day_of(yard: App, index: Size) -> Day {
+  yard.hives[index].day(thursday, utc()) else panic("there are readings on that day")
+}
+
+fn answers_in(take yard: App) -> List<Answer> {
+  var shown = yard, found = List<Answer>()
+  for index in 0..shown.hives.size {
+    shown.select_hive(index)
+    steps = shown.events().filter_map(event => match event {
+      :step(finding) => some((finding.verdict, finding.step.grams))
+      :note(_) => none
+    })
+
+    notices = shown.notices().filter(notice => notice.hive_index == index)
+    found.push(Answer {
+      stores: day_of(shown, index).stores(),
+      steps,
+      notices: notices.map(notice => notice.step.grams),
+    })
+  }
+
+  found
+}
+
+fn alone(slopes: [Slope]) -> Answer { answers_in(yard_of([whole_day(slopes)]))[0] }
+
+fn swarm_of(grams: Int, stores: Int) -> Answer {
+  Answer { stores, steps: [(:swarm, grams)], notices: [grams] }
+}
+
+const loaded_return: Slope = ("11:00", "18:00", 2100)
+const strong_colony: List<Slope> = [("09:00", "09:40", -1200), loaded_return]
+
+test "a strong colony's foragers are a departure, alone or beside another" {
+  hives = each(1, 2)
+  yard = yard_of(List.filled(hives, whole_day(strong_colony)))
+  expect answers_in(yard) == List.filled(hives, Answer { stores: 900 })
+
+  totals = day_of(yard, each(0..hives)).totals
+  expect (totals.of(:departure), totals.of(:arrival)) == (-1200, 2100)
+}
+
+test "foragers that rush home are part of the return, alone or beside others" {
+  hives = each(1, 2)
+  readings = whole_day([("07:00", "10:00", -900), ("11:00", "13:00", 600), ("15:00", "15:15", 900)])
+  yard = yard_of(List.filled(hives, readings))
+  expect answers_in(yard) == List.filled(hives, Answer { stores: 600 })
+  expect day_of(yard, each(0..hives)).totals.of(:arrival) == 1500
+}
+
+test "a brisk drop can be a swarm from 10:00 on" {
+  expect alone([("09:59", "10:39", -1200), loaded_return]) == Answer { stores: 900 }
+  expect alone([("10:00", "10:40", -1200), loaded_return]) == swarm_of(-1200, stores: 2100)
+}
+
+test "400 g in five minutes is too quick for foragers" {
+  expect alone([("09:00", "09:20", -1580), loaded_return]) == Answer { stores: 520 }
+  expect alone([("09:00", "09:20", -1600), loaded_return]) == swarm_of(-1600, stores: 2100)
+}
+
+// One goes in every third minute from 12:00.
+fn ten_frames(grams: Int) -> Answer {
+  var readings = whole_day([])
+  for minute, edit reading in readings {
+    reading.grams += grams * (minute - 12 * 60).ceil_div(3).clamp(0, 10)
+  }
+
+  answers_in(yard_of([readings]))[0]
+}
+
+test "frames of 150 g aren't foragers" {
+  expect ten_frames(150) == Answer { stores: 0, steps: [(:rise, 1500)] }
+}
+
+test "a rise at night isn't foragers" {
+  expect answers_in(yard_of(List.filled(2, whole_day([("23:00", "23:15", 900)]))))
+    == List.filled(2, Answer { stores: 0, steps: [(:shared, 900)] })
+}
+
+test "a swarm that comes home briskly came and went" {
+  expect alone([("12:00", "12:08", -2000), ("13:00", "13:40", 2000)])
+    == Answer { stores: 0, steps: [(:passing, -2000), (:passing, 2000)] }
+}
