@@ -93,6 +93,23 @@ spec fn starts_by_day(step: Step, local: Zone) -> Bool {
   8 <= local.to_local(step.span.start).time.hour < 19
 }
 
+pub spec fn is_brisk(own: Scale, step: Step, local: Zone) -> Bool {
+  4 <= local.to_local(step.span.start).time.hour < 22
+    and scale.keeps_flying_pace(step.stretch, own.readings)
+}
+
+spec fn starts_early(step: Step, local: Zone) -> Bool {
+  local.to_local(step.span.start).time.hour < 10
+}
+
+// Only a brisk step is the bees' own, and it has few other answers.
+pub spec fn allows_for_foragers(own: Scale, finding: Finding, local: Zone) -> Bool {
+  if not is_brisk(own, finding.step, local) { return not finding.verdict.cause.is_nectar }
+  finding.verdict.cause.is_nectar
+    or finding.verdict is :noted | :rain | :passing
+    or (finding.verdict is :swarm | :watching and not starts_early(finding.step, local))
+}
+
 // There's no other step for half an hour, and the next reading is still down by half of the drop.
 spec fn stays_away(own: Scale, index: Int) -> Bool {
   step = own.steps.get(index) else return false

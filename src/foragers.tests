@@ -1,6 +1,6 @@
 // Foragers in a hurry, from the readings to what the screen is given.
 import ./app { App }
-import ./helpers { Slope, at, curve, thursday, utc }
+import ./helpers { Slope, at, curve, shift, thursday, utc }
 import ./findings { Records }
 import ./hive { Day }
 import ./logs { Reading }
@@ -105,4 +105,23 @@ test "a rise at night isn't foragers" {
 test "a swarm that comes home briskly came and went" {
   expect alone([("12:00", "12:08", -2000), ("13:00", "13:40", 2000)])
     == Answer { stores: 0, steps: [(:passing, -2000), (:passing, 2000)] }
+}
+
+type LeavingMinute = Int where 4 * 60 <= it < 10 * 60
+type HomingMinute = Int where 15 * 60 <= it < 22 * 60
+type FlightGrams = Int where 200 <= it <= 2000
+type FlightPace = Int where 20 <= it < 80
+type HiveCount = Int where 1 <= it <= 3
+
+// The two flights are over three hours apart, so they never pass for weight that came and went.
+test "a day of foraging gains what the scale gained, at any pace up to brisk" (
+  leaving: (LeavingMinute, FlightPace, FlightGrams),
+  homing: (HomingMinute, FlightPace, FlightGrams),
+  hives: HiveCount,
+) {
+  var readings = whole_day([])
+  shift(edit readings, leaving.0, leaving.1, -leaving.2)
+  shift(edit readings, homing.0, homing.1, homing.2)
+  expect answers_in(yard_of(List.filled(hives, readings)))
+    == List.filled(hives, Answer { stores: homing.2 - leaving.2 })
 }

@@ -40,6 +40,13 @@ pub fn curve(slopes: [Slope], until: Str = "23:59") -> List<Reading> {
   })
 }
 
+// From the start, the weight changes by `pace` grams a minute until that comes to `grams`.
+pub fn shift(edit readings: [Reading], start: Int, pace: Int, grams: Int) {
+  for minute, edit reading in readings {
+    reading.grams += grams.sign() * ((minute - start) * pace).clamp(0, grams.abs())
+  }
+}
+
 const hive_names = ["Aster", "Borage", "Clover"]
 
 // A yard whose hives are named Aster, Borage and Clover, in that order.

@@ -37,6 +37,10 @@ pub type Hive {
   claim every i, finding in @findings {
     if findings.is_plainly_a_swarm(@scale.value, i, @records) { finding.verdict is :swarm }
   }
+  // Foragers in a hurry are the bees' own, and are never a swarm before 10:00.
+  claim every finding in @findings {
+    findings.allows_for_foragers(@scale.value, finding, @records.local)
+  }
   // All of a swarm's grams get the swarm's label, and no others do.
   claim every i, cause in @causes { (cause is :swarm) == labels.is_in_swarm(i, @findings) }
 

@@ -1,5 +1,5 @@
 import random
-import ./helpers { Slope, at, curve, fair_day, noted, records_of, shower, thursday, utc }
+import ./helpers { Slope, at, curve, fair_day, noted, records_of, shift, shower, thursday, utc }
 import ./logs { Reading }
 import ./notes { Note }
 import ./rain
@@ -82,13 +82,6 @@ test "nothing that happens while the scale is silent is nectar" {
     .filter(reading => { not (at("11:00") < reading.at < at("14:00")) })
   day = day_of(records_of([readings]))
   expect day.totals.of(:gap) == 150 and day.stores() == 0
-}
-
-// From the start, the weight changes by `pace` grams a minute until that comes to `grams`.
-fn shift(edit readings: [Reading], start: Int, pace: Int, grams: Int) {
-  for minute, edit reading in readings {
-    reading.grams += grams.sign() * ((minute - start) * pace).clamp(0, grams.abs())
-  }
 }
 
 type FlightMinute = Int where 10 * 60 <= it <= 17 * 60

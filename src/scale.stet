@@ -55,6 +55,15 @@ spec fn is_measured(step: Step, readings: [Reading]) -> Bool {
     }
 }
 
+// Under 150 g from each reading to the next, and under 400 g within any five minutes.
+pub spec fn keeps_flying_pace(stretch: Stretch, readings: [Reading]) -> Bool {
+  stretch.last < readings.size and every i in stretch.first..stretch.last {
+    (readings[i + 1].grams - readings[i].grams).abs() < 150 and every j in i + 1..stretch.last + 1 {
+      if readings[j].at - readings[i].at <= 5m { (readings[j].grams - readings[i].grams).abs() < 400 }
+    }
+  }
+}
+
 pub spec fn is_in_order(readings: [Reading]) -> Bool {
   every i in 0..readings.size {
     every j in 0..i { readings[j].at <= readings[i].at }
