@@ -4,7 +4,6 @@
 - The spec gives no file formats. I chose a folder of CSV files, which README.md describes. Do the real scales write something else?
 - The spec gives no thresholds. Mine come from general beekeeping figures, and haven't been tried on a real scale's log.
 - Hives that swarm in the same few minutes look like weather, if they're most of the yard. Their drops are listed as shared with the neighbors, and raise no notice. Should they?
-- A fall of 700 g at over 25 g a minute is taken to be too quick for foragers. A very strong colony that leaves faster than that after 08:00 would raise a notice. At any hour, it would also leave that day's stores too high by the bees' weight, and a rush home before a storm leaves them too low. Do any fly like that? Every gradual step that nothing else explains could count as the bees' own, but then small casts, unnoted syrup and a box that's filled frame by frame would reach the stores.
 - Rain never explains a drop. So 700 g of water that runs off one hive by day, at over 25 g a minute, raises a notice, as do 700 g of bees that drift home in the rain. Should a drop that's no more than the rain just added go unannounced?
 - A cloudburst that adds 200 g between two readings isn't counted as rain, so that no box can be. That suits a reading every minute. Do any scales write less often?
 - Deleting one hive's log removes that hive and its notices from the screen, with no warning. That's how a hive is retired. Should it warn?
@@ -14,9 +13,9 @@
 
 ## Rules that must always hold
 1. The labeled changes add up to the change that my scale measured, to the gram.
-2. Adding or removing a box never counts as nectar, even if I forget to note it.
+2. Adding or removing a box never counts as nectar, even if I forget to note it. That means any jump of 200 g between readings, and any change while I've noted a box going on or off.
 3. A drop during an inspection that I noted is never announced as a swarm.
-4. When a swarm's weight leaves by day and stays away, and nothing else explains it, I'm told.
+4. When a swarm's weight leaves by day and stays away, and nothing else explains it, I'm told, unless it's brisk and starts before 10:00.
 5. A note that I saved is never lost, and my scales' files are never changed.
 
 ## Other rules
@@ -26,8 +25,8 @@
 - Stores are the departure, the return, the drying and the quiet hours together. Feeding doesn't add to them, and a harvest or a swarm doesn't take from them.
 - If a day's readings stop before 22:00, the weight that has left and not yet returned counts as bees that are out, and not as lost stores.
 - The return is the largest rise between 04:00 and 22:00, if it's 50 g or more. The departure starts where the curve bends down before it. The rest is quiet hours from 08:00 to 18:00, and otherwise overnight drying.
-- All that happens during a step or during noted handling takes that label, including what the bees bring in those minutes.
-- After a drop with no jump of 200 g that came and went, was too small for a swarm or was the whole yard's, the bees may drift home. The next hour's slow gain takes the drop's label, up to what was lost, leaving out feeding, rain and as much as the hive gained in the hour before.
+- All that happens during a listed step or during noted handling takes that label, including what the bees bring in those minutes.
+- After a listed drop with no jump of 200 g that came and went, was too small for a swarm or was the whole yard's, the bees may drift home. The next hour's slow gain takes the drop's label, up to what was lost, leaving out feeding, rain and as much as the hive gained in the hour before.
 - A change across more than 30 minutes without a reading is "Scale silent", and is neither nectar nor a swarm. A scale that has been silent that long is named on the screen.
 
 ### Steps
@@ -38,6 +37,8 @@
 - Otherwise a step is the whole yard's if more than half of the other working scales stepped the same way within five minutes, by half to twice as much, with no handling noted for them.
 - Other steps that cancel within three hours "came and went". So did a step of which less than half is left after 30 minutes. That leaves out later steps that are explained, or that go back over 500 g further than it went. After a drop it also leaves out slow gains during noted feeding, and otherwise as much as the rain could weigh and as the hive gained in the 30 minutes before.
 - A remaining drop of 700 g to 6 kg that starts from 08:00 until 19:00 is a possible swarm, and is announced 30 minutes after it ends.
+- A step is *brisk* if it starts from 04:00 until 22:00, and its own readings move by under 400 g within any five minutes, and by under 150 g from one to the next.
+- A brisk step is the bees' own, unless the rules above make it the keeper's, rain or one that came and went, or it starts from 10:00 on and they make it a possible swarm or one to watch. It isn't listed, and it's labeled as a slow change is, so it may be bees drifting home, or water. It's still a step when other steps are judged.
 - A notice stays, however old, until it's explained, the weight steps back, or it's marked as seen. Marking it writes a `notice_seen` note, and removing that note brings it back.
 
 ### Rain

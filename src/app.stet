@@ -82,12 +82,14 @@ pub fn App.today(self) -> Date { @date_of(@now) }
 
 pub fn App.day(self) -> Day? { @hive().day(@date(), @records.local) }
 
-// The steps and notes of the hive and the day on the screen, in order of time.
+// The steps and notes of the hive and the day on the screen, in order of time. Steps that are the
+// bees' own are left out.
 pub fn App.events(self) -> List<Event> {
   day = timeline.day_span(@date(), @records.local)
   written =
     @records.notes.filter(note => note.span.touches(day) and note.is_about(@hive().scale.name))
-  found = @hive().findings.filter(finding => finding.step.span.touches(day))
+  found = @hive().findings
+    .filter(finding => finding.verdict is not :bees and finding.step.span.touches(day))
   events = written.map(note => Event.note(note)) + found.map(finding => Event.step(finding))
   events.sorted_by(event => event.span().start)
 }

@@ -5,6 +5,7 @@ import ./ledger { Stretch }
 import ./notes { Kind, Note }
 import ./rain { Shower }
 import ./recovery
+import ./rhythm { flying_hours }
 import ./scale { Scale, Step }
 import ./timeline { Span }
 import ./verdict { Aftermath, Evidence, Neighbors, Verdict }
@@ -17,6 +18,7 @@ const neighbor_margin = 5m
 
 const first_swarm_hour = 8
 const last_swarm_hour = 18
+const first_brisk_swarm_hour = 10
 const time_to_last = 30m
 
 // Steps cancel if they're this close, as when a cat sleeps on the roof and then leaves.
@@ -40,8 +42,10 @@ pub fn for_scale(own: Scale, records: Records) -> List<Finding> {
   }
 
   claim every finding in result {
-    if finding.verdict is :rain { finding.step.is_gradual }
+    if finding.verdict is :rain | :bees { finding.step.is_gradual }
   }
+
+  claim every finding in result { allows_for_foragers(own, finding, records.local) }
 
   claim result.size == own.steps.size
   claim every i, step in own.steps {
@@ -82,6 +86,7 @@ pub spec fn is_plainly_a_swarm(own: Scale, index: Int, records: Records) -> Bool
   step = own.steps.get(index) else return false
   -6000 <= step.grams <= -700
     and starts_by_day(step, records.local)
+    and not (is_brisk(own, step, records.local) and starts_early(step, records.local))
     and stays_away(own, index)
     and not has_rise_near(own.steps, step)
     and not is_handled(own.name, step.span, records.notes)
@@ -150,15 +155,22 @@ spec fn are_within(margin: Duration, a: Span, b: Span) -> Bool {
 fn gather(hive: Str, step: Step, records: Records) -> Evidence {
   claim (result.noted is not none) == is_handled(hive, step.span, records.notes)
   claim result.is_daytime == starts_by_day(step, records.local)
+  claim result.is_early == starts_early(step, records.local)
 
+  hour = timeline.hour_of(step.span.start, records.local)
   Evidence {
     noted: noted_handling(hive, step.span, records.notes),
     rain_mm: rain.mm_around(records.showers, step.span),
     neighbors: compare_neighbors(hive, step, records),
-    is_daytime: first_swarm_hour
-      <= timeline.hour_of(step.span.start, records.local)
-      <= last_swarm_hour,
+    is_daytime: first_swarm_hour <= hour <= last_swarm_hour,
+    is_brisk: could_be_foragers(step, records.local),
+    is_early: hour < first_brisk_swarm_hour,
   }
+}
+
+fn could_be_foragers(step: Step, local: Zone) -> Bool {
+  step.has_flying_pace
+    and flying_hours.0 <= timeline.hour_of(step.span.start, local) < flying_hours.1
 }
 
 fn noted_handling(hive: Str, span: Span, written: [Note]) -> Kind? {
@@ -246,7 +258,7 @@ fn aftermath(own: Scale, index: Size, is_accounted_for: [Bool], records: Records
   }
 
   if step.grams < 0 {
-    remaining -= recovery.explained(own, step, time_to_last, records)
+    remaining -= recovery.explained(own, own.steps, step, time_to_last, records)
   }
 
   if remaining * step.grams.sign() * 2 >= step.grams.abs() { :lasted } else { :came_back }

@@ -30,6 +30,38 @@ test "the hours are the yard's own" {
   expect verdicts(Records { ..records, local: helpers.berlin() }) == [:swarm, :night_drop]
 }
 
+test "a brisk step is the bees' own from 04:00 until 22:00, by the yard's clock" {
+  expect alone([("03:59", "04:09", 600), ("22:00", "22:10", 600)]) == [:rise, :rise]
+  expect alone([("04:00", "04:10", 600), ("21:59", "22:09", 600)]) == [:bees, :bees]
+
+  drops = [("02:00", "02:20", -900), ("08:00", "08:20", -900), ("20:00", "20:20", -900)]
+  expect verdicts(Records { ..records_of([curve(drops)]), local: helpers.berlin() })
+    == [:bees, :swarm, :night_drop]
+}
+
+test "a brisk drop that can't be a swarm is the bees' own" {
+  drop: Slope = each(
+    ("07:00", "07:20", -900),
+    ("12:00", "12:10", -699),
+    ("12:00", "13:30", -6001),
+    ("19:00", "19:20", -900),
+  )
+  expect alone([drop]) == [:bees]
+}
+
+test "a brisk drop is only watched from 10:00 on" {
+  expect verdicts(records_of([curve([("09:59", "10:19", -900)], until: "10:30")])) == [:bees]
+  expect verdicts(records_of([curve([("10:00", "10:20", -900)], until: "10:30")])) == [:watching]
+}
+
+test "a brisk step can still be handling or rain, or come and go" {
+  slopes: List<Slope> = [("09:00", "09:20", -900), ("11:00", "11:20", 900)]
+  written = [noted(:inspection, "09:00", "09:20")]
+  expect verdicts(records_of([curve(slopes)], written, [shower("11:00", "11:20", 5.0)]))
+    == [:noted, :rain]
+  expect alone(slopes) == [:passing, :passing]
+}
+
 test "a drop within ten minutes of noted handling is the keeper's" {
   note = each(
     noted(:inspection, "11:30", "11:50"),
@@ -68,7 +100,8 @@ test "a neighbor's step doesn't count if it's unlike this one, or the keeper's" 
 test "rain explains a rise that it could have caused, and nothing else" {
   (slope, mm, expected) = each(
     (("12:00", "12:10", 600), 4.0, Verdict.rain),
-    (("12:00", "12:10", 600), 0.2, Verdict.rise),
+    (("12:00", "12:10", 600), 0.2, Verdict.bees),
+    (("12:00", "12:05", 600), 0.2, Verdict.rise),
     (("12:00", "12:01", 1500), 20.0, Verdict.rise),
     (("12:00", "12:01", 500), 20.0, Verdict.rise),
     (("12:00", "12:01", 499), 20.0, Verdict.rise),
@@ -158,6 +191,7 @@ test "a swarm that leaves slowly or in bursts is found" {
 // README.md lists these, so a change here needs one there.
 test "where rule 4 stops" {
   expect alone([("12:00", "13:00", -1500)]).is_empty()
+  expect alone([("09:30", "10:00", -2000)]) == [:bees]
   expect alone([("12:00", "12:01", -600), ("12:17", "12:18", -600)]) == [:small_drop, :small_drop]
   expect alone([swarm, ("12:13", "12:14", 9000)]) == [:rise]
   expect alone([swarm, ("12:14", "12:15", 9000)]) == [:swarm, :rise]

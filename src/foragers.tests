@@ -93,7 +93,8 @@ fn ten_frames(grams: Int) -> Answer {
   answers_in(yard_of([readings]))[0]
 }
 
-test "frames of 150 g aren't foragers" {
+test "frames of 150 g aren't foragers, though lighter ones pass for them" {
+  expect ten_frames(149) == Answer { stores: 1490 }
   expect ten_frames(150) == Answer { stores: 0, steps: [(:rise, 1500)] }
 }
 

@@ -34,10 +34,20 @@ test "bees that rush out and drift home aren't nectar" {
 
 // README.md lists these, so a change here needs one there.
 test "where telling foragers from steps stops" {
-  expect day_of(records_of([curve([("07:00", "07:30", -900), ("09:00", "19:00", 900)])])).stores()
-    == 900
-  expect day_of(records_of([curve([("07:00", "09:00", -900), ("16:00", "16:15", 900)])])).stores()
-    == -900
+  (leaving, homing, stores) = each(
+    (("07:00", "07:30", -900), ("09:00", "19:00", 900), 0),
+    (("07:00", "07:10", -900), ("09:00", "19:00", 900), 900),
+    (("10:00", "10:30", -900), ("12:00", "19:00", 900), 900),
+    (("07:00", "09:00", -900), ("16:00", "16:15", 900), 0),
+    (("07:00", "09:00", -900), ("16:00", "16:10", 900), -900),
+  )
+  expect day_of(records_of([curve([leaving, homing])])).stores() == stores
+}
+
+test "bees that rush out and come home briskly aren't nectar" {
+  readings = curve([("12:00", "12:04", -600), ("12:10", "12:17", 420), ("12:30", "12:48", 180)])
+  records = records_of(List.filled(each(1, 3), readings))
+  expect first_hive(records).findings[1].verdict is :bees and day_of(records).stores() == 0
 }
 
 test "a swarm isn't lost stores" {
@@ -84,6 +94,17 @@ test "nothing that happens while the scale is silent is nectar" {
   expect day.totals.of(:gap) == 150 and day.stores() == 0
 }
 
+// Whether the weight ever moves too quickly to be brisk, with a reading every minute.
+fn is_ever_abrupt(readings: [Reading]) -> Bool {
+  for first, before in readings {
+    for minutes, after in readings[first..].first_items(6) {
+      if (after.grams - before.grams).abs() >= if minutes == 1 { 150 } else { 400 } { return true }
+    }
+  }
+
+  false
+}
+
 type FlightMinute = Int where 10 * 60 <= it <= 17 * 60
 type FlightGrams = Int where 300 <= it <= 900
 type LeavingPace = Int where 50 <= it <= 190
@@ -101,10 +122,19 @@ test "bees that rush out leave the stores alone, however quickly they come home"
   shift(edit readings, start + grams.ceil_div(leaving) + 3, homing, grams)
   records = records_of(List.filled(if is_whole_yard { 3 } else { 1 }, readings))
 
+  // As README.md says, a yard that leaves briskly and comes home abruptly seems to lose its bees.
+  are_abrupt = records.scales[0].steps.map(step => {
+    is_ever_abrupt(readings[step.stretch.first..=step.stretch.last])
+  })
+
+  expected = if is_whole_yard and are_abrupt == [false, true] { 1200 - grams } else { 1200 }
+
   // The day's flow is under 4 g a minute, and what it brings during a step goes with the step.
-  // A minute's slow change, of under 40 g, isn't split between two labels.
-  minutes = records.scales[0].steps.sum(step => step.stretch.last - step.stretch.first)
-  expect 1200 - 4 * minutes - 40 < day_of(records).stores() < 1200 + 40
+  // A minute's slow change isn't split between two labels. It's under 40 g, unless it's brisk.
+  unsplit = if are_abrupt.get(1) == false { max(40, homing + 4) } else { 40 }
+  sudden = first_hive(records).findings.filter(finding => finding.verdict is not :bees)
+  minutes = sudden.sum(finding => finding.step.stretch.last - finding.step.stretch.first)
+  expect expected - 4 * minutes - unsplit < day_of(records).stores() < expected + 40
 }
 
 type Minute = Int where 1 <= it < 1440
@@ -215,7 +245,8 @@ test "a swarm is announced however it leaves, on a noisy scale and a working day
     reading.grams += noise.between(-5, 5) - min(bursts * minutes_between_bursts * pace, grams)
   }
 
-  expect not first_hive(records_of([readings])).unseen_swarms([]).is_empty()
+  passes_for_foragers = start < 10 * 60 and not is_ever_abrupt(readings)
+  expect passes_for_foragers or not first_hive(records_of([readings])).unseen_swarms([]).is_empty()
 }
 
 test "the days add up to all that the scale measured, however wild, across a clock change" (

@@ -8,7 +8,7 @@ import ./notes { Note }
 import ./rain { Shower }
 import ./recovery
 import ./rhythm
-import ./scale { Scale }
+import ./scale { Scale, Step }
 import ./timeline { Span }
 import ./verdict
 
@@ -25,7 +25,7 @@ pub fn assign(own: Scale, found: [Finding], records: Records) -> List<Cause> {
   }
 
   proved require every finding in found {
-    if finding.verdict is :rain { finding.step.is_gradual }
+    if finding.verdict is :rain | :bees { finding.step.is_gradual }
   }
 
   claim result.size == change_count(own.readings)
@@ -46,7 +46,8 @@ pub fn assign(own: Scale, found: [Finding], records: Records) -> List<Cause> {
     }
   }
 
-  for finding in found { label_homing(edit causes, own, finding, records) }
+  sudden = found.filter(finding => finding.verdict is not :bees).map(finding => finding.step)
+  for finding in found { label_homing(edit causes, own, sudden, finding, records) }
   for spell in rain.wet_spells(records.showers) {
     label_soaking(edit causes, own.readings, spell, records.showers)
   }
@@ -119,7 +120,9 @@ fn label_steps(edit causes: [Cause], found: [Finding]) {
   claim causes.size == (old causes).size
   claim every i, cause in causes {
     if moves_stores(cause) and not moves_stores((old causes)[i]) {
-      any finding in found { finding.verdict is :rain and finding.step.stretch.has(i) }
+      any finding in found {
+        finding.verdict is :rain | :bees and finding.step.stretch.has(i)
+      }
     }
   }
 
@@ -151,7 +154,13 @@ fn label_handling(edit causes: [Cause], readings: [Reading], span: Span) {
 
 // Bees that rush out make a step, which isn't charged to the stores. So as they drift home, their
 // weight gets the step's label too.
-fn label_homing(edit causes: [Cause], own: Scale, finding: Finding, records: Records) {
+fn label_homing(
+  edit causes: [Cause],
+  own: Scale,
+  sudden: [Step],
+  finding: Finding,
+  records: Records,
+) {
   claim keeps_boxes_out(old causes, causes) and keeps_swarms(old causes, causes)
 
   step = finding.step
@@ -160,7 +169,7 @@ fn label_homing(edit causes: [Cause], own: Scale, finding: Finding, records: Rec
 
   afterward = Span { start: step.span.end, end: step.span.end + time_to_drift_home }
   stretch = Stretch.ending_in(own.readings, afterward) else return
-  var still_out = recovery.returned(own, step, time_to_drift_home, records)
+  var still_out = recovery.returned(own, sudden, step, time_to_drift_home, records)
   for i in stretch.first..stretch.last {
     if still_out <= 0 { break }
     if causes[i].is_nectar {

@@ -1,5 +1,5 @@
 // What a hive slowly gains after a drop. That may be the same weight coming back, or may have come
-// anyway.
+// anyway. `sudden` has those of its steps that don't count as slow.
 import ./findings { Records }
 import ./ledger { Stretch }
 import ./rain
@@ -9,20 +9,26 @@ import ./verdict
 
 // The part of the gain over the drop's next `length` of time that was rain, noted feeding, or the
 // flow that the hive was already in.
-pub fn explained(own: Scale, drop: Step, length: Duration, records: Records) -> Size {
+pub fn explained(
+  own: Scale,
+  sudden: [Step],
+  drop: Step,
+  length: Duration,
+  records: Records,
+) -> Size {
   before = Span { start: drop.span.start - length, end: drop.span.start }
   after = Span { start: drop.span.end, end: drop.span.end + length }
-  gained = slow_gain(own, after)
+  gained = slow_gain(own, sudden, after)
   if was_fed(own.name, after, records) { return gained }
 
   water = verdict.most_rain_grams(rain.mm_around(records.showers, after))
-  min(gained, water + slow_gain(own, before))
+  min(gained, water + slow_gain(own, sudden, before))
 }
 
 // The rest of that gain, up to what was lost.
-pub fn returned(own: Scale, drop: Step, length: Duration, records: Records) -> Int {
-  gained = slow_gain(own, Span { start: drop.span.end, end: drop.span.end + length })
-  min(gained - explained(own, drop, length, records), -drop.grams)
+pub fn returned(own: Scale, sudden: [Step], drop: Step, length: Duration, records: Records) -> Int {
+  gained = slow_gain(own, sudden, Span { start: drop.span.end, end: drop.span.end + length })
+  min(gained - explained(own, sudden, drop, length, records), -drop.grams)
 }
 
 fn was_fed(hive: Str, span: Span, records: Records) -> Bool {
@@ -31,10 +37,10 @@ fn was_fed(hive: Str, span: Span, records: Records) -> Bool {
   )
 }
 
-// Leaves out steps and silences. It's zero if the hive lost weight.
-fn slow_gain(own: Scale, span: Span) -> Size {
+// Leaves out the sudden steps, and silences. It's zero if the hive lost weight.
+fn slow_gain(own: Scale, sudden: [Step], span: Span) -> Size {
   stretch = Stretch.ending_in(own.readings, span) else return 0
-  steps = own.steps_touching(span)
+  steps = scale.touching(sudden, span)
   var gained = 0
   for i in stretch.first..stretch.last {
     change = Stretch.of_change(i)

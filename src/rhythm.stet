@@ -6,7 +6,7 @@ import ./ledger { Cause, Stretch }
 import ./logs { Reading }
 import ./timeline { Span }
 
-const flying_hours = (4, 22)
+pub const flying_hours = (4, 22)
 
 // What's lost in these hours with nobody flying can't be called overnight.
 const broad_daylight = (8, 18)

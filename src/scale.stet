@@ -3,9 +3,13 @@ import ./ledger { Stretch, change_count }
 import ./logs { Reading }
 import ./timeline { Span }
 
-// Foragers shift a hive by up to about 20 g a minute, and most swarms by 100 g or more.
+// Foragers usually shift a hive by up to about 20 g a minute, and most swarms by 100 g or more.
 pub const step_grams = 200
 const step_window = 5m
+
+// Even in a hurry, they move less than these between two readings, and within `step_window`.
+const flying_grams_per_change = 150
+const flying_grams_per_window = 400
 
 // A swarm may also leave slowly, or in bursts. A *slide* is a run of small drops, and of falls that
 // are too quick for foragers. It's one step if it adds up to a small cast.
@@ -19,7 +23,8 @@ const longest_pause = 2m
 const longest_silence = 30m
 
 // A step is gradual if none of its changes would be a step by itself, so that no box is in it.
-pub data Step { stretch: Stretch, span: Span, grams: Int, is_gradual: Bool }
+// It has a flying pace if foragers could have made it.
+pub data Step { stretch: Stretch, span: Span, grams: Int, is_gradual: Bool, has_flying_pace: Bool }
 
 pub type Scale {
   pub readonly name: Text,
@@ -53,13 +58,16 @@ spec fn is_measured(step: Step, readings: [Reading]) -> Bool {
     and step.is_gradual == every i in step.stretch.first..step.stretch.last {
       (readings[i + 1].grams - readings[i].grams).abs() < 200
     }
+    and step.has_flying_pace == keeps_flying_pace(step.stretch, readings)
 }
 
 // Under 150 g from each reading to the next, and under 400 g within any five minutes.
 pub spec fn keeps_flying_pace(stretch: Stretch, readings: [Reading]) -> Bool {
   stretch.last < readings.size and every i in stretch.first..stretch.last {
     (readings[i + 1].grams - readings[i].grams).abs() < 150 and every j in i + 1..stretch.last + 1 {
-      if readings[j].at - readings[i].at <= 5m { (readings[j].grams - readings[i].grams).abs() < 400 }
+      if readings[j].at - readings[i].at <= 5m {
+        (readings[j].grams - readings[i].grams).abs() < 400
+      }
     }
   }
 }
@@ -95,7 +103,12 @@ spec fn is_jump(before: Reading, after: Reading) -> Bool {
 pub fn Scale.steps_touching(self, span: Span) -> [Step] {
   claim every step in result { @steps.has(step) and step.span.touches(span) }
 
-  later = @steps[@steps.partition_point(step => step.span.end < span.start)..]
+  touching(@steps, span)
+}
+
+// The steps have to be in order of time.
+pub fn touching(steps: [Step], span: Span) -> [Step] {
+  later = steps[steps.partition_point(step => step.span.end < span.start)..]
   later[..later.partition_point(step => step.span.start <= span.end)]
 }
 
@@ -240,6 +253,8 @@ pub fn jump(index: Size, readings: [Reading]) -> Int {
 }
 
 fn measure(stretch: Stretch, readings: [Reading]) -> Step {
+  proved require is_in_order(readings)
+
   claim result.stretch == stretch and is_measured(result, readings)
 
   var is_gradual = true
@@ -247,5 +262,29 @@ fn measure(stretch: Stretch, readings: [Reading]) -> Step {
     if jump(i, readings) >= step_grams { is_gradual = false }
   }
 
-  Step { stretch, span: stretch.span(readings), grams: stretch.grams(readings), is_gradual }
+  Step {
+    stretch,
+    span: stretch.span(readings),
+    grams: stretch.grams(readings),
+    is_gradual,
+    has_flying_pace: could_be_flown(stretch, readings),
+  }
+}
+
+fn could_be_flown(stretch: Stretch, readings: [Reading]) -> Bool {
+  proved require is_in_order(readings)
+  require stretch.last < readings.size
+
+  claim result == keeps_flying_pace(stretch, readings)
+
+  for first in stretch.first..stretch.last {
+    if jump(first, readings) >= flying_grams_per_change { return false }
+    for last in first + 1..stretch.last + 1 {
+      window = Stretch { first, last }
+      if window.span(readings).length() > step_window { break }
+      if window.grams(readings).abs() >= flying_grams_per_window { return false }
+    }
+  }
+
+  true
 }

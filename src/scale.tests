@@ -49,6 +49,17 @@ test "small drops up to 15 minutes apart are one step, if they add up to 700 g" 
   expect steps_in(curve([("12:00", "12:01", -200), ("12:16", "12:17", -500)])).size == 1
 }
 
+test "a step's pace is measured whichever way it goes, and by the clock" {
+  (readings, expected) = each(
+    (curve([("12:00", "12:05", 399)]), true),
+    (curve([("12:00", "12:05", 400)]), false),
+    (curve([("12:00", "12:03", -420), ("12:03", "12:05", 200)]), false),
+    (curve([("12:00", "12:20", -1400)]).chunks(2).map(pair => pair[0]), true),
+    (curve([("12:00", "12:20", -1500)]).chunks(2).map(pair => pair[0]), false),
+  )
+  expect Scale("Aster", readings).steps.map(step => step.has_flying_pace) == [expected]
+}
+
 test "a slide takes in no box, and no silence" {
   slide: Slope = ("12:00", "12:30", -1000)
   box = each(-9000, -700, 9000)

@@ -16,14 +16,20 @@ pub data Neighbors { reporting: Size = 0, alike: Size = 0 }
 
 pub type Aftermath = lasted | came_back | too_soon
 
+// A step is *brisk* if it starts in flying hours and has a flying pace. It's *early* if it starts
+// while the foragers are still setting out.
 pub data Evidence {
   noted: Kind? = none,
   rain_mm: F64 = 0.0,
   neighbors: Neighbors = Neighbors {},
   is_daytime: Bool,
+  is_brisk: Bool,
+  is_early: Bool,
 }
 
+// The bees' own changes all start as :resting, until the day's turning points are known.
 pub table Verdict | cause: Cause | summary: Str {
+  bees            | :resting     | "The bees' own"
   noted           | :handling    | "Your handling"
   rain            | :rain        | "Rain"
   shared          | :shared      | "Neighbors moved too"
@@ -39,15 +45,29 @@ pub table Verdict | cause: Cause | summary: Str {
 pub fn judge(step: Step, evidence: Evidence, aftermath: Aftermath) -> Verdict {
   claim (result == :noted) == (evidence.noted is not none)
   claim if result == :rain { step.is_gradual }
+  claim if result == :bees { evidence.is_brisk }
 
   // **Rule 4.** A notice is raised for just these steps.
   claim (result == :swarm)
     == (-6000 <= step.grams <= -700
       and evidence.is_daytime
+      and not (evidence.is_brisk and evidence.is_early)
       and aftermath == :lasted
       and evidence.noted is none
       and evidence.neighbors.alike * 2 <= evidence.neighbors.reporting)
 
+  usual = usual_verdict(step, evidence, aftermath)
+  if evidence.is_brisk and not outranks_foragers(usual, evidence.is_early) { :bees } else { usual }
+}
+
+// Whether a brisk step keeps this verdict.
+table outranks_foragers(verdict: Verdict, is_early: Bool) -> Bool {
+  :noted or :rain or :passing | _     => true
+  :swarm or :watching         | false => true
+  _                           | _     => false
+}
+
+fn usual_verdict(step: Step, evidence: Evidence, aftermath: Aftermath) -> Verdict {
   if explanation(step, evidence) is some(verdict) { return verdict }
   if aftermath is :came_back { return :passing }
   if step.grams > 0 { return :rise }
