@@ -83,6 +83,11 @@ test "400 g in five minutes is too quick for foragers" {
   expect alone([("09:00", "09:20", -1600), loaded_return]) == swarm_of(-1600, stores: 2100)
 }
 
+test "one hive's foragers don't explain away a swarm next door" {
+  yard = yard_of([whole_day([("09:20", "09:28", -1600)]), whole_day(strong_colony)])
+  expect answers_in(yard) == [swarm_of(-1600, stores: 0), Answer { stores: 900 }]
+}
+
 // One goes in every third minute from 12:00.
 fn ten_frames(grams: Int) -> Answer {
   var readings = whole_day([])
