@@ -50,7 +50,7 @@ pub fn for_scale(own: Scale, records: Records) -> List<Finding> {
   claim result.size == own.steps.size
   claim every i, step in own.steps {
     result[i].step == step
-      and identical(result[i].evidence, gather(own.name, step, records))
+      and identical(result[i].evidence, gather(own, step, records))
       and any after: Aftermath {
         result[i].verdict == verdict.judge(step, result[i].evidence, after)
       }
@@ -60,7 +60,7 @@ pub fn for_scale(own: Scale, records: Records) -> List<Finding> {
     if is_plainly_a_swarm(own, i, records) { result[i].verdict is :swarm }
   }
 
-  evidence = own.steps.map(step => gather(own.name, step, records))
+  evidence = own.steps.map(step => gather(own, step, records))
   var is_accounted_for = List.filled_by(own.steps.size, i => {
     verdict.explanation(own.steps[i], evidence[i]) is not none
   })
@@ -90,7 +90,7 @@ pub spec fn is_plainly_a_swarm(own: Scale, index: Int, records: Records) -> Bool
     and stays_away(own, index)
     and not has_rise_near(own.steps, step)
     and not is_handled(own.name, step.span, records.notes)
-    and 2 * records.scales.count(other => also_dropped(own.name, step, other.value))
+    and 2 * records.scales.count(other => also_dropped(own, step, other.value, records.local))
       <= records.scales.count(other => was_working(own.name, step, other.value))
 }
 
@@ -143,25 +143,31 @@ spec fn was_working(hive: Str, step: Step, other: Scale) -> Bool {
     and any reading in other.readings { step.span.start - 5m <= reading.at <= step.span.end + 5m }
 }
 
-spec fn also_dropped(hive: Str, step: Step, other: Scale) -> Bool {
-  was_working(hive, step, other)
-    and any theirs in other.steps { theirs.grams < 0 and are_within(5m, theirs.span, step.span) }
+// A neighbor's brisk drop only counts beside another brisk drop.
+spec fn also_dropped(own: Scale, step: Step, other: Scale, local: Zone) -> Bool {
+  was_working(own.name, step, other) and any theirs in other.steps {
+    theirs.grams < 0
+      and are_within(5m, theirs.span, step.span)
+      and (is_brisk(own, step, local) or not is_brisk(other, theirs, local))
+  }
 }
 
 spec fn are_within(margin: Duration, a: Span, b: Span) -> Bool {
   a.start <= b.end + margin and b.start - margin <= a.end
 }
 
-fn gather(hive: Str, step: Step, records: Records) -> Evidence {
-  claim (result.noted is not none) == is_handled(hive, step.span, records.notes)
+fn gather(own: Scale, step: Step, records: Records) -> Evidence {
+  proved require own.steps.has(step)
+
+  claim (result.noted is not none) == is_handled(own.name, step.span, records.notes)
   claim result.is_daytime == starts_by_day(step, records.local)
   claim result.is_early == starts_early(step, records.local)
 
   hour = timeline.hour_of(step.span.start, records.local)
   Evidence {
-    noted: noted_handling(hive, step.span, records.notes),
+    noted: noted_handling(own.name, step.span, records.notes),
     rain_mm: rain.mm_around(records.showers, step.span),
-    neighbors: compare_neighbors(hive, step, records),
+    neighbors: compare_neighbors(own, step, records),
     is_daytime: first_swarm_hour <= hour <= last_swarm_hour,
     is_brisk: could_be_foragers(step, records.local),
     is_early: hour < first_brisk_swarm_hour,
@@ -181,16 +187,19 @@ fn noted_handling(hive: Str, span: Span, written: [Note]) -> Kind? {
 }
 
 // A neighbor that the keeper was working on says nothing about the weather.
-fn compare_neighbors(hive: Str, step: Step, records: Records) -> Neighbors {
-  claim result.reporting == records.scales.count(other => was_working(hive, step, other.value))
+fn compare_neighbors(own: Scale, step: Step, records: Records) -> Neighbors {
+  proved require own.steps.has(step)
+
+  claim result.reporting == records.scales.count(other => was_working(own.name, step, other.value))
   claim if step.grams < 0 {
-    result.alike <= records.scales.count(other => also_dropped(hive, step, other.value))
+    result.alike
+      <= records.scales.count(other => also_dropped(own, step, other.value, records.local))
   }
 
   near = step.span.widened(neighbor_margin)
   var neighbors = Neighbors {}
   for other in records.scales {
-    if other.name == hive or not other.was_reporting(near) { continue }
+    if other.name == own.name or not other.was_reporting(near) { continue }
 
     neighbors.reporting += 1
     if other.steps_touching(near).any(theirs => {
