@@ -34,7 +34,7 @@
 - Steps down of under 700 g, and slower falls that keep up over 25 g a minute, are joined into one step if they come to 700 g. A lull of over 15 minutes ends that, and so does any other step.
 - A step within ten minutes of a noted inspection, box or feeding is the keeper's. A remark explains nothing.
 - Otherwise a rise is rain if it was raining, up to 500 g a millimeter and 3 kg in all, unless it jumps by 200 g between two readings.
-- Otherwise a step is the whole yard's if more than half of the other working scales stepped the same way within five minutes, by half to twice as much, with no handling noted for them.
+- Otherwise a step is the whole yard's if more than half of the other working scales stepped the same way within five minutes, by half to twice as much, with no handling noted for them. A neighbor's brisk drop doesn't count for a drop that isn't brisk.
 - Other steps that cancel within three hours "came and went". So did a step of which less than half is left after 30 minutes. That leaves out later steps that are explained, or that go back over 500 g further than it went. After a drop it also leaves out slow gains during noted feeding, and otherwise as much as the rain could weigh and as the hive gained in the 30 minutes before.
 - A remaining drop of 700 g to 6 kg that starts from 08:00 until 19:00 is a possible swarm, and is announced 30 minutes after it ends.
 - A step is *brisk* if it starts from 04:00 until 22:00, and its own readings move by under 400 g within any five minutes, and by under 150 g from one to the next.

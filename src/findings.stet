@@ -186,7 +186,8 @@ fn noted_handling(hive: Str, span: Span, written: [Note]) -> Kind? {
   )?.kind
 }
 
-// A neighbor that the keeper was working on says nothing about the weather.
+// A neighbor that the keeper was working on says nothing about the weather. Nor do its foragers
+// say anything about a drop that isn't brisk.
 fn compare_neighbors(own: Scale, step: Step, records: Records) -> Neighbors {
   proved require own.steps.has(step)
 
@@ -197,6 +198,7 @@ fn compare_neighbors(own: Scale, step: Step, records: Records) -> Neighbors {
   }
 
   near = step.span.widened(neighbor_margin)
+  ignores_foragers = step.grams < 0 and not could_be_foragers(step, records.local)
   var neighbors = Neighbors {}
   for other in records.scales {
     if other.name == own.name or not other.was_reporting(near) { continue }
@@ -204,6 +206,7 @@ fn compare_neighbors(own: Scale, step: Step, records: Records) -> Neighbors {
     neighbors.reporting += 1
     if other.steps_touching(near).any(theirs => {
       are_alike(step.grams, theirs.grams)
+        and not (ignores_foragers and could_be_foragers(theirs, records.local))
         and noted_handling(other.name, theirs.span, records.notes) is none
     }) {
       neighbors.alike += 1

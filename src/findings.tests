@@ -97,6 +97,17 @@ test "a neighbor's step doesn't count if it's unlike this one, or the keeper's" 
   expect verdicts(records_of([curve([swarm]), curve([swarm])], [next_door])) == [:swarm]
 }
 
+test "a neighbor's brisk step counts, except beside a drop that isn't brisk" {
+  (own, theirs, expected) = each(
+    (swarm, ("12:00", "12:30", -2000), Verdict.swarm),
+    (("12:00", "12:30", -2000), swarm, Verdict.bees),
+    (("12:00", "12:30", -2000), ("12:00", "12:30", -2000), Verdict.bees),
+    (("12:00", "12:10", 2000), ("12:00", "12:30", 2000), Verdict.shared),
+    (("23:00", "23:10", -2000), ("23:00", "23:30", -2000), Verdict.shared),
+  )
+  expect verdicts(records_of([curve([own]), curve([theirs])])) == [expected]
+}
+
 test "rain explains a rise that it could have caused, and nothing else" {
   (slope, mm, expected) = each(
     (("12:00", "12:10", 600), 4.0, Verdict.rain),
