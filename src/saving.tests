@@ -1,6 +1,8 @@
 // These tests run the whole program on a simulated machine, and type into its terminal.
 import extra/tui
-import server/scenarios { HostProcess, becomes_true, read_file, start_command, write_file }
+import server/scenarios {
+  HostProcess, becomes_true, read_file, remove_file, start_command, write_file,
+}
 import ./main
 
 const level = "time,grams\n2025-05-14 11:50,40000\n2025-05-14 12:00,40000\n"
@@ -77,6 +79,41 @@ test "a notice follows notes that are edited by hand" with scenarios {
     // The file's size stays the same.
     write_file("yard/notes.csv", header + "2025-05-13 12:05,2025-05-13 12:20,,inspection,\n")
     expect shows(program, "Swarm?")
+    quit(program)
+  })
+}
+
+// A whole day from 45 kg, in which a swarm of that weight leaves from 12:00 to 12:08.
+fn day_log(swarm: Int) -> Text {
+  var text = "time,grams\n"
+  for minute in 0..24 * 60 {
+    grams = 45_000 - swarm * (minute - 12 * 60).clamp(0, 8) / 8
+    text.add("2025-05-14 {(minute / 60).zero_pad(2)}:{(minute % 60).zero_pad(2)},{grams}\n")
+  }
+
+  text + "2025-05-15 00:00,{45_000 - swarm}\n"
+}
+
+test "a hive whose log has gone stays, with a warning, until the program starts again"
+    with scenarios {
+  (ash, bay) = (day_log(0), day_log(2000))
+  files: List<(Str, [u8])> = [("yard/hives/Ash.csv", ash), ("yard/hives/Bay.csv", bay)]
+  scenarios.run(main.main, autostart: false, files: files, () => {
+    program = start_command("yard", has_terminal: true)
+    expect shows(program, "Swarm? Bay lost 2.0 kg")
+
+    remove_file("yard/hives/Bay.csv")
+    expect shows(program, "Log missing: Bay")
+    expect screen(program).contains("2 Bay") and screen(program).contains("Swarm? Bay")
+
+    later = start_command("yard", has_terminal: true)
+    expect shows(later, "1 Ash") and not screen(later).contains("Bay")
+    expect not screen(later).contains("Log missing")
+    quit(later)
+
+    write_file("yard/hives/Bay.csv", bay)
+    expect becomes_true(15s, () => not screen(program).contains("Log missing"))
+    expect screen(program).contains("Swarm? Bay")
     quit(program)
   })
 }
