@@ -117,6 +117,35 @@ test "however the folder comes and goes, no note or rain is forgotten" (turns: [
   }
 }
 
+// They're in the order of their files' names.
+const all_hives = ["Ash 2", "Ash", "Aster", "Bay"]
+
+type HiveIndex = Int where 0 <= it < 4
+
+test "however their logs come and go, the hives stay in order, as they were last read" (
+  turns: [List<HiveIndex>; 6],
+) {
+  var snapshot = opened(), last_read: List<Int?> = [none, none, 41_250, none]
+  for turn, present in turns {
+    for i, name in all_hives {
+      io.remove("yard/hives/{name}.csv")
+      if not present.has(i) { continue }
+
+      grams = 100 * turn + i
+      io.save("yard/hives/{name}.csv", "2026-05-14 09:30,{grams}\n" + "\n".repeat(turn))
+      last_read[i] = grams
+    }
+
+    _ = snapshot.refresh("yard")
+    var expected = List<(Text, Int)>()
+    for i, name in all_hives {
+      if last_read[i] is some(grams) { expected.push((name, grams)) }
+    }
+
+    expect snapshot.records().scales.map(own => (own.name, Int(own.readings[0].grams))) == expected
+  }
+}
+
 test "notes and rain that are deleted from a folder that's still there are gone" {
   var snapshot = opened()
   io.save("yard/rain.csv", "2026-05-14 09:30,2\n")
