@@ -6,7 +6,6 @@
 - Hives that swarm in the same few minutes look like weather, if they're most of the yard. Their drops are listed as shared with the neighbors, and raise no notice. Should they?
 - Rain never explains a drop. So 700 g of water that runs off one hive by day, at over 25 g a minute, raises a notice, as do 700 g of bees that drift home in the rain. Should a drop that's no more than the rain just added go unannounced?
 - A cloudburst that adds 200 g between two readings isn't counted as rain, so that no box can be. That suits a reading every minute. Do any scales write less often?
-- Deleting one hive's log removes that hive and its notices from the screen, with no warning. That's how a hive is retired. Should it warn?
 - A light box that's taken off by day with no note looks like a swarm. It raises a notice until it's noted, since a missed swarm costs more than a false alarm.
 - A swarm that leaves within three hours of an unnoted box of its own weight being added looks like that box coming off again, and raises no notice until the box is noted. So does one that's followed within half an hour by an unnoted box of over half its weight, and at most 500 g more than it.
 - Rule 4 also misses a swarm that leaves as slowly as foragers do, and one that's within three minutes of a box. README.md lists where rules 2 and 4 stop. Is any of those worth more false alarms?
@@ -51,6 +50,7 @@
 - In the hour that comes twice, a log's time with no offset is in the first of them until the log's times step back. So an hourly gauge's two lines for that hour both go to the first.
 - A bad row in notes.csv stops the program from starting. One that's already running warns, keeps its older notes, and saves none until the row is mended.
 - While hives/ can't be found, as when the disk is unmounted, the screen warns, keeps all that it last read, and starts no new notes.csv.
+- A log that's only renamed hasn't gone, and its hive takes the new name. That's a new log that starts with all the readings of one that's no longer there.
 - A change to the notes is refused if the file wouldn't read back with just that change.
 - Hive names are matched exactly, apart from spaces around them. A note for a hive with no scale gets a warning.
 - Times that are typed for a note can't run past midnight.

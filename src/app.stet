@@ -35,6 +35,7 @@ pub type App {
   pub dialog: Dialog? = none,
   pub now: Moment,
   pub warnings: List<Text> = [],
+  pub missing_logs: List<Text> = [],
   // A change to the notes, for the caller to take and save. It then calls `finish_save`.
   pub unsaved: notes.Change? = none,
   pub save_failure: Text? = none,

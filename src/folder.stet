@@ -10,7 +10,7 @@ import ./scale { Scale }
 const wait_for_other_screens = 5s
 
 // The logs grow large, so each is only read again when its Stat changes.
-type ScaleFile { stat: io.Stat?, scale: Frozen<Scale>, damage: Damage? }
+type ScaleFile { file_name: Text, stat: io.Stat?, scale: Frozen<Scale>, damage: Damage? }
 
 type RainFile {
   stat: io.Stat? = none,
@@ -21,6 +21,8 @@ type RainFile {
 pub type Snapshot {
   local: Zone,
   scales: List<ScaleFile> = [],
+  // The names of the hives whose logs have gone, and which stay as they were last read.
+  pub readonly missing_logs: List<Text> = [],
   gauge: RainFile = RainFile {},
   pub readonly notes: List<Note>,
   failures: List<Text> = [],
@@ -64,6 +66,9 @@ fn Snapshot.version(self) -> (List<(Text, io.Stat?)>, io.Stat?, List<Note>) {
 }
 
 fn Snapshot.refresh_scales(edit self, path: Path) {
+  // This stands if the folder can't be listed, or has no logs left.
+  @missing_logs = @scales.map(file => file.scale.name)
+
   var current = List<ScaleFile>()
   for name in hive_names(path) {
     known: ScaleFile? = @scales.first_where(file => file.scale.name == name.trim())
@@ -74,7 +79,20 @@ fn Snapshot.refresh_scales(edit self, path: Path) {
   }
 
   if current.is_empty() { fail NoHives {} }
-  @scales = current
+
+  gone = @scales.filter(file => not current.any(found => @is_same_hive(file, found)))
+  @missing_logs = gone.map(file => file.scale.name)
+  @scales = (current + gone).sorted_by(file => file.file_name)
+}
+
+// A log that was only renamed hasn't gone. If the hive stayed under its old name too, it would be
+// its own neighbor, and could explain away its own swarm.
+fn Snapshot.is_same_hive(self, known: ScaleFile, found: ScaleFile) -> Bool {
+  if found.scale.name == known.scale.name { return true }
+
+  is_new = not @scales.any(file => file.scale.name == found.scale.name)
+  readings = known.scale.readings
+  is_new and not readings.is_empty() and found.scale.readings.starts_with(readings)
 }
 
 fn hive_names(path: Path) -> List<Text> {
@@ -92,7 +110,8 @@ fn read_scale(path: Path, name: Str, known: ScaleFile?, local: Zone) -> ScaleFil
   log = logs.parse_scale(io.read(file), local)
 
   // The names in notes.csv are trimmed too, and have to match.
-  ScaleFile { stat, scale: Frozen.of(Scale(name.trim(), log.entries)), damage: log.damage }
+  scale = Frozen.of(Scale(name.trim(), log.entries))
+  ScaleFile { file_name: "{name}.csv", stat, scale, damage: log.damage }
 }
 
 fn Snapshot.refresh_rain(edit self, path: Path) {

@@ -68,6 +68,23 @@ test "the hives stay if all of their logs disappear" {
   var snapshot = opened()
   io.remove("yard/hives/Aster.csv")
   expect not snapshot.refresh("yard") and snapshot.warnings()[0].starts_with("Using older readings")
+  expect snapshot.missing_logs == ["Aster"]
+}
+
+test "a log that's renamed is one hive, under its new name" {
+  var snapshot = opened()
+  io.append_lines("yard/hives/Aster.csv", "2026-05-14 09:31,41260\n")
+  io.rename("yard/hives/Aster.csv", "yard/hives/Borage.csv")
+  expect snapshot.refresh("yard") and snapshot.missing_logs.is_empty()
+  expect snapshot.records().scales.map(own => own.name) == ["Borage"]
+}
+
+test "a log that has gone isn't taken for a neighbor's with the same readings" {
+  var snapshot = opened()
+  io.save("yard/hives/Borage.csv", one_reading)
+  _ = snapshot.refresh("yard")
+  io.remove("yard/hives/Aster.csv")
+  expect not snapshot.refresh("yard") and snapshot.missing_logs == ["Aster"]
 }
 
 test "the notes stay while the whole folder is away, and none is saved in its place" {
@@ -110,6 +127,7 @@ test "however the folder comes and goes, no note or rain is forgotten" (turns: [
       :refresh => {
         _ = snapshot.refresh("yard")
         expect snapshot.warnings().is_empty() == is_mounted
+        expect snapshot.missing_logs.is_empty() == is_mounted
       }
     }
 
@@ -137,11 +155,13 @@ test "however their logs come and go, the hives stay in order, as they were last
     }
 
     _ = snapshot.refresh("yard")
-    var expected = List<(Text, Int)>()
+    var expected = List<(Text, Int)>(), missing = List<Text>()
     for i, name in all_hives {
-      if last_read[i] is some(grams) { expected.push((name, grams)) }
+      expected.push((name, last_read[i] else continue))
+      if not present.has(i) { missing.push(name) }
     }
 
+    expect snapshot.missing_logs == missing
     expect snapshot.records().scales.map(own => (own.name, Int(own.readings[0].grams))) == expected
   }
 }

@@ -39,6 +39,7 @@ type State { app: App, snapshot: Snapshot }
 fn State.refresh(edit self, path: Path) {
   if @snapshot.refresh(path) { @app.update(@snapshot.records()) }
   @app.warnings = @snapshot.warnings()
+  @app.missing_logs = @snapshot.missing_logs
   @app.now = Clock.now()
 }
 

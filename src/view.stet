@@ -94,6 +94,11 @@ fn day_chart(app: App) {
 fn warnings(app: App) {
   if app.save_failure is some(failure) { ui.text("Not saved: {failure}", style: look.warning) }
 
+  // This has its own line, so that it neither hides another warning nor is hidden by one.
+  if not app.missing_logs.is_empty() {
+    ui.text("Log missing: {app.missing_logs.join(", ")}", style: look.warning)
+  }
+
   silent = app.silent_hives()
   if not silent.is_empty() {
     ui.label("No recent readings: {silent.join(", ")}", style: look.warning)

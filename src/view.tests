@@ -146,6 +146,15 @@ test "a scale that has stopped is named" {
   expect screen.press("").contains("No recent readings: Borage ")
 }
 
+test "each hive whose log has gone is named, whatever else is wrong" {
+  var screen = Screen(eventful_yard())
+  screen.app.missing_logs = ["Aster", "Borage"]
+  screen.app.warnings = ["Using older notes", "rain.csv: skipped 1 bad line"]
+  screen.session.resize(each((80, 24), (least_columns, least_rows)))
+  expect screen.press("")
+    .contains(each("Log missing: Aster, Borage", "No recent readings: Clover", "Using older notes"))
+}
+
 test "a mistyped time is pointed out, and Esc saves nothing" {
   var screen = Screen(records_of([curve([])]))
   expect screen.press("ninoon\r\r").contains("Write the time as")
