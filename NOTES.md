@@ -1,14 +1,7 @@
 # Notes
 
 ## Open questions
-- The spec gives no file formats. I chose a folder of CSV files, which README.md describes. Do the real scales write something else?
-- The spec gives no thresholds. Mine come from general beekeeping figures, and haven't been tried on a real scale's log.
-- Hives that swarm in the same few minutes look like weather, if they're most of the yard. Their drops are listed as shared with the neighbors, and raise no notice. Should they?
-- Rain never explains a drop. So 700 g of water that runs off one hive by day, at over 25 g a minute, raises a notice, as do 700 g of bees that drift home in the rain. Should a drop that's no more than the rain just added go unannounced?
-- A cloudburst that adds 200 g between two readings isn't counted as rain, so that no box can be. That suits a reading every minute. Do any scales write less often?
-- A light box that's taken off by day with no note looks like a swarm. It raises a notice until it's noted, since a missed swarm costs more than a false alarm.
-- A swarm that leaves within three hours of an unnoted box of its own weight being added looks like that box coming off again, and raises no notice until the box is noted. So does one that's followed within half an hour by an unnoted box of over half its weight, and at most 500 g more than it.
-- Rule 4 also misses a swarm that leaves as slowly as foragers do, and one that's within three minutes of a box. README.md lists where rules 2 and 4 stop. Is any of those worth more false alarms?
+- If a scale starts a new log after its old one is moved away, the log counts as back. The older readings and their notices then go, with no warning. Do your scales do that, and should it warn?
 
 ## Rules that must always hold
 1. The labeled changes add up to the change that my scale measured, to the gram.
