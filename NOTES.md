@@ -2,6 +2,7 @@
 
 ## Open questions
 - If a scale starts a new log after its old one is moved away, the log counts as back. The older readings and their notices then go, with no warning. Do your scales do that, and should it warn?
+- If the whole yard's foragers leave briskly and come home too quickly to be brisk, only their leaving is the bees' own. The return is the whole yard's, so the stores are too low by their weight. Is that part of the price that you accept?
 
 ## Rules that must always hold
 1. The labeled changes add up to the change that my scale measured, to the gram.
