@@ -1,15 +1,19 @@
 # Notes
 
 ## Open questions
-- If a scale starts a new log after its old one is moved away, the log counts as back. The older readings and their notices then go, with no warning. Do your scales do that, and should it warn?
-- If the whole yard's foragers leave briskly and come home too quickly to be brisk, only their leaving is the bees' own. The return is the whole yard's, so the stores are too low by their weight. Is that part of the price that you accept?
+- What is a hive's "latest day" once its scale has stopped while others go on? I took its last day with readings, or the day of a later count. So a dead scale doesn't end a hunger notice, and a new count can raise or end one.
+- A step can be within ten minutes of two visits that are over 20 minutes apart. I give it to the one with a box, so that a box is never feed. Syrup that's poured in that same step is then missed, with no mark. Should both visits be mixed instead?
+- Should a harvest with a weight that isn't valid, such as `box 4.25 kg`, be refused? I refuse it as I do a bad count, since otherwise the box would silently count as honey.
 
 ## Rules that must always hold
 1. The labeled changes add up to the change that my scale measured, to the gram.
-2. Adding or removing a box never counts as nectar, even if I forget to note it. That means any jump of 200 g between readings, and any change while I've noted a box going on or off.
+2. Adding or removing a box never counts as nectar, even if I forget to note it. That means any jump of 200 g between readings, and any change while I've noted a harvest, or a box going on or off.
 3. A drop during an inspection that I noted is never announced as a swarm.
 4. When a swarm's weight leaves by day and stays away, and nothing else explains it, I'm told, unless it's brisk and starts before 10:00.
 5. A note that I saved is never lost, and my scales' files are never changed.
+6. From day to day, only a count, the stores or a noted feeding raises a hive's food. A noted box's weight is never food.
+7. In each row of the yard view, stores plus feed, less honey taken, plus other is the measured change, and no gram counts in two visits.
+8. I'm told of every hungry hive, and that never hides a swarm notice.
 
 ## Other rules
 
@@ -25,14 +29,27 @@
 ### Steps
 - A step is 200 g or more within five minutes, or between two readings. Steps up to two minutes apart are one, and so are those that move 200 g together within the same five minutes.
 - Steps down of under 700 g, and slower falls that keep up over 25 g a minute, are joined into one step if they come to 700 g. A lull of over 15 minutes ends that, and so does any other step.
-- A step within ten minutes of a noted inspection, box or feeding is the keeper's. A remark explains nothing.
+- A step within ten minutes of a noted inspection, box, harvest or feeding is the keeper's. A remark or a count explains nothing.
 - Otherwise a rise is rain if it was raining, up to 500 g a millimeter and 3 kg in all, unless it jumps by 200 g between two readings.
 - Otherwise a step is the whole yard's if more than half of the other working scales stepped the same way within five minutes, by half to twice as much, with no handling noted for them. A neighbor's brisk drop doesn't count for a drop that isn't brisk.
 - Other steps that cancel within three hours "came and went". So did a step of which less than half is left after 30 minutes. That leaves out later steps that are explained, or that go back over 500 g further than it went. After a drop it also leaves out slow gains during noted feeding, and otherwise as much as the rain could weigh and as the hive gained in the 30 minutes before.
 - A remaining drop of 700 g to 6 kg that starts from 08:00 until 19:00 is a possible swarm, and is announced 30 minutes after it ends.
 - A step is *brisk* if it starts from 04:00 until 22:00, and its own readings move by under 400 g within any five minutes, and by under 150 g from one to the next.
 - A brisk step is the bees' own, unless the rules above make it the keeper's, rain or one that came and went, or it starts from 10:00 on and they make it a possible swarm or one to watch. It isn't listed, and it's labeled as a slow change is, so it may be bees drifting home, or water. It's still a step when other steps are judged.
-- A notice stays, however old, until it's explained, the weight steps back, or it's marked as seen. Marking it writes a `notice_seen` note, and removing that note brings it back.
+- A swarm notice stays, however old, until it's explained, the weight steps back, or it's marked as seen. Marking it writes a `notice_seen` note, and removing that note brings it back.
+
+### Honey and feed
+- A hive's handling notes that are at most 20 minutes apart make one *visit*, whose weight is the sum of its "Your handling" changes. A note for the whole yard is part of a visit to each hive.
+- Leaving its inspections aside, a visit with only harvests gives *honey taken*: the weight lost, less their empty weights, and never under 0. One with only feedings gives *feed*: the weight gained, which may be negative. One with a harvest or a feeding and any other kind is *mixed*, and gives neither.
+- Each dates from the start of the visit's first harvest or feeding, even if its weight moves on another day. "Other" makes up the difference, and also has the bees that are still out.
+- A change that two visits could claim goes to one that's mixed or has a box, or else to a harvest, or else to a feeding. Between two of a kind, it goes to the earlier.
+
+### Food
+- A hive's *food* on a day is its latest count by that day's end, plus the stores of each day after the count's, plus feed and less honey dated after the count. Of counts in the same minute, the lowest stands. A count at 00:00 belongs to the day that it starts.
+- Food under 0 shows as 0, but later gains have to make up the shortfall first.
+- It's marked "recount" if the count is from a day before the log began or the log is empty, if a mixed visit is dated after it, or if other changes that end after it come to a loss of 1,000 g or more on any one day. That means changes outside the stores, rain, rain drying off, and the visits for honey or feed. Bees that are out aren't such a loss.
+- It *lasts* the food divided by the average daily loss of stores over the seven days before, rounded down to whole days. That's blank unless all seven have readings, and together they lost.
+- A hive is *hungry* if, on its latest day, its food is under 5,000 g or lasts under 14 days. Its latest day is the last with its readings or a count of it, up to the day that `t` shows. The notice can't be marked as seen.
 
 ### Rain
 - A line of rain.csv covers at most the hour before it. Lines in the same minute are added up.
@@ -47,4 +64,5 @@
 - A log that's only renamed hasn't gone, and its hive takes the new name. That's a new log that starts with all the readings of one that's no longer there.
 - A change to the notes is refused if the file wouldn't read back with just that change.
 - Hive names are matched exactly, apart from spaces around them. A note for a hive with no scale gets a warning.
+- A weight in a note is digits with at most one decimal after a point, and then `kg`, in either case and with or without a space. A harvest's text gives no empty weight unless it starts with `box`, a number and `kg`.
 - Times that are typed for a note can't run past midnight.
