@@ -10,6 +10,8 @@ const kind_keys = [
   ('a', Kind.box_added),
   ('r', Kind.box_removed),
   ('f', Kind.feeding),
+  ('h', Kind.harvest),
+  ('c', Kind.food_count),
   ('m', Kind.remark),
 ]
 
@@ -60,12 +62,18 @@ fn write(edit app: App, kind: Kind, take draft: Draft) {
   ui.dialog("note", "{kind.title}: {subject(draft)}", () => {
     if draft.suggested is not none { ui.autofocus("Words") }
     if field("Time", edit draft.times, "11:00-11:30") { ui.focus("Words") }
-    if field("Words", edit draft.words, "optional") { submit(edit app, kind, edit draft) }
+    if field("Words", edit draft.words, words_hint(kind)) { submit(edit app, kind, edit draft) }
     if draft.mistake is some(mistake) { ui.text(mistake.message, style: look.warning) }
 
     app.dialog = :writing(kind, draft)
     footer(edit app, "Tab move  Enter next, then save  Esc cancel")
   })
+}
+
+table words_hint(kind: Kind) -> Str {
+  :harvest    => "its empty weight, as in box 4.5 kg"
+  :food_count => "the food's weight, as in 12.5 kg"
+  else        => "optional"
 }
 
 // Returns true at Enter.
@@ -83,7 +91,7 @@ fn submit(edit app: App, kind: Kind, edit draft: Draft) {
   draft.mistake = none
   note = draft.to_note(kind, app.records.local) catch mistake {
     draft.mistake = mistake
-    return ui.focus("Time")
+    return ui.focus(if mistake is :bad_weight { "Words" } else { "Time" })
   }
 
   app.unsaved = :add(note)

@@ -14,3 +14,8 @@ test "a note about a step keeps its times, even past midnight" {
   expect Draft { hive: "Aster", date: thursday, suggested, times: "23:58-00:03" }.span(utc())
     == suggested
 }
+
+test "a count with no hive is refused" {
+  draft = Draft { hive: "", date: thursday, times: "9:00", words: "5 kg" }
+  expect draft.to_note(:food_count, utc()) fails :no_hive
+}

@@ -132,7 +132,7 @@ spec fn has_rise_near(steps: [Step], step: Step) -> Bool {
 
 pub spec fn is_handled(hive: Str, span: Span, written: [Note]) -> Bool {
   any note in written {
-    note.kind is :inspection | :box_added | :box_removed | :feeding
+    note.kind is :inspection | :box_added | :box_removed | :feeding | :harvest
       and note.is_about(hive)
       and are_within(10m, note.span, span)
   }

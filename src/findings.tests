@@ -67,6 +67,7 @@ test "a drop within ten minutes of noted handling is the keeper's" {
     noted(:inspection, "11:30", "11:50"),
     noted(:inspection, "12:05", "12:05", hive: ""),
     noted(:box_removed, "12:20", "12:30"),
+    noted(:harvest, "12:20", "12:30"),
   )
   expect verdicts(records_of([curve([swarm])], [note])) == [:noted]
 }
@@ -78,6 +79,7 @@ test "no other note hides a swarm" {
     noted(:inspection, "12:00", "12:10", hive: "Borage"),
     noted(:remark, "12:00", "12:10"),
     noted(:notice_seen, "12:00", "12:10"),
+    noted(:food_count, "12:00", "12:10", text: "20 kg"),
   )
   expect verdicts(records_of([curve([swarm])], [note])) == [:swarm]
 }

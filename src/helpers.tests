@@ -59,8 +59,8 @@ pub fn records_of(
   Records { scales, showers, notes: written, local: utc() }
 }
 
-pub fn noted(kind: Kind, start: Str, end: Str, hive: Str = "Aster") -> Note {
-  Note { span: span(start, end), hive, kind }
+pub fn noted(kind: Kind, start: Str, end: Str, hive: Str = "Aster", text: Str = "") -> Note {
+  Note { span: span(start, end), hive, kind, text }
 }
 
 pub fn shower(start: Str, end: Str, mm: F64) -> Shower { Shower { span: span(start, end), mm } }

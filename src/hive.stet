@@ -57,7 +57,7 @@ spec fn could_be_box(own: Scale, change: Int, written: [Note]) -> Bool {
   before = own.readings.get(change) else return false
   after = own.readings.get(change + 1) else return false
   not (-200 < after.grams - before.grams < 200) or any note in written {
-    note.kind is :box_added | :box_removed
+    note.kind is :box_added | :box_removed | :harvest
       and note.is_about(own.name)
       and before.at <= note.span.end
       and note.span.start <= after.at

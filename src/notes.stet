@@ -10,9 +10,13 @@ pub table Kind | title: Str    | is_handling: Bool {
   box_added    | "Box added"   | true
   box_removed  | "Box removed" | true
   feeding      | "Feeding"     | true
+  harvest      | "Harvest"     | true
+  food_count   | "Food count"  | false
   remark       | "Remark"      | false
   notice_seen  | "Notice seen" | false
 }
+
+pub type Weight = Int where 0 <= it <= 200_000
 
 // A note with an empty `hive` is about the whole yard.
 pub data Note { span: Span, hive: Text, kind: Kind, text: Text = "" }
@@ -23,6 +27,46 @@ pub fn Note.is_about(self, hive: Str) -> Bool {
   @hive.is_empty() or @hive == hive
 }
 
+// A harvest's text may start with the empty weight of what came off, as in "box 4.5 kg". Returns
+// none if it starts with a weight that isn't valid.
+pub fn Note.empty_grams(self) -> Weight? {
+  text = @text.lower_ascii()
+  rest = text.trim().strip_prefix("box") else return 0
+  number = number_before_kg(rest) else return 0
+  parse_weight(number)
+}
+
+// A count's text starts with the weight, as in "12.5 kg, five frames".
+pub fn Note.counted_grams(self) -> Weight? {
+  parse_weight(try number_before_kg(@text.lower_ascii()))
+}
+
+// This takes in more than a valid weight can have, so that "box 4,5 kg" isn't taken for words.
+fn number_before_kg(text: Str) -> Str? {
+  (before, some(_)) = text.cut_text("kg") else return none
+  number = before.trim()
+  if number.bytes.all(c => c is '0'..='9' | '.' | ',' | '+' | '-') { number } else { none }
+}
+
+fn parse_weight(kilograms: Str) -> Weight? {
+  (whole, decimal) = kilograms.cut('.')
+  tenths = decimal else "0"
+  if tenths.size != 1 { return none }
+  Weight.of(
+    1000 * Int(try u8.of(try whole.parse_digits(10))) + 100 * Int(try tenths.parse_digits(10))
+  )
+}
+
+// What keeps a note from being saved or read, apart from its times.
+pub fn Note.problem(self) -> Problem? {
+  match @kind {
+    :food_count if @hive.is_empty() => :no_hive
+    :food_count if @counted_grams() is none => :bad_count
+    :harvest if @empty_grams() is none => :bad_box
+    else => none
+  }
+}
+
 pub type Change = add(Note) | remove(Note)
 
 pub table Problem | message: LogLine {
@@ -31,7 +75,10 @@ pub table Problem | message: LogLine {
   bad_columns     | "expected from,to,hive,kind,text, with quotes around text that has a comma"
   bad_time        | "expected times such as 2026-05-14 09:30"
   ends_first      | "the note ends before it starts"
-  bad_kind        | "the kind must be inspection, box_added, box_removed, feeding or remark"
+  bad_kind        | "the kind must be inspection, box_added, box_removed, feeding, harvest, food_count or remark"
+  no_hive         | "a food count must name its hive"
+  bad_count       | "a food count must start like 12.5 kg, from 0 to 200 with one decimal at most"
+  bad_box         | "a box's weight must be like box 4.5 kg, from 0 to 200 with one decimal at most"
 }
 
 pub data BadNotes { line: Int, problem: Problem }
@@ -140,12 +187,15 @@ fn parse_note(cells: [Text], local: Zone) -> Note {
   end = timeline.parse(cells[1].trim(), local) else fail Problem.bad_time
   if end < start { fail Problem.ends_first }
 
-  Note {
+  note = Note {
     span: Span { start, end },
     hive: csv.unescape_formula(cells[2].trim()),
     kind: Kind.from_name(cells[3].trim().lower_ascii()) else fail Problem.bad_kind,
     text: if cells.size == 5 { csv.unescape_formula(cells[4]) } else { "" },
   }
+
+  if note.problem() is some(problem) { fail problem }
+  note
 }
 
 // The offset is only written for the hour that comes twice when the clocks go back.

@@ -27,6 +27,43 @@ test "a bad row is refused, with its line" {
   expect with_added(by_hand + row, inspection(), utc()) fails BadNotes { line: 3, .. }
 }
 
+fn row_of(kind: Kind, text: Str, hive: Str = "Aster") -> Text {
+  by_hand + "2026-05-14 12:00,2026-05-14 12:00,{hive},{kind.name},\"{text}\"\n"
+}
+
+test "a count starts with its weight" {
+  (text, grams) =
+    each(("0 kg", 0), ("12.5 kg, five frames", 12_500), ("200.0 kg", 200_000), (" 7KG", 7000))
+  expect parse(row_of(:food_count, text), utc())[1].counted_grams() == grams
+}
+
+test "a count without a hive or a valid weight is a bad row" {
+  text = each("plenty", "-1 kg", "200.1 kg", "1.25 kg", "", "12", "kg", "1. kg", "1,5 kg", "+1 kg")
+  expect parse(row_of(:food_count, text), utc()) fails BadNotes { line: 3, problem: :bad_count }
+  expect parse(row_of(:food_count, "5 kg", hive: " "), utc()) fails BadNotes {
+    line: 3,
+    problem: :no_hive,
+  }
+}
+
+test "a harvest may start with its empty weight" {
+  (text, grams) = each(
+    ("box 4.5 kg, capped", 4500),
+    (" Box 4kg", 4000),
+    ("", 0),
+    ("2 supers", 0),
+    ("12 kg", 0),
+    ("box 2 of 3, about 12 kg", 0),
+  )
+  expect parse(row_of(:harvest, text, hive: each("Aster", "")), utc())[1].empty_grams() == grams
+}
+
+test "a harvest whose empty weight isn't valid is a bad row" {
+  text =
+    each("box -1 kg", "box 200.1 kg", "box 4.25 kg", "box 4,5 kg", "box 99999999999999999999 kg")
+  expect parse(row_of(:harvest, text), utc()) fails BadNotes { line: 3, problem: :bad_box }
+}
+
 test "a file with no header is refused" {
   expect parse("2026-05-14 11:00,2026-05-14 11:30,Aster,remark,", utc()) fails BadNotes {
     problem: :bad_header,
@@ -35,7 +72,19 @@ test "a file with no header is refused" {
 }
 
 test "any note reads back, and removing it leaves the file as it was" (kind: Kind, text: Text) {
-  note = Note { span: span("12:00", "12:00"), hive: each("", "007", "=A, \"b\""), kind, text }
+  hive = each("", "007", "=A, \"b\"")
+  weight = match kind {
+    :food_count => "12.5 kg"
+    :harvest => "box 4.5 kg"
+    else => ""
+  }
+
+  note = Note { span: span("12:00", "12:00"), hive, kind, text: "{weight}{text}" }
+  if kind is :food_count and hive == "" {
+    expect with_change(by_hand, :add(note), utc()) fails WouldNotReadBack {}
+    return
+  }
+
   added = with_added(by_hand, note, utc())
   expect parse(added, utc()) == [inspection(), note]
   expect with_added(added, note, utc()) == added

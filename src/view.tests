@@ -3,7 +3,7 @@ import ./findings { Records }
 import ./helpers { at, curve, fair_day, noted, records_of, shower }
 import ./ledger { Cause }
 import ./logs { Reading }
-import ./notes { Note }
+import ./notes { Kind, Note }
 
 // The program on a terminal of 80 by 24.
 type Screen { app: App, session: ui.Session }
@@ -25,6 +25,7 @@ fn Screen.press(edit self, keys: Str) -> Text {
 const left = "\x1b[D"
 const down = "\x1b[B"
 const right = "\x1b[C"
+const backspace = "\x7f"
 
 // The number of grams beside a title in the column of figures.
 fn figure(screen: Str, title: Str) -> Int? {
@@ -159,6 +160,28 @@ test "a mistyped time is pointed out, and Esc saves nothing" {
   var screen = Screen(records_of([curve([])]))
   expect screen.press("ninoon\r\r").contains("Write the time as")
   expect not screen.press("\x1b").contains("Words") and screen.app.unsaved is none
+}
+
+test "a weight that isn't valid is pointed out, and can be typed again" {
+  (key, kind, start) = each(("c", Kind.food_count, ""), ("h", Kind.harvest, "box "))
+  mistaken = start + each("-1 kg", "200.1 kg", "1.25 kg")
+  var screen = Screen(records_of([curve([])]))
+  expect screen.press("n{key}9:00\r{mistaken}\r").contains("Write the weight as")
+  expect screen.app.unsaved is none
+
+  text = start + each("0 kg", "12.5 kg, five frames")
+  _ = screen.press("{backspace.repeat(mistaken.size)}{text}\r")
+  expect screen.app.unsaved == :add(noted(kind, "09:00", "09:00", text: text))
+}
+
+test "a count needs a weight, and a harvest doesn't" {
+  var screen = Screen(records_of([curve([])]))
+  expect screen.press("nc9:00\rplenty\r").contains("Write the weight as")
+  expect screen.app.unsaved is none
+
+  _ = screen.press("\x1b")
+  _ = screen.press("nh9:00\r2 supers\r")
+  expect screen.app.unsaved == :add(noted(:harvest, "09:00", "09:00", text: "2 supers"))
 }
 
 // Every cause has a part in the first hive's day.
