@@ -11,7 +11,7 @@ import ./timeline { Span }
 import ./verdict { Aftermath, Evidence, Neighbors, Verdict }
 
 // Times are noted from memory, with sticky hands.
-const note_margin = 10m
+pub const note_margin = 10m
 
 // The scales' clocks may not agree.
 const neighbor_margin = 5m

@@ -145,9 +145,8 @@ fn label_handling(edit causes: [Cause], readings: [Reading], span: Span) {
     }
   }
 
-  first = max(readings.partition_point(reading => reading.at < span.start) - 1, 0)
-  end = min(readings.partition_point(reading => reading.at <= span.end), causes.size)
-  for i in first..end {
+  during = Stretch.touching(readings, span)
+  for i in during.first..min(during.last, causes.size) {
     if causes[i] is not :gap { causes[i] = :handling }
   }
 }

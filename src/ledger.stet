@@ -42,6 +42,13 @@ pub fn Stretch.ending_in(readings: [Reading], span: Span) -> Stretch? {
   if first < last { Stretch { first, last } } else { none }
 }
 
+// The changes that overlap the span, even if only at an instant.
+pub fn Stretch.touching(readings: [Reading], span: Span) -> Stretch {
+  first = max(readings.partition_point(reading => reading.at < span.start) - 1, 0)
+  last = min(readings.partition_point(reading => reading.at <= span.end), change_count(readings))
+  Stretch { first, last: max(first, last) }
+}
+
 pub fn Stretch.span(self, readings: [Reading]) -> Span {
   Span { start: readings[@first].at, end: readings[@last].at }
 }
