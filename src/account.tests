@@ -1,0 +1,72 @@
+import ./notes { Note }
+import ./seasons {
+  Move, december_30, fed_and_harvested, handled, may, move, nightly, on, weighed, yard_of,
+}
+
+fn account_of(records: Records, index: Int = 0) -> Account {
+  Account(Hive(records.scales[index], records), records)
+}
+
+// The stores, feed, honey taken, other and measured change of one hive on its last day.
+fn row(moves: [Move], written: [Note], last: Int = 11) -> List<Int> {
+  account_of(yard_of([weighed(moves, last)], written)).season(may(last)).figures()
+}
+
+test "a season adds up the stores, the feed and the honey through the day" {
+  records = fed_and_harvested()
+  (ash, bay) = (account_of(records), account_of(records, 1))
+  expect ash.season(may(13)).figures() == [3000, 3000, 8000, -4000, -6000]
+  expect ash.season(may(12)).figures() == [2000, 3000, 0, 0, 5000]
+  expect bay.season(may(13)).figures() == [0, 0, 0, 0, 0]
+  expect Season.total([ash.season(may(13)), bay.season(may(13))]) == ash.season(may(13))
+  expect Season.total([ash.season(may(13)), ash.season(may(12))]).figures()
+    == [5000, 6000, 8000, -4000, -1000]
+}
+
+test "a mixed visit's weight is other" {
+  (start, feed, other) = each(("12:25", 0, 10_000), ("12:26", 2000, 8000))
+  written = [handled(:feeding, 11, "12:00", "12:05"), handled(:box_added, 11, start, "12:30")]
+  expect row([move(11, "12:02", 2000), move(11, "12:27", 8000)], written)
+    == [0, feed, 0, other, 10_000]
+}
+
+test "a loss is other until it's noted as a harvest, and then its box still is" {
+  moves = [move(12, "12:00", -15_000)]
+  expect row(moves, [], 12) == [0, 0, 0, -15_000, -15_000]
+  expect row(moves, [handled(:harvest, 12, "12:00", "12:01", "box 6 kg")], 12)
+    == [0, 0, 9000, -6000, -15_000]
+}
+
+test "a harvest that loses less than its box gives no honey, and is never a swarm" {
+  (text, honey, other) = each(("2 supers", 3000, 0), ("box 4 kg", 0, -3000))
+  moves = [move(11, "12:05", -3000)]
+  written = [handled(:harvest, 11, "12:00", "12:10", text)]
+  expect row(moves, written) == [0, 0, honey, other, -3000]
+
+  records = yard_of([weighed(moves, 11)], written)
+  expect Hive(records.scales[0], records).unseen_swarms(written).is_empty()
+}
+
+test "a season starts on 1 January" {
+  (first, last) = (december_30, december_30 + 3)
+  moves = nightly(200, first, last) + [move(first + 1, "18:00", 900)]
+  written = [handled(:feeding, first + 1, "18:00", "18:05")]
+  account = account_of(yard_of([weighed(moves, last, first)], written))
+  expect may(last) == Date { year: 2027, month: 1, day: 2 }
+  expect account.season(may(last)).figures() == [-400, 0, 0, 0, -400]
+  expect account.season(may(first + 1)).figures() == [-400, 900, 0, 0, 500]
+}
+
+test "feed that goes on after midnight dates from its note" {
+  written = [handled(:feeding, 11, "23:55", "23:59")]
+  account = account_of(yard_of([weighed([move(12, "00:05", 2000)], 12)], written))
+  expect account.season(may(11)).figures() == [0, 2000, 0, -2000, 0]
+  expect account.season(may(12)).figures() == [0, 2000, 0, 0, 2000]
+}
+
+test "bees that are out are other, and not lost stores" {
+  readings = weighed([move(11, "07:00", -1200, 2h)], 11).filter(each => each.at <= on(11, "10:00"))
+  [stores, _, _, other, measured] = account_of(yard_of([readings], [])).season(may(11)).figures()
+    else panic("there are five figures")
+  expect stores.abs() <= 50 and other == -1200 - stores and measured == -1200
+}

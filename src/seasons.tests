@@ -1,0 +1,70 @@
+// Yards that run for several days, in UTC. Days are numbered as in May 2026, and go on past its
+// end.
+import time { Date }
+import ./findings { Records }
+import ./helpers { at, thursday, utc }
+import ./logs { Reading }
+import ./notes { Kind, Note }
+import ./scale { Scale }
+import ./timeline { Span }
+
+pub fn may(day: Int) -> Date { thursday.plus_days(day - 14) else panic("it's a date") }
+
+pub fn on(day: Int, clock: Str) -> Moment { at(clock) + 24h * (day - 14) }
+
+pub const december_30 = 244
+
+// From the start, the weight changes evenly by `grams`.
+pub data Move { start: Moment, grams: Int, length: Duration = 1m }
+
+pub fn move(day: Int, clock: Str, grams: Int, length: Duration = 1m) -> Move {
+  Move { start: on(day, clock), grams, length }
+}
+
+// The same loss from 01:00 to 03:00 on each of those days.
+pub fn nightly(grams: Int, first: Int, last: Int) -> List<Move> {
+  List.filled_by(last - first + 1, i => move(first + i, "01:00", -grams, 2h))
+}
+
+// A reading each minute from 60 kg, from the midnight that starts the first day to the one that
+// ends the last.
+pub fn weighed(moves: [Move], last: Int, first: Int = 11) -> List<Reading> {
+  start = on(first, "00:00")
+  List.filled_by((last - first + 1) * 1440 + 1, minute => {
+    now = start + 1m * minute
+    moved = moves.sum(each => {
+      length = each.length.seconds()
+      each.grams * (now - each.start).seconds().clamp(0, length) / length
+    })
+
+    Reading { at: now, grams: 60_000 + moved }
+  })
+}
+
+pub fn handled(kind: Kind, day: Int, start: Str, end: Str, text: Str = "") -> Note {
+  Note { span: Span { start: on(day, start), end: on(day, end) }, hive: "Ash", kind, text }
+}
+
+pub fn counted(text: Str, day: Int, clock: Str, hive: Str = "Ash") -> Note {
+  Note { ..handled(:food_count, day, clock, clock, text), hive }
+}
+
+// The hives are Ash and Bay.
+pub fn yard_of(logs: [List<Reading>], written: [Note]) -> Records {
+  scales = List.filled_by(logs.size, i => Frozen.of(Scale(["Ash", "Bay"][i], logs[i])))
+  Records { scales, notes: written, local: utc() }
+}
+
+// From 11 to 13 May, Ash gains each day, and is counted, fed and harvested. Bay is level.
+pub fn fed_and_harvested() -> Records {
+  flow = [11, 12, 13].map(day => move(day, "12:00", 1000, 5h))
+  ash = weighed(flow + [move(12, "18:01", 3000), move(13, "10:05", -12_000)], 13)
+  yard_of(
+    [ash, weighed([], 13)],
+    [
+      counted("10 kg", 11, "09:00"),
+      handled(:feeding, 12, "18:00", "18:05"),
+      handled(:harvest, 13, "10:00", "10:10", "box 4 kg"),
+    ],
+  )
+}
