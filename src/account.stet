@@ -1,29 +1,56 @@
-// One hive's running account of its stores, feed and honey. It's worked out once for each reading
-// of the folder, since the screen asks about whole seasons at every key.
+// One hive's running account of its stores, feed, honey and counts. It's worked out once for each
+// reading of the folder, since the screen asks about whole seasons at every key.
 import time { Date }
 import zone { Zone }
 import ./findings { Records }
 import ./hive { Hive }
-import ./timeline
+import ./ledger { Stretch }
+import ./notes { Note, Weight }
+import ./timeline { Span }
 import ./visits { Visit }
 
-// A day that has readings.
-pub data Entry { date: Date, stores: Int, measured: Int }
+// A day that has readings. `unaccounted` is the sum of its changes outside the stores, the rain and
+// its drying off, and the visits for honey or feed.
+pub data Entry { date: Date, stores: Int, measured: Int, unaccounted: Int }
 
-pub type Account { pub readonly days: List<Entry>, pub readonly visits: List<Visit> }
+// The keeper's estimate of the food. Its `unaccounted` is for the rest of its day.
+pub data Count { at: Moment, date: Date, grams: Weight, unaccounted: Int }
+
+pub type Account {
+  // The day of the log's first reading.
+  pub readonly began: Date?,
+  pub readonly days: List<Entry>,
+  pub readonly visits: List<Visit>,
+  pub readonly counts: List<Count>,
+}
 
 pub fn Account.new(own: Hive, records: Records) -> Account {
-  Account { days: entries(own, records.local), visits: visits.to_hive(own, records) }
+  made = visits.to_hive(own, records)
+  for_food = made.filter(visit => visit.purpose is :harvest | :feeding)
+  weighed = Set.of(for_food.flat_map(visit => visit.changes))
+  written = records.notes.filter(note => note.kind is :food_count and note.hive == own.scale.name)
+  Account {
+    began: own.scale.readings.first().map(reading => timeline.date_of(reading.at, records.local)),
+    days: entries(own, weighed, records.local),
+    visits: made,
+    counts: written.map(note => count_of(note, own, weighed, records.local)),
+  }
 }
 
 // This goes from reading to reading, since a wild clock can leave centuries between two of them.
-fn entries(own: Hive, local: Zone) -> List<Entry> {
+fn entries(own: Hive, weighed: Set<Size>, local: Zone) -> List<Entry> {
   var days = List<Entry>(), next = 0
   while next < own.causes.size {
     // A reading at midnight closes the day before it.
     date = timeline.date_of(own.scale.readings[next + 1].at - 1s, local)
     if own.day(date, local) is some(day) and day.stretch.last > next {
-      days.push(Entry { date, stores: day.stores(), measured: day.totals.measured })
+      days.push(Entry {
+        date,
+        stores: day.stores(),
+        measured: day.totals.measured,
+        unaccounted: unaccounted(own, day.stretch, weighed),
+      })
+
       next = day.stretch.last
     } else {
       next += 1
@@ -31,6 +58,31 @@ fn entries(own: Hive, local: Zone) -> List<Entry> {
   }
 
   days
+}
+
+fn count_of(note: Note, own: Hive, weighed: Set<Size>, local: Zone) -> Count {
+  at = note.span.start
+  date = timeline.date_of(at, local)
+  later =
+    Stretch.ending_in(own.scale.readings, Span { ..timeline.day_span(date, local), start: at })
+  Count {
+    at,
+    date,
+    grams: note.counted_grams() else panic("a bad note is refused"),
+    unaccounted: later.map(stretch => unaccounted(own, stretch, weighed)) else 0,
+  }
+}
+
+// `weighed` has the changes that are in visits for honey or feed.
+fn unaccounted(own: Hive, stretch: Stretch, weighed: Set<Size>) -> Int {
+  var grams = 0
+  for i in stretch.first..stretch.last {
+    cause = own.causes[i]
+    if cause.is_nectar or cause is :rain | :runoff or weighed.has(i) { continue }
+    grams += Stretch.of_change(i).grams(own.scale.readings)
+  }
+
+  grams
 }
 
 pub type Season {

@@ -1,0 +1,139 @@
+import ./findings { Records }
+import ./hive { Hive }
+import ./notes { Kind, Note }
+import ./rain { Shower }
+import ./seasons {
+  Move, counted, december_30, fed_and_harvested, handled, may, move, nightly, on, weighed, yard_of,
+}
+import ./timeline { Span }
+
+fn account_of(records: Records, index: Int = 0) -> Account {
+  Account(Hive(records.scales[index], records), records)
+}
+
+fn last_food(moves: [Move], written: [Note], last: Int = 11) -> Food? {
+  on_day(account_of(yard_of([weighed(moves, last)], written)), may(last))
+}
+
+fn sure(grams: Size, days_left: Int? = none) -> Food {
+  Food { grams, needs_recount: false, days_left }
+}
+
+fn doubtful(grams: Size) -> Food { Food { grams, needs_recount: true, days_left: none } }
+
+test "the food is the count, with the later days' stores, the feed and the honey" {
+  records = fed_and_harvested()
+  expect [10, 11, 12, 13].map(day => on_day(account_of(records), may(day)))
+    == [none, sure(10_000), sure(14_000), sure(7000)]
+  expect on_day(account_of(records, 1), may(13)) is none
+}
+
+test "the food lasts as long as the last seven days' losses allow" {
+  (loss, count, grams, days) = each(
+    (200, "6.4 kg", 5000, 25),
+    (200, "6.3 kg", 4900, 24),
+    (500, "10.5 kg", 7000, 14),
+    (500, "10.4 kg", 6900, 13),
+    (500, "1 kg", 0, 0),
+  )
+  own = account_of(yard_of([weighed(nightly(loss, 11, 18), 18)], [counted(count, 11, "12:00")]))
+  expect on_day(own, may(18)) == sure(grams, days)
+  expect on_day(own, may(17)) is some(Food { days_left: none, .. })
+}
+
+test "how long it lasts is blank if the week didn't lose, or has a day with no readings" {
+  written = [counted("10 kg", 19, "12:00")]
+  moves = nightly(200, 11, 19)
+  expect last_food(moves + [move(14, "10:00", each(1400, 1401), 8h)], written, 19) == sure(10_000)
+  expect last_food(moves + [move(14, "10:00", 1399, 8h)], written, 19) == sure(10_000, 70_000)
+
+  readings = weighed(moves, 19).filter(each => not (on(14, "00:00") < each.at <= on(15, "00:00")))
+  expect on_day(account_of(yard_of([readings], written)), may(19)) == sure(10_000)
+}
+
+test "feed adds to a count that's before its feeding starts" {
+  moves = [move(11, "11:02", -3000), move(11, "11:22", 2500), move(11, "11:28", 3000)]
+  visit: List<Note> = [
+    handled(:inspection, 11, "11:00", "11:30"),
+    handled(:feeding, 11, "11:20", "11:25"),
+  ]
+  written = visit + [counted("4 kg", 11, "11:10")]
+  expect last_food(moves, written) == sure(6500)
+  expect last_food(moves, visit + [counted("4 kg", 11, each("11:20", "11:26"))]) == sure(4000)
+
+  readings = weighed(moves + [move(12, "09:02", -500)], 12)
+  own = account_of(yard_of([readings], written + [handled(:feeding, 12, "09:00", "09:05")]))
+  expect [11, 12].map(day => own.season(may(day)).feed) == [2500, 2000]
+  expect on_day(own, may(12)) == sure(6000)
+}
+
+test "a mixed visit after the count calls for another" {
+  (start, clock, expected) = each(
+    ("12:25", "09:00", doubtful(10_000)),
+    ("12:26", "09:00", sure(12_000)),
+    ("12:25", "12:00", sure(10_000)),
+  )
+  written = [
+    counted("10 kg", 11, clock),
+    handled(:feeding, 11, "12:00", "12:05"),
+    handled(:box_added, 11, start, "12:30"),
+  ]
+  expect last_food([move(11, "12:02", 2000), move(11, "12:27", 8000)], written) == expected
+}
+
+test "a loss calls for a recount, until it's noted as a harvest or there's a new count" {
+  moves = [move(12, "12:00", -15_000)]
+  first = counted("10 kg", 11, "09:00")
+  expect last_food(moves, [first], 12) == doubtful(10_000)
+  expect last_food(moves, [first, handled(:harvest, 12, "12:00", "12:01", "box 6 kg")], 12)
+    == sure(1000)
+  expect last_food(moves, [counted("8 kg", 12, "13:00"), first], 12) == sure(8000)
+
+  kind = each(Kind.box_removed, Kind.inspection)
+  expect last_food(moves, [first, handled(kind, 12, "12:00", "12:01")], 12) == doubtful(10_000)
+}
+
+test "it takes a loss of 1,000 g on one day, after the count" {
+  written = [counted("10 kg", 11, "09:00")]
+  day = each(11, 12)
+  expect last_food([move(day, "23:00", -999)], written, 12) == sure(10_000)
+  expect last_food([move(day, "23:00", -1000)], written, 12) == doubtful(10_000)
+  expect last_food([move(11, "23:00", -999), move(12, "23:00", -999)], written, 12) == sure(10_000)
+  expect last_food([move(day, "20:00", -3000), move(day, "22:00", 2001)], written, 12)
+    == sure(10_000)
+  expect last_food([move(11, "08:59", -3000)], written) == sure(10_000)
+  expect last_food([move(11, "09:00", -3000)], written) == doubtful(10_000)
+}
+
+test "rain that dries off and bees that are out call for no recount" {
+  moves = [move(11, "22:00", 1500, 1h), move(12, "01:00", -1500, 3h), move(12, "07:00", -1200, 2h)]
+  readings = weighed(moves, 12).filter(each => each.at <= on(12, "10:00"))
+  showers = [Shower { span: Span { start: on(11, "22:00"), end: on(11, "23:00") }, mm: 5.0 }]
+  records = Records { ..yard_of([readings], [counted("10 kg", 11, "09:00")]), showers }
+  expect on_day(account_of(records), may(12)) is some(Food { needs_recount: false, .. })
+}
+
+test "a count carries over the new year, and is in doubt if it's older than the log" {
+  (first, last) = (december_30, december_30 + 3)
+  (day, expected) = each((first, sure(9400)), (first - 1, doubtful(9200)))
+  readings = weighed(nightly(200, first, last), last, first)
+  written = [counted("10 kg", day, "12:00")]
+  expect on_day(account_of(yard_of([readings], written)), may(last)) == expected
+  expect on_day(account_of(yard_of([[]], written)), may(last)) == doubtful(10_000)
+}
+
+test "of counts in the same minute the lowest stands, and one at midnight is the next day's" {
+  written = ["7 kg", "6 kg", "8 kg"].map(text => counted(text, 11, "09:00"))
+  expect last_food([], written + [counted("1 kg", 12, "00:00"), counted("2 kg", 11, "08:59")])
+    == sure(6000)
+}
+
+test "food under 0 shows as 0, and feed has to make up the shortfall" {
+  moves = [move(11, "10:02", -5000), move(12, "10:02", 4000)]
+  written = [
+    counted("2 kg", 11, "09:00"),
+    handled(:harvest, 11, "10:00", "10:05"),
+    handled(:feeding, 12, "10:00", "10:05"),
+  ]
+  expect last_food(moves, written) == sure(0) and last_food(moves, written, 12) == sure(1000)
+}
