@@ -1,9 +1,11 @@
 // What the keeper is looking at, and how they can move around. There are no ports here, so the
 // caller supplies the records and the time.
 import time { Date }
+import ./account { Account }
 import ./chart { Curve }
 import ./draft { Draft }
 import ./findings { Finding, Records }
+import ./food { Food }
 import ./hive { Day, Hive }
 import ./look
 import ./notes { Kind, Note }
@@ -27,6 +29,7 @@ pub type Dialog = help | choosing_kind(Draft) | writing(Kind, Draft) | removing(
 pub type App {
   pub readonly records: Frozen<Records>,
   pub readonly hives: List<Frozen<Hive>>,
+  pub readonly accounts: List<Frozen<Account>>,
   pub readonly hive_index: Size = 0,
   // While this is none, the screen follows the latest day.
   chosen_date: Date? = none,
@@ -55,7 +58,8 @@ pub fn App.new(take records: Records, now: Moment) -> App {
 
   claim identical(result.records.value, old records)
 
-  App { hives: analyzed(records), records: Frozen.of(records), now }
+  hives = analyzed(records)
+  App { accounts: accounts_of(hives, records), hives, records: Frozen.of(records), now }
 }
 
 // Stays on the same hive, if it's still there.
@@ -66,6 +70,7 @@ pub fn App.update(edit self, take records: Records) {
 
   @hive_index = records.scales.find_where(own => own.name == @hive().scale.name) else 0
   @hives = analyzed(records)
+  @accounts = accounts_of(@hives, records)
   @records = Frozen.of(records)
 }
 
@@ -75,6 +80,10 @@ fn analyzed(records: Records) -> List<Frozen<Hive>> {
   records.scales.map(own => Frozen.of(Hive(own, records)))
 }
 
+fn accounts_of(hives: [Frozen<Hive>], records: Records) -> List<Frozen<Account>> {
+  hives.map(each => Frozen.of(Account(each.value, records)))
+}
+
 pub fn App.hive(self) -> read Hive { @hives[@hive_index].value }
 
 pub fn App.date(self) -> Date { @chosen_date else @latest_date() }
@@ -82,6 +91,8 @@ pub fn App.date(self) -> Date { @chosen_date else @latest_date() }
 pub fn App.today(self) -> Date { @date_of(@now) }
 
 pub fn App.day(self) -> Day? { @hive().day(@date(), @records.local) }
+
+pub fn App.food(self) -> Food? { food.on_day(@accounts[@hive_index].value, @date()) }
 
 // The steps and notes of the hive and the day on the screen, in order of time. Steps that are the
 // bees' own are left out.
@@ -166,6 +177,16 @@ pub fn App.ask_to_remove_selected_note(edit self) {
 pub fn App.finish_save(edit self, take failure: Text?) {
   if failure is none { @dialog = none }
   @save_failure = failure
+}
+
+pub fn App.hungry_hives(self) -> List<Text> {
+  latest = @latest_date()
+  var names = List<Text>()
+  for i, each in @accounts {
+    if food.is_hungry(each.value, latest) { names.push(@hives[i].scale.name) }
+  }
+
+  names
 }
 
 // A scale that has stopped can't see a swarm, so having no notice for its hive means nothing.

@@ -26,7 +26,7 @@ const keys_explained = [
   ("n", "write a note for this hive and day"),
   ("x", "remove the chosen note"),
   ("s", "show the swarm in the notice"),
-  ("a", "mark that notice as seen"),
+  ("a", "mark that swarm as seen"),
   ("q", "quit"),
 ]
 

@@ -4,6 +4,8 @@ import ./account { Account, Count }
 
 const least_loss_to_recount = 1000
 const days_averaged = 7
+const least_grams = 5000
+const least_days = 14
 
 pub data Food { grams: Size, needs_recount: Bool, days_left: Int? }
 
@@ -16,6 +18,15 @@ pub fn on_day(own: Account, date: Date) -> Food? {
     needs_recount: is_in_doubt(own, count, date),
     days_left: weekly_loss(own, date).map(loss => grams * days_averaged / loss),
   }
+}
+
+// `until` is the yard's latest day. The hive's own may be earlier, so that it doesn't stop being
+// hungry when its scale stops.
+pub fn is_hungry(own: Account, until: Date) -> Bool {
+  dates = own.days.map(day => day.date) + own.counts.map(count => count.date)
+  latest = dates.filter(date => date <= until).max() else return false
+  left = on_day(own, latest) else return false
+  left.grams < least_grams or (left.days_left is some(days) and days < least_days)
 }
 
 // The latest, and of those in the same minute the lowest.

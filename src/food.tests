@@ -41,6 +41,28 @@ test "the food lasts as long as the last seven days' losses allow" {
   expect on_day(own, may(17)) is some(Food { days_left: none, .. })
 }
 
+test "a hive is hungry under 5,000 g, or under 14 days" {
+  (loss, count, expected) = each(
+    (200, "6.4 kg", false),
+    (200, "6.3 kg", true),
+    (500, "10.5 kg", false),
+    (500, "10.4 kg", true),
+  )
+  own = account_of(yard_of([weighed(nightly(loss, 11, 18), 18)], [counted(count, 11, "12:00")]))
+  expect is_hungry(own, may(18)) == expected and not is_hungry(own, may(17))
+
+  // Nothing changes if its scale stops, while the yard's others go on.
+  expect is_hungry(own, may(30)) == expected
+}
+
+test "a count after the scale has stopped decides, once its day has come" {
+  (first, second, was_hungry) = each(("3 kg", "20 kg", true), ("20 kg", "3 kg", false))
+  written = [counted(first, 11, "09:00"), counted(second, 15, "09:00")]
+  own = account_of(yard_of([each(weighed([], 11), [])], written))
+  expect is_hungry(own, may(14)) == was_hungry and is_hungry(own, may(15)) != was_hungry
+  expect not is_hungry(own, may(10))
+}
+
 test "how long it lasts is blank if the week didn't lose, or has a day with no readings" {
   written = [counted("10 kg", 19, "12:00")]
   moves = nightly(200, 11, 19)

@@ -16,6 +16,7 @@ pub fn show(edit app: App) {
   ui.with_size((columns, rows) => {
     if columns >= least_columns and rows >= least_rows { return panes(edit app) }
     banner(app)
+    hunger(app)
     ui.text("Make this window at least {least_columns} by {least_rows}, or press q to quit.")
   })
 
@@ -29,6 +30,8 @@ fn panes(edit app: App) {
     banner(app)
     ui.row(height: :fill, gap: 2, () => {
       ui.column(width: :fill, () => {
+        hunger(app)
+        food_line(app)
         day_chart(app)
         diary.show(edit app)
         warnings(app)
@@ -64,6 +67,20 @@ fn banner(app: App) {
   ui.row(style: look.alarm, () => {
     ui.label(" Swarm?{count} {name} lost {lost} kg on {when}", style: look.alarm, width: :fill)
     ui.label(" s show  a mark seen ", style: look.alarm)
+  })
+}
+
+// This has its own lines, so that it never hides a swarm, and it wraps so as to name every hive.
+fn hunger(app: App) {
+  names = app.hungry_hives()
+  if not names.is_empty() { ui.text(" Hungry: {names.join(", ")} ", style: look.alarm) }
+}
+
+fn food_line(app: App) {
+  left = app.food() else return ui.label("Food: no count", style: look.muted)
+  ui.row(gap: 2, () => {
+    ui.label("Food: {left.grams.with_commas()} g", style: look.heading)
+    if left.needs_recount { ui.label("recount", style: look.warning) }
   })
 }
 

@@ -4,6 +4,8 @@ import ./helpers { at, curve, fair_day, noted, records_of, shower }
 import ./ledger { Cause }
 import ./logs { Reading }
 import ./notes { Kind, Note }
+import ./seasons { counted, fed_and_harvested, move, weighed, yard_of }
+import ./scale
 
 // The program on a terminal of 80 by 24.
 type Screen { app: App, session: ui.Session }
@@ -182,6 +184,77 @@ test "a count needs a weight, and a harvest doesn't" {
   _ = screen.press("\x1b")
   _ = screen.press("nh9:00\r2 supers\r")
   expect screen.app.unsaved == :add(noted(:harvest, "09:00", "09:00", text: "2 supers"))
+}
+
+test "a hive's screen shows its food on the day shown" {
+  var screen = Screen(fed_and_harvested())
+  expect screen.press("").contains("Food: 7,000 g")
+  expect not screen.press("").contains(each("recount", "Hungry", "Swarm?"))
+  expect screen.press(left).contains("Food: 14,000 g")
+  expect screen.press("\t").contains("Food: no count")
+}
+
+test "noting a step as a harvest ends the call for a recount, and can leave the hive hungry" {
+  log = weighed([move(12, "12:00", -15_000)], 12)
+  count = counted("10 kg", 11, "09:00")
+  var screen = Screen(yard_of([log], [count]))
+  expect screen.press("").contains("Food: 10,000 g  recount")
+
+  _ = screen.press("\rhbox 6 kg\r")
+  some(:add(harvest)) = screen.app.unsaved.take() else panic("the keys ask for a note")
+  screen.app.finish_save(none)
+  screen.app.update(yard_of([log], [count, harvest]))
+  expect screen.press("").contains("Food: 1,000 g") and not screen.press("").contains("recount")
+  expect screen.press(each("", left)).contains("Hungry: Ash")
+}
+
+// Ash is hungry, and Bay has swarmed.
+fn troubled_yard(more: [Note] = []) -> Records {
+  logs = [weighed([], 11), weighed([move(11, "12:00", -2000, 8m)], 11)]
+  yard_of(logs, more + [counted("3 kg", 11, "09:00"), counted("20 kg", 11, "12:04", hive: "Bay")])
+}
+
+test "hunger and a swarm are announced together, and only the swarm can be marked as seen" {
+  var screen = Screen(troubled_yard())
+  text = screen.press(each("", "\t"))
+  expect text.contains("Hungry: Ash ") and text.contains("Swarm? Bay lost 2.0 kg")
+
+  _ = screen.press("a")
+  some(:add(seen)) = screen.app.unsaved.take() else panic("the key asks for a note")
+  screen.app.update(troubled_yard([seen]))
+  after = screen.press("a")
+  expect after.contains("Hungry: Ash ") and not after.contains("Swarm?")
+  expect screen.app.unsaved is none
+}
+
+test "hunger hides no swarm and no warning in a small window" {
+  var screen = Screen(troubled_yard())
+  screen.app.missing_logs = ["Bay"]
+  screen.app.warnings = ["Using older notes"]
+  screen.session.resize((least_columns, least_rows))
+  expect screen.press("")
+    .contains(each("Hungry: Ash", "Swarm? Bay", "Log missing", "No recent", "Using older notes"))
+
+  screen.session.resize((60, 10))
+  expect screen.press("").contains(each("Hungry: Ash", "Swarm? Bay"))
+}
+
+// Thirty hives, named from Hive01 on, that are all hungry. The last has swarmed.
+fn large_yard() -> Records {
+  names = List.filled_by(30, i => "Hive{(i + 1).zero_pad(2)}")
+  scales = names.map(
+    name => Frozen.of(scale.Scale(name, if name == "Hive30" { swarming() } else { curve([]) }))
+  )
+  written = names.map(name => noted(:food_count, "09:00", "09:00", hive: name, text: "1 kg"))
+  Records { scales, notes: written, local: helpers.utc() }
+}
+
+test "every hungry hive is named" {
+  var screen = Screen(large_yard())
+  text = screen.press("")
+  (_, some(below)) = text.cut_text("Hungry:") else panic("there's a notice")
+  expect screen.app.hives.all(each => below.contains(each.scale.name))
+  expect text.contains("Swarm? Hive30")
 }
 
 // Every cause has a part in the first hive's day.
