@@ -34,6 +34,7 @@ pub type App {
   // While this is none, the screen follows the latest day.
   chosen_date: Date? = none,
   pub readonly curve: Curve = :measured,
+  pub shows_yard: Bool = false,
   pub event_index: Size = 0,
   pub dialog: Dialog? = none,
   pub now: Moment,
@@ -148,6 +149,7 @@ spec fn App.is_due(self, notice: Notice) -> Bool {
 
 pub fn App.go_to_notice(edit self) {
   notice = @notices().last() else return
+  @shows_yard = false
   @select_hive(notice.hive_index)
   @go_to(@date_of(notice.step.span.start))
   @event_index = @events().find_where(event => event is :step(found) and found.step == notice.step)

@@ -20,6 +20,7 @@ const keys_explained = [
   ("[ ]", "a week before or after"),
   ("t", "the latest day"),
   ("Tab 1-9", "another hive"),
+  ("y", "the yard's totals and food, and back"),
   ("b", "the scale's curve, or the bees' alone"),
   ("↑ ↓", "choose a step or a note"),
   ("Enter", "note what you did at that step"),

@@ -35,9 +35,9 @@ pub table symbol(cause: Cause) -> Str {
   :gap         => "x"
 }
 
-pub fn signed_grams(grams: Int) -> Text {
-  "{if grams > 0 { "+" } else { "" }}{grams.with_commas()} g"
-}
+pub fn signed(number: Int) -> Text { "{if number > 0 { "+" } else { "" }}{number.with_commas()}" }
+
+pub fn signed_grams(grams: Int) -> Text { "{signed(grams)} g" }
 
 pub fn kilograms(grams: Int, places: Size) -> Text { (F64(grams) / 1000.0).to_fixed(places) }
 

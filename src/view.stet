@@ -7,6 +7,7 @@ import ./dialogs
 import ./diary
 import ./figures
 import ./look
+import ./yard
 
 // Any smaller, and a cause could be cut off, so that the figures wouldn't seem to add up.
 const least_columns = 70
@@ -28,23 +29,34 @@ fn panes(edit app: App) {
   ui.column(height: :fill, padding: (1, 0), () => {
     header(app)
     banner(app)
-    ui.row(height: :fill, gap: 2, () => {
-      ui.column(width: :fill, () => {
-        hunger(app)
-        food_line(app)
-        day_chart(app)
-        diary.show(edit app)
-        warnings(app)
-      })
+    if app.shows_yard { yard_panes(edit app) } else { hive_panes(edit app) }
+  })
+}
 
-      ui.column(width: :fixed(figures.width), () => figures.show(app))
+fn hive_panes(edit app: App) {
+  ui.row(height: :fill, gap: 2, () => {
+    ui.column(width: :fill, () => {
+      hunger(app)
+      food_line(app)
+      day_chart(app)
+      diary.show(edit app)
+      warnings(app)
     })
 
-    ui.label(
-      "←→ day  Tab hive  ↑↓ step  Enter explain  n note  b curve  ? keys  q quit",
-      style: look.muted,
-    )
+    ui.column(width: :fixed(figures.width), () => figures.show(app))
   })
+
+  ui.label(
+    "←→ day  Tab hive  ↑↓ step  Enter explain  n note  b curve  ? keys  q quit",
+    style: look.muted,
+  )
+}
+
+fn yard_panes(edit app: App) {
+  hunger(app)
+  yard.show(edit app)
+  warnings(app)
+  ui.label("←→ day  ↑↓ hive  Enter open  n note  y close  ? keys  q quit", style: look.muted)
 }
 
 fn header(app: App) {
@@ -77,10 +89,15 @@ fn hunger(app: App) {
 }
 
 fn food_line(app: App) {
-  left = app.food() else return ui.label("Food: no count", style: look.muted)
   ui.row(gap: 2, () => {
-    ui.label("Food: {left.grams.with_commas()} g", style: look.heading)
-    if left.needs_recount { ui.label("recount", style: look.warning) }
+    if app.food() is some(left) {
+      ui.label("Food: {left.grams.with_commas()} g", style: look.heading)
+      if left.needs_recount { ui.label("recount", style: look.warning) }
+    } else {
+      ui.label("Food: no count", style: look.muted)
+    }
+
+    ui.label("y yard", style: look.muted, align: :right, width: :fill)
   })
 }
 
@@ -142,10 +159,15 @@ fn handle_keys(edit app: App) {
   if ui.is_pressed(:char('s')) { app.go_to_notice() }
   if ui.is_pressed(:char('a')) { app.mark_notice_seen() }
   if ui.is_pressed(:char('n')) { app.begin_note() }
-  if ui.is_pressed(:enter) { app.explain_selected_step() }
-  if ui.is_pressed(:char('x')) { app.ask_to_remove_selected_note() }
+  if app.shows_yard {
+    if ui.is_pressed(:enter) { app.shows_yard = false }
+  } else {
+    if ui.is_pressed(:enter) { app.explain_selected_step() }
+    if ui.is_pressed(:char('x')) { app.ask_to_remove_selected_note() }
+    if ui.is_pressed(:char('b')) { app.switch_curve() }
+  }
 
-  if ui.is_pressed(:char('b')) { app.switch_curve() }
+  if ui.is_pressed(:char('y')) { app.shows_yard = not app.shows_yard }
   if ui.is_pressed(:char('?')) { app.dialog = :help }
   if ui.is_pressed(:char('q')) { ui.quit() }
 }

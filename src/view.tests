@@ -4,7 +4,7 @@ import ./helpers { at, curve, fair_day, noted, records_of, shower }
 import ./ledger { Cause }
 import ./logs { Reading }
 import ./notes { Kind, Note }
-import ./seasons { counted, fed_and_harvested, move, weighed, yard_of }
+import ./seasons { counted, fed_and_harvested, move, nightly, weighed, yard_of }
 import ./scale
 
 // The program on a terminal of 80 by 24.
@@ -25,6 +25,7 @@ fn Screen.press(edit self, keys: Str) -> Text {
 }
 
 const left = "\x1b[D"
+const up = "\x1b[A"
 const down = "\x1b[B"
 const right = "\x1b[C"
 const backspace = "\x7f"
@@ -216,14 +217,15 @@ fn troubled_yard(more: [Note] = []) -> Records {
 
 test "hunger and a swarm are announced together, and only the swarm can be marked as seen" {
   var screen = Screen(troubled_yard())
-  text = screen.press(each("", "\t"))
-  expect text.contains("Hungry: Ash ") and text.contains("Swarm? Bay lost 2.0 kg")
+  text = screen.press(each("", "\t", "y"))
+  expect text.contains("Hungry: Ash") and not text.contains("Hungry: Ash,")
+  expect text.contains("Swarm? Bay lost 2.0 kg")
 
   _ = screen.press("a")
   some(:add(seen)) = screen.app.unsaved.take() else panic("the key asks for a note")
   screen.app.update(troubled_yard([seen]))
   after = screen.press("a")
-  expect after.contains("Hungry: Ash ") and not after.contains("Swarm?")
+  expect after.contains("Hungry: Ash") and not after.contains("Swarm?")
   expect screen.app.unsaved is none
 }
 
@@ -232,7 +234,7 @@ test "hunger hides no swarm and no warning in a small window" {
   screen.app.missing_logs = ["Bay"]
   screen.app.warnings = ["Using older notes"]
   screen.session.resize((least_columns, least_rows))
-  expect screen.press("")
+  expect screen.press(each("", "y"))
     .contains(each("Hungry: Ash", "Swarm? Bay", "Log missing", "No recent", "Using older notes"))
 
   screen.session.resize((60, 10))
@@ -251,10 +253,78 @@ fn large_yard() -> Records {
 
 test "every hungry hive is named" {
   var screen = Screen(large_yard())
-  text = screen.press("")
+  text = screen.press(each("", "y"))
   (_, some(below)) = text.cut_text("Hungry:") else panic("there's a notice")
   expect screen.app.hives.all(each => below.contains(each.scale.name))
   expect text.contains("Swarm? Hive30")
+}
+
+// The cells of the yard view's row for that name, with one space between them.
+fn row(screen: Str, name: Str) -> Text? {
+  (_, some(table_text)) = screen.cut_text("From 1 January") else return none
+  line = try table_text.lines().first_where(each => each.words().first() == name)
+  line.trim_suffix("┃").words().list()[1..].join(" ")
+}
+
+test "y opens and closes the yard's table, which runs through the day shown" {
+  var screen = Screen(fed_and_harvested())
+  text = screen.press("y")
+  expect row(text, "Hive") == "Stores Feed taken Other change Food days"
+  expect row(text, "Ash") == "+3,000 +3,000 8,000 -4,000 -6,000 7,000"
+  expect row(text, "Bay") == "0 0 0 0 0 no count"
+  expect row(text, "Yard") == "+3,000 +3,000 8,000 -4,000 -6,000"
+  expect not text.contains(each("Hungry", "Swarm?"))
+
+  expect row(screen.press(left), "Ash") == "+2,000 +3,000 0 0 +5,000 14,000"
+  expect row(screen.press("["), "Ash") == "+1,000 0 0 0 +1,000 10,000"
+  expect row(screen.press("t"), "Yard") == row(text, "Yard")
+  expect screen.press("y").contains("What changed")
+}
+
+test "the table has the mark, how long the food lasts, and the hives' sum" {
+  logs = [weighed(nightly(200, 11, 18), 18), weighed([move(12, "23:00", -1000)], 18)]
+  written = [counted("6.4 kg", 11, "12:00"), counted("9 kg", 11, "12:00", hive: "Bay")]
+  var screen = Screen(yard_of(logs, written))
+  screen.app.now = seasons.on(19, "00:00")
+  text = screen.press("y")
+  expect row(text, "Ash") == "-1,600 0 0 0 -1,600 5,000 25"
+  expect row(text, "Bay") == "0 0 0 -1,000 -1,000 9,000 recount"
+  expect row(text, "Yard") == "-1,600 0 0 -1,000 -2,600"
+  expect row(screen.press(left), "Ash") == "-1,400 0 0 0 -1,400 5,200"
+}
+
+test "the table's columns line up" {
+  var screen = Screen(fed_and_harvested())
+  lines = screen.press("y").lines()
+  expect lines[4].find_bytes("change") == lines[5].find_bytes("-6,000")
+  expect lines[7].find_bytes("-6,000") == lines[5].find_bytes("-6,000")
+}
+
+test "the arrows choose a hive in the table, and Enter opens it" {
+  var screen = Screen(fed_and_harvested())
+  _ = screen.press("y{down}")
+  expect ui.highlighted_text(screen.frame()).contains("no count")
+  expect screen.press("\r").contains("Food: no count")
+  expect screen.press("y{up}\r").contains("Food: 7,000 g") and screen.app.dialog is none
+  expect screen.press(down).contains("Noted: Harvest")
+}
+
+test "the table removes no note that's out of sight, and s leaves it for the swarm" {
+  var screen = Screen(troubled_yard())
+  expect not screen.press("yx").contains("Remove")
+  expect figure(screen.press("s"), "Possible swarm") == -2000
+}
+
+test "a large yard scrolls, and keeps its totals, notices and warnings in sight" {
+  var screen = Screen(large_yard())
+  screen.app.missing_logs = ["Hive02"]
+  screen.app.warnings = ["Using older notes"]
+  expect row(screen.press("y"), "Hive30") is none
+
+  text = screen.press(down.repeat(29))
+  expect row(text, "Hive30") == "0 0 0 -2,000 -2,000 1,000 recount"
+  expect row(text, "Yard") == "0 0 0 -2,000 -2,000"
+  expect text.contains(each("Swarm? Hive30", "Hungry: Hive01", "Log missing", "Using older notes"))
 }
 
 // Every cause has a part in the first hive's day.
@@ -323,7 +393,7 @@ test "a scale's clock may say anything" {
     helpers.utc(),
   )
   var screen = Screen(records_of([log.entries]))
-  for keys in ["", "[", "]", "s", "t", "b", "nm9:00\r\r"] {
+  for keys in ["", "[", "]", "s", "t", "b", "y", "[", "nm9:00\r\r"] {
     expect screen.press(keys).contains("Aster")
   }
 }
