@@ -1,5 +1,5 @@
 // A made-up yard, so that the program can be tried with no scales. It has three hives in a nectar
-// flow, and something of each kind happens in the last week.
+// flow, one of which is going hungry, and something of each kind happens in the last week.
 import random
 import time { Date }
 import zone { Zone }
@@ -11,10 +11,11 @@ const days_before_today = 16
 // How good each day's flow is, in percent, counting back from today.
 const flows = [100, 115, 90, 120, 25, 70, 105, 85, 60]
 
-table Colony | title: Str | start_grams: Int | percent: Int {
-  aster      | "Aster"    | 41_000           | 100
-  borage     | "Borage"   | 46_500           | 120
-  clover     | "Clover"   | 29_000           | 55
+// A colony's size and the nectar that it finds are both in percent.
+table Colony | title: Str | start_grams: Int | percent: Int | finds: Int {
+  aster      | "Aster"    | 41_000           | 100          | 100
+  borage     | "Borage"   | 46_500           | 120          | 120
+  clover     | "Clover"   | 29_000           | 55           | 2
 }
 
 // The weight changes evenly by `grams`. An empty `hive` means all of them.
@@ -29,6 +30,9 @@ type Happening {
 const storm = Happening { days_ago: 4, start: 14h, length: 10m, grams: 650 }
 
 const happenings: List<Happening> = [
+  // Borage has a full box swapped for an empty one, which makes a mixed visit.
+  Happening { hive: "Borage", days_ago: 9, start: 10h + 5m, grams: -14_000 },
+  Happening { hive: "Borage", days_ago: 9, start: 10h + 15m, grams: 5400 },
   // A gust leans on every hive, and Clover is fed.
   Happening { days_ago: 6, start: 16h, length: 2m, grams: -900 },
   Happening { days_ago: 6, start: 16h + 45m, length: 3m, grams: 900 },
@@ -42,7 +46,8 @@ const happenings: List<Happening> = [
   Happening { hive: "Aster", days_ago: 3, start: 10h + 30m, grams: 5400 },
   Happening { hive: "Aster", days_ago: 2, start: 11h, length: 2m, grams: -9000 },
   Happening { hive: "Aster", days_ago: 2, start: 11h + 22m, length: 2m, grams: 7200 },
-  // Borage swarms.
+  // Aster is harvested, and Borage swarms.
+  Happening { hive: "Aster", days_ago: 1, start: 10h + 5m, grams: -13_500 },
   Happening { hive: "Borage", days_ago: 1, start: 12h + 40m, length: 9m, grams: -2100 },
 ]
 
@@ -80,7 +85,7 @@ fn scale_file(colony: Colony, midnights: [Moment], now: Moment, local: Zone) -> 
 
 fn working_day(colony: Colony, days_ago: Int) -> List<Happening> {
   foragers = 7 * colony.percent
-  nectar = 19 * colony.percent * flows[days_ago % flows.size] / 100
+  nectar = 19 * colony.finds * flows[days_ago % flows.size] / 100
   [
     Happening { days_ago, start: 7h + 7m * (days_ago % 5), length: 2h, grams: -foragers },
     Happening { days_ago, start: 9h + 30m, length: 9h, grams: nectar },
@@ -105,10 +110,18 @@ fn log_line(at: Moment, value: Int, local: Zone) -> Text {
 fn notes_file(midnights: [Moment], local: Zone) -> Text {
   var text = ""
   for (start, length, hive, kind, words) in [
+    (midnights[12] + 17h, 0m, "Aster", Kind.food_count, "11 kg"),
+    (midnights[12] + 17h, 0m, "Borage", Kind.food_count, "14.5 kg"),
+    (midnights[12] + 17h, 0m, "Clover", Kind.food_count, "2.5 kg, one frame"),
+    (midnights[9] + 10h, 10m, "Borage", Kind.harvest, "box 5.4 kg"),
+    (midnights[9] + 10h + 10m, 10m, "Borage", Kind.box_added, "an empty super"),
+    (midnights[7] + 17h, 0m, "Borage", Kind.food_count, "13 kg"),
     (midnights[5] + 19h, 5m, "Clover", Kind.feeding, "two liters of syrup"),
     (midnights[3] + 10h + 30m, 5m, "Aster", Kind.box_added, "second super"),
     (midnights[2] + 11h, 25m, "Aster", Kind.inspection, "took one capped frame"),
+    (midnights[2] + 11h + 30m, 0m, "Aster", Kind.food_count, "21 kg"),
     (midnights[2] + 15h, 0m, "", Kind.remark, "the limes are in flower"),
+    (midnights[1] + 10h, 10m, "Aster", Kind.harvest, "box 4.5 kg, the first super"),
   ] {
     note = Note { span: Span { start, end: start + length }, hive, kind, text: words }
     text = notes.with_added(text, note, local)
