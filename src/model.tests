@@ -1,0 +1,245 @@
+// A slow, plain version of the rules for visits, seasons and food, written from the ticket's words.
+// It takes only the labels and each day's stores from the program.
+import time
+import ./account { Account }
+import ./findings { Records }
+import ./food
+import ./helpers { utc }
+import ./hive { Hive }
+import ./notes { Kind, Note }
+import ./seasons { Move, december_30, may, move, on, weighed, yard_of }
+import ./timeline { Span }
+
+// A hive's ten days run over the new year.
+const first_day = december_30 - 6
+const last_day = december_30 + 3
+
+// Things happen at a few times, and mostly around one midnight, so that they often meet.
+type DayIndex = Int where 0 <= it <= 5
+type Slot = Int where 0 <= it <= 11
+type Minutes = Int where 0 <= it <= 12
+type Hectograms = Int where -60 <= it <= 60
+type Tenths = Int where 0 <= it <= 120
+type NightlyLoss = Int where 0 <= it <= 700
+type Act = inspect | add_box | remove_box | feed | harvest(Tenths) | count(Tenths) | nothing
+
+data Happening {
+  day: DayIndex,
+  slot: Slot,
+  minutes: Minutes,
+  act: Act,
+  hectograms: Hectograms,
+  delay: Minutes,
+}
+
+fn Happening.start(self) -> Moment {
+  day = first_day + [7, 7, 7, -1, 2, 9][@day]
+  on(day, "23:00") + 1m * [0, 21, 42, 55, 60, 76, -660, -650, -640, -629, -619, -600][@slot]
+}
+
+fn Happening.note(self) -> Note? {
+  (kind, text): (Kind, Text) = match @act {
+    :inspect => (:inspection, "")
+    :add_box => (:box_added, "")
+    :remove_box => (:box_removed, "")
+    :feed => (:feeding, "")
+    :harvest(tenths) => (:harvest, "box {tenths / 30}.{tenths % 10} kg")
+    :count(tenths) => (:food_count, "{tenths / 10}.{tenths % 10} kg")
+    :nothing => return none
+  }
+
+  Note { span: Span { start: @start(), end: @start() + 1m * @minutes }, hive: "Ash", kind, text }
+}
+
+fn drawn_yard(happenings: [Happening], loss: Int) -> Records {
+  moves = happenings.map(each => Move {
+    start: each.start() + 1m * each.delay,
+    grams: 100 * each.hectograms,
+    length: 1m * (1 + each.minutes / 4),
+  })
+
+  flow = seasons.nightly(loss, first_day, last_day) + [move(first_day + 7, "09:00", 900, 9h)]
+  yard_of([weighed(moves + flow, last_day, first_day)], happenings.filter_map(each => each.note()))
+}
+
+fn are_within(margin: Duration, a: Span, b: Span) -> Bool {
+  a.start - b.end <= margin and b.start - a.end <= margin
+}
+
+fn kilograms_in(text: Str) -> Int {
+  number = text.words().filter_map(word => word.to_float()).first() else panic("it has a weight")
+  (number * 1000.0).round().to_int() else panic("it's small")
+}
+
+type PlainVisit { notes: List<Note>, changes: List<Int> = [], grams: Int = 0 }
+
+fn PlainVisit.kinds(self) -> List<Kind> {
+  Kind.all.filter(kind => kind != :inspection and @notes.any(note => note.kind == kind))
+}
+
+fn PlainVisit.at(self) -> Moment? {
+  @notes.filter(note => note.kind is :harvest | :feeding).map(note => note.span.start).min()
+}
+
+fn PlainVisit.is_mixed(self) -> Bool { @at() is not none and @kinds().size > 1 }
+
+fn PlainVisit.feed(self) -> Int {
+  if @kinds() == [:feeding] { @grams } else { 0 }
+}
+
+fn PlainVisit.honey(self) -> Int {
+  if @kinds() != [:harvest] { return 0 }
+  empty = @notes.filter(note => note.kind is :harvest).sum(note => kilograms_in(note.text))
+  max(-@grams - empty, 0)
+}
+
+// NOTES.md says which visit gets a change that two could claim.
+fn PlainVisit.precedence(self) -> (Bool, Bool, Bool, Moment) {
+  start = @notes.map(note => note.span.start).min() else panic("a visit has a note")
+  (@kinds() == [], @kinds() == [:feeding], @kinds() == [:harvest], start)
+}
+
+fn explains(note: Note, change: Int, own: Hive) -> Bool {
+  readings = own.scale.readings
+  are_within(0m, note.span, Span { start: readings[change].at, end: readings[change + 1].at })
+    or own.scale.steps.any(step => {
+      step.stretch.first <= change < step.stretch.last and are_within(10m, note.span, step.span)
+    })
+}
+
+fn plain_visits(own: Hive, written: [Note]) -> List<PlainVisit> {
+  var found = List<PlainVisit>()
+  for note in written.filter(each => each.kind != :food_count) {
+    var joined: List<Note> = [note], apart = List<PlainVisit>()
+    for visit in found {
+      if visit.notes.any(other => are_within(20m, other.span, note.span)) {
+        joined.extend(visit.notes)
+      } else {
+        apart.push(visit)
+      }
+    }
+
+    found = apart + [PlainVisit { notes: joined }]
+  }
+
+  found.sort_by(visit => visit.precedence())
+  for i, cause in own.causes {
+    if cause is not :handling { continue }
+    edit visit = found.first_where(each => each.notes.any(note => explains(note, i, own)))
+      else panic("handling has a note")
+    visit.changes.push(i)
+    visit.grams += own.scale.readings[i + 1].grams - own.scale.readings[i].grams
+  }
+
+  found
+}
+
+type Model { own: Hive, written: List<Note>, visits: List<PlainVisit> }
+
+fn Model.new(records: Records) -> Model {
+  own = Hive(records.scales[0], records)
+  Model { visits: plain_visits(own, records.notes), own, written: records.notes }
+}
+
+fn Model.stores(self, day: Int) -> Int? { @own.day(may(day), utc()).map(each => each.stores()) }
+
+fn Model.stores_of(self, first: Int, last: Int) -> Int {
+  List.filled_by(last + 1 - first, i => @stores(first + i) else 0).sum()
+}
+
+fn Model.visits_between(self, after: Moment, before: Moment) -> List<PlainVisit> {
+  @visits.filter(visit => visit.at() is some(at) and after < at < before)
+}
+
+fn Model.row(self, day: Int) -> List<Int> {
+  first = day + 1 - may(day).day_of_year()
+  made = @visits_between(on(first, "00:00") - 1m, on(day + 1, "00:00"))
+  inside = @own.scale.readings.filter(each => on(first, "00:00") <= each.at <= on(day + 1, "00:00"))
+  measured = inside[inside.size - 1].grams - inside[0].grams
+  stores = @stores_of(first, day)
+  (feed, honey) = (made.sum(visit => visit.feed()), made.sum(visit => visit.honey()))
+  [stores, feed, honey, measured - (stores + feed - honey), measured]
+}
+
+fn Model.other_changes(self, day: Int, after: Moment) -> Int {
+  readings = @own.scale.readings
+  weighed_for_food = @visits.filter(visit => visit.kinds() is [:feeding] | [:harvest])
+  var grams = 0
+  for i, cause in @own.causes {
+    if cause is :handling | :shared | :swarm | :unexplained | :gap
+        and max(after, on(day, "00:00")) < readings[i + 1].at <= on(day + 1, "00:00")
+        and not weighed_for_food.any(visit => visit.changes.has(i)) {
+      grams += readings[i + 1].grams - readings[i].grams
+    }
+  }
+
+  grams
+}
+
+fn Model.food(self, day: Int) -> food.Food? {
+  end = on(day + 1, "00:00")
+  counts = @written.filter(note => note.kind is :food_count and note.span.start < end)
+  at = try counts.map(note => note.span.start).max()
+  count =
+    try counts.filter(note => note.span.start == at).map(note => kilograms_in(note.text)).min()
+  count_day = day - time.days_between(time.date(at), may(day))
+  made = @visits_between(at, end)
+  grams =
+    max(count + @stores_of(count_day + 1, day) + made.sum(visit => visit.feed() - visit.honey()), 0)
+
+  losses = List.filled_by(day + 1 - count_day, i => -@other_changes(count_day + i, at))
+  week = [1, 2, 3, 4, 5, 6, 7].filter_map(back => @stores(day - back))
+  food.Food {
+    grams,
+    needs_recount: count_day < first_day
+      or made.any(visit => visit.is_mixed())
+      or losses.any(loss => loss >= 1000),
+    days_left: if week.size == 7 and week.sum() < 0 { 7 * grams / -week.sum() } else { none },
+  }
+}
+
+test "the seasons and the food agree with the plain version" (
+  happenings: [Happening; 8],
+  loss: NightlyLoss,
+) {
+  records = drawn_yard(happenings, loss)
+  model = Model(records)
+  own = Account(model.own, records)
+  for day in [first_day, last_day - 3, last_day - 2, last_day - 1, last_day] {
+    expect own.season(may(day)).figures() == model.row(day)
+    expect food.on_day(own, may(day)) == model.food(day)
+  }
+
+  is_low =
+    model.food(last_day) is some(left) and (left.grams < 5000 or (left.days_left else 14) < 14)
+  expect food.is_hungry(own, may(last_day)) == is_low
+}
+
+type BoxMinute = Int where -10 <= it <= 14
+type Spacing = Int where 1 <= it <= 30
+
+// This asks nothing about visits. The hive only moves with its box, so nothing may raise its food.
+test "a noted box is never food, whatever else is noted and however seldom the scale reads" (
+  others: [(Slot, Minutes, Act); 4],
+  slot: Slot,
+  minute: BoxMinute,
+  spacing: Spacing,
+  is_added: Bool,
+) {
+  box = Happening {
+    day: 0,
+    slot,
+    minutes: 5,
+    act: if is_added { :add_box } else { :remove_box },
+    hectograms: 0,
+    delay: 0,
+  }
+
+  noted = others.map(((near, minutes, act)) => Happening { ..box, slot: near, minutes, act })
+  written = (noted + [box]).filter_map(each => each.note()).filter(note => note.kind != :food_count)
+  moved = Move { start: box.start() + 1m * minute, grams: if is_added { 8000 } else { -8000 } }
+  readings = weighed([moved], first_day + 8, first_day + 6).chunks(spacing).map(part => part[0])
+  records = yard_of([readings], written + [seasons.counted("20 kg", first_day + 6, "09:00")])
+  own = Account(Hive(records.scales[0], records), records)
+  expect food.on_day(own, may(each(first_day + 7, first_day + 8)))?.grams == 20_000
+}
