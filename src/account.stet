@@ -25,6 +25,9 @@ pub type Account {
 }
 
 pub fn Account.new(own: Hive, records: Records) -> Account {
+  claim identical(result.visits, visits.to_hive(own, records))
+  claim every entry in result.days { is_entry_of(own, entry, records.local) }
+
   made = visits.to_hive(own, records)
   for_food = made.filter(visit => visit.purpose is :harvest | :feeding)
   weighed = Set.of(for_food.flat_map(visit => visit.changes))
@@ -37,8 +40,16 @@ pub fn Account.new(own: Hive, records: Records) -> Account {
   }
 }
 
+spec fn is_entry_of(own: Hive, entry: Entry, local: Zone) -> Bool {
+  if own.day(entry.date, local) returns found {
+    found is some(day) and entry.stores == day.stores() and entry.measured == day.totals.measured
+  }
+}
+
 // This goes from reading to reading, since a wild clock can leave centuries between two of them.
 fn entries(own: Hive, weighed: Set<Size>, local: Zone) -> List<Entry> {
+  claim every entry in result { is_entry_of(own, entry, local) }
+
   var days = List<Entry>(), next = 0
   while next < own.causes.size {
     // A reading at midnight closes the day before it.
@@ -97,6 +108,15 @@ pub type Season {
 
 // From 1 January through that date.
 pub fn Account.season(self, date: Date) -> Season {
+  claim result.stores
+    == @days.sum(day => if is_since_new_year(day.date, date) { day.stores } else { 0 })
+  claim result.measured
+    == @days.sum(day => if is_since_new_year(day.date, date) { day.measured } else { 0 })
+  claim result.feed
+    == @visits.sum(visit => if is_since_new_year(visit.date, date) { visit.feed() } else { 0 })
+  claim result.honey
+    == @visits.sum(visit => if is_since_new_year(visit.date, date) { visit.honey() } else { 0 })
+
   days = @days.filter(day => is_in_season(day.date, date))
   made = @visits.filter(visit => is_in_season(visit.date, date))
   (stores, measured) = (days.sum(day => day.stores), days.sum(day => day.measured))
@@ -104,9 +124,18 @@ pub fn Account.season(self, date: Date) -> Season {
   Season { stores, feed, honey, other: measured - stores - feed + honey, measured }
 }
 
+spec fn is_since_new_year(date: Date, last: Date) -> Bool {
+  Date { year: last.year, month: 1, day: 1 } <= date <= last
+}
+
 fn is_in_season(date: Date, last: Date) -> Bool { date.year == last.year and date <= last }
 
 pub fn Season.total(seasons: [Season]) -> Season {
+  claim result.stores == seasons.sum(each => each.stores)
+  claim result.feed == seasons.sum(each => each.feed)
+  claim result.honey == seasons.sum(each => each.honey)
+  claim result.measured == seasons.sum(each => each.measured)
+
   var total = Season { stores: 0, feed: 0, honey: 0, other: 0, measured: 0 }
   for each in seasons {
     total = Season {

@@ -46,12 +46,22 @@ pub type App {
 }
   // Every scale has its hive, and no hive was worked out from older readings or notes.
   claim are_current(@hives, @records.value)
+  claim are_accounted(@accounts, @hives, @records.value)
   claim every method except [update] { identical(@records, old @records) }
 
 spec fn are_current(hives: [Frozen<Hive>], records: Records) -> Bool {
   hives.size == records.scales.size and every i, each in hives {
     identical(each.scale, records.scales[i]) and identical(each.value.records, records)
   }
+}
+
+spec fn are_accounted(
+  accounts: [Frozen<Account>],
+  hives: [Frozen<Hive>],
+  records: Records,
+) -> Bool {
+  accounts.size == hives.size
+    and every i, each in accounts { identical(each.value, Account(hives[i].value, records)) }
 }
 
 pub fn App.new(take records: Records, now: Moment) -> App {
@@ -82,6 +92,8 @@ fn analyzed(records: Records) -> List<Frozen<Hive>> {
 }
 
 fn accounts_of(hives: [Frozen<Hive>], records: Records) -> List<Frozen<Account>> {
+  claim are_accounted(result, hives, records)
+
   hives.map(each => Frozen.of(Account(each.value, records)))
 }
 
@@ -182,6 +194,13 @@ pub fn App.finish_save(edit self, take failure: Text?) {
 }
 
 pub fn App.hungry_hives(self) -> List<Text> {
+  // **Rule 8.** Every hungry hive is named, and no other, whichever hive or day is on the screen.
+  claim every name: Text {
+    result.has(name) == any i, own in @records.scales {
+      own.name == name and food.is_hungry(@accounts[i].value, @latest_date())
+    }
+  }
+
   latest = @latest_date()
   var names = List<Text>()
   for i, each in @accounts {

@@ -1,6 +1,9 @@
 // How much food a hive has, going by the keeper's last count and by its account since then.
+part proofs/food
+
 import time { Date }
-import ./account { Account, Count }
+import ./account { Account, Count, Entry }
+import ./visits { Visit }
 
 const least_loss_to_recount = 1000
 const days_averaged = 7
@@ -11,6 +14,19 @@ pub data Food { grams: Size, needs_recount: Bool, days_left: Int? }
 
 // Returns none if there's no count by that day's end.
 pub fn on_day(own: Account, date: Date) -> Food? {
+  claim (result is not none) == any count in own.counts { count.date <= date }
+  claim if result is some(left) {
+    any count in own.counts {
+      stands(count, own.counts, date)
+        and left.grams == max(
+          count.grams
+            + stores_since(own.days, count, date)
+            + handled_since(own.visits, count, date),
+          0,
+        )
+    }
+  }
+
   count = try standing_count(own.counts, date)
   grams = max(balance(own, count, date), 0)
   Food {
@@ -20,21 +36,105 @@ pub fn on_day(own: Account, date: Date) -> Food? {
   }
 }
 
+// **Rule 6.** With no new count, the food rises by no more than the stores and the feedings add.
+pub proof fn only_food_raises_it(own: Account, earlier: Date, later: Date) {
+  require earlier <= later
+  require every count in own.counts { not (earlier < count.date <= later) }
+
+  claim if on_day(own, earlier) returns some(before) and on_day(own, later) returns some(after) {
+    after.grams - before.grams
+      <= stores_gained(own.days, earlier, later) + feed_gained(own.visits, earlier, later)
+  }
+
+  filter_same(own.counts, count => count.date <= earlier, count => count.date <= later)
+  prove every count in own.counts {
+    stores_since(own.days, count, later) - stores_since(own.days, count, earlier)
+      <= stores_gained(own.days, earlier, later)
+  } by {
+    stores_bounded(own.days, count, earlier, later)
+  }
+
+  prove every count in own.counts {
+    handled_since(own.visits, count, later) - handled_since(own.visits, count, earlier)
+      <= feed_gained(own.visits, earlier, later)
+  } by {
+    feed_bounded(own.visits, count, earlier, later)
+  }
+}
+
+spec fn stores_gained(days: [Entry], earlier: Date, later: Date) -> Int {
+  days.sum(day => if earlier < day.date <= later { max(day.stores, 0) } else { 0 })
+}
+
+spec fn feed_gained(made: [Visit], earlier: Date, later: Date) -> Int {
+  made.sum(visit => {
+    if visit.purpose is :feeding and earlier < visit.date <= later {
+      max(visit.grams, 0)
+    } else {
+      0
+    }
+  })
+}
+
+spec fn stores_since(days: [Entry], count: Count, date: Date) -> Int {
+  days.sum(day => if count.date < day.date <= date { day.stores } else { 0 })
+}
+
+spec fn handled_since(made: [Visit], count: Count, date: Date) -> Int {
+  made.sum(visit => match visit.purpose {
+    _ if visit.at <= count.at or date < visit.date => 0
+    :feeding => visit.grams
+    :harvest => min(visit.grams + visit.empty_grams, 0)
+    else => 0
+  })
+}
+
 // `until` is the yard's latest day. The hive's own may be earlier, so that it doesn't stop being
 // hungry when its scale stops.
 pub fn is_hungry(own: Account, until: Date) -> Bool {
+  // **Rule 8.**
+  claim every date: Date {
+    if is_latest_day(own, date, until) and on_day(own, date) returns found {
+      result
+        == (found is some(left)
+          and (left.grams < 5000 or (left.days_left is some(days) and days < 14)))
+    }
+  }
+
   dates = own.days.map(day => day.date) + own.counts.map(count => count.date)
   latest = dates.filter(date => date <= until).max() else return false
   left = on_day(own, latest) else return false
   left.grams < least_grams or (left.days_left is some(days) and days < least_days)
 }
 
+spec fn is_latest_day(own: Account, date: Date, until: Date) -> Bool {
+  date <= until
+    and ((any day in own.days { day.date == date })
+      or any count in own.counts { count.date == date })
+    and (every day in own.days { not (date < day.date <= until) })
+    and every count in own.counts { not (date < count.date <= until) }
+}
+
 // The latest, and of those in the same minute the lowest.
 fn standing_count(counts: [Count], date: Date) -> Count? {
+  claim (result is not none) == any count in counts { count.date <= date }
+  claim if result is some(chosen) { counts.has(chosen) and stands(chosen, counts, date) }
+
   counts.filter(count => count.date <= date).max_by(count => (count.at, -count.grams))
 }
 
+spec fn stands(chosen: Count, counts: [Count], date: Date) -> Bool {
+  chosen.date <= date and every count in counts {
+    if count.date <= date {
+      count.at < chosen.at or (count.at == chosen.at and chosen.grams <= count.grams)
+    }
+  }
+}
+
 fn balance(own: Account, count: Count, date: Date) -> Int {
+  claim result
+    == count.grams + stores_since(own.days, count, date) + handled_since(own.visits, count, date)
+
   stores = own.days.sum(day => if count.date < day.date <= date { day.stores } else { 0 })
   handled = own.visits.sum(visit => {
     if count.at < visit.at and visit.date <= date { visit.feed() - visit.honey() } else { 0 }

@@ -181,7 +181,7 @@ spec fn Hive.change_unless_box(self, i: Int) -> Int {
   if could_be_box(@scale.value, i, @records.notes) { 0 } else { @change(i) }
 }
 
-spec fn Hive.change(self, i: Int) -> Int {
+pub spec fn Hive.change(self, i: Int) -> Int {
   readings = @scale.readings
   if 0 <= i < readings.size - 1 { readings[i + 1].grams - readings[i].grams } else { 0 }
 }

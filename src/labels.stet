@@ -83,7 +83,7 @@ spec fn keeps_swarms(before: [Cause], after: [Cause]) -> Bool {
     and every i in 0..after.size { (before[i] is :swarm) == (after[i] is :swarm) }
 }
 
-spec fn is_during(span: Span, change: Int, readings: [Reading]) -> Bool {
+pub spec fn is_during(span: Span, change: Int, readings: [Reading]) -> Bool {
   0 <= change < readings.size - 1
     and readings[change].at <= span.end
     and span.start <= readings[change + 1].at

@@ -102,6 +102,9 @@ spec fn is_jump(before: Reading, after: Reading) -> Bool {
 
 pub fn Scale.steps_touching(self, span: Span) -> [Step] {
   claim every step in result { @steps.has(step) and step.span.touches(span) }
+  claim every step in @steps {
+    if step.span.touches(span) { result.has(step) }
+  }
 
   touching(@steps, span)
 }
