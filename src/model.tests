@@ -1,5 +1,6 @@
 // A slow, plain version of the rules for visits, seasons and food, written from the ticket's words.
 // It takes only the labels and each day's stores from the program.
+import random
 import time
 import ./account { Account }
 import ./findings { Records }
@@ -14,27 +15,35 @@ import ./timeline { Span }
 const first_day = december_30 - 6
 const last_day = december_30 + 3
 
-// Things happen at a few times, and mostly around one midnight, so that they often meet.
-type DayIndex = Int where 0 <= it <= 5
-type Slot = Int where 0 <= it <= 11
-type Minutes = Int where 0 <= it <= 12
-type Hectograms = Int where -60 <= it <= 60
-type Tenths = Int where 0 <= it <= 120
-type NightlyLoss = Int where 0 <= it <= 700
-type Act = inspect | add_box | remove_box | feed | harvest(Tenths) | count(Tenths) | nothing
+type Act = inspect | add_box | remove_box | feed | harvest(Int) | count(Int) | nothing
 
-data Happening {
-  day: DayIndex,
-  slot: Slot,
-  minutes: Minutes,
-  act: Act,
-  hectograms: Hectograms,
-  delay: Minutes,
-}
+// The hive's weight moves by `grams`, starting `delay` minutes after the note does.
+data Happening { start: Moment, minutes: Int, act: Act, grams: Int = 0, delay: Int = 0 }
 
-fn Happening.start(self) -> Moment {
-  day = first_day + [7, 7, 7, -1, 2, 9][@day]
-  on(day, "23:00") + 1m * [0, 21, 42, 55, 60, 76, -660, -650, -640, -629, -619, -600][@slot]
+fn pick<T: Plain>(edit rng: random.Rng, choices: [T]) -> T { choices[rng.below(choices.size)] }
+
+// Things happen at a few times, mostly as the old year ends, so that they often meet. A seed is
+// used since generated values lean to zero, and would seldom make a count and then two visits.
+fn drawn_happening(edit rng: random.Rng) -> Happening {
+  day = first_day + pick(edit rng, [7, 7, 7, 7, 7, 7, -1, 2, 9])
+  tenths = rng.below(121)
+  Happening {
+    start: on(day, "23:00") + 1m * pick(edit rng, [0, 10, 25, 26, 52, 60, -660, -634]),
+    minutes: pick(edit rng, [0, 5, 5, 5, 12]),
+    act: pick(edit rng, [
+      Act.inspect,
+      :add_box,
+      :remove_box,
+      :feed,
+      :feed,
+      :harvest(tenths),
+      :harvest(tenths),
+      :count(tenths),
+      :nothing,
+    ]),
+    grams: pick(edit rng, [-6000, -1000, -999, -500, 0, 100, 500, 3000]),
+    delay: pick(edit rng, [-11, 0, 2, 2, 15]),
+  }
 }
 
 fn Happening.note(self) -> Note? {
@@ -48,13 +57,13 @@ fn Happening.note(self) -> Note? {
     :nothing => return none
   }
 
-  Note { span: Span { start: @start(), end: @start() + 1m * @minutes }, hive: "Ash", kind, text }
+  Note { span: Span { start: @start, end: @start + 1m * @minutes }, hive: "Ash", kind, text }
 }
 
 fn drawn_yard(happenings: [Happening], loss: Int) -> Records {
   moves = happenings.map(each => Move {
-    start: each.start() + 1m * each.delay,
-    grams: 100 * each.hectograms,
+    start: each.start + 1m * each.delay,
+    grams: each.grams,
     length: 1m * (1 + each.minutes / 4),
   })
 
@@ -198,11 +207,11 @@ fn Model.food(self, day: Int) -> food.Food? {
   }
 }
 
-test "the seasons and the food agree with the plain version" (
-  happenings: [Happening; 8],
-  loss: NightlyLoss,
-) {
-  records = drawn_yard(happenings, loss)
+test "the seasons and the food agree with the plain version" (seed: u64) {
+  var rng = random.new(seed)
+  opening = Happening { start: on(first_day + 1, "12:00"), minutes: 0, act: :count(rng.below(150)) }
+  happenings = List.filled_by(rng.between(2, 6), _ => drawn_happening(edit rng))
+  records = drawn_yard(happenings + [opening], rng.below(700))
   model = Model(records)
   own = Account(model.own, records)
   for day in [first_day, last_day - 3, last_day - 2, last_day - 1, last_day] {
@@ -215,31 +224,21 @@ test "the seasons and the food agree with the plain version" (
   expect food.is_hungry(own, may(last_day)) == is_low
 }
 
-type BoxMinute = Int where -10 <= it <= 14
-type Spacing = Int where 1 <= it <= 30
-
-// This asks nothing about visits. The hive only moves with its box, so nothing may raise its food.
+// This asks nothing about visits. The hive only moves with its box, so its food mustn't move.
 test "a noted box is never food, whatever else is noted and however seldom the scale reads" (
-  others: [(Slot, Minutes, Act); 4],
-  slot: Slot,
-  minute: BoxMinute,
-  spacing: Spacing,
-  is_added: Bool,
+  seed: u64,
 ) {
-  box = Happening {
-    day: 0,
-    slot,
-    minutes: 5,
-    act: if is_added { :add_box } else { :remove_box },
-    hectograms: 0,
-    delay: 0,
-  }
-
-  noted = others.map(((near, minutes, act)) => Happening { ..box, slot: near, minutes, act })
-  written = (noted + [box]).filter_map(each => each.note()).filter(note => note.kind != :food_count)
-  moved = Move { start: box.start() + 1m * minute, grams: if is_added { 8000 } else { -8000 } }
-  readings = weighed([moved], first_day + 8, first_day + 6).chunks(spacing).map(part => part[0])
+  var rng = random.new(seed)
+  (act, grams) = pick(edit rng, [(Act.add_box, 8000), (Act.remove_box, -8000)])
+  box = Happening { start: on(first_day + 7, "23:26"), minutes: 5, act }
+  others = List.filled_by(rng.between(1, 4), _ => drawn_happening(edit rng))
+  written =
+    (others + [box]).filter_map(each => each.note()).filter(note => note.kind != :food_count)
+  moved = Move { start: box.start + 1m * pick(edit rng, [-11, -10, -5, 2, 14, 15]), grams }
+  readings = weighed([moved], first_day + 8, first_day + 6)
+    .chunks(pick(edit rng, [1, 1, 5, 17, 30]))
+    .map(part => part[0])
   records = yard_of([readings], written + [seasons.counted("20 kg", first_day + 6, "09:00")])
   own = Account(Hive(records.scales[0], records), records)
-  expect food.on_day(own, may(each(first_day + 7, first_day + 8)))?.grams == 20_000
+  expect [7, 8].all(days => food.on_day(own, may(first_day + days))?.grams == 20_000)
 }
