@@ -149,6 +149,3 @@ pub fn Season.total(seasons: [Season]) -> Season {
 
   total
 }
-
-// The figures in the order of the yard view's columns.
-pub fn Season.figures(self) -> List<Int> { [@stores, @feed, @honey, @other, @measured] }

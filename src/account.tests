@@ -1,6 +1,6 @@
 import ./notes { Note }
 import ./seasons {
-  Move, december_30, fed_and_harvested, handled, may, move, nightly, on, weighed, yard_of,
+  Move, december_30, fed_and_harvested, figures, handled, may, move, nightly, on, weighed, yard_of,
 }
 
 fn account_of(records: Records, index: Int = 0) -> Account {
@@ -9,17 +9,17 @@ fn account_of(records: Records, index: Int = 0) -> Account {
 
 // The stores, feed, honey taken, other and measured change of one hive on its last day.
 fn row(moves: [Move], written: [Note], last: Int = 11) -> List<Int> {
-  account_of(yard_of([weighed(moves, last)], written)).season(may(last)).figures()
+  figures(account_of(yard_of([weighed(moves, last)], written)).season(may(last)))
 }
 
 test "a season adds up the stores, the feed and the honey through the day" {
   records = fed_and_harvested()
   (ash, bay) = (account_of(records), account_of(records, 1))
-  expect ash.season(may(13)).figures() == [3000, 3000, 8000, -4000, -6000]
-  expect ash.season(may(12)).figures() == [2000, 3000, 0, 0, 5000]
-  expect bay.season(may(13)).figures() == [0, 0, 0, 0, 0]
+  expect figures(ash.season(may(13))) == [3000, 3000, 8000, -4000, -6000]
+  expect figures(ash.season(may(12))) == [2000, 3000, 0, 0, 5000]
+  expect figures(bay.season(may(13))) == [0, 0, 0, 0, 0]
   expect Season.total([ash.season(may(13)), bay.season(may(13))]) == ash.season(may(13))
-  expect Season.total([ash.season(may(13)), ash.season(may(12))]).figures()
+  expect figures(Season.total([ash.season(may(13)), ash.season(may(12))]))
     == [5000, 6000, 8000, -4000, -1000]
 }
 
@@ -53,20 +53,20 @@ test "a season starts on 1 January" {
   written = [handled(:feeding, first + 1, "18:00", "18:05")]
   account = account_of(yard_of([weighed(moves, last, first)], written))
   expect may(last) == Date { year: 2027, month: 1, day: 2 }
-  expect account.season(may(last)).figures() == [-400, 0, 0, 0, -400]
-  expect account.season(may(first + 1)).figures() == [-400, 900, 0, 0, 500]
+  expect figures(account.season(may(last))) == [-400, 0, 0, 0, -400]
+  expect figures(account.season(may(first + 1))) == [-400, 900, 0, 0, 500]
 }
 
 test "feed that goes on after midnight dates from its note" {
   written = [handled(:feeding, 11, "23:55", "23:59")]
   account = account_of(yard_of([weighed([move(12, "00:05", 2000)], 12)], written))
-  expect account.season(may(11)).figures() == [0, 2000, 0, -2000, 0]
-  expect account.season(may(12)).figures() == [0, 2000, 0, 0, 2000]
+  expect figures(account.season(may(11))) == [0, 2000, 0, -2000, 0]
+  expect figures(account.season(may(12))) == [0, 2000, 0, 0, 2000]
 }
 
 test "bees that are out are other, and not lost stores" {
   readings = weighed([move(11, "07:00", -1200, 2h)], 11).filter(each => each.at <= on(11, "10:00"))
-  [stores, _, _, other, measured] = account_of(yard_of([readings], [])).season(may(11)).figures()
+  [stores, _, _, other, measured] = figures(account_of(yard_of([readings], [])).season(may(11)))
     else panic("there are five figures")
   expect stores.abs() <= 50 and other == -1200 - stores and measured == -1200
 }

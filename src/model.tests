@@ -8,7 +8,7 @@ import ./food
 import ./helpers { utc }
 import ./hive { Hive }
 import ./notes { Kind, Note }
-import ./seasons { Move, december_30, may, move, on, weighed, yard_of }
+import ./seasons { Move, december_30, figures, may, move, on, weighed, yard_of }
 import ./timeline { Span }
 
 // A hive's ten days run over the new year.
@@ -215,7 +215,7 @@ test "the seasons and the food agree with the plain version" (seed: u64) {
   model = Model(records)
   own = Account(model.own, records)
   for day in [first_day, last_day - 3, last_day - 2, last_day - 1, last_day] {
-    expect own.season(may(day)).figures() == model.row(day)
+    expect figures(own.season(may(day))) == model.row(day)
     expect food.on_day(own, may(day)) == model.food(day)
   }
 

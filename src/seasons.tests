@@ -1,6 +1,7 @@
 // Yards that run for several days, in UTC. Days are numbered as in May 2026, and go on past its
 // end.
 import time { Date }
+import ./account { Season }
 import ./findings { Records }
 import ./helpers { at, thursday, utc }
 import ./logs { Reading }
@@ -67,4 +68,9 @@ pub fn fed_and_harvested() -> Records {
       handled(:harvest, 13, "10:00", "10:10", "box 4 kg"),
     ],
   )
+}
+
+// In the order of the yard view's columns.
+pub fn figures(season: Season) -> List<Int> {
+  [season.stores, season.feed, season.honey, season.other, season.measured]
 }
