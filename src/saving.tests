@@ -118,6 +118,28 @@ test "a hive whose log has gone stays, with a warning, until the program starts 
   })
 }
 
+test "a count that's typed is saved, and its hunger outlasts a restart and can't be marked as seen"
+    with scenarios {
+  in_yard(swarmed, () => {
+    first = start()
+    first.type_text("nc9:00\r3 kg, one frame\r")
+    expect shows(first, "Hungry: Aster") and screen(first).contains("Swarm? Aster")
+
+    first.type_text("a")
+    expect shows(first, "Notice seen")
+    first.type_text("a")
+    quit(first)
+    expect read_file("yard/notes.csv")
+      == header
+        + "2025-05-14 09:00,2025-05-14 09:00,Aster,food_count,\"3 kg, one frame\"\n"
+        + "2025-05-14 12:00,2025-05-14 12:10,Aster,notice_seen,\n"
+
+    second = start()
+    expect screen(second).contains("Hungry: Aster") and not screen(second).contains("Swarm?")
+    quit(second)
+  })
+}
+
 test "a note that can't be saved stays on the screen, to be tried again" with scenarios {
   in_yard(level, () => {
     program = start()

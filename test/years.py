@@ -30,6 +30,16 @@ def write_yard():
     for hive in HIVES:
         append(hive, "".join(lines))
 
+    # Each hive is counted once, and the yard is fed every night. Only Fennel runs short.
+    with open("yard/notes.csv", "w") as notes:
+        notes.write("from,to,hive,kind,text\n")
+        for hive in HIVES:
+            notes.write(f"2024-01-01 09:00,2024-01-01 09:00,{hive},food_count,10 kg\n")
+        notes.write("2025-12-30 09:00,2025-12-30 09:00,Fennel,food_count,2 kg\n")
+        for n in range(DAYS):
+            date = FIRST_DAY + datetime.timedelta(days=n)
+            notes.write(f"{date} 22:00,{date} 22:30,,feeding,\n")
+
 
 def append(hive, text):
     with open(f"yard/hives/{hive}.csv", "a") as log:
@@ -60,8 +70,12 @@ def main():
     )
     try:
         wait_for(terminal, "+240 g")  # The last week has two days.
+        wait_for(terminal, "Food: 97,480 g")  # 10 kg, and 120 g on each of 729 days.
         os.write(terminal, b"[")
         wait_for(terminal, "+840 g")
+        wait_for(terminal, "Hungry: Fennel")
+        os.write(terminal, b"y")
+        wait_for(terminal, "+257,040")  # Six hives, for the first 357 days of 2025.
 
         for hive in HIVES:
             lost = 2000 if hive == "Erica" else 0
