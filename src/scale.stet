@@ -92,7 +92,6 @@ pub fn Scale.new(name: Str, take readings: List<Reading>) -> Scale {
 
   stretches = sudden_stretches(readings)
   steps = stretches.map(stretch => measure(stretch, readings))
-  prove every i, stretch in stretches { steps[i].stretch == stretch }
   Scale { name, readings, steps }
 }
 

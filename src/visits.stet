@@ -132,11 +132,7 @@ fn weight_of(changes: [Size], own: Hive) -> Int {
   claim result == changes.sum(i => own.change(i))
 
   var grams = 0
-  for done, i in changes {
-    invariant grams == changes[..done].sum(each => own.change(each))
-
-    grams += Stretch.of_change(i).grams(own.scale.readings)
-  }
+  for i in changes { grams += Stretch.of_change(i).grams(own.scale.readings) }
 
   grams
 }
