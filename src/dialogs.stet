@@ -92,7 +92,7 @@ fn submit(edit app: App, kind: Kind, edit draft: Draft) {
   draft.mistake = none
   note = draft.to_note(kind, app.records.local) catch mistake {
     draft.mistake = mistake
-    return ui.focus(if mistake is :bad_weight { "Words" } else { "Time" })
+    return ui.focus(if mistake is :bad_count | :bad_box { "Words" } else { "Time" })
   }
 
   app.unsaved = :add(note)

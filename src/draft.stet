@@ -20,13 +20,15 @@ pub table Mistake | message: Str {
   not_times       | "Write the time as 11:00 or 11:00-11:30."
   ends_first      | "That ends before it starts."
   no_hive         | "A food count needs a hive."
-  bad_weight      | "Write the weight as 4.5 kg, from 0 to 200, with one decimal at most."
+  bad_count       | "Write the weight as 12.5 kg, from 0 to 200, with one decimal at most."
+  bad_box         | "Write the weight as box 4.5 kg, from 0 to 200, with one decimal at most."
 }
 
 pub fn Draft.to_note(self, kind: Kind, local: Zone) -> Note {
   note = Note { span: @span(local), hive: @hive, kind, text: @words.trim() }
   problem = note.problem() else return note
-  fail if problem is :no_hive { Mistake.no_hive } else { Mistake.bad_weight }
+  if problem is :no_hive { fail Mistake.no_hive }
+  fail if problem is :bad_box { Mistake.bad_box } else { Mistake.bad_count }
 }
 
 // Times that were typed never run past midnight, or a slip could hide a whole day's swarms.

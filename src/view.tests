@@ -169,7 +169,7 @@ test "a weight that isn't valid is pointed out, and can be typed again" {
   (key, kind, start) = each(("c", Kind.food_count, ""), ("h", Kind.harvest, "box "))
   mistaken = start + each("-1 kg", "200.1 kg", "1.25 kg")
   var screen = Screen(records_of([curve([])]))
-  expect screen.press("n{key}9:00\r{mistaken}\r").contains("Write the weight as")
+  expect screen.press("n{key}9:00\r{mistaken}\r").contains("Write the weight as {start}")
   expect screen.app.unsaved is none
 
   text = start + each("0 kg", "12.5 kg, five frames")
