@@ -150,6 +150,11 @@ pub fn App.notices(self) -> List<Notice> {
     for step in each.unseen_swarms(@records.notes) { raised.push(Notice { hive_index, step }) }
   }
 
+  // Sorting loses none of these.
+  prove every notice: Notice {
+    if @is_due(notice) { raised.has(notice) }
+  }
+
   raised.sorted_by(notice => notice.step.span.start)
 }
 
