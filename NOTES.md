@@ -1,9 +1,8 @@
 # Notes
 
 ## Open questions
-- What is a hive's "latest day" once its scale has stopped while others go on? I took its last day with readings, or the day of a later count. So a dead scale doesn't end a hunger notice, and a new count can raise or end one.
-- A step can be within ten minutes of two visits that are over 20 minutes apart. I give it to the one with a box, so that a box is never feed. Syrup that's poured in that same step is then missed, with no mark. Should both visits be mixed instead?
-- Should a harvest with a weight that isn't valid, such as `box 4.25 kg`, be refused? I refuse it as I do a bad count, since otherwise the box would silently count as honey.
+- The ticket says that saving the table replaces an existing file, but rule 5 says that notes are never lost and scales' files never changed. I kept rule 5, so notes.csv and the scales' logs are refused as names. I also refuse rain.csv, and a new .csv in hives/, which would be read as a hive. Is that as you want it?
+- A spreadsheet would run a hive's name such as `=Ash` or `-East` as a formula. I save it with a `'` in front, as notes.csv does. Would you rather have the bare name?
 
 ## Rules that must always hold
 1. The labeled changes add up to the change that my scale measured, to the gram.
@@ -14,6 +13,8 @@
 6. From day to day, only a count, the stores or a noted feeding raises a hive's food. A noted box's weight is never food.
 7. In each row of the yard view, stores plus feed, less honey taken, plus other is the measured change, and no gram counts in two visits.
 8. I'm told of every hungry hive, and that never hides a swarm notice.
+9. A saved table's figures are the yard view's, to the gram.
+10. I'm only told "Saved" if the whole table was saved, and a failed save never leaves half a table.
 
 ## Other rules
 
@@ -55,14 +56,20 @@
 - A line of rain.csv covers at most the hour before it. Lines in the same minute are added up.
 - Slow gains in the rain are water too, up to the same limits. The next losses within 24 hours are that water drying off, until they make it up. A step that's unexplained or the whole yard's counts toward that too, unless it has a jump of 200 g.
 
+### Saving the table
+- The table is for the day that was shown at `w`, with the readings and notes as they are at Enter.
+- A name may use `.`, `..` and links, so long as it never leaves the yard's folder. One that starts with `/` is refused.
+- A name is refused if it leads to notes.csv, rain.csv, a scale's log or any other .csv directly in hives/. That holds whether or not the file exists, and in capitals too, since some disks ignore them.
+- A hive's name that a spreadsheet would run as a formula is saved with a `'` before the sign.
+
 ### Files
 - A bad line in a scale's or the gauge's log is skipped, with a warning. A last line with no line ending is left until it's finished.
 - A scale's readings are sorted by time, and only the first of each minute is kept.
 - In the hour that comes twice, a log's time with no offset is in the first of them until the log's times step back. So an hourly gauge's two lines for that hour both go to the first.
 - A bad row in notes.csv stops the program from starting. One that's already running warns, keeps its older notes, and saves none until the row is mended.
-- While hives/ can't be found, as when the disk is unmounted, the screen warns, keeps all that it last read, and starts no new notes.csv.
+- While hives/ can't be found, as when the disk is unmounted, the screen warns, keeps all that it last read, starts no new notes.csv and saves no table.
 - A log that's only renamed hasn't gone, and its hive takes the new name. That's a new log that starts with all the readings of one that's no longer there.
 - A change to the notes is refused if the file wouldn't read back with just that change.
 - Hive names are matched exactly, apart from spaces around them. A note for a hive with no scale gets a warning.
-- A weight in a note is digits with at most one decimal after a point, and then `kg`, in either case and with or without a space. A harvest's text gives no empty weight unless it starts with `box`, a number and `kg`.
+- A weight in a note is digits with at most one decimal after a point, and then `kg`, in either case and with or without a space. A harvest's text gives no empty weight unless it starts with `box`, a number and `kg`. If that number isn't a valid weight, the note is refused.
 - Times that are typed for a note can't run past midnight.
