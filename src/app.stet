@@ -10,6 +10,7 @@ import ./hive { Day, Hive }
 import ./look
 import ./notes { Kind, Note }
 import ./scale { Step }
+import ./sheet { Row, Sheet }
 import ./timeline { Span }
 
 pub type Event = step(Finding) | note(Note)
@@ -106,6 +107,16 @@ pub fn App.today(self) -> Date { @date_of(@now) }
 pub fn App.day(self) -> Day? { @hive().day(@date(), @records.local) }
 
 pub fn App.food(self) -> Food? { food.on_day(@accounts[@hive_index].value, @date()) }
+
+pub fn App.sheet(self, date: Date) -> Sheet {
+  rows = List.filled_by(@accounts.size, i => Row {
+    hive: @hives[i].scale.name,
+    season: @accounts[i].season(date),
+    food: food.on_day(@accounts[i].value, date),
+  })
+
+  Sheet { date, rows }
+}
 
 // The steps and notes of the hive and the day on the screen, in order of time. Steps that are the
 // bees' own are left out.

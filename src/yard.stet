@@ -11,13 +11,9 @@ const upper_titles: List<Text> = ["", "", "Honey", "", "Measured", "", "", "Last
 const lower_titles: List<Text> = ["Stores", "Feed", "taken", "Other", "change", "Food", "", "days"]
 
 pub fn show(edit app: App) {
-  date = app.date()
-  seasons = app.accounts.map(each => each.season(date))
-  rows = List.filled_by(seasons.size, i => {
-    season_cells(seasons[i]) + food_cells(food.on_day(app.accounts[i].value, date))
-  })
-
-  totals = season_cells(Season.total(seasons)) + ["", "", ""]
+  sheet = app.sheet(app.date())
+  rows = sheet.rows.map(row => season_cells(row.season) + food_cells(row.food))
+  totals = season_cells(sheet.total()) + ["", "", ""]
   lines = aligned([upper_titles, lower_titles, totals] + rows)
 
   ui.label("From 1 January, in grams", style: look.heading)
@@ -26,7 +22,7 @@ pub fn show(edit app: App) {
   ui.with_size((_, room) => {
     shown = max(min(rows.size, room - 1), 1)
     chosen = ui.list("hives", rows.size, app.hive_index, height: :fixed(shown), i => {
-      line(app.hives[i].scale.name, lines[3 + i], Style {})
+      line(sheet.rows[i].hive, lines[3 + i], Style {})
     })
 
     if chosen != app.hive_index { app.select_hive(chosen) }

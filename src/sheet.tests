@@ -1,0 +1,56 @@
+import ./app { App }
+import ./findings { Records }
+import ./logs
+import ./scale { Scale }
+import ./seasons { counted, fed_and_harvested, may, move, nightly, on, weighed, yard_of }
+
+fn saved(records: Records, day: Int) -> Text {
+  App(records, on(20, "00:00")).sheet(may(day)).to_csv()
+}
+
+// One level hive of that name, on 11 May.
+fn saved_with_name(name: Str) -> Text {
+  readings = [on(11, "09:00"), on(11, "09:01")].map(at => logs.Reading { at, grams: 60_000 })
+  saved(Records { ..yard_of([], []), scales: [Frozen.of(Scale(name, readings))] }, 11)
+}
+
+test "the file has a line for each hive, and then the yard's totals" {
+  expect saved(fed_and_harvested(), 13) == """
+    hive,date,stores,feed,honey_taken,other,measured,food,mark,lasts_days
+    Ash,2026-05-13,3000,3000,8000,-4000,-6000,7000,,
+    Bay,2026-05-13,0,0,0,0,0,,,
+    ,2026-05-13,3000,3000,8000,-4000,-6000,,,
+
+    """
+  expect saved(fed_and_harvested(), 12).lines()[1] == "Ash,2026-05-12,2000,3000,0,0,5000,14000,,"
+}
+
+test "a hive's line has the mark and how long the food lasts, and the yard's has neither" {
+  log = weighed(nightly(200, 11, 18) + [move(12, "23:00", -1000)], 18)
+  expect saved(yard_of([log], [counted("6.4 kg", 11, "12:00")]), 18).lines()[1..] == [
+    "Ash,2026-05-18,-1600,0,0,-1000,-2600,5000,recount,25",
+    ",2026-05-18,-1600,0,0,-1000,-2600,,,",
+  ]
+}
+
+test "food that has run out is 0, and not an empty field" {
+  records = yard_of([weighed(nightly(200, 11, 18), 18)], [counted("1 kg", 11, "12:00")])
+  expect saved(records, 18).lines()[1] == "Ash,2026-05-18,-1600,0,0,0,-1600,0,,0"
+}
+
+test "a name is quoted or marked only where it has to be" {
+  (name, written) = each(
+    ("Ash, old", `"Ash, old"`),
+    (`Ash "2"`, `"Ash ""2"""`),
+    ("Åsa-2", "Åsa-2"),
+    ("=1+1", "'=1+1"),
+    ("-East", "'-East"),
+  )
+  expect saved_with_name(name).lines()[1] == "{written},2026-05-11,0,0,0,0,0,,,"
+}
+
+test "any name reads back, and moves no figure to another column" (name: Text) {
+  [_, row, _] = csv.rows(saved_with_name(name), ',') else panic("there are three rows")
+  expect csv.unescape_formula(row[0]) == name
+  expect row[1..] == ["2026-05-11", "0", "0", "0", "0", "0", "", "", ""]
+}
