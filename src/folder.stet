@@ -1,5 +1,7 @@
 // The yard's folder, which has hives/NAME.csv for each scale, and may have rain.csv and notes.csv.
+import file_details
 import io
+import unicode
 import zone { Zone }
 import ./findings { Records }
 import ./logs { Damage, DeviceLog }
@@ -161,6 +163,53 @@ pub fn change_notes(path: Path, change: notes.Change, local: Zone) {
 
     notes.with_change(contents, change, local).into_bytes()
   })
+}
+
+pub table Refusal | message: LogLine {
+  outside         | "that leads outside the yard's folder, or through one that can't be opened"
+  reserved        | "that name is kept for the notes, the rain or a scale's log"
+  away            | "hives/ can't be found, so the yard's folder may be away"
+}
+
+pub Refusal is Shown {
+  fn text(self) -> LogLine { @message }
+}
+
+// Replaces any file of that name, unless it's one that the yard's records are read from.
+pub fn save_table(path: Path, name: Str, contents: Str) {
+  if is_away(path) { fail Refusal.away }
+
+  place = file_details.resolve_inside_text(path, name, :follow) catch e {
+    if e.reason is :denied { fail Refusal.outside }
+    fail io.Error { ..e, path: name }
+  }
+
+  if place.is_empty() { fail io.error(path, :is_folder) }
+  if is_reserved(path, place) { fail Refusal.reserved }
+
+  // A Folder follows no links, so the file that's replaced is the one that was just judged.
+  io.Folder.open_to_edit(path).save(place, contents)
+}
+
+// `place` has no links or dots in it, but the records may be links to it. Capitals are ignored,
+// since some disks ignore them.
+fn is_reserved(path: Path, place: Str) -> Bool {
+  var reserved = hive_names(path).map(name => "hives/{name}.csv") + ["notes.csv", "rain.csv"]
+
+  // A new file among the logs would be read as a hive, or as the return of a log that has gone.
+  (before, after) = place.cut_last('/')
+  file_name = after else before
+  if file_name.lower_ascii().ends_with(".csv") { reserved.push("hives/{file_name}") }
+
+  key = unicode.name_key(place)
+  reserved.any(name => destination(path, name) is some(found) and unicode.name_key(found) == key)
+}
+
+// Returns none for a link that's broken or leaves the folder, which mustn't stop every save.
+fn destination(path: Path, name: Str) -> Text? {
+  file_details.resolve_inside_text(path, name, :follow) catch e {
+    if e.reason is :missing | :not_folder | :invalid | :denied { none } else { fail e }
+  }
 }
 
 pub fn Snapshot.records(self) -> Records {
