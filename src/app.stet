@@ -10,7 +10,7 @@ import ./hive { Day, Hive }
 import ./look
 import ./notes { Kind, Note }
 import ./scale { Step }
-import ./sheet { Row, Sheet }
+import ./sheet { Request, Row, Sheet }
 import ./timeline { Span }
 
 pub type Event = step(Finding) | note(Note)
@@ -25,7 +25,12 @@ pub fn Event.span(self) -> Span {
 // A possible swarm that the keeper hasn't yet said they've seen.
 pub data Notice { hive_index: Size, step: Step }
 
-pub type Dialog = help | choosing_kind(Draft) | writing(Kind, Draft) | removing(Note)
+pub type Dialog =
+  | help
+  | choosing_kind(Draft)
+  | writing(Kind, Draft)
+  | removing(Note)
+  | naming_file(Request)
 
 pub type App {
   pub readonly records: Frozen<Records>,
@@ -43,7 +48,11 @@ pub type App {
   pub missing_logs: List<Text> = [],
   // A change to the notes, for the caller to take and save. It then calls `finish_save`.
   pub unsaved: notes.Change? = none,
+  // The same for the yard's table. If that's saved, the caller calls `finish_table_save` instead.
+  pub unsaved_table: Request? = none,
   pub save_failure: Text? = none,
+  // The file that the table was saved to, until the next key.
+  pub readonly saved_name: Text? = none,
 }
   // Every scale has its hive, and no hive was worked out from older readings or notes.
   claim are_current(@hives, @records.value)
@@ -208,6 +217,18 @@ pub fn App.finish_save(edit self, take failure: Text?) {
   if failure is none { @dialog = none }
   @save_failure = failure
 }
+
+pub fn App.ask_for_file_name(edit self) {
+  @dialog = :naming_file(Request { date: @date() })
+  @save_failure = none
+}
+
+pub fn App.finish_table_save(edit self, name: Str) {
+  @finish_save(none)
+  @saved_name = name
+}
+
+pub fn App.forget_saved_name(edit self) { @saved_name = none }
 
 pub fn App.hungry_hives(self) -> List<Text> {
   // **Rule 8.** Every hungry hive is named, and no other, whichever hive or day is on the screen.

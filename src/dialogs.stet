@@ -1,9 +1,10 @@
-// The boxes that open over the screen, to list the keys, write a note or remove one.
+// The boxes that open over the screen, to list the keys, write or remove a note, or name a file.
 import extra/term_ui as ui
 import ./app { App }
 import ./draft { Draft }
 import ./look
 import ./notes { Kind, Note }
+import ./sheet { Request }
 
 const kind_keys = [
   ('i', Kind.inspection),
@@ -21,6 +22,7 @@ const keys_explained = [
   ("t", "the latest day"),
   ("Tab 1-9", "another hive"),
   ("y", "the yard's totals and food, and back"),
+  ("w", "in the yard view, save it as CSV"),
   ("b", "the scale's curve, or the bees' alone"),
   ("↑ ↓", "choose a step or a note"),
   ("Enter", "note what you did at that step"),
@@ -37,6 +39,7 @@ pub fn show(edit app: App) {
     :choosing_kind(draft) => choose_kind(edit app, draft)
     :writing(kind, draft) => write(edit app, kind, draft)
     :removing(note) => confirm_removal(edit app, note)
+    :naming_file(request) => name_file(edit app, request)
   }
 }
 
@@ -104,6 +107,16 @@ fn confirm_removal(edit app: App, note: Note) {
     if note.hive.is_empty() { ui.text("It's a note for every hive.") }
     if ui.is_pressed(:char('y')) { app.unsaved = :remove(note) }
     footer(edit app, "y remove  Esc keep")
+  })
+}
+
+fn name_file(edit app: App, take request: Request) {
+  ui.dialog("file", "Save the table for {look.date_text(request.date, "%a %-d %b")}", () => {
+    usual_name = Request { date: request.date }.file_name()
+    if field("File", edit request.typed, usual_name) { app.unsaved_table = request }
+
+    app.dialog = :naming_file(request)
+    footer(edit app, "Enter save  Esc cancel")
   })
 }
 

@@ -22,8 +22,9 @@ data Options {
 
 Options is cli.Cli { folder as "FOLDER" }
 
-// **Rule 5.** Only the notes and a new sample are ever written.
-claim never uses files except [files.read, folder.change_notes, folder.create]
+// **Rule 5.** Only the notes, the yard's table and a new sample are ever written.
+claim never uses files except [files.read, folder.change_notes, folder.save_table, folder.create]
+claim never uses folder.save_table except [State.save_table]
 claim never uses folder.change_notes except [State.save_notes]
 claim never uses folder.create except [load]
 
@@ -54,6 +55,14 @@ fn State.save_notes(edit self, path: Path) {
   @refresh(path)
 }
 
+fn State.save_table(edit self, path: Path) {
+  request = @app.unsaved_table.take() else return
+  name = request.file_name()
+  contents = @app.sheet(request.date).to_csv()
+  folder.save_table(path, name, contents) catch e { return @app.finish_save("{e}") }
+  @app.finish_table_save(name)
+}
+
 fn load(path: Path, makes_sample: Bool) -> State {
   claim if not makes_sample { folder.create never called }
 
@@ -74,6 +83,7 @@ fn run_on_screen(path: Path, edit state: State) -> ui.Ending {
       (edit draft, edit provider) => with ui.View = edit provider {
         view.show(edit draft.app)
         draft.save_notes(path)
+        draft.save_table(path)
         if ui.every("refresh", refresh_interval) { draft.refresh(path) }
       },
     )

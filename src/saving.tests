@@ -1,9 +1,13 @@
 // These tests run the whole program on a simulated machine, and type into its terminal.
 import extra/tui
 import server/scenarios {
-  HostProcess, becomes_true, read_file, remove_file, start_command, write_file,
+  HostProcess, becomes_true, main_host, read_file, remove_file, start_command, write_file,
 }
+import ./findings { Records }
 import ./main
+import ./notes
+import ./scale
+import ./seasons
 
 const level = "time,grams\n2025-05-14 11:50,40000\n2025-05-14 12:00,40000\n"
 const swarmed = level + "2025-05-14 12:10,38000\n2025-05-14 12:40,38000\n"
@@ -162,5 +166,132 @@ test "two screens that save at once both keep their notes" with scenarios {
     expect shows(kitchen, "from the shed") and shows(shed, "from the kitchen")
     quit(kitchen)
     quit(shed)
+  })
+}
+
+const columns = "hive,date,stores,feed,honey_taken,other,measured,food,mark,lasts_days\n"
+
+// Writes those records to the folder, and starts the program in the yard view.
+fn in_yard_view(records: Records, scene: fn(HostProcess)) {
+  scenarios.run(main.main, autostart: false, () => {
+    for own in records.scales {
+      lines = own.readings.map(reading => "{reading.at},{reading.grams}\n")
+      write_file("yard/hives/{own.name}.csv", lines.join(""))
+    }
+
+    var written = Text(header)
+    for note in records.notes { written = notes.with_added(written, note, records.local) }
+    write_file("yard/notes.csv", written)
+
+    program = start_command("yard", has_terminal: true)
+    expect shows(program, "What changed")
+    program.type_text("y")
+    expect shows(program, "From 1 January")
+    scene(program)
+    quit(program)
+  })
+}
+
+fn stops_showing(program: HostProcess, text: Str) -> Bool {
+  becomes_true(15s, () => not screen(program).contains(text))
+}
+
+fn all_files() -> Map<Text, List<u8>> { main_host().edit_disk((edit disk) => copy disk.files) }
+
+test "w saves the table for the day shown, over any file of that name" with scenarios {
+  in_yard_view(seasons.fed_and_harvested(), program => {
+    program.type_text("wmay.csv\r")
+    expect shows(program, "Saved may.csv")
+    expect read_file("yard/may.csv")
+      == columns
+        + "Ash,2026-05-13,3000,3000,8000,-4000,-6000,7000,,\n"
+        + "Bay,2026-05-13,0,0,0,0,0,,,\n"
+        + ",2026-05-13,3000,3000,8000,-4000,-6000,,,\n"
+
+    scenarios.wait(30s)
+    expect screen(program).contains("Saved may.csv")
+    program.type_text("\x1b[D")
+    expect stops_showing(program, "Saved")
+
+    day_before = columns
+      + "Ash,2026-05-12,2000,3000,0,0,5000,14000,,\n"
+      + "Bay,2026-05-12,0,0,0,0,0,,,\n"
+      + ",2026-05-12,2000,3000,0,0,5000,,,\n"
+    program.type_text("wmay.csv\r")
+    expect shows(program, "Saved may.csv") and read_file("yard/may.csv") == day_before
+    program.type_text("w\r")
+    expect shows(program, "Saved season-2026-05-12.csv")
+    expect read_file("yard/season-2026-05-12.csv") == day_before
+  })
+}
+
+// The hives are level on 11 May.
+fn level_yard(names: [Text]) -> Records {
+  readings = seasons.weighed([], 11)
+  scales = names.map(name => Frozen.of(scale.Scale(name, readings)))
+  Records { ..seasons.yard_of([], []), scales }
+}
+
+test "a table that isn't saved keeps its box open, to be tried again" with scenarios {
+  in_yard_view(level_yard(["Ash"]), program => {
+    before = all_files()
+    program.type_text("wreports/may.csv\r")
+    expect shows(program, "Not saved") and screen(program).contains("no such file or folder")
+    expect screen(program).contains("File   reports/may.csv") and all_files() == before
+    expect not main_host().edit_disk((edit disk) => disk.is_folder("yard/reports"))
+
+    write_file("yard/reports/april.csv", "")
+    program.type_text("\r")
+    expect shows(program, "Saved reports/may.csv") and not screen(program).contains("Not saved")
+    expect read_file("yard/reports/may.csv")?.lines().size == 3
+  })
+}
+
+test "a name that's refused says why, and Esc then writes nothing" with scenarios {
+  (name, reason) = each(
+    ("../may.csv", "leads outside"),
+    ("reports", "it's a folder"),
+    ("notes.csv", "kept for the notes"),
+    ("hives/Ash.csv", "kept for the notes"),
+  )
+  in_yard_view(level_yard(["Ash"]), program => {
+    write_file("yard/reports/april.csv", "")
+    before = all_files()
+    program.type_text("w{name}\r")
+    expect shows(program, reason) and screen(program).contains("File   {name}")
+
+    program.type_text("\x1b")
+    expect stops_showing(program, "Save the table")
+    expect not screen(program).lower_ascii().contains("saved") and all_files() == before
+  })
+}
+
+test "the hives that are scrolled out of sight are saved too, in order" with scenarios {
+  others = List.filled_by(29, i => "Hive{(i + 1).zero_pad(2)}")
+  in_yard_view(level_yard(others + ["Ash, old"]), program => {
+    expect not screen(program).contains("Hive29")
+    program.type_text("wall.csv\r")
+    expect shows(program, "Saved all.csv")
+
+    cells: List<Text> = [`"Ash, old"`] + others + [""]
+    expect read_file("yard/all.csv")
+      == columns + cells.map(cell => "{cell},2026-05-11,0,0,0,0,0,,,\n").join("")
+  })
+}
+
+test "the letters of a name aren't taken for keys, and w only works in the yard view"
+    with scenarios {
+  log = seasons.weighed([seasons.move(11, "12:00", -2000, 8m)], 11)
+  in_yard_view(seasons.yard_of([log], []), program => {
+    program.type_text("wquay.csv\r")
+    expect shows(program, "Saved quay.csv")
+    expect read_file("yard/quay.csv")?.lines()[1] == "Ash,2026-05-11,0,0,0,-2000,-2000,,,"
+    expect screen(program).contains("From 1 January") and screen(program).contains("Swarm? Ash")
+
+    program.type_text("\r")
+    expect shows(program, "What changed")
+    before = screen(program)
+    program.type_text("w")
+    expect scenarios.consistently(2s, () => screen(program) == before)
   })
 }

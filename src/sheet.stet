@@ -2,6 +2,7 @@
 // they have the same figures.
 import csv
 import time { Date }
+import unicode
 import ./account { Season }
 import ./food { Food }
 
@@ -10,6 +11,15 @@ pub data Row { hive: Text, season: Season, food: Food? }
 pub data Sheet { date: Date, rows: List<Row> }
 
 pub fn Sheet.total(self) -> Season { Season.total(@rows.map(row => row.season)) }
+
+// What the keeper has typed for the file's name. The date is fixed when the box opens, since the
+// screen behind it moves on at midnight.
+pub data Request { date: Date, typed: Text = "" }
+
+pub fn Request.file_name(self) -> Text {
+  name = unicode.trim(@typed)
+  if name.is_empty() { "season-{@date}.csv" } else { name }
+}
 
 const header = "hive,date,stores,feed,honey_taken,other,measured,food,mark,lasts_days"
 

@@ -14,10 +14,16 @@ const least_columns = 70
 const least_rows = 17
 
 pub fn show(edit app: App) {
+  ui.intercept_keys(event => {
+    if event is :key(_, _) { app.forget_saved_name() }
+    false
+  })
+
   ui.with_size((columns, rows) => {
     if columns >= least_columns and rows >= least_rows { return panes(edit app) }
     banner(app)
     hunger(app)
+    saved_line(app)
     ui.text("Make this window at least {least_columns} by {least_rows}, or press q to quit.")
   })
 
@@ -55,8 +61,12 @@ fn hive_panes(edit app: App) {
 fn yard_panes(edit app: App) {
   hunger(app)
   yard.show(edit app)
+  saved_line(app)
   warnings(app)
-  ui.label("←→ day  ↑↓ hive  Enter open  n note  y close  ? keys  q quit", style: look.muted)
+  ui.label(
+    "←→ day  ↑↓ hive  Enter open  n note  w save  y close  ? keys  q quit",
+    style: look.muted,
+  )
 }
 
 fn header(app: App) {
@@ -125,6 +135,10 @@ fn day_chart(app: App) {
   })
 }
 
+fn saved_line(app: App) {
+  if app.saved_name is some(name) { ui.text("Saved {name}", style: look.heading) }
+}
+
 fn warnings(app: App) {
   if app.save_failure is some(failure) { ui.text("Not saved: {failure}", style: look.warning) }
 
@@ -161,6 +175,7 @@ fn handle_keys(edit app: App) {
   if ui.is_pressed(:char('n')) { app.begin_note() }
   if app.shows_yard {
     if ui.is_pressed(:enter) { app.shows_yard = false }
+    if ui.is_pressed(:char('w')) { app.ask_for_file_name() }
   } else {
     if ui.is_pressed(:enter) { app.explain_selected_step() }
     if ui.is_pressed(:char('x')) { app.ask_to_remove_selected_note() }

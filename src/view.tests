@@ -1,3 +1,4 @@
+import random
 import extra/tui
 import ./findings { Records }
 import ./helpers { at, curve, fair_day, noted, records_of, shower }
@@ -325,6 +326,80 @@ test "a large yard scrolls, and keeps its totals, notices and warnings in sight"
   expect row(text, "Hive30") == "0 0 0 -2,000 -2,000 1,000 recount"
   expect row(text, "Yard") == "0 0 0 -2,000 -2,000"
   expect text.contains(each("Swarm? Hive30", "Hungry: Hive01", "Log missing", "Using older notes"))
+}
+
+// Does what main does after a save that works, and returns the file's name and text.
+fn Screen.save(edit self) -> (Text, Text) {
+  request = @app.unsaved_table.take() else panic("the keys ask for a save")
+  @app.finish_table_save(request.file_name())
+  (request.file_name(), @app.sheet(request.date).to_csv())
+}
+
+test "w asks for a name, which loses the spaces around it, and is the season's if it's empty" {
+  (typed, name) = each(
+    ("  my may.csv ", "my may.csv"),
+    ("", "season-2026-05-13.csv"),
+    ("  ", "season-2026-05-13.csv"),
+  )
+  var screen = Screen(fed_and_harvested())
+  expect screen.press("yw").contains("Save the table for Wed 13 May")
+  expect not screen.press("{typed}\r").contains("Saved")
+  expect screen.save().0 == name
+}
+
+test "Saved stays until the next key, even one that does nothing, and hides no notice" {
+  var screen = Screen(troubled_yard())
+  screen.app.missing_logs = ["Bay"]
+  screen.session.resize(each((80, 24), (least_columns, least_rows), (60, 10)))
+  _ = screen.press("ywmay.csv\r")
+  _ = screen.save()
+  screen.app.update(troubled_yard())
+  text = screen.press("")
+  expect ["Saved may.csv", "Swarm? Bay", "Hungry: Ash"].all(part => text.contains(part))
+  expect not screen.press(each(left, down, "z", "\x1b", "w")).contains("Saved")
+}
+
+test "the table is saved for the day that was shown at w, though midnight passes" {
+  var screen = Screen(records_of([eleven_days()]))
+  _ = screen.press("yw")
+  screen.app.now = at("00:01") + 24h
+  screen.app.update(records_of([eleven_days() + [Reading { at: screen.app.now, grams: 0 }]]))
+  expect screen.press("\r").contains("Fri 15 May")
+
+  (name, text) = screen.save()
+  expect name == "season-2026-05-14.csv"
+  expect text.lines()[1] == "Aster,2026-05-14,1584,0,0,0,1584,,,"
+}
+
+test "the saved figures are those on the screen" (seed: u64) {
+  var rng = random.new(seed)
+  logs = List.filled_by(2, _ => {
+    steps = [move(12, "18:01", rng.below(9000)), move(13, "10:05", -rng.below(20_000))]
+    weighed(nightly(rng.between(-300, 900), 11, 19) + steps, 19)
+  })
+
+  written = [
+    counted("{rng.below(30)} kg", 11, "09:00", hive: if rng.below(2) == 0 { "Ash" } else { "Bay" }),
+    seasons.handled(:feeding, 12, "18:00", "18:05"),
+    seasons.handled(:harvest, 13, "10:00", "10:10", "box 4 kg"),
+  ]
+  var screen = Screen(yard_of(logs, written))
+  screen.app.now = seasons.on(20, "00:00")
+  text = screen.press("y{left.repeat(rng.below(9))}")
+  _ = screen.press("w\r")
+  lines = screen.save().1.lines().map(line => Text(line))
+  for i, name in ["Ash", "Bay", "Yard"] {
+    shown = row(text, name) else panic("it has a row")
+    expect lines[i + 1].split(',').list()[2..].filter(cell => cell != "").join(" ")
+      == shown.trim_suffix(" no count").replace(",", "").replace("+", "")
+  }
+}
+
+test "the keys' help has w, and fits the smallest window" {
+  var screen = Screen(fed_and_harvested())
+  screen.session.resize((least_columns, least_rows))
+  expect screen.press("y").contains("w save  y close  ? keys  q quit")
+  expect screen.press("?").contains(each("save it as CSV", "the day before or after", "Esc close"))
 }
 
 // Every cause has a part in the first hive's day.
