@@ -118,6 +118,14 @@ pub fn App.day(self) -> Day? { @hive().day(@date(), @records.local) }
 pub fn App.food(self) -> Food? { food.on_day(@accounts[@hive_index].value, @date()) }
 
 pub fn App.sheet(self, date: Date) -> Sheet {
+  // **Rule 9.** Every hive has its row, in order, with its own figures for that date.
+  claim result.date == date and result.rows.size == @records.scales.size
+  claim every i, row in result.rows {
+    row.hive == @records.scales[i].name
+      and row.season == @accounts[i].season(date)
+      and row.food == food.on_day(@accounts[i].value, date)
+  }
+
   rows = List.filled_by(@accounts.size, i => Row {
     hive: @hives[i].scale.name,
     season: @accounts[i].season(date),

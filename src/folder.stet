@@ -177,6 +177,18 @@ pub Refusal is Shown {
 
 // Replaces any file of that name, unless it's one that the yard's records are read from.
 pub fn save_table(path: Path, name: Str, contents: Str) {
+  // **Rule 10.** All of the text goes in one durable save, which replaces a file whole or not at
+  // all.
+  claim never uses files except [files.read, io.Folder.open_to_edit, io.Folder.save]
+  claim io.Folder.save.calls.size <= 1
+  claim before io.Folder.save(_, _, text, _, durable) { text == contents.bytes and durable }
+  claim if succeeds { io.Folder.save returned _ }
+
+  // **Rule 5.**
+  claim before io.Folder.save(_, written, _, _, _) {
+    last is_reserved(_, judged) returned false and judged == written
+  }
+
   if is_away(path) { fail Refusal.away }
 
   place = file_details.resolve_inside_text(path, name, :follow) catch e {

@@ -28,6 +28,9 @@ claim never uses folder.save_table except [State.save_table]
 claim never uses folder.change_notes except [State.save_notes]
 claim never uses folder.create except [load]
 
+// **Rule 10.**
+claim never uses App.finish_table_save except [State.save_table]
+
 const refresh_interval = 10s
 
 // How long the program has to finish after a signal such as SIGTERM.
@@ -56,6 +59,15 @@ fn State.save_notes(edit self, path: Path) {
 }
 
 fn State.save_table(edit self, path: Path) {
+  // **Rules 9 and 10.** The screen only names a file once the whole table has been saved to it.
+  claim before App.finish_table_save(_, shown) {
+    any folder.save_table(_, file, _) returned _ { file == shown }
+  }
+
+  claim before folder.save_table(_, _, text) {
+    old @app.unsaved_table is some(asked) and text == (old @app).sheet(asked.date).to_csv()
+  }
+
   request = @app.unsaved_table.take() else return
   name = request.file_name()
   contents = @app.sheet(request.date).to_csv()

@@ -76,6 +76,12 @@ def main():
         wait_for(terminal, "Hungry: Fennel")
         os.write(terminal, b"y")
         wait_for(terminal, "+257,040")  # Six hives, for the first 357 days of 2025.
+        os.write(terminal, b"w\r")
+        wait_for(terminal, "Saved season-2025-12-23.csv")
+        with open("yard/season-2025-12-23.csv", newline="") as saved:
+            assert saved.readlines()[1:] == [
+                f"{hive},2025-12-23,42840,0,0,0,42840,96640,,\n" for hive in HIVES
+            ] + [",2025-12-23,257040,0,0,0,257040,,,\n"]
 
         for hive in HIVES:
             lost = 2000 if hive == "Erica" else 0
