@@ -58,6 +58,10 @@ pub type App {
   claim are_current(@hives, @records.value)
   claim are_accounted(@accounts, @hives, @records.value)
   claim every method except [update] { identical(@records, old @records) }
+  // **Rule 10.** Nothing else makes the screen say "Saved".
+  claim every method except [finish_table_save] {
+    @saved_name is none or @saved_name == old @saved_name
+  }
 
 spec fn are_current(hives: [Frozen<Hive>], records: Records) -> Bool {
   hives.size == records.scales.size and every i, each in hives {

@@ -183,6 +183,11 @@ pub fn save_table(path: Path, name: Str, contents: Str) {
   claim io.Folder.save.calls.size <= 1
   claim before io.Folder.save(_, _, text, _, durable) { text == contents.bytes and durable }
   claim if succeeds { io.Folder.save returned _ }
+  claim before io.Folder.save(_, written, _, _, _) {
+    any file_details.resolve_inside_text(_, asked, _) returned found {
+      asked == name and found == written
+    }
+  }
 
   // **Rule 5.**
   claim before io.Folder.save(_, written, _, _, _) {
