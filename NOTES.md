@@ -1,8 +1,7 @@
 # Notes
 
 ## Open questions
-- The ticket says that saving the table replaces an existing file, but rule 5 says that notes are never lost and scales' files never changed. I kept rule 5, so notes.csv and the scales' logs are refused as names. I also refuse rain.csv, and a new .csv in hives/, which would be read as a hive. Is that as you want it?
-- A spreadsheet would run a hive's name such as `=Ash` or `-East` as a formula. I save it with a `'` in front, as notes.csv does. Would you rather have the bare name?
+None.
 
 ## Rules that must always hold
 1. The labeled changes add up to the change that my scale measured, to the gram.
