@@ -1,5 +1,6 @@
 // Yards that run for several days, in UTC. Days are numbered as in May 2026, and go on past its
 // end.
+import random
 import time { Date }
 import ./account { Season }
 import ./findings { Records }
@@ -73,4 +74,19 @@ pub fn fed_and_harvested() -> Records {
 // In the order of the yard view's columns.
 pub fn figures(season: Season) -> List<Int> {
   [season.stores, season.feed, season.honey, season.other, season.measured]
+}
+
+// Adds to the readings from the start on, one offset to each.
+pub fn shake(edit readings: [Reading], start: Moment, offsets: [Int]) {
+  first = readings.partition_point(reading => reading.at < start)
+  for i, offset in offsets { readings[first + i].grams += offset }
+}
+
+// Each reading gets its own normal noise, with that standard deviation.
+pub fn noisy(readings: [Reading], deviation: F64, seed: i128) -> List<Reading> {
+  var rng = random.new(seed)
+  readings.map(reading => {
+    noise = (rng.normal() * deviation).round().to_int() else panic("it's small")
+    Reading { ..reading, grams: reading.grams + noise }
+  })
 }
