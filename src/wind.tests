@@ -1,10 +1,14 @@
 // Scales that wobble, from the readings to what the screen is given.
+import random
 import time
 import ./app { App }
 import ./food { Food }
 import ./logs { Reading }
 import ./notes { Note }
-import ./seasons { counted, figures, may, move, noisy, on, shake, weighed, yard_of }
+import ./seasons {
+  counted, figures, handled, may, move, nightly, noisy, on, shake, weighed, yard_of,
+}
+import ./timeline { Span }
 
 fn yard(readings: List<Reading>, written: [Note]) -> App {
   App(yard_of([readings], written), on(62, "12:00"))
@@ -37,4 +41,68 @@ test "nectar, a swarm and a box are told apart in that noise" {
   app = yard(noisy(weighed(moves, 13), 50.0, each(0..20)), [counted("5.5 kg", 11, "09:00")])
   expect app.notices().map(notice => time.date(notice.step.span.start)) == [may(12)]
   expect (stores(app) - 3000).abs() <= 500
+}
+
+// In two days the bees fly, a box goes on unnoted, there's a feeding and a harvest, and a swarm
+// leaves. The hive is level at midnight, and as each note starts and ends.
+fn busy_days() -> (List<Reading>, List<Note>) {
+  flights = [11, 12].flat_map(day => [move(day, "07:00", -900, 2h), move(day, "11:00", 1800, 6h)])
+  steps = [
+    move(11, "14:00", 8000),
+    move(11, "18:15", 2000),
+    move(12, "10:15", -9000),
+    move(12, "13:00", -800, 4m),
+  ]
+  written = [
+    counted("9 kg", 11, "06:00"),
+    handled(:feeding, 11, "18:00", "18:30"),
+    handled(:harvest, 12, "10:00", "10:30", "box 4 kg"),
+  ]
+  (weighed(nightly(200, 11, 12) + flights + steps, 12), written)
+}
+
+// Up to two readings are too high and up to two too low, by enough to make a step.
+fn drawn_wobble(edit rng: random.Rng) -> List<Int> {
+  (out, way) = (rng.between(110, 330), 2 * rng.below(2) - 1)
+  back = -rng.between(max(220 - out, 0), 330)
+  shapes: List<List<Int>> = [
+    [out, back],
+    [out, out, back],
+    [out, out, back, back],
+    [out, back, out, back],
+  ]
+  shapes[rng.below(shapes.size)].map(offset => offset * way)
+}
+
+fn swarms(app: App) -> List<Int> { app.notices().map(notice => notice.step.grams) }
+
+// This asks nothing about how a wobble is found.
+test "however many wobbles there are, the table and the notices are those of a calm day" (
+  seed: u64,
+) {
+  (calm_readings, written) = busy_days()
+  calm = yard(calm_readings, written)
+  var rng = random.new(seed), readings = copy calm_readings
+  var start = on(11, "00:10") + 1m * rng.below(60)
+  longest_lull = rng.between(10, 120)
+  while start < on(12, "23:45") {
+    // README.md says that a wobble this close to a real step is part of it.
+    reach = Span { start: start - 5m, end: start + 8m }
+    if calm.hive().scale.steps_touching(reach).is_empty() {
+      shake(edit readings, start, drawn_wobble(edit rng))
+    }
+
+    start += 1m * rng.between(10, longest_lull)
+  }
+
+  windy = yard(readings, written)
+  expect swarms(windy) == swarms(calm) and windy.hungry_hives() == calm.hungry_hives()
+  for day in [11, 12] {
+    (found, expected) = (windy.sheet(may(day)).rows[0], calm.sheet(may(day)).rows[0])
+    expect found.food == expected.food
+    expect figures(found.season)[..3] == figures(expected.season)[..3]
+
+    // A day may end in a wobble, and the measured change is still what the scale read.
+    expect found.season.measured == readings[(day - 10) * 1440].grams - readings[0].grams
+  }
 }
