@@ -14,6 +14,7 @@ None.
 8. I'm told of every hungry hive, and that never hides a swarm notice.
 9. A saved table's figures are the yard view's, to the gram.
 10. I'm only told "Saved" if the whole table was saved, and a failed save never leaves half a table.
+11. A wobble never changes my stores or my food, and raises no notice.
 
 ## Other rules
 
@@ -25,6 +26,13 @@ None.
 - All that happens during a listed step or during noted handling takes that label, including what the bees bring in those minutes.
 - After a listed drop with no jump of 200 g that came and went, was too small for a swarm or was the whole yard's, the bees may drift home. The next hour's slow gain takes the drop's label, up to what was lost, leaving out feeding, rain and as much as the hive gained in the hour before.
 - A change across more than 30 minutes without a reading is "Scale silent", and is neither nectar nor a swarm. A scale that has been silent that long is named on the screen.
+
+### Wobbles
+- A hive's *usual weight* at a time is the average of the middle third, by weight, of the readings within three minutes of it.
+- A *swing* is a move of 200 g within five minutes, or between two readings, with no shorter one inside it.
+- A swing of under 700 g is a *wobble* if the scale also moves the other way at 50 g a minute within six minutes of it, and the usual weights three minutes before and after it differ by under 150 g. That's either as they stand, or after allowing for the hive's pace in the seven minutes beyond each.
+- Readings within two minutes of a wobble count as the usual weight, except those in a swing of one or two changes that isn't a wobble. If that would shrink a jump of 200 g to less, the jump counts as no change at all. So rule 2 outranks rule 11.
+- All the other rules go by those readings, so a wobble isn't a step and isn't listed. Only the measured change and the scale's curve are as the scale read them. If a day starts or ends in a wobble, the difference is "Unexplained", and calls for no recount.
 
 ### Steps
 - A step is 200 g or more within five minutes, or between two readings. Steps up to two minutes apart are one, and so are those that move 200 g together within the same five minutes.

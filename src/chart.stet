@@ -28,12 +28,17 @@ type Segment { span: Span, before: Int, after: Int, cause: Cause }
 pub type Chart { segments: List<Segment>, date: Date, local: read Zone }
 
 pub fn Chart.new(hive: Hive, stretch: Stretch, curve: Curve, date: Date, local: Zone) -> Chart {
-  readings = hive.scale.readings
+  (readings, measured) = (hive.scale.readings[..], hive.scale.measured[..])
   var segments = List<Segment>()
-  var level: Int = if curve is :measured { readings[stretch.first].grams } else { 0 }
+  var level: Int = if curve is :measured { measured[stretch.first] } else { 0 }
   for i in stretch.first..stretch.last {
     (change, cause, before) = (Stretch.of_change(i), hive.causes[i], level)
-    if curve is :measured or cause.is_nectar { level += change.grams(readings) }
+    if curve is :measured {
+      level = measured[i + 1]
+    } else if cause.is_nectar {
+      level += change.grams(readings)
+    }
+
     segments.push(Segment { span: change.span(readings), before, after: level, cause })
   }
 

@@ -25,6 +25,12 @@ test "the bees' own curve leaves a box out" {
   expect lines[1] == "  0.00┤" + "⠒".repeat(24)
 }
 
+test "a wobble is in the scale's curve, and not in the bees' own" {
+  records = records_of([curve([("12:10", "12:11", 600), ("12:11", "12:12", -600)])])
+  expect drawn(records)[0].starts_with(" 40.60")
+  expect drawn(records, :bees_only)[1] == "  0.00┤" + "⠒".repeat(24)
+}
+
 test "an inspection doesn't set the chart's range" {
   opened = curve([("12:00", "12:01", -20_000), ("12:20", "12:21", 20_000)])
   expect drawn(records_of([opened], [noted(:inspection, "12:00", "12:21")]))[2]

@@ -93,8 +93,7 @@ fn Snapshot.is_same_hive(self, known: ScaleFile, found: ScaleFile) -> Bool {
   if found.scale.name == known.scale.name { return true }
 
   is_new = not @scales.any(file => file.scale.name == found.scale.name)
-  readings = known.scale.readings
-  is_new and not readings.is_empty() and found.scale.readings.starts_with(readings)
+  is_new and not known.scale.readings.is_empty() and found.scale.continues(known.scale.value)
 }
 
 fn hive_names(path: Path) -> List<Text> {

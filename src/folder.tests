@@ -80,6 +80,16 @@ test "a log that's renamed is one hive, under its new name" {
   expect snapshot.records().scales.map(own => own.name) == ["Borage"]
 }
 
+test "a log that's renamed is one hive, though its new lines show that it had ended in a wobble" {
+  var snapshot = opened()
+  io.append_lines("yard/hives/Aster.csv", "2026-05-14 09:31,41450\n")
+  _ = snapshot.refresh("yard")
+  io.append_lines("yard/hives/Aster.csv", "2026-05-14 09:32,41250\n2026-05-14 09:33,41250\n")
+  io.rename("yard/hives/Aster.csv", "yard/hives/Borage.csv")
+  expect snapshot.refresh("yard") and snapshot.missing_logs.is_empty()
+  expect snapshot.records().scales.map(own => own.readings[1].grams) == [41_250]
+}
+
 test "a log that has gone isn't taken for a neighbor's with the same readings" {
   var snapshot = opened()
   io.save("yard/hives/Borage.csv", one_reading)

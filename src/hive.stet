@@ -27,6 +27,13 @@ pub type Hive {
       not could_be_box(@scale.value, i, @records.notes)
     }
   }
+  // Nor does a gram of a jump that the scale measured count as either, even in a wobble.
+  claim every i, cause in @causes {
+    if cause.is_nectar or cause is :rain | :runoff {
+      (@scale.measured[i + 1] - @scale.measured[i]).abs() < 200
+        or @scale.readings[i + 1].grams == @scale.readings[i].grams
+    }
+  }
   // **Rule 3.** A swarm is wholly before or wholly after each of the hive's noted inspections.
   claim every finding in @findings {
     if finding.verdict is :swarm {
@@ -120,7 +127,7 @@ pub fn Hive.day(self, date: Date, local: Zone) -> Day? {
   spec readings = @scale.readings
 
   // **Rule 1.** A day has just the changes that end in it, and they add up to the difference
-  // between the readings at their two ends.
+  // between what the scale measured at their two ends.
   claim if date.plus_days(1) is some(next) {
     every i in 0..readings.size - 1 {
       has_change(result, i)
@@ -131,10 +138,12 @@ pub fn Hive.day(self, date: Date, local: Zone) -> Day? {
   claim if result is some(day) {
     day.stretch.first < day.stretch.last < readings.size
       and day.totals.measured
-        == readings[day.stretch.last].grams - readings[day.stretch.first].grams
+        == @scale.measured[day.stretch.last] - @scale.measured[day.stretch.first]
   }
 
-  claim if result is some(day) { day.totals == Totals(@scale.readings, @causes, day.stretch) }
+  claim if result is some(day) {
+    day.totals == Totals(@scale.readings, @causes, day.stretch, day.totals.measured)
+  }
 
   // Bees only count as out until 22:00, and only the weight that left and hasn't come home.
   claim if result is some(day) {
@@ -153,7 +162,8 @@ pub fn Hive.day(self, date: Date, local: Zone) -> Day? {
   }
 
   stretch = try Stretch.ending_in(@scale.readings, timeline.day_span(date, local))
-  totals = Totals(@scale.readings, @causes, stretch)
+  measured = @scale.measured[stretch.last] - @scale.measured[stretch.first]
+  totals = Totals(@scale.readings, @causes, stretch, measured)
   is_cut_short = @scale.readings[stretch.last].at < rhythm.flying_time(date, local).end
   not_home = max(-(totals.of(:departure) + totals.of(:arrival)), 0)
   proof stores_by_label(self, stretch.first, stretch.last, is_cut_short and not_home > 0)

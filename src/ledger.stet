@@ -1,6 +1,6 @@
 // The bookkeeping. A *change* is the difference between one reading and the next, and change `i`
-// runs from reading `i` to reading `i + 1`. Each has exactly one cause, and nothing is estimated
-// or rounded, which is why the causes add up.
+// runs from reading `i` to reading `i + 1`. Each has exactly one cause, and nothing is rounded,
+// which is why the causes add up.
 import ./logs { Reading }
 import ./scale
 import ./timeline { Span }
@@ -64,12 +64,17 @@ pub type Totals { pub readonly by_cause: List<Int>, pub readonly measured: Int }
   // **Rule 1.** The labeled changes add up to the measured change, to the gram.
   claim @by_cause.sum() == @measured
 
-pub fn Totals.new(readings: [Reading], causes: [Cause], stretch: Stretch) -> Totals {
+// `measured` only differs from the readings' own change if the stretch starts or ends in a wobble.
+// That part is unexplained.
+pub fn Totals.new(readings: [Reading], causes: [Cause], stretch: Stretch, measured: Int) -> Totals {
   require stretch.last < readings.size and stretch.last <= causes.size
 
-  claim result.measured == readings[stretch.last].grams - readings[stretch.first].grams
+  spec wobbled = measured - (readings[stretch.last].grams - readings[stretch.first].grams)
+  claim result.measured == measured
   claim every cause: Cause {
-    result.of(cause) == grams_labeled(cause, readings, causes, stretch.first, stretch.last)
+    result.of(cause)
+      == grams_labeled(cause, readings, causes, stretch.first, stretch.last)
+        + if cause is :unexplained { wobbled } else { 0 }
   }
 
   var by_cause = List.filled(Cause.all.size, 0)
@@ -80,7 +85,8 @@ pub fn Totals.new(readings: [Reading], causes: [Cause], stretch: Stretch) -> Tot
     by_cause[Int(causes[i])] += readings[i + 1].grams - readings[i].grams
   }
 
-  Totals { by_cause, measured: stretch.grams(readings) }
+  by_cause[Int(Cause.unexplained)] += measured - stretch.grams(readings)
+  Totals { by_cause, measured }
 }
 
 pub spec fn grams_labeled(

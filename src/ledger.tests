@@ -6,7 +6,8 @@ fn each_minute(weights: [logs.Grams]) -> List<Reading> {
 
 test "each change goes to its cause" {
   readings = each_minute([100, 90, 8090, 8115])
-  totals = Totals.new(readings, [:departure, :handling, :arrival], Stretch { first: 0, last: 3 })
+  totals =
+    Totals.new(readings, [:departure, :handling, :arrival], Stretch { first: 0, last: 3 }, 8015)
   expect totals.of(:handling) == 8000 and totals.nectar() == 15 and totals.measured == 8015
 }
 

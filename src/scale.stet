@@ -1,7 +1,8 @@
 // One scale's readings, and the sudden steps in them.
 import ./ledger { Stretch, change_count }
-import ./logs { Reading }
+import ./logs { Grams, Reading }
 import ./timeline { Span }
+import ./wobble
 
 // Foragers usually shift a hive by up to about 20 g a minute, and most swarms by 100 g or more.
 pub const step_grams = 200
@@ -28,11 +29,15 @@ pub data Step { stretch: Stretch, span: Span, grams: Int, is_gradual: Bool, has_
 
 pub type Scale {
   pub readonly name: Text,
+  // These have the wobbles taken out, and everything is worked out from them.
   pub readonly readings: List<Reading>,
+  // What the scale itself said at each of those times.
+  pub readonly measured: List<Grams>,
   pub readonly steps: List<Step>,
 }
   claim is_in_order(@readings)
-  // A step's times and weight are what the scale recorded.
+  claim wobble.hides_no_jump(@readings, @measured)
+  // A step's times and weight are those of its readings.
   claim every step in @steps { is_measured(step, @readings) }
   claim are_apart(@steps) and are_in_time_order(@steps)
 
@@ -78,21 +83,32 @@ pub spec fn is_in_order(readings: [Reading]) -> Bool {
   }
 }
 
-pub fn Scale.new(name: Str, take readings: List<Reading>) -> Scale {
-  require readings.is_sorted_by(reading => reading.at)
+pub fn Scale.new(name: Str, logged: [Reading]) -> Scale {
+  require logged.is_sorted_by(reading => reading.at)
 
-  claim result.name == name and result.readings == old readings
+  claim result.name == name and result.readings.size == logged.size
+  claim every i, reading in logged {
+    result.readings[i].at == reading.at and result.measured[i] == reading.grams
+  }
 
-  // No jump of 200 g is missed, unless the scale was silent for over half an hour.
+  // No jump of 200 g is missed, unless it's a wobble or the scale was silent for over half an hour.
   claim every i in 0..result.readings.size - 1 {
     if is_jump(result.readings[i], result.readings[i + 1]) {
       any step in result.steps { step.stretch.has(i) }
     }
   }
 
+  readings = wobble.steadied(logged)
   stretches = sudden_stretches(readings)
   steps = stretches.map(stretch => measure(stretch, readings))
-  Scale { name, readings, steps }
+  Scale { name, readings, measured: logged.map(reading => reading.grams), steps }
+}
+
+// Whether its log starts with all of the other's. Later readings can show that an earlier one was a
+// wobble, so this goes by what was measured.
+pub fn Scale.continues(self, earlier: Scale) -> Bool {
+  @measured.starts_with(earlier.measured)
+    and @readings.map(each => each.at).starts_with(earlier.readings.map(each => each.at))
 }
 
 spec fn is_jump(before: Reading, after: Reading) -> Bool {
@@ -194,8 +210,7 @@ fn sudden_changes(readings: [Reading]) -> List<Bool> {
   for first in 0..is_sudden.size {
     for last in first + 1..readings.size {
       window = Stretch { first, last }
-      span = window.span(readings)
-      if is_silence(span) or (last > first + 1 and span.length() > step_window) { break }
+      if not is_quick(window, readings) { break }
       if window.grams(readings).abs() < step_grams { continue }
 
       core = without_calm_edges(window, readings)
@@ -204,6 +219,12 @@ fn sudden_changes(readings: [Reading]) -> List<Bool> {
   }
 
   is_sudden
+}
+
+// Whether it takes little enough time to be a step.
+pub fn is_quick(window: Stretch, readings: [Reading]) -> Bool {
+  span = window.span(readings)
+  not is_silence(span) and (window.last == window.first + 1 or span.length() <= step_window)
 }
 
 fn without_calm_edges(window: Stretch, readings: [Reading]) -> Stretch {

@@ -3,10 +3,11 @@ import random
 import time
 import ./app { App }
 import ./food { Food }
+import ./helpers
 import ./logs { Reading }
 import ./notes { Note }
 import ./seasons {
-  counted, figures, handled, may, move, nightly, noisy, on, shake, weighed, yard_of,
+  Move, counted, figures, handled, may, move, nightly, noisy, on, shake, weighed, yard_of,
 }
 import ./timeline { Span }
 
@@ -105,4 +106,70 @@ test "however many wobbles there are, the table and the notices are those of a c
     // A day may end in a wobble, and the measured change is still what the scale read.
     expect found.season.measured == readings[(day - 10) * 1440].grams - readings[0].grams
   }
+}
+
+// One day's stores, with those offsets from 08:20 on.
+fn stores_with(moves: [Move], offsets: [Int]) -> Int {
+  var readings = weighed(moves, 11)
+  shake(edit readings, on(11, "08:20"), offsets)
+  stores(yard(readings, []))
+}
+
+fn repeated(offsets: [Int], minutes: Size) -> List<Int> {
+  List.filled_by(minutes, i => offsets[i % offsets.size])
+}
+
+test "a whole day of wind leaves that day's nectar" {
+  gust: List<Int> = each([100, -100], [0, 0, 0, 250], [100, 100, 100, -100, -100, -100])
+  expect stores_with([move(11, "12:00", 1000, 5h)], repeated(gust, 720)) == 1000
+}
+
+test "a wobble doesn't make a swarm of a strong colony's foragers" {
+  offsets = List.filled(each(0..50), 0) + each([100, -100], [-100, 100])
+  expect stores_with([move(11, "08:25", -1200, 40m), move(11, "11:00", 2100, 7h)], offsets) == 900
+}
+
+test "a day that ends in a wobble has the rest of what was measured as unexplained" {
+  var readings = weighed([], 12)
+  shake(edit readings, on(12, "00:00"), [-100, 100])
+  own = yard(readings, []).hive()
+  days = [11, 12].filter_map(day => own.day(may(day), helpers.utc()))
+  expect days.map(day => (day.totals.measured, day.totals.of(:unexplained), day.stores()))
+    == [(-100, -100, 0), (100, 100, 0)]
+}
+
+type BoxGrams = Int where 200 <= it <= 9000
+type Minute = Int where 0 <= it <= 20
+
+test "a jump that lasts isn't nectar, wherever it falls among wobbles" (
+  grams: BoxGrams,
+  is_removed: Bool,
+  minute: Minute,
+) {
+  box = Move {
+    start: on(11, "12:00") + 1m * minute,
+    grams: if is_removed { -grams } else { grams },
+  }
+
+  offsets = repeated([-100, 100] + List.filled(18, 0), 600)
+
+  // A light box makes no jump if it comes off just as the wobble swings up.
+  is_hidden = minute % 20 == 0 and is_removed and grams < 400
+  expect is_hidden or stores_with([box], offsets) == 0
+}
+
+test "a jump of 200 g isn't nectar while the foragers move the other way" {
+  expect stores_with([move(11, "08:00", -1200, 1h), move(11, "08:30", 220)], []) == -1180
+}
+
+test "a box that's quickly swapped for one much like it isn't a wobble" {
+  expect stores_with([move(11, "12:00", -8000), move(11, "12:01", 8100)], []) == 0
+}
+
+// README.md lists these, so a change here needs one there.
+test "where telling wobbles from steps stops" {
+  expect stores_with([move(11, "12:00", -500), move(11, "12:01", 649)], []) == 149
+  expect stores_with([move(11, "12:00", -500), move(11, "12:01", 650)], []) == 0
+  expect stores_with([move(11, "12:00", 1000, 5h)], repeated([150, -150], 720)).abs() < 50
+  expect stores_with([move(11, "08:10", -1200, 20m)], [100, -100]) == 0
 }
