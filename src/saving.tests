@@ -266,6 +266,27 @@ test "a name that's refused says why, and Esc then writes nothing" with scenario
   })
 }
 
+test "two harvests that are just alike are both kept, and removing either leaves the other"
+    with scenarios {
+  log = seasons.weighed([seasons.move(11, "10:04", -24_000)], 11)
+  in_yard_view(seasons.yard_of([log], [seasons.counted("22 kg", 11, "09:00")]), program => {
+    count = "2026-05-11 09:00,2026-05-11 09:00,Ash,food_count,22 kg\n"
+    harvest = "2026-05-11 10:00,2026-05-11 10:10,Ash,harvest,box 4 kg\n"
+    program.type_text("nh10:00-10:10\rbox 4 kg\r")
+    expect shows(program, "20,000")
+    program.type_text("nh10:00-10:10\rbox 4 kg\r")
+    expect shows(program, "16,000")
+      and read_file("yard/notes.csv") == header + count + harvest + harvest
+
+    later = start_command("yard", has_terminal: true)
+    expect shows(later, "Food: 6,000 g") and not screen(later).contains("Hungry")
+    later.type_text("\x1b[B".repeat(each(1, 2)) + "xy")
+    expect shows(later, "Food: 2,000 g") and screen(later).contains("Hungry: Ash")
+    expect read_file("yard/notes.csv") == header + count + harvest and shows(program, "20,000")
+    quit(later)
+  })
+}
+
 test "the hives that are scrolled out of sight are saved too, in order" with scenarios {
   others = List.filled_by(29, i => "Hive{(i + 1).zero_pad(2)}")
   in_yard_view(level_yard(others + ["Ash, old"]), program => {
