@@ -106,14 +106,16 @@ pub fn parse(contents: Str, local: Zone) -> List<Note> {
 
 // Reads the new text back, and fails if it doesn't have just that change.
 pub fn with_change(contents: Str, change: Change, local: Zone) -> Text {
-  // **Rule 5.** The only note that goes is one that's being removed, and one that's added is there.
+  // **Rule 5.** Saving adds one note and removing takes away one, however many are just like it.
+  // All the others stay.
   claim if succeeds and parse(contents, local) returns before {
-    parse(result, local) returns after
-      and (every note in before { after.has(note) or change == :remove(note) })
-      and match change {
-        :add(note) => after.has(note)
-        :remove(note) => not after.has(note)
+    parse(result, local) returns after and every note: Note {
+      copies_of(note, after) == match change {
+        :add(added) if added == note => copies_of(note, before) + 1
+        :remove(removed) if removed == note => max(copies_of(note, before) - 1, 0)
+        else => copies_of(note, before)
       }
+    }
   }
 
   before = parse(contents, local)
@@ -127,6 +129,8 @@ pub fn with_change(contents: Str, change: Change, local: Zone) -> Text {
   if after != wanted { fail WouldNotReadBack {} }
   text
 }
+
+spec fn copies_of(note: Note, written: [Note]) -> Int { written.count(each => each == note) }
 
 // Adding a note that's already there changes nothing, so a save that seemed to fail can be
 // repeated.

@@ -117,12 +117,12 @@ test "the file agrees with a plain list of notes, and no fair change is refused"
       :add(word) => {
         note = Note { ..inspection(), text: words(word) }
         contents = with_change(contents, :add(note), utc())
-        model.push_unique(note)
+        model.push(note)
       }
       :remove(word) => {
         note = Note { ..inspection(), text: words(word) }
         contents = with_change(contents, :remove(note), utc())
-        model.retain(kept => kept != note)
+        if model.find(note) is some(index) { _ = model.remove(index) }
       }
       :leave_blank_row => contents.add("\r\n,,,,\r\n")
     }
