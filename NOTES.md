@@ -8,7 +8,7 @@ None.
 2. Adding or removing a box never counts as nectar, even if I forget to note it. That means any jump of 200 g between readings, and any change while I've noted a harvest, or a box going on or off.
 3. A drop during an inspection that I noted is never announced as a swarm.
 4. When a swarm's weight leaves by day and stays away, and nothing else explains it, I'm told, unless it's brisk and starts before 10:00.
-5. A note that I saved is never lost, and my scales' files are never changed.
+5. Each note that I saved stays until I remove that very note, even if another is just like it, and my scales' files are never changed.
 6. From day to day, only a count, the stores or a noted feeding raises a hive's food. A noted box's weight is never food.
 7. In each row of the yard view, stores plus feed, less honey taken, plus other is the measured change, and no gram counts in two visits.
 8. I'm told of every hungry hive, and that never hides a swarm notice.
@@ -76,6 +76,8 @@ None.
 - A bad row in notes.csv stops the program from starting. One that's already running warns, keeps its older notes, and saves none until the row is mended.
 - While hives/ can't be found, as when the disk is unmounted, the screen warns, keeps all that it last read, starts no new notes.csv and saves no table.
 - A log that's only renamed hasn't gone, and its hive takes the new name. That's a new log that starts with all the readings of one that's no longer there.
+- Notes that are exactly alike are separate notes. Saving adds one, and removing takes away the row that was chosen, or the last of them if there are now fewer.
+- Trying a failed save again doesn't make its change twice, if notes.csv is just as that save would have left it.
 - A change to the notes is refused if the file wouldn't read back with just that change.
 - Hive names are matched exactly, apart from spaces around them. A note for a hive with no scale gets a warning.
 - A weight in a note is digits with at most one decimal after a point, and then `kg`, in either case and with or without a space. A harvest's text gives no empty weight unless it starts with `box`, a number and `kg`. If that number isn't a valid weight, the note is refused.

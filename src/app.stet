@@ -29,7 +29,7 @@ pub type Dialog =
   | help
   | choosing_kind(Draft)
   | writing(Kind, Draft)
-  | removing(Note)
+  | removing(Note, twins_before: Size)
   | naming_file(Request)
 
 pub type App {
@@ -221,7 +221,10 @@ pub fn App.explain_selected_step(edit self) {
 }
 
 pub fn App.ask_to_remove_selected_note(edit self) {
-  if @events().get(@event_index) is some(:note(note)) { @dialog = :removing(note) }
+  events = @events()
+  some(:note(note)) = events.get(@event_index) else return
+  @dialog =
+    :removing(note, events[..@event_index].count(event => event is :note(each) and each == note))
 }
 
 // After a failure the dialog stays open, so that what was typed isn't lost.

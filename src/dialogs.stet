@@ -38,7 +38,7 @@ pub fn show(edit app: App) {
     :help => list_keys(edit app)
     :choosing_kind(draft) => choose_kind(edit app, draft)
     :writing(kind, draft) => write(edit app, kind, draft)
-    :removing(note) => confirm_removal(edit app, note)
+    :removing(note, twins_before) => confirm_removal(edit app, note, twins_before)
     :naming_file(request) => name_file(edit app, request)
   }
 }
@@ -101,11 +101,11 @@ fn submit(edit app: App, kind: Kind, edit draft: Draft) {
   app.unsaved = :add(note)
 }
 
-fn confirm_removal(edit app: App, note: Note) {
+fn confirm_removal(edit app: App, note: Note, twins_before: Size) {
   ui.dialog("remove", "Remove this note?", () => {
     ui.text("{look.span_text(note.span, app.records.local)} {note.kind.title}  {note.text}")
     if note.hive.is_empty() { ui.text("It's a note for every hive.") }
-    if ui.is_pressed(:char('y')) { app.unsaved = :remove(note) }
+    if ui.is_pressed(:char('y')) { app.unsaved = :remove(note, twins_before) }
     footer(edit app, "y remove  Esc keep")
   })
 }

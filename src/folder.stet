@@ -142,8 +142,12 @@ fn read_notes(path: Path, local: Zone) -> List<Note> {
   notes.parse(contents, local)
 }
 
+// What a save of the notes set out to write. If the save failed, that may be in the file even so.
+pub type Attempt { change: notes.Change, contents: Text }
+
 // This starts from what the file holds now, since another screen or an editor may have changed it.
-pub fn change_notes(path: Path, change: notes.Change, local: Zone) {
+// A failure leaves its attempt in `failed`, so that trying again doesn't make the change twice.
+pub fn change_notes(path: Path, change: notes.Change, local: Zone, edit failed: Attempt?) {
   // **Rule 5.** Saving a note writes notes.csv and no other file.
   claim never uses files except [files.read, io.update]
   claim before io.update(written, _, _, _) { identical(written, notes_file(path)) }
@@ -152,6 +156,7 @@ pub fn change_notes(path: Path, change: notes.Change, local: Zone) {
   claim never uses notes.with_added except [notes.with_change]
 
   file = notes_file(path)
+  earlier = copy failed
   io.update(file, wait: wait_for_other_screens, had => {
     contents = if had is some(bytes) {
       bytes.utf8() else fail io.error(file, :not_utf8)
@@ -160,8 +165,13 @@ pub fn change_notes(path: Path, change: notes.Change, local: Zone) {
       ""
     }
 
-    notes.with_change(contents, change, local).into_bytes()
+    is_done = earlier == Attempt { change, contents }
+    text = if is_done { contents } else { notes.with_change(contents, change, local) }
+    failed = Attempt { change, contents: text }
+    text.into_bytes()
   })
+
+  failed = none
 }
 
 pub table Refusal | message: LogLine {

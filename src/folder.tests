@@ -107,9 +107,14 @@ test "the notes stay while the whole folder is away, and none is saved in its pl
   expect not try_to_add(noted(:feeding, "09:00", "09:05")) and not io.exists("yard/notes.csv")
 }
 
-fn try_to_add(note: Note) -> Bool {
-  change_notes("yard", :add(note), utc()) catch _ { return false }
+fn try_to_change(change: notes.Change, edit failed: Attempt?) -> Bool {
+  change_notes("yard", change, utc(), edit failed) catch _ { return false }
   true
+}
+
+fn try_to_add(note: Note) -> Bool {
+  var failed: Attempt? = none
+  try_to_change(:add(note), edit failed)
 }
 
 type Turn = unmount | mount | save | refresh
@@ -217,25 +222,42 @@ test "a power cut at any point in a save loses no note, and the save can be made
   (inspection, feeding) = (noted(:inspection, "11:00", "11:30"), noted(:feeding, "09:00", "09:05"))
   changes = each(0..=12)
   Fs.power_loss_after = changes
-  is_fed = try_to_add(feeding)
+  var failed: Attempt? = none
+  is_fed = try_to_change(:add(feeding), edit failed)
   if changes is 0 | 12 { expect is_fed == (changes == 12) }  // So no point was left out.
   Fs.power_loss_after = -1
   Disk.restart(each(0..9))
 
   kept = read_notes("yard", utc())
   expect kept == [inspection, feeding] or (kept == [inspection] and not is_fed)
-  expect try_to_add(feeding) and read_notes("yard", utc()) == [inspection, feeding]
+  expect is_fed or try_to_change(:add(feeding), edit failed)
+  expect read_notes("yard", utc()) == [inspection, feeding]
+}
+
+test "whatever fails, trying again adds or removes just one of the notes that are alike" {
+  inspection = noted(:inspection, "11:00", "11:30")
+  Fs.files["yard/notes.csv"] = notes.with_added(one_note, inspection, utc()).into_bytes()
+  (change, left) = each((notes.Change.add(inspection), 3), (notes.Change.remove(inspection, 0), 1))
+  var failed: Attempt? = none
+  is_saved = simulate(() => try_to_change(change, edit failed))
+  expect is_saved or try_to_change(change, edit failed)
+  expect read_notes("yard", utc()) == List.filled(left, inspection)
 }
 
 test "a full disk refuses a note at once, and takes it when there's room" {
   _ = opened()
   (feeding, started) = (noted(:feeding, "09:00", "09:05"), Clock.monotonic())
   Disk.free_bytes = each(0, 40)
-  expect change_notes("yard", :add(feeding), utc()) fails io.Error { reason: :full, .. }
+  var failed: Attempt? = none
+  expect change_notes("yard", :add(feeding), utc(), edit failed) fails io.Error {
+    reason: :full,
+    ..,
+  }
+
   expect Clock.monotonic() - started < 100ms and io.read_text("yard/notes.csv") == one_note
 
   Disk.free_bytes = 10_000
-  expect try_to_add(feeding) and read_notes("yard", utc()).has(feeding)
+  expect try_to_change(:add(feeding), edit failed) and read_notes("yard", utc()).has(feeding)
 }
 
 // A long search flags runs like this one for their many waits. Those are the second writer trying
@@ -259,7 +281,7 @@ test "a note reaches a hive whose file's name has a stray space" {
   io.save("yard/hives/Borage .csv", one_reading)
   _ = snapshot.refresh("yard")
   name = snapshot.records().scales[1].name
-  change_notes("yard", :add(noted(:inspection, "09:00", "09:30", hive: name)), utc())
+  expect try_to_add(noted(:inspection, "09:00", "09:30", hive: name))
   expect read_notes("yard", utc())[1].is_about(name)
 }
 

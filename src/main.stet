@@ -36,7 +36,7 @@ const refresh_interval = 10s
 // How long the program has to finish after a signal such as SIGTERM.
 const time_to_stop = 5s
 
-type State { app: App, snapshot: Snapshot }
+type State { app: App, snapshot: Snapshot, failed_save: folder.Attempt? = none }
   // **Rules 3 and 4.** The screen has the notes that were read last.
   claim @app.records.notes == @snapshot.notes
 
@@ -50,10 +50,16 @@ fn State.refresh(edit self, path: Path) {
 fn State.save_notes(edit self, path: Path) {
   // **Rule 5.** The screen is only told that a note was saved if it was.
   claim before App.finish_save(_, failure) { failure is not none or folder.change_notes returned _ }
-  claim after folder.change_notes(_, _, _) returned _ { folder.Snapshot.refresh called }
+  claim after folder.change_notes(_, _, _, _) returned _ { folder.Snapshot.refresh called }
 
   change = @app.unsaved.take() else return
-  folder.change_notes(path, change, @app.records.local) catch e { return @app.finish_save("{e}") }
+
+  // Once the keeper has given up on a save, the same note again is a new one.
+  if @app.save_failure is none { @failed_save = none }
+  folder.change_notes(path, change, @app.records.local, edit @failed_save) catch e {
+    return @app.finish_save("{e}")
+  }
+
   @app.finish_save(none)
   @refresh(path)
 }

@@ -67,7 +67,9 @@ pub fn Note.problem(self) -> Problem? {
   }
 }
 
-pub type Change = add(Note) | remove(Note)
+// Notes that are exactly alike are *twins*. Each is a note of its own, known by its place among
+// them.
+pub type Change = add(Note) | remove(Note, twins_before: Size)
 
 pub table Problem | message: LogLine {
   bad_csv         | "it isn't valid CSV"
@@ -112,17 +114,23 @@ pub fn with_change(contents: Str, change: Change, local: Zone) -> Text {
     parse(result, local) returns after and every note: Note {
       copies_of(note, after) == match change {
         :add(added) if added == note => copies_of(note, before) + 1
-        :remove(removed) if removed == note => max(copies_of(note, before) - 1, 0)
+        :remove(removed, _) if removed == note => max(copies_of(note, before) - 1, 0)
         else => copies_of(note, before)
       }
     }
   }
 
-  before = parse(contents, local)
-  (text, wanted) = match change {
-    :add(note) =>
-      (with_added(contents, note, local), if before.has(note) { before } else { before + [note] })
-    :remove(note) => (with_removed(contents, note, local), before.filter(each => each != note))
+  var wanted = parse(contents, local)
+  text = match change {
+    :add(note) => {
+      wanted.push(note)
+      with_added(contents, note, local)
+    }
+    :remove(note, twins_before) => {
+      index = find_twin(wanted, note, twins_before) else return contents
+      _ = wanted.remove(index)
+      with_removed(contents, index, local)
+    }
   }
 
   after = parse(text, local) catch _ { fail WouldNotReadBack {} }
@@ -132,11 +140,21 @@ pub fn with_change(contents: Str, change: Change, local: Zone) -> Text {
 
 spec fn copies_of(note: Note, written: [Note]) -> Int { written.count(each => each == note) }
 
-// Adding a note that's already there changes nothing, so a save that seemed to fail can be
-// repeated.
-pub fn with_added(contents: Str, note: Note, local: Zone) -> Text {
-  if parse(contents, local).has(note) { return contents }
+// If some of the twins have gone since the screen read them, this finds the last that's left.
+fn find_twin(written: [Note], note: Note, twins_before: Size) -> Size? {
+  claim if result is some(i) { written.get(i) == note } else { copies_of(note, written) == 0 }
 
+  var found: Size? = none, seen = 0
+  for i, each in written {
+    if each != note { continue }
+    if seen <= twins_before { found = i }
+    seen += 1
+  }
+
+  found
+}
+
+pub fn with_added(contents: Str, note: Note, local: Zone) -> Text {
   cells: List<Text> = [
     format_time(note.span.start, local),
     format_time(note.span.end, local),
@@ -147,9 +165,8 @@ pub fn with_added(contents: Str, note: Note, local: Zone) -> Text {
   changed(if is_blank(contents) { "{header}\n" } else { contents }, [:append(cells)])
 }
 
-fn with_removed(contents: Str, note: Note, local: Zone) -> Text {
-  matching = parse_rows(contents, local).filter(row => row.note == note)
-  changed(contents, matching.map(row => csv.Change.remove(row.number)))
+fn with_removed(contents: Str, index: Size, local: Zone) -> Text {
+  changed(contents, [:remove(parse_rows(contents, local)[index].number)])
 }
 
 fn changed(contents: Str, changes: [csv.Change]) -> Text {

@@ -24,7 +24,7 @@ test "a bad row is refused, with its line" {
   )
   expect parse(by_hand + row, utc()) fails BadNotes(found)
     and found == BadNotes { line: 3, problem }
-  expect with_added(by_hand + row, inspection(), utc()) fails BadNotes { line: 3, .. }
+  expect with_change(by_hand + row, :add(inspection()), utc()) fails BadNotes { line: 3, .. }
 }
 
 fn row_of(kind: Kind, text: Str, hive: Str = "Aster") -> Text {
@@ -87,8 +87,17 @@ test "any note reads back, and removing it leaves the file as it was" (kind: Kin
 
   added = with_added(by_hand, note, utc())
   expect parse(added, utc()) == [inspection(), note]
-  expect with_added(added, note, utc()) == added
-  expect with_removed(added, note, utc()) == by_hand
+  expect parse(with_added(added, note, utc()), utc()) == [inspection(), note, note]
+  expect with_change(added, :remove(note, 0), utc()) == by_hand
+}
+
+test "of notes that are just alike, the row that goes is the one that was chosen" {
+  twin = "2026-05-14T11:00Z,2026-05-14T11:30Z,Aster,inspection,\r\n"
+  expect with_change(by_hand + twin, :remove(inspection(), 0), utc()) == "{header}\r\n{twin}"
+  expect with_change(by_hand + twin, :remove(inspection(), 1), utc()) == by_hand
+
+  // Another screen has removed the first meanwhile.
+  expect with_change(by_hand, :remove(inspection(), 1), utc()) == "{header}\r\n"
 }
 
 test "a note in the hour that comes twice keeps its time" {
@@ -121,7 +130,7 @@ test "the file agrees with a plain list of notes, and no fair change is refused"
       }
       :remove(word) => {
         note = Note { ..inspection(), text: words(word) }
-        contents = with_change(contents, :remove(note), utc())
+        contents = with_change(contents, :remove(note, 0), utc())
         if model.find(note) is some(index) { _ = model.remove(index) }
       }
       :leave_blank_row => contents.add("\r\n,,,,\r\n")

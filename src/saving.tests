@@ -169,6 +169,19 @@ test "two screens that save at once both keep their notes" with scenarios {
   })
 }
 
+test "two screens that save the same note at once add one each" with scenarios {
+  in_yard(level, () => {
+    (kitchen, shed) = (start(), start())
+    kitchen.type_text("nm9:00\rcalm\r\r")
+    shed.type_text("nm9:00\rcalm\r\r")
+    expect shows(kitchen, "» Remark") and shows(shed, "» Remark")
+    quit(kitchen)
+    quit(shed)
+    expect read_file("yard/notes.csv")
+      == header + "2025-05-14 09:00,2025-05-14 09:00,Aster,remark,calm\n".repeat(2)
+  })
+}
+
 const columns = "hive,date,stores,feed,honey_taken,other,measured,food,mark,lasts_days\n"
 
 // Writes those records to the folder, and starts the program in the yard view.

@@ -166,6 +166,14 @@ test "a mistyped time is pointed out, and Esc saves nothing" {
   expect not screen.press("\x1b").contains("Words") and screen.app.unsaved is none
 }
 
+test "x asks to remove the very note that's chosen, though others are just like it" {
+  (twin, other) = (noted(:remark, "09:00", "09:00"), noted(:feeding, "09:00", "09:00"))
+  (presses, twins_before) = each((0, 0), (2, 1), (3, 2))
+  var screen = Screen(records_of([curve([])], [twin, other, twin, twin]))
+  _ = screen.press("{down.repeat(presses)}xy")
+  expect screen.app.unsaved == :remove(twin, twins_before)
+}
+
 test "a weight that isn't valid is pointed out, and can be typed again" {
   (key, kind, start) = each(("c", Kind.food_count, ""), ("h", Kind.harvest, "box "))
   mistaken = start + each("-1 kg", "200.1 kg", "1.25 kg")
