@@ -218,6 +218,52 @@ test "noting a step as a harvest ends the call for a recount, and can leave the 
   expect screen.press(each("", left)).contains("Hungry: Ash")
 }
 
+// Ash was counted at 12 kg on the 11th, and its scale stopped after the 13th.
+fn stopped_yard(more: [Note]) -> Records {
+  yard_of([weighed([], 13)], more + [counted("12 kg", 11, "09:00")])
+}
+
+fn on_may_21(records: Records) -> Screen {
+  var screen = Screen(records)
+  screen.app.now = seasons.on(21, "12:00")
+  screen
+}
+
+fn has_all(screen: Str, parts: [Str]) -> Bool { parts.all(part => screen.contains(part)) }
+
+test "a count after the scales have stopped is shown, and makes the hive hungry" {
+  var screen = on_may_21(stopped_yard([counted("2 kg", 20, "09:00")]))
+  expect has_all(screen.press(""), ["Wed 20 May", "Food: 2,000 g", "Hungry: Ash"])
+  expect has_all(screen.press("["), ["Wed 13 May", "Food: 12,000 g", "Hungry: Ash"])
+  expect screen.press("t").contains("Wed 20 May")
+}
+
+test "a count that's dated after today waits for its day" {
+  var screen = on_may_21(stopped_yard([counted("2 kg", 25, "09:00")]))
+  expect has_all(screen.press(""), ["Wed 13 May", "Food: 12,000 g"])
+  expect not screen.press("").contains("Hungry")
+
+  screen.app.now = seasons.on(25, "00:00")
+  expect has_all(screen.press(""), ["Mon 25 May", "Food: 2,000 g", "Hungry: Ash"])
+}
+
+test "the screen goes on to today with no readings, for a note and a table of that day" {
+  var screen = on_may_21(stopped_yard([]))
+  expect screen.press("").contains("Wed 13 May")
+  expect screen.press(each(right.repeat(8), "]]")).contains("Thu 21 May")
+  expect screen.press(right).contains("Thu 21 May")
+
+  _ = screen.press("nc09:00\r2 kg\r")
+  count = counted("2 kg", 21, "09:00")
+  expect screen.app.unsaved.take() == :add(count)
+  screen.app.finish_save(none)
+  screen.app.update(stopped_yard([count]))
+  expect has_all(screen.press(""), ["Food: 2,000 g", "Hungry: Ash"])
+
+  _ = screen.press("yw\r")
+  expect screen.save().1.lines()[1] == "Ash,2026-05-21,0,0,0,0,0,2000,,"
+}
+
 // Ash is hungry, and Bay has swarmed.
 fn troubled_yard(more: [Note] = []) -> Records {
   logs = [weighed([], 11), weighed([move(11, "12:00", -2000, 8m)], 11)]
