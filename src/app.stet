@@ -247,9 +247,10 @@ pub fn App.forget_saved_name(edit self) { @saved_name = none }
 
 pub fn App.hungry_hives(self) -> List<Text> {
   // **Rule 8.** Every hungry hive is named, and no other, whichever hive or day is on the screen.
+  // That goes by all that's known of it up to today, whether or not any scale is working.
   claim every name: Text {
     result.has(name) == any i, own in @records.scales {
-      own.name == name and food.is_hungry(@accounts[i].value, @latest_date())
+      own.name == name and food.is_hungry(@accounts[i].value, @today())
     }
   }
 

@@ -264,6 +264,39 @@ test "the screen goes on to today with no readings, for a note and a table of th
   expect screen.save().1.lines()[1] == "Ash,2026-05-21,0,0,0,0,0,2000,,"
 }
 
+type MayDay = Int where 9 <= it <= 16
+
+// A log covers one day or none, and the hives are level, so the counts alone give the food.
+test "whenever the scales ran, the last count up to today says who's hungry, and can be reached" (
+  logged: [MayDay?; 2],
+  counts: [(MayDay, Bool, Bool); 3],
+  today: MayDay,
+) {
+  names: List<Text> = ["Ash", "Bay"]
+  written = List.filled_by(counts.size, i => {
+    (day, is_bay, is_low) = counts[i]
+    counted(
+      if is_low { "2 kg" } else { "12 kg" },
+      day,
+      "1{i}:00",
+      hive: if is_bay { "Bay" } else { "Ash" },
+    )
+  })
+
+  logs = logged.map(day => if day is some(only) { weighed([], only, only) } else { [] })
+  var app = App(yard_of(logs, written), seasons.on(today, "18:00"))
+  due = written.filter(note => note.span.start <= app.now)
+  expect app.hungry_hives() == names.filter(name => {
+    due.filter(note => note.hive == name).max_by(note => note.span.start)?.text == "2 kg"
+  })
+
+  days = counts.map(count => count.0) + logged.filter_map(day => day)
+  latest = days.filter(day => day <= today).max() else return
+  expect app.date() == seasons.may(latest)
+  for _ in latest..today { app.move_days(1) }
+  expect app.date() == seasons.may(today)
+}
+
 // Ash is hungry, and Bay has swarmed.
 fn troubled_yard(more: [Note] = []) -> Records {
   logs = [weighed([], 11), weighed([move(11, "12:00", -2000, 8m)], 11)]
