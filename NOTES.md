@@ -11,7 +11,7 @@ None.
 5. Each note that I saved stays until I remove that very note, even if another is just like it, and my scales' files are never changed.
 6. From day to day, only a count, the stores or a noted feeding raises a hive's food. A noted box's weight is never food.
 7. In each row of the yard view, stores plus feed, less honey taken, plus other is the measured change, and no gram counts in two visits.
-8. I'm told of every hungry hive, and that never hides a swarm notice.
+8. I'm told of every hungry hive, even when no scale is working, and that never hides a swarm notice.
 9. A saved table's figures are the yard view's, to the gram.
 10. I'm only told "Saved" if the whole table was saved, and a failed save never leaves half a table.
 11. A wobble never changes my stores or my food, and raises no notice.
@@ -20,6 +20,8 @@ None.
 
 ### Days and stores
 - A day runs from local midnight to midnight, and a week from Monday to Sunday. A change belongs to the day on which it ends.
+- The screen opens on the yard's last day with readings or a count, up to today, and `t` goes there. A count for a hive with no scale is left out. If there's no such day, it's the first that has readings, or else today.
+- → and `]` go on as far as today, or to the last reading if a scale's clock has run ahead.
 - Stores are the departure, the return, the drying and the quiet hours together. Feeding doesn't add to them, and a harvest or a swarm doesn't take from them.
 - If a day's readings stop before 22:00, the weight that has left and not yet returned counts as bees that are out, and not as lost stores.
 - The return is the largest rise between 04:00 and 22:00, if it's 50 g or more. The departure starts where the curve bends down before it. The rest is quiet hours from 08:00 to 18:00, and otherwise overnight drying.
@@ -57,7 +59,7 @@ None.
 - Food under 0 shows as 0, but later gains have to make up the shortfall first.
 - It's marked "recount" if the count is from a day before the log began or the log is empty, if a mixed visit is dated after it, or if other changes that end after it come to a loss of 1,000 g or more on any one day. That means changes outside the stores, rain, rain drying off, and the visits for honey or feed. Bees that are out aren't such a loss.
 - It *lasts* the food divided by the average daily loss of stores over the seven days before, rounded down to whole days. That's blank unless all seven have readings, and together they lost.
-- A hive is *hungry* if, on its latest day, its food is under 5,000 g or lasts under 14 days. Its latest day is the last with its readings or a count of it, up to the day that `t` shows. The notice can't be marked as seen.
+- A hive is *hungry* if, on its latest day, its food is under 5,000 g or lasts under 14 days. Its latest day is the last with its readings or a count of it, up to today, so a count that's dated later waits for its day. The notice can't be marked as seen.
 
 ### Rain
 - A line of rain.csv covers at most the hour before it. Lines in the same minute are added up.

@@ -97,6 +97,9 @@ pub fn App.update(edit self, take records: Records) {
   @hives = analyzed(records)
   @accounts = accounts_of(@hives, records)
   @records = Frozen.of(records)
+
+  // If the records have caught up with the screen, it follows them again.
+  if @chosen_date == @latest_date() { @chosen_date = none }
 }
 
 fn analyzed(records: Records) -> List<Frozen<Hive>> {
@@ -254,10 +257,10 @@ pub fn App.hungry_hives(self) -> List<Text> {
     }
   }
 
-  latest = @latest_date()
+  today = @today()
   var names = List<Text>()
   for i, each in @accounts {
-    if food.is_hungry(each.value, latest) { names.push(@hives[i].scale.name) }
+    if food.is_hungry(each.value, today) { names.push(@hives[i].scale.name) }
   }
 
   names
@@ -282,9 +285,10 @@ pub fn App.switch_curve(edit self) {
   @curve = if @curve is :measured { :bees_only } else { :measured }
 }
 
-// Stops at the first and the last day that any scale recorded.
+// Stops at the first day that any scale recorded, and at today unless one recorded a later day.
 pub fn App.move_days(edit self, days: Int) {
-  (first, last) = @recorded_dates()
+  (first_logged, last_logged) = @recorded_dates()
+  (first, last) = (min(first_logged, @latest_date()), max(last_logged, @today()))
   if @date().plus_days(days) is some(date) { @go_to(min(max(date, first), last)) }
 }
 
@@ -295,10 +299,15 @@ fn App.go_to(edit self, date: Date) {
   @event_index = 0
 }
 
-// A scale whose clock jumped ahead doesn't take the screen with it.
+// The yard's last day with readings or a count. That's up to today, so that a scale whose clock
+// jumped ahead doesn't take the screen with it.
 fn App.latest_date(self) -> Date {
-  (first, last) = @recorded_dates()
-  max(min(@today(), last), first)
+  today = @today()
+
+  // A log's very first reading ends no change, so it's in none of its account's days.
+  starts = @accounts.filter_map(own => own.began).filter(date => date <= today)
+  (starts + @accounts.filter_map(own => food.latest_day(own.value, today))).max()
+    else @recorded_dates().0
 }
 
 fn App.recorded_dates(self) -> (Date, Date) {

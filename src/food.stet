@@ -89,8 +89,8 @@ spec fn handled_since(made: [Visit], count: Count, date: Date) -> Int {
   })
 }
 
-// `until` is the yard's latest day. The hive's own may be earlier, so that it doesn't stop being
-// hungry when its scale stops.
+// `until` is today. The hive's latest day may be earlier, so that it doesn't stop being hungry when
+// its scale stops.
 pub fn is_hungry(own: Account, until: Date) -> Bool {
   // **Rule 8.**
   claim every date: Date {
@@ -101,10 +101,20 @@ pub fn is_hungry(own: Account, until: Date) -> Bool {
     }
   }
 
-  dates = own.days.map(day => day.date) + own.counts.map(count => count.date)
-  latest = dates.filter(date => date <= until).max() else return false
+  latest = latest_day(own, until) else return false
   left = on_day(own, latest) else return false
   left.grams < least_grams or (left.days_left is some(days) and days < least_days)
+}
+
+// The last day with readings or a count, up to that one.
+pub fn latest_day(own: Account, until: Date) -> Date? {
+  claim if result is some(date) { is_latest_day(own, date, until) }
+  claim every date: Date {
+    if is_latest_day(own, date, until) { result == date }
+  }
+
+  dates = own.days.map(day => day.date) + own.counts.map(count => count.date)
+  dates.filter(date => date <= until).max()
 }
 
 spec fn is_latest_day(own: Account, date: Date, until: Date) -> Bool {

@@ -94,6 +94,16 @@ test "the screen follows the readings past midnight, unless it's on an earlier d
   expect screen.press("").contains(expected)
 }
 
+test "the screen follows the readings again once they reach the day that it went on to" {
+  var screen = on_may_21(stopped_yard([]))
+  _ = screen.press("]]")
+  for day in [21, 22] {
+    screen.app.now = seasons.on(day, "23:00")
+    screen.app.update(yard_of([weighed([], day)], []))
+    expect screen.press("").contains("{day} May")
+  }
+}
+
 test "a reading from the far future doesn't move the screen" {
   var screen =
     Screen(records_of([eleven_days() + [Reading { at: at("00:00") + 999_999h, grams: 0 }]]))
