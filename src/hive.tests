@@ -26,6 +26,12 @@ test "foragers that are out aren't lost stores" {
   expect day.totals.measured == -880 and (day.stores() + 280).abs() <= 10
 }
 
+test "dew stays in the stores of a finished day on which rain is drying off" {
+  slopes: List<Slope> = [("01:00", "02:00", 600), ("04:00", "06:00", 60), ("08:00", "10:00", -300)]
+  day = day_of(records_of([curve(slopes)], showers: [shower("01:00", "02:00", 5.0)]))
+  expect day.totals.of(:runoff) == -300 and day.stores() == 60
+}
+
 test "bees that rush out and drift home aren't nectar" {
   readings = fair_day_with([("12:00", "12:05", -800), ("12:10", "12:45", 800)])
   day = day_of(records_of(List.filled(each(1, 3), readings)))

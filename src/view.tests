@@ -307,6 +307,20 @@ test "whenever the scales ran, the last count up to today says who's hungry, and
   expect app.date() == seasons.may(today)
 }
 
+test "dew at dawn isn't the return of foragers that are still out" {
+  moves = [move(12, "04:00", 60, 2h), move(12, "08:00", -900, 2h), move(12, "15:00", 900, 3h)]
+  (readings, count) = (weighed(moves, 13), counted("5.5 kg", 11, "09:00"))
+  var screen =
+    on_may_21(yard_of([readings.filter(each => each.at <= seasons.on(12, "11:00"))], [count]))
+  text = screen.press("")
+  expect (figure(text, "Foragers leaving"), figure(text, "Loaded return")) == (-900, 0)
+  expect text.contains("About 900 g of bees are out") and not text.contains("Hungry")
+  expect row(screen.press("y"), "Ash") == "+60 0 0 -900 -840 5,560"
+
+  screen.app.update(yard_of([readings], [count]))
+  expect row(screen.press(""), "Ash") == "+60 0 0 0 +60 5,560"
+}
+
 // Ash is hungry, and Bay has swarmed.
 fn troubled_yard(more: [Note] = []) -> Records {
   logs = [weighed([], 11), weighed([move(11, "12:00", -2000, 8m)], 11)]
