@@ -131,3 +131,26 @@ test "a day of foraging gains what the scale gained, at any pace up to brisk" (
   expect answers_in(yard_of(List.filled(hives, readings)))
     == List.filled(hives, Answer { stores: homing.2 - leaving.2 })
 }
+
+type DryingGrams = Int where 0 <= it <= 200
+type DewGrams = Int where 0 <= it <= 1000
+type OutingMinute = Int where 7 * 60 <= it <= 12 * 60 + 30
+type OutingGrams = Int where 300 <= it <= 1500
+type HomeGrams = Int where it == 0 or 50 <= it <= 1800
+
+test "whatever the hive gained or lost at dawn, its foragers are out until they come home" (
+  drying: DryingGrams,
+  dew: DewGrams,
+  leaving: (OutingMinute, OutingGrams),
+  home: HomeGrams,
+) {
+  until = each("18:00", "23:59")
+  dawn: List<Slope> = [("03:30", "04:30", -drying), ("04:45", "06:45", dew)]
+  var readings = curve(dawn + [("15:30", "17:30", home)], until: until)
+  shift(edit readings, leaving.0, 10, -leaving.1)
+
+  day = day_of(yard_of([readings]), 0)
+  out = if until == "18:00" { max(leaving.1 - home, 0) } else { 0 }
+  expect (day.totals.of(:departure), day.totals.of(:arrival)) == (-leaving.1, home)
+  expect day.foragers_out == out and day.stores() == dew - drying + home - leaving.1 + out
+}
