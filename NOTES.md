@@ -24,7 +24,7 @@ None.
 - → and `]` go on as far as today, or to the last reading if a scale's clock has run ahead.
 - Stores are the departure, the return, the drying and the quiet hours together. Feeding doesn't add to them, and a harvest or a swarm doesn't take from them.
 - If a day's readings stop before 22:00, the weight that has left and not yet returned counts as bees that are out, and not as lost stores.
-- The return is the largest rise between 04:00 and 22:00, if it's 50 g or more. The departure starts where the curve bends down before it. The rest is quiet hours from 08:00 to 18:00, and otherwise overnight drying.
+- The foragers have left by the bottom of the largest fall that starts from 04:00 to 10:00 and ends by 18:00, if that's 50 g or more. The return is the largest rise from then, or else from 04:00, until 22:00, if it's 50 g or more. The departure starts where the curve bends down before it, and not before that fall. The rest is quiet hours from 08:00 to 18:00, and otherwise overnight drying.
 - All that happens during a listed step or during noted handling takes that label, including what the bees bring in those minutes.
 - After a listed drop with no jump of 200 g that came and went, was too small for a swarm or was the whole yard's, the bees may drift home. The next hour's slow gain takes the drop's label, up to what was lost, leaving out feeding, rain and as much as the hive gained in the hour before.
 - A change across more than 30 minutes without a reading is "Scale silent", and is neither nectar nor a swarm. A scale that has been silent that long is named on the screen.
@@ -63,7 +63,7 @@ None.
 
 ### Rain
 - A line of rain.csv covers at most the hour before it. Lines in the same minute are added up.
-- Slow gains in the rain are water too, up to the same limits. The next losses within 24 hours are that water drying off, until they make it up. A step that's unexplained or the whole yard's counts toward that too, unless it has a jump of 200 g.
+- Slow gains in the rain are water too, up to the same limits. The next losses within 24 hours are that water drying off, until they make it up. The day's largest rise from 04:00 to 22:00 is left out of that, even if it's dew. A step that's unexplained or the whole yard's counts toward that too, unless it has a jump of 200 g.
 
 ### Saving the table
 - The table is for the day that was shown at `w`, with the readings and notes as they are at Enter.

@@ -26,6 +26,26 @@ test "foragers that are out aren't lost stores" {
   expect day.totals.measured == -880 and (day.stores() + 280).abs() <= 10
 }
 
+test "a loss after the foragers have come home isn't another departure" {
+  slopes: List<Slope> = each(
+    [("05:00", "06:00", -600), ("07:00", "09:30", 900), ("12:00", "17:00", -200)],
+    [("08:00", "10:00", -200), ("12:00", "16:00", 1000), ("18:00", "21:00", -700)],
+    [("08:00", "09:00", 1100), ("18:00", "21:00", -1000)],
+  )
+  day = day_of(records_of([curve(slopes, until: "21:00")]))
+  expect day.foragers_out == 0 and day.stores() == 100
+}
+
+// README.md lists these, so a change here needs one there.
+test "where telling dew from the return stops" {
+  (slopes, out): (List<Slope>, Int) = each(
+    ([("08:00", "09:00", 500), ("12:00", "17:00", -200)], 200),
+    ([("10:30", "11:30", 500), ("12:00", "14:00", -400)], 0),
+    ([("04:00", "05:00", -300), ("05:30", "07:00", 400), ("08:00", "10:00", -200)], 0),
+  )
+  expect day_of(records_of([curve(slopes, until: "17:30")])).foragers_out == out
+}
+
 test "dew stays in the stores of a finished day on which rain is drying off" {
   slopes: List<Slope> = [("01:00", "02:00", 600), ("04:00", "06:00", 60), ("08:00", "10:00", -300)]
   day = day_of(records_of([curve(slopes)], showers: [shower("01:00", "02:00", 5.0)]))

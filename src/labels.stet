@@ -53,10 +53,11 @@ pub fn assign(own: Scale, found: [Finding], records: Records) -> List<Cause> {
   }
 
   // Water would pass for a day's turning points, so they're found once the rain is out. Telling its
-  // drying off from the return needs them, and then they're found again without that too.
-  label_rhythm(edit causes, own.readings, records.local)
+  // drying off from the day's largest gain needs them, even if that's dew. Then they're found again
+  // without the drying off, which only moves grams among the bees' own labels.
+  label_rhythm(edit causes, own.readings, records.local, skips_dew: false)
   label_runoff(edit causes, own)
-  label_rhythm(edit causes, own.readings, records.local)
+  label_rhythm(edit causes, own.readings, records.local, skips_dew: true)
   causes
 }
 
@@ -178,13 +179,13 @@ fn label_homing(
   }
 }
 
-fn label_rhythm(edit causes: [Cause], readings: [Reading], local: Zone) {
+fn label_rhythm(edit causes: [Cause], readings: [Reading], local: Zone, skips_dew: Bool) {
   claim keeps_boxes_out(old causes, causes) and keeps_swarms(old causes, causes)
 
   var i = 0
   while i < causes.size {
     date = timeline.date_of(readings[i + 1].at, local)
-    today = rhythm.of_day(readings, causes, date, local)
+    today = rhythm.of_day(readings, causes, date, local, skips_dew)
     midnight = timeline.day_span(date, local).end
     loop {
       if causes[i].is_nectar { causes[i] = today.cause_at(readings[i + 1].at) }

@@ -11,9 +11,12 @@ pub const flying_hours = (4, 22)
 // What's lost in these hours with nobody flying can't be called overnight.
 const broad_daylight = (8, 18)
 
-// A bend or a rise that's smaller than these could be the scale's noise.
+// A gain that's over by this hour may be dew.
+const last_dew_hour = 10
+
+// A bend, a rise or a fall that's smaller than these could be the scale's noise.
 const least_bend = 30
-const least_return = 50
+const least_flight = 50
 const smoothing_radius = 5
 
 // The weight that the bees alone have added since the early morning.
@@ -21,13 +24,27 @@ type Point { at: Moment, grams: Int }
 
 pub data Rhythm { departure: Span? = none, arrival: Span? = none, daylight: Span }
 
-pub fn of_day(readings: [Reading], causes: [Cause], date: Date, local: Zone) -> Rhythm {
+// Unless it `skips_dew`, the return is the day's largest rise, even if that's before anyone left.
+pub fn of_day(
+  readings: [Reading],
+  causes: [Cause],
+  date: Date,
+  local: Zone,
+  skips_dew: Bool = true,
+) -> Rhythm {
   daylight = hours(date, broad_daylight, local)
   stretch = Stretch.ending_in(readings, flying_time(date, local)) else return Rhythm { daylight }
   points = smoothed(bees_own_curve(readings, causes, stretch))
-  (trough, peak) = largest_rise(points)
+  (at_home, away) = if skips_dew {
+    morning_fall(points, timeline.at_hour(date, last_dew_hour, local), daylight.end)
+  } else {
+    (0, 0)
+  }
+
+  (trough, peak) = largest_rise(points, away)
   Rhythm {
-    departure: bend(points[..=trough]).map(start => Span { start, end: points[trough].at }),
+    departure: bend(points[..=trough])
+      .map(start => Span { start: max(start, points[at_home].at), end: points[trough].at }),
     arrival: if peak > trough {
       Span { start: points[trough].at, end: points[peak].at }
     } else {
@@ -74,17 +91,34 @@ fn smoothed(points: [Point]) -> List<Point> {
   })
 }
 
-// Returns where it starts and ends. If nothing has come home, both are the lowest point.
-fn largest_rise(points: [Point]) -> (Int, Int) {
-  var lowest = 0, trough = 0, peak = 0
+// The largest fall within those times is taken for the foragers leaving. Returns where it starts
+// and ends, or the first point twice if there's none.
+fn morning_fall(points: [Point], starts_by: Moment, ends_by: Moment) -> (Int, Int) {
+  var highest = 0, top = 0, bottom = 0
   for i, point in points {
+    if point.at > ends_by { break }
+    if point.at <= starts_by and point.grams > points[highest].grams { highest = i }
+    if points[highest].grams - point.grams > points[top].grams - points[bottom].grams {
+      (top, bottom) = (highest, i)
+    }
+  }
+
+  if points[top].grams - points[bottom].grams < least_flight { (0, 0) } else { (top, bottom) }
+}
+
+// Looks from point `first` on, and returns where it starts and ends. If nothing has come home, both
+// are the lowest point.
+fn largest_rise(points: [Point], first: Int) -> (Int, Int) {
+  var lowest = first, trough = first, peak = first
+  for i in first..points.size {
+    point = points[i]
     if point.grams < points[lowest].grams { lowest = i }
     if point.grams - points[lowest].grams > points[peak].grams - points[trough].grams {
       (trough, peak) = (lowest, i)
     }
   }
 
-  if points[peak].grams - points[trough].grams < least_return {
+  if points[peak].grams - points[trough].grams < least_flight {
     (lowest, lowest)
   } else {
     (trough, peak)
