@@ -380,6 +380,18 @@ test "records that are links are safe under their real names" {
   expect try_to_save("raw/may.csv")
 }
 
+test "a table isn't saved where a broken link for the records points, but is beside it" {
+  _ = opened()
+  io.make_folders("yard/raw")
+  (name, target) =
+    each(("notes.csv", "raw/n.csv"), ("rain.csv", "raw/n.csv"), ("hives/Bay.csv", "../raw/n.csv"))
+  io.remove("yard/notes.csv")
+  link(name, target)
+  expect save_table("yard", "raw/n.csv", new_table) fails Refusal.reserved
+  expect io.list_names("yard/raw").is_empty()
+  expect try_to_save("raw/may.csv") and open("yard", utc()).notes.is_empty()
+}
+
 test "a log that's a broken link, or one that leads outside, doesn't stop a save" {
   _ = opened()
   link("hives/Bay.csv", each("gone.csv", "Bay.csv", "Aster.csv/log", "../../Bay.csv"))
