@@ -436,6 +436,43 @@ test "whatever the name, the yard reads as it did, and nothing outside it change
   expect Fs.files.all((name, _) => name.starts_with("yard/"))
 }
 
+// What there is at that name, when the disk itself follows every link.
+fn found_at(name: Str) -> Text {
+  io.read_text(system.any_path("yard/{name}")) catch e { "{e.reason}" }
+}
+
+const places = ["n.csv", "raw/n.csv", "raw/m.csv", "new"]
+
+type Spelling = relative | absolute | out_and_back | through_alias | through_link | by_two_links
+
+// This asks the disk what's right. A name is to be refused just if writing it changes a record.
+test "however a record is linked, a table is saved unless it would change that record" {
+  run_as_written()
+  Fs.files["yard/hives/Aster.csv"] = copy one_reading.bytes
+  io.make_folders("yard/raw")
+  link("latest", "raw")
+  link("../alias", "yard")
+  (record, up) = each(("notes.csv", ""), ("rain.csv", ""), ("hives/Bay.csv", "../"))
+  target = each("n.csv", "raw/n.csv", "new/n.csv")
+  if each(false, true) { Fs.files["yard/raw/n.csv"] = [] }
+  link("raw/next", "../{target}")
+  link(record, match each(Spelling.all) {
+    :relative => "{up}{target}"
+    :absolute => "{io.real_path("yard")}/{target}"
+    :out_and_back => "{up}../yard/{target}"
+    :through_alias => "{up}../alias/{target}"
+    :through_link => "{up}latest/../{target}"
+    :by_two_links => "{up}raw/next"
+  })
+
+  (place, before) = (each(places), found_at(record))
+  is_saved = try_to_save(place)
+  expect found_at(record) == before
+
+  Fs.files["yard/{place}"] = copy old_table.bytes
+  expect is_saved == (found_at(record) == before)
+}
+
 fn fill_yard_with_table() {
   Fs.files["yard/hives/Aster.csv"] = copy one_reading.bytes
   Fs.files["yard/notes.csv"] = copy one_note.bytes
