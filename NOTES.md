@@ -68,7 +68,7 @@ None.
 ### Saving the table
 - The table is for the day that was shown at `w`, with the readings and notes as they are at Enter.
 - A name may use `.`, `..` and links, so long as it never leaves the yard's folder. One that starts with `/` is refused.
-- A name is refused if it leads to notes.csv, rain.csv, a scale's log or any other .csv directly in hives/. That holds whether or not the file exists, and in capitals too, since some disks ignore them.
+- A name is refused if it leads to notes.csv, rain.csv, a scale's log or any other .csv directly in hives/. So is one that those lead to by links, or a missing folder on their way. That holds whether or not the file exists, and in capitals too, since some disks ignore them.
 - A hive's name that a spreadsheet would run as a formula is saved with a `'` before the sign.
 
 ### Files

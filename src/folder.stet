@@ -1,6 +1,7 @@
 // The yard's folder, which has hives/NAME.csv for each scale, and may have rain.csv and notes.csv.
 import file_details
 import io
+import system
 import unicode
 import zone { Zone }
 import ./findings { Records }
@@ -227,15 +228,33 @@ fn is_reserved(path: Path, place: Str) -> Bool {
   file_name = after else before
   if file_name.lower_ascii().ends_with(".csv") { reserved.push("hives/{file_name}") }
 
-  key = unicode.name_key(place)
-  reserved.any(name => destination(path, name) is some(found) and unicode.name_key(found) == key)
+  yard = io.real_path(path)
+  key = unicode.name_key("{yard}/{place}")
+  reserved.any(name => {
+    // A link that loops, or ends outside the folder, mustn't stop every save.
+    found = destination("{yard}/{name}") catch e {
+      if e.reason is :not_folder | :invalid | :denied { return false }
+      fail e
+    }
+
+    unicode.name_key(found) == key
+  })
 }
 
-// Returns none for a link that's broken or leaves the folder, which mustn't stop every save.
-fn destination(path: Path, name: Str) -> Text? {
-  file_details.resolve_inside_text(path, name, :follow) catch e {
-    if e.reason is :missing | :not_folder | :invalid | :denied { none } else { fail e }
-  }
+// The real path of the file that a full path leads to, or else of the first name on the way that's
+// missing. A link may be spelled by way of other folders, so this takes any path. It reads no file,
+// and the limits in package.stet still refuse one that ends outside the yard's folder.
+fn destination(full_path: Str) -> Text {
+  file = system.any_path(full_path)
+  if io.stat(file) is not none { return io.real_path(file) }
+
+  (folder, some(name)) = full_path.cut_last('/') else panic("a full path starts with a slash")
+  parent = system.any_path("{folder}/")
+  if io.stat(parent) is none { return destination(folder) }
+  if file_details.metadata(file, false) is none { return "{io.real_path(parent)}/{name}" }
+
+  target = system.decode_file_name(file_details.link_target(file))
+  destination(if target.starts_with("/") { target } else { "{folder}/{target}" })
 }
 
 pub fn Snapshot.records(self) -> Records {
