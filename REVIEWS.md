@@ -1,5 +1,7 @@
 # Reviews
 
+Five of these findings have been fixed: the first review's bugs 1 and 3 and its broken link, and the second's bugs 1 and 2. The owner has chosen to keep the rest as limits.
+
 ## 8 January 2027, of cfc50ec
 
 I ran the built program on a terminal, and read its screens and saved tables. I tried:
