@@ -1,6 +1,7 @@
+import ./helpers { yard_of }
 import ./notes { Note }
 import ./seasons {
-  Move, december_30, fed_and_harvested, figures, handled, may, move, nightly, on, weighed, yard_of,
+  Move, december_30, fed_and_harvested, figures, handled, may, move, nightly, on, weighed,
 }
 
 fn account_of(records: Records, index: Int = 0) -> Account {
@@ -66,7 +67,7 @@ test "feed that goes on after midnight dates from its note" {
 
 test "bees that are out are other, and not lost stores" {
   readings = weighed([move(11, "07:00", -1200, 2h)], 11).filter(each => each.at <= on(11, "10:00"))
-  [stores, _, _, other, measured] = figures(account_of(yard_of([readings], [])).season(may(11)))
-    else panic("there are five figures")
+  [stores, _, _, other, measured] =
+    figures(account_of(yard_of([readings])).season(may(11))) else panic("there are five figures")
   expect stores.abs() <= 50 and other == -1200 - stores and measured == -1200
 }

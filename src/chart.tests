@@ -1,4 +1,4 @@
-import ./helpers { at, curve, noted, records_of, thursday, utc }
+import ./helpers { at, curve, noted, thursday, utc, yard_of }
 import ./findings { Records }
 
 // Draws the first hive with a column for each hour.
@@ -11,7 +11,7 @@ fn drawn(records: Records, shown: Curve = :measured) -> List<Text> {
 }
 
 test "a swarm is a cliff with a mark below it" {
-  expect drawn(records_of([curve([("12:10", "12:20", -2000)])])) == [
+  expect drawn(yard_of([curve([("12:10", "12:20", -2000)])])) == [
     " 40.00┤⠉⠉⠉⠉⠉⠉⠉⠉⠉⠉⠉⠉⡇",
     " 39.00┤            ⡇",
     " 38.00┤            ⣇⣀⣀⣀⣀⣀⣀⣀⣀⣀⣀⣀",
@@ -21,24 +21,23 @@ test "a swarm is a cliff with a mark below it" {
 }
 
 test "the bees' own curve leaves a box out" {
-  lines = drawn(records_of([curve([("12:10", "12:11", 8000)])]), :bees_only)
+  lines = drawn(yard_of([curve([("12:10", "12:11", 8000)])]), :bees_only)
   expect lines[1] == "  0.00┤" + "⠒".repeat(24)
 }
 
 test "a wobble is in the scale's curve, and not in the bees' own" {
-  records = records_of([curve([("12:10", "12:11", 600), ("12:11", "12:12", -600)])])
+  records = yard_of([curve([("12:10", "12:11", 600), ("12:11", "12:12", -600)])])
   expect drawn(records)[0].starts_with(" 40.60")
   expect drawn(records, :bees_only)[1] == "  0.00┤" + "⠒".repeat(24)
 }
 
 test "an inspection doesn't set the chart's range" {
   opened = curve([("12:00", "12:01", -20_000), ("12:20", "12:21", 20_000)])
-  expect drawn(records_of([opened], [noted(:inspection, "12:00", "12:21")]))[2]
-    .starts_with(" 39.90")
+  expect drawn(yard_of([opened], [noted(:inspection, "12:00", "12:21")]))[2].starts_with(" 39.90")
 }
 
 test "no curve is drawn across a silence" {
   readings = curve([]).filter(reading => not (at("09:59") < reading.at < at("13:00")))
-  lines = drawn(records_of([readings]))
+  lines = drawn(yard_of([readings]))
   expect lines[1].contains("⠒   ⠒") and lines[3].contains("xxx")
 }

@@ -1,4 +1,4 @@
-import ./helpers { Slope, curve, noted, records_of, shower }
+import ./helpers { Slope, berlin, curve, fair_day, noted, shower, yard_of }
 
 const swarm: Slope = ("12:00", "12:10", -2000)
 
@@ -7,11 +7,11 @@ fn verdicts(records: Records) -> List<Verdict> {
   for_scale(records.scales[0].value, records).map(finding => finding.verdict)
 }
 
-fn alone(slopes: [Slope]) -> List<Verdict> { verdicts(records_of([curve(slopes)])) }
+fn alone(slopes: [Slope]) -> List<Verdict> { verdicts(yard_of([curve(slopes)])) }
 
 test "a daytime drop is a swarm once it has lasted half an hour" {
-  expect verdicts(records_of([curve([swarm], until: "12:39")])) == [:watching]
-  expect verdicts(records_of([curve([swarm], until: "12:40")])) == [:swarm]
+  expect verdicts(yard_of([curve([swarm], until: "12:39")])) == [:watching]
+  expect verdicts(yard_of([curve([swarm], until: "12:40")])) == [:swarm]
 }
 
 test "a swarm weighs from 700 g to 6 kg" {
@@ -26,8 +26,8 @@ test "a swarm leaves from 08:00 until 19:00" {
 }
 
 test "the hours are the yard's own" {
-  records = records_of([curve([("06:30", "06:35", -2000), ("17:30", "17:35", -2000)])])
-  expect verdicts(Records { ..records, local: helpers.berlin() }) == [:swarm, :night_drop]
+  records = yard_of([curve([("06:30", "06:35", -2000), ("17:30", "17:35", -2000)])])
+  expect verdicts(Records { ..records, local: berlin() }) == [:swarm, :night_drop]
 }
 
 test "a brisk step is the bees' own from 04:00 until 22:00, by the yard's clock" {
@@ -35,7 +35,7 @@ test "a brisk step is the bees' own from 04:00 until 22:00, by the yard's clock"
   expect alone([("04:00", "04:10", 600), ("21:59", "22:09", 600)]) == [:bees, :bees]
 
   drops = [("02:00", "02:20", -900), ("08:00", "08:20", -900), ("20:00", "20:20", -900)]
-  expect verdicts(Records { ..records_of([curve(drops)]), local: helpers.berlin() })
+  expect verdicts(Records { ..yard_of([curve(drops)]), local: berlin() })
     == [:bees, :swarm, :night_drop]
 }
 
@@ -50,14 +50,14 @@ test "a brisk drop that can't be a swarm is the bees' own" {
 }
 
 test "a brisk drop is only watched from 10:00 on" {
-  expect verdicts(records_of([curve([("09:59", "10:19", -900)], until: "10:30")])) == [:bees]
-  expect verdicts(records_of([curve([("10:00", "10:20", -900)], until: "10:30")])) == [:watching]
+  expect verdicts(yard_of([curve([("09:59", "10:19", -900)], until: "10:30")])) == [:bees]
+  expect verdicts(yard_of([curve([("10:00", "10:20", -900)], until: "10:30")])) == [:watching]
 }
 
 test "a brisk step can still be handling or rain, or come and go" {
   slopes: List<Slope> = [("09:00", "09:20", -900), ("11:00", "11:20", 900)]
   written = [noted(:inspection, "09:00", "09:20")]
-  expect verdicts(records_of([curve(slopes)], written, [shower("11:00", "11:20", 5.0)]))
+  expect verdicts(yard_of([curve(slopes)], written, [shower("11:00", "11:20", 5.0)]))
     == [:noted, :rain]
   expect alone(slopes) == [:passing, :passing]
 }
@@ -69,34 +69,34 @@ test "a drop within ten minutes of noted handling is the keeper's" {
     noted(:box_removed, "12:20", "12:30"),
     noted(:harvest, "12:20", "12:30"),
   )
-  expect verdicts(records_of([curve([swarm])], [note])) == [:noted]
+  expect verdicts(yard_of([curve([swarm])], [note])) == [:noted]
 }
 
 test "no other note hides a swarm" {
   note = each(
     noted(:inspection, "11:30", "11:49"),
     noted(:inspection, "12:21", "12:50"),
-    noted(:inspection, "12:00", "12:10", hive: "Borage"),
+    noted(:inspection, "12:00", "12:10", hive: "Bay"),
     noted(:remark, "12:00", "12:10"),
     noted(:notice_seen, "12:00", "12:10"),
     noted(:food_count, "12:00", "12:10", text: "20 kg"),
   )
-  expect verdicts(records_of([curve([swarm])], [note])) == [:swarm]
+  expect verdicts(yard_of([curve([swarm])], [note])) == [:swarm]
 }
 
 test "a drop that most of the neighbors share isn't a swarm" {
   (dropped, level) = (curve([swarm]), curve([]))
-  expect verdicts(records_of([dropped, dropped, dropped])) == [:shared]
-  expect verdicts(records_of([dropped, dropped, curve([], until: "09:00")])) == [:shared]
-  expect verdicts(records_of([dropped, dropped, level])) == [:swarm]
+  expect verdicts(yard_of([dropped, dropped, dropped])) == [:shared]
+  expect verdicts(yard_of([dropped, dropped, curve([], until: "09:00")])) == [:shared]
+  expect verdicts(yard_of([dropped, dropped, level])) == [:swarm]
 }
 
 test "a neighbor's step doesn't count if it's unlike this one, or the keeper's" {
   unlike = curve([("12:00", "12:01", each(2000, -900, -4100))])
-  expect verdicts(records_of([curve([swarm]), unlike])) == [:swarm]
+  expect verdicts(yard_of([curve([swarm]), unlike])) == [:swarm]
 
-  next_door = noted(:inspection, "12:00", "12:10", hive: "Borage")
-  expect verdicts(records_of([curve([swarm]), curve([swarm])], [next_door])) == [:swarm]
+  next_door = noted(:inspection, "12:00", "12:10", hive: "Bay")
+  expect verdicts(yard_of([curve([swarm]), curve([swarm])], [next_door])) == [:swarm]
 }
 
 test "a neighbor's brisk step counts, except beside a drop that isn't brisk" {
@@ -107,7 +107,7 @@ test "a neighbor's brisk step counts, except beside a drop that isn't brisk" {
     (("12:00", "12:10", 2000), ("12:00", "12:30", 2000), Verdict.shared),
     (("23:00", "23:10", -2000), ("23:00", "23:30", -2000), Verdict.shared),
   )
-  expect verdicts(records_of([curve([own]), curve([theirs])])) == [expected]
+  expect verdicts(yard_of([curve([own]), curve([theirs])])) == [expected]
 }
 
 test "rain explains a rise that it could have caused, and nothing else" {
@@ -122,8 +122,7 @@ test "rain explains a rise that it could have caused, and nothing else" {
     (("12:00", "12:02", 398), 20.0, Verdict.rain),
     (swarm, 20.0, Verdict.swarm),
   )
-  expect verdicts(records_of([curve([slope])], showers: [shower("12:00", "13:00", mm)]))
-    == [expected]
+  expect verdicts(yard_of([curve([slope])], showers: [shower("12:00", "13:00", mm)])) == [expected]
 }
 
 test "weight that comes back isn't a swarm" {
@@ -139,7 +138,7 @@ test "a swarm is found among other steps" {
   expect alone([swarm, ("12:39", "12:40", 9000), ("12:40", "12:41", -9000)]) == [:swarm, :passing]
 
   with_box = curve([swarm, ("12:30", "12:31", 2000)])
-  expect verdicts(records_of([with_box], [noted(:box_added, "12:30", "12:31")])) == [:swarm, :noted]
+  expect verdicts(yard_of([with_box], [noted(:box_added, "12:30", "12:31")])) == [:swarm, :noted]
 }
 
 test "an unnoted box doesn't hide a swarm, unless it could be the swarm's weight coming back" {
@@ -160,10 +159,10 @@ test "a heavy box doesn't make a swarm of weight that came back" {
 
 test "a shower, slow feeding or a strong flow after a swarm isn't the swarm coming back" {
   soaked = curve([("12:00", "12:10", -1500), ("12:14", "12:40", 900)])
-  expect verdicts(records_of([soaked], showers: [shower("12:10", "12:40", 5.0)])) == [:swarm]
+  expect verdicts(yard_of([soaked], showers: [shower("12:10", "12:40", 5.0)])) == [:swarm]
 
   fed = curve([("12:00", "12:10", -1000), ("12:21", "12:40", 600)])
-  expect verdicts(records_of([fed], [noted(:feeding, "12:21", "12:40")])) == [:swarm]
+  expect verdicts(yard_of([fed], [noted(:feeding, "12:21", "12:40")])) == [:swarm]
 
   expect alone([("10:00", "19:00", 7000), ("12:00", "12:04", -800)]) == [:swarm]
 }
@@ -186,7 +185,7 @@ test "whatever else a hive is gaining, a drop is a swarm unless its own weight c
 
   written: List<Note> = if afterward is :feeding { [noted(:feeding, "12:21", "12:34")] } else { [] }
   showers: List<Shower> = if afterward is :shower { [shower("12:15", "12:34", 2.0)] } else { [] }
-  expect verdicts(records_of([curve(slopes)], written, showers)).has(:swarm) == not comes_back
+  expect verdicts(yard_of([curve(slopes)], written, showers)).has(:swarm) == not comes_back
 }
 
 test "a swarm that leaves slowly or in bursts is found" {
@@ -195,10 +194,10 @@ test "a swarm that leaves slowly or in bursts is found" {
     [("12:00", "12:01", -350), ("12:07", "12:08", -350), ("12:14", "12:15", -210)],
     [("12:00", "12:35", -1500)],
   )
-  expect alone(slopes) == [:swarm] and alone(helpers.fair_day + slopes) == [:swarm]
+  expect alone(slopes) == [:swarm] and alone(fair_day + slopes) == [:swarm]
 
   inspection = noted(:inspection, "12:10", "12:11")
-  expect verdicts(records_of([curve(slopes)], [inspection])) == [:noted]
+  expect verdicts(yard_of([curve(slopes)], [inspection])) == [:noted]
 }
 
 // README.md lists these, so a change here needs one there.
@@ -217,5 +216,5 @@ test "where rule 4 stops" {
 
   // The only neighbor has its roof off for a while, with no note.
   opened = curve([("12:05", "12:06", -3000), ("12:20", "12:21", 3000)])
-  expect verdicts(records_of([curve([swarm]), opened])) == [:shared]
+  expect verdicts(yard_of([curve([swarm]), opened])) == [:shared]
 }

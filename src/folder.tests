@@ -7,13 +7,13 @@ import ./helpers { noted, utc }
 with Fs, Disk, FileInfo, FileControl = FakeDisk.new()
 
 const one_reading = "time,grams\n2026-05-14 09:30,41250\n"
-const one_note = "from,to,hive,kind,text\n2026-05-14 11:00,2026-05-14 11:30,Aster,inspection,\n"
+const one_note = "from,to,hive,kind,text\n2026-05-14 11:00,2026-05-14 11:30,Ash,inspection,\n"
 
 fn opened() -> Snapshot {
   run_as_written()
   io.make_folders("yard/hives")
-  io.save("yard/hives/Aster.csv", one_reading)
-  io.save("yard/hives/._Aster.csv", "")
+  io.save("yard/hives/Ash.csv", one_reading)
+  io.save("yard/hives/._Ash.csv", "")
   io.save("yard/hives/README", "")
   io.save("yard/notes.csv", one_note)
   open("yard", utc())
@@ -23,12 +23,12 @@ test "a refresh finds new readings, hives and rain, and says whether there were 
   var snapshot = opened()
   expect not snapshot.refresh("yard") and snapshot.warnings().is_empty()
 
-  io.append_lines("yard/hives/Aster.csv", "2026-05-14 09:31,41260\n")
+  io.append_lines("yard/hives/Ash.csv", "2026-05-14 09:31,41260\n")
   expect snapshot.refresh("yard") and snapshot.records().scales[0].readings.size == 2
 
-  io.save("yard/hives/Borage.csv", "")
+  io.save("yard/hives/Bay.csv", "")
   expect snapshot.refresh("yard")
-  expect snapshot.records().scales.map(each => each.name) == ["Aster", "Borage"]
+  expect snapshot.records().scales.map(each => each.name) == ["Ash", "Bay"]
 
   io.save("yard/rain.csv", "2026-05-14 09:30,2\n")
   expect snapshot.refresh("yard") and snapshot.records().showers.size == 1
@@ -46,11 +46,11 @@ test "damaged notes stop the program from starting, but one that's running keeps
 
 test "a misspelled hive and a bad line each get a warning" {
   var snapshot = opened()
-  io.save("yard/notes.csv", one_note.replace("Aster", "Astor"))
-  io.append_lines("yard/hives/Aster.csv", "ERR\n")
+  io.save("yard/notes.csv", one_note.replace("Ash", "Asch"))
+  io.append_lines("yard/hives/Ash.csv", "ERR\n")
   _ = snapshot.refresh("yard")
   expect snapshot.warnings()
-    == ["notes.csv names Astor, which has no scale", "Aster.csv: skipped 1 bad line, from line 3"]
+    == ["notes.csv names Asch, which has no scale", "Ash.csv: skipped 1 bad line, from line 3"]
 }
 
 test "one log that can't be read doesn't stop the others" {
@@ -67,35 +67,35 @@ test "a folder with no hives is refused" {
 
 test "the hives stay if all of their logs disappear" {
   var snapshot = opened()
-  io.remove("yard/hives/Aster.csv")
+  io.remove("yard/hives/Ash.csv")
   expect not snapshot.refresh("yard") and snapshot.warnings()[0].starts_with("Using older readings")
-  expect snapshot.missing_logs == ["Aster"]
+  expect snapshot.missing_logs == ["Ash"]
 }
 
 test "a log that's renamed is one hive, under its new name" {
   var snapshot = opened()
-  io.append_lines("yard/hives/Aster.csv", "2026-05-14 09:31,41260\n")
-  io.rename("yard/hives/Aster.csv", "yard/hives/Borage.csv")
+  io.append_lines("yard/hives/Ash.csv", "2026-05-14 09:31,41260\n")
+  io.rename("yard/hives/Ash.csv", "yard/hives/Bay.csv")
   expect snapshot.refresh("yard") and snapshot.missing_logs.is_empty()
-  expect snapshot.records().scales.map(own => own.name) == ["Borage"]
+  expect snapshot.records().scales.map(own => own.name) == ["Bay"]
 }
 
 test "a log that's renamed is one hive, though its new lines show that it had ended in a wobble" {
   var snapshot = opened()
-  io.append_lines("yard/hives/Aster.csv", "2026-05-14 09:31,41450\n")
+  io.append_lines("yard/hives/Ash.csv", "2026-05-14 09:31,41450\n")
   _ = snapshot.refresh("yard")
-  io.append_lines("yard/hives/Aster.csv", "2026-05-14 09:32,41250\n2026-05-14 09:33,41250\n")
-  io.rename("yard/hives/Aster.csv", "yard/hives/Borage.csv")
+  io.append_lines("yard/hives/Ash.csv", "2026-05-14 09:32,41250\n2026-05-14 09:33,41250\n")
+  io.rename("yard/hives/Ash.csv", "yard/hives/Bay.csv")
   expect snapshot.refresh("yard") and snapshot.missing_logs.is_empty()
   expect snapshot.records().scales.map(own => own.readings[1].grams) == [41_250]
 }
 
 test "a log that has gone isn't taken for a neighbor's with the same readings" {
   var snapshot = opened()
-  io.save("yard/hives/Borage.csv", one_reading)
+  io.save("yard/hives/Bay.csv", one_reading)
   _ = snapshot.refresh("yard")
-  io.remove("yard/hives/Aster.csv")
-  expect not snapshot.refresh("yard") and snapshot.missing_logs == ["Aster"]
+  io.remove("yard/hives/Ash.csv")
+  expect not snapshot.refresh("yard") and snapshot.missing_logs == ["Ash"]
 }
 
 test "the notes stay while the whole folder is away, and none is saved in its place" {
@@ -159,7 +159,7 @@ type HiveIndex = Int where 0 <= it < 4
 test "however their logs come and go, the hives stay in order, as they were last read" (
   turns: [List<HiveIndex>; 6],
 ) {
-  var snapshot = opened(), last_read: List<Int?> = [none, none, 41_250, none]
+  var snapshot = opened(), last_read: List<Int?> = [none, 41_250, none, none]
   for turn, present in turns {
     for i, name in all_hives {
       io.remove("yard/hives/{name}.csv")
@@ -206,7 +206,7 @@ test "no saved note is lost to a second writer, a failing disk or a power cut" {
 
 // Each of the two writers above gets only some of the faults, so this has one get them all.
 test "whatever fails, a save leaves the old notes or the new, and the scale's log alone" {
-  Fs.files["yard/hives/Aster.csv"] = copy one_reading.bytes
+  Fs.files["yard/hives/Ash.csv"] = copy one_reading.bytes
   Fs.files["yard/notes.csv"] = copy one_note.bytes
   (inspection, feeding) = (noted(:inspection, "11:00", "11:30"), noted(:feeding, "09:00", "09:05"))
   is_fed = simulate(() => try_to_add(feeding))
@@ -214,7 +214,7 @@ test "whatever fails, a save leaves the old notes or the new, and the scale's lo
 
   kept = read_notes("yard", utc())
   expect kept == [inspection, feeding] or (kept == [inspection] and not is_fed)
-  expect Fs.files["yard/hives/Aster.csv"] == one_reading.bytes
+  expect Fs.files["yard/hives/Ash.csv"] == one_reading.bytes
 }
 
 test "a power cut at any point in a save loses no note, and the save can be made again" {
@@ -278,7 +278,7 @@ test "a writer gives up after five seconds on one that has stalled, and can try 
 
 test "a note reaches a hive whose file's name has a stray space" {
   var snapshot = opened()
-  io.save("yard/hives/Borage .csv", one_reading)
+  io.save("yard/hives/Bay .csv", one_reading)
   _ = snapshot.refresh("yard")
   name = snapshot.records().scales[1].name
   expect try_to_add(noted(:inspection, "09:00", "09:30", hive: name))
@@ -305,7 +305,7 @@ test "a table is saved through folders that exist, over any file of that name" {
     ("may.csv", "may.csv"),
     ("./may.csv", "may.csv"),
     ("reports/../may.csv", "may.csv"),
-    ("Aster.csv", "Aster.csv"),
+    ("Ash.csv", "Ash.csv"),
     ("reports/may.csv", "reports/may.csv"),
     ("latest/may.csv", "reports/may.csv"),
     ("reports/notes.csv", "reports/notes.csv"),
@@ -354,10 +354,10 @@ test "a table never takes the place of the notes, the rain or a log, however tha
     "diary.csv",
     "rain.csv",
     "Rain.csv",
-    "hives/Aster.csv",
-    "hives//Aster.csv",
-    "Hives/aster.CSV",
-    "logs/Aster.csv",
+    "hives/Ash.csv",
+    "hives//Ash.csv",
+    "Hives/ash.CSV",
+    "logs/Ash.csv",
     "hives/may.csv",
     "logs/may.csv",
   ] {
@@ -373,9 +373,9 @@ test "records that are links are safe under their real names" {
   Fs.files["yard/raw/diary"] = copy one_note.bytes
   io.make_folders("yard/scales")
   link("hives", "scales")
-  link("scales/Aster.csv", "../raw/1.log")
+  link("scales/Ash.csv", "../raw/1.log")
   link("notes.csv", "raw/diary")
-  name = each("raw/1.log", "raw/diary", "scales/Aster.csv", "scales/may.csv")
+  name = each("raw/1.log", "raw/diary", "scales/Ash.csv", "scales/may.csv")
   expect save_table("yard", name, new_table) fails Refusal.reserved
   expect try_to_save("raw/may.csv")
 }
@@ -394,7 +394,7 @@ test "a table isn't saved where a broken link for the records points, but is bes
 
 test "a log that's a broken link, or one that leads outside, doesn't stop a save" {
   _ = opened()
-  link("hives/Bay.csv", each("gone.csv", "Bay.csv", "Aster.csv/log", "../../Bay.csv"))
+  link("hives/Bay.csv", each("gone.csv", "Bay.csv", "Ash.csv/log", "../../Bay.csv"))
   expect try_to_save("may.csv") and not try_to_save("hives/Bay.csv")
 }
 
@@ -416,7 +416,7 @@ const name_parts = [
   "reports",
   "notes.csv",
   "Rain.csv",
-  "Aster.csv",
+  "Ash.csv",
   "may.csv",
 ]
 
@@ -448,7 +448,7 @@ type Spelling = relative | absolute | out_and_back | through_alias | through_lin
 // This asks the disk what's right. A name is to be refused just if writing it changes a record.
 test "however a record is linked, a table is saved unless it would change that record" {
   run_as_written()
-  Fs.files["yard/hives/Aster.csv"] = copy one_reading.bytes
+  Fs.files["yard/hives/Ash.csv"] = copy one_reading.bytes
   io.make_folders("yard/raw")
   link("latest", "raw")
   link("../alias", "yard")
@@ -474,7 +474,7 @@ test "however a record is linked, a table is saved unless it would change that r
 }
 
 fn fill_yard_with_table() {
-  Fs.files["yard/hives/Aster.csv"] = copy one_reading.bytes
+  Fs.files["yard/hives/Ash.csv"] = copy one_reading.bytes
   Fs.files["yard/notes.csv"] = copy one_note.bytes
   Fs.files["yard/may.csv"] = copy old_table.bytes
 }

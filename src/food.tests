@@ -1,9 +1,10 @@
 import ./findings { Records }
+import ./helpers { yard_of }
 import ./hive { Hive }
 import ./notes { Kind, Note }
 import ./rain { Shower }
 import ./seasons {
-  Move, counted, december_30, fed_and_harvested, handled, may, move, nightly, on, weighed, yard_of,
+  Move, counted, december_30, fed_and_harvested, handled, may, move, nightly, on, weighed,
 }
 import ./timeline { Span }
 
@@ -131,7 +132,7 @@ test "rain that dries off and bees that are out call for no recount" {
   moves = [move(11, "22:00", 1500, 1h), move(12, "01:00", -1500, 3h), move(12, "07:00", -1200, 2h)]
   readings = weighed(moves, 12).filter(each => each.at <= on(12, "10:00"))
   showers = [Shower { span: Span { start: on(11, "22:00"), end: on(11, "23:00") }, mm: 5.0 }]
-  records = Records { ..yard_of([readings], [counted("10 kg", 11, "09:00")]), showers }
+  records = yard_of([readings], [counted("10 kg", 11, "09:00")], showers)
   expect on_day(account_of(records), may(12)) is some(Food { needs_recount: false, .. })
 }
 

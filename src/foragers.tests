@@ -1,13 +1,9 @@
 // Foragers in a hurry, from the readings to what the screen is given.
 import ./app { App }
-import ./helpers { Slope, at, curve, shift, thursday, utc }
-import ./findings { Records }
+import ./helpers { Slope, at, curve, shift, thursday, utc, yard_of }
 import ./hive { Day }
 import ./logs { Reading }
-import ./scale { Scale }
 import ./verdict { Verdict }
-
-const hive_names = ["Ash", "Bay", "Cedar"]
 
 // A reading for each minute from midnight to midnight, starting from 45 kg.
 fn whole_day(slopes: [Slope]) -> List<Reading> {
@@ -15,10 +11,7 @@ fn whole_day(slopes: [Slope]) -> List<Reading> {
   readings + [Reading { at: at("00:00") + 24h, grams: readings[readings.size - 1].grams }]
 }
 
-fn yard_of(curves: [List<Reading>]) -> App {
-  scales = List.filled_by(curves.size, i => Frozen.of(Scale(hive_names[i], curves[i])))
-  App(Records { scales, local: utc() }, at("00:00") + 24h)
-}
+fn app_of(logs: [List<Reading>]) -> App { App(yard_of(logs), at("00:00") + 24h) }
 
 // `steps` are those that are listed, and `notices` has the grams of each.
 data Answer { stores: Int, steps: List<(Verdict, Int)> = [], notices: List<Int> = [] }
@@ -47,7 +40,7 @@ fn answers_in(take yard: App) -> List<Answer> {
   found
 }
 
-fn alone(slopes: [Slope]) -> Answer { answers_in(yard_of([whole_day(slopes)]))[0] }
+fn alone(slopes: [Slope]) -> Answer { answers_in(app_of([whole_day(slopes)]))[0] }
 
 fn swarm_of(grams: Int, stores: Int) -> Answer {
   Answer { stores, steps: [(:swarm, grams)], notices: [grams] }
@@ -58,7 +51,7 @@ const strong_colony: List<Slope> = [("09:00", "09:40", -1200), loaded_return]
 
 test "a strong colony's foragers are a departure, alone or beside another" {
   hives = each(1, 2)
-  yard = yard_of(List.filled(hives, whole_day(strong_colony)))
+  yard = app_of(List.filled(hives, whole_day(strong_colony)))
   expect answers_in(yard) == List.filled(hives, Answer { stores: 900 })
 
   totals = day_of(yard, each(0..hives)).totals
@@ -68,7 +61,7 @@ test "a strong colony's foragers are a departure, alone or beside another" {
 test "foragers that rush home are part of the return, alone or beside others" {
   hives = each(1, 2)
   readings = whole_day([("07:00", "10:00", -900), ("11:00", "13:00", 600), ("15:00", "15:15", 900)])
-  yard = yard_of(List.filled(hives, readings))
+  yard = app_of(List.filled(hives, readings))
   expect answers_in(yard) == List.filled(hives, Answer { stores: 600 })
   expect day_of(yard, each(0..hives)).totals.of(:arrival) == 1500
 }
@@ -84,7 +77,7 @@ test "400 g in five minutes is too quick for foragers" {
 }
 
 test "one hive's foragers don't explain away a swarm next door" {
-  yard = yard_of([whole_day([("09:20", "09:28", -1600)]), whole_day(strong_colony)])
+  yard = app_of([whole_day([("09:20", "09:28", -1600)]), whole_day(strong_colony)])
   expect answers_in(yard) == [swarm_of(-1600, stores: 0), Answer { stores: 900 }]
 }
 
@@ -95,7 +88,7 @@ fn ten_frames(grams: Int) -> Answer {
     reading.grams += grams * (minute - 12 * 60).ceil_div(3).clamp(0, 10)
   }
 
-  answers_in(yard_of([readings]))[0]
+  answers_in(app_of([readings]))[0]
 }
 
 test "frames of 150 g aren't foragers, though lighter ones pass for them" {
@@ -104,7 +97,7 @@ test "frames of 150 g aren't foragers, though lighter ones pass for them" {
 }
 
 test "a rise at night isn't foragers" {
-  expect answers_in(yard_of(List.filled(2, whole_day([("23:00", "23:15", 900)]))))
+  expect answers_in(app_of(List.filled(2, whole_day([("23:00", "23:15", 900)]))))
     == List.filled(2, Answer { stores: 0, steps: [(:shared, 900)] })
 }
 
@@ -128,7 +121,7 @@ test "a day of foraging gains what the scale gained, at any pace up to brisk" (
   var readings = whole_day([])
   shift(edit readings, leaving.0, leaving.1, -leaving.2)
   shift(edit readings, homing.0, homing.1, homing.2)
-  expect answers_in(yard_of(List.filled(hives, readings)))
+  expect answers_in(app_of(List.filled(hives, readings)))
     == List.filled(hives, Answer { stores: homing.2 - leaving.2 })
 }
 
@@ -149,7 +142,7 @@ test "whatever the hive gained or lost at dawn, its foragers are out until they 
   var readings = curve(dawn + [("15:30", "17:30", home)], until: until)
   shift(edit readings, leaving.0, 10, -leaving.1)
 
-  day = day_of(yard_of([readings]), 0)
+  day = day_of(app_of([readings]), 0)
   out = if until == "18:00" { max(leaving.1 - home, 0) } else { 0 }
   expect (day.totals.of(:departure), day.totals.of(:arrival)) == (-leaving.1, home)
   expect day.foragers_out == out and day.stores() == dew - drying + home - leaving.1 + out

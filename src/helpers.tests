@@ -47,19 +47,20 @@ pub fn shift(edit readings: [Reading], start: Int, pace: Int, grams: Int) {
   }
 }
 
-const hive_names = ["Aster", "Borage", "Clover"]
+const usual_names: List<Text> = ["Ash", "Bay", "Cedar"]
 
-// A yard whose hives are named Aster, Borage and Clover, in that order.
-pub fn records_of(
-  curves: [List<Reading>],
+// A yard with a hive for each log, and the names in the same order.
+pub fn yard_of(
+  logs: [List<Reading>],
   written: [Note] = [],
   showers: [Shower] = [],
+  names: [Text] = usual_names,
 ) -> Records {
-  scales = List.filled_by(curves.size, i => Frozen.of(Scale(hive_names[i], curves[i])))
+  scales = List.filled_by(logs.size, i => Frozen.of(Scale(names[i], logs[i])))
   Records { scales, showers, notes: written, local: utc() }
 }
 
-pub fn noted(kind: Kind, start: Str, end: Str, hive: Str = "Aster", text: Str = "") -> Note {
+pub fn noted(kind: Kind, start: Str, end: Str, hive: Str = "Ash", text: Str = "") -> Note {
   Note { span: span(start, end), hive, kind, text }
 }
 

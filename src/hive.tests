@@ -1,5 +1,7 @@
 import random
-import ./helpers { Slope, at, curve, fair_day, noted, records_of, shift, shower, thursday, utc }
+import ./helpers {
+  Slope, at, berlin, curve, fair_day, noted, shift, shower, thursday, utc, yard_of,
+}
 import ./logs { Reading }
 import ./notes { Note }
 import ./rain
@@ -14,7 +16,7 @@ fn day_of(records: Records) -> Day {
 fn fair_day_with(slopes: [Slope]) -> List<Reading> { curve(fair_day + slopes) }
 
 test "a fair day is a departure, a return and a night's drying" {
-  day = day_of(records_of([curve(fair_day)]))
+  day = day_of(yard_of([curve(fair_day)]))
   expect day.stores() == 1200 and day.totals.measured == 1200
   for (cause, grams) in [(Cause.departure, -600), (Cause.arrival, 2300), (Cause.drying, -500)] {
     expect (day.totals.of(cause) - grams).abs() <= 10
@@ -22,7 +24,7 @@ test "a fair day is a departure, a return and a night's drying" {
 }
 
 test "foragers that are out aren't lost stores" {
-  day = day_of(records_of([curve(fair_day, until: "09:00")]))
+  day = day_of(yard_of([curve(fair_day, until: "09:00")]))
   expect day.totals.measured == -880 and (day.stores() + 280).abs() <= 10
 }
 
@@ -32,7 +34,7 @@ test "a loss after the foragers have come home isn't another departure" {
     [("08:00", "10:00", -200), ("12:00", "16:00", 1000), ("18:00", "21:00", -700)],
     [("08:00", "09:00", 1100), ("18:00", "21:00", -1000)],
   )
-  day = day_of(records_of([curve(slopes, until: "21:00")]))
+  day = day_of(yard_of([curve(slopes, until: "21:00")]))
   expect day.foragers_out == 0 and day.stores() == 100
 }
 
@@ -43,18 +45,18 @@ test "where telling dew from the return stops" {
     ([("10:30", "11:30", 500), ("12:00", "14:00", -400)], 0),
     ([("04:00", "05:00", -300), ("05:30", "07:00", 400), ("08:00", "10:00", -200)], 0),
   )
-  expect day_of(records_of([curve(slopes, until: "17:30")])).foragers_out == out
+  expect day_of(yard_of([curve(slopes, until: "17:30")])).foragers_out == out
 }
 
 test "dew stays in the stores of a finished day on which rain is drying off" {
   slopes: List<Slope> = [("01:00", "02:00", 600), ("04:00", "06:00", 60), ("08:00", "10:00", -300)]
-  day = day_of(records_of([curve(slopes)], showers: [shower("01:00", "02:00", 5.0)]))
+  day = day_of(yard_of([curve(slopes)], showers: [shower("01:00", "02:00", 5.0)]))
   expect day.totals.of(:runoff) == -300 and day.stores() == 60
 }
 
 test "bees that rush out and drift home aren't nectar" {
   readings = fair_day_with([("12:00", "12:05", -800), ("12:10", "12:45", 800)])
-  day = day_of(records_of(List.filled(each(1, 3), readings)))
+  day = day_of(yard_of(List.filled(each(1, 3), readings)))
   expect (day.stores() - 1200).abs() <= 50
 }
 
@@ -67,56 +69,56 @@ test "where telling foragers from steps stops" {
     (("07:00", "09:00", -900), ("16:00", "16:15", 900), 0),
     (("07:00", "09:00", -900), ("16:00", "16:10", 900), -900),
   )
-  expect day_of(records_of([curve([leaving, homing])])).stores() == stores
+  expect day_of(yard_of([curve([leaving, homing])])).stores() == stores
 }
 
 test "bees that rush out and come home briskly aren't nectar" {
   readings = curve([("12:00", "12:04", -600), ("12:10", "12:17", 420), ("12:30", "12:48", 180)])
-  records = records_of(List.filled(each(1, 3), readings))
+  records = yard_of(List.filled(each(1, 3), readings))
   expect first_hive(records).findings[1].verdict is :bees and day_of(records).stores() == 0
 }
 
 test "a swarm isn't lost stores" {
-  day = day_of(records_of([curve([("12:00", "12:10", -2000)])]))
+  day = day_of(yard_of([curve([("12:00", "12:10", -2000)])]))
   expect day.totals.of(:swarm) == -2000 and day.stores() == 0
 }
 
 test "syrup that's poured slowly is handling" {
-  day = day_of(records_of([curve([("12:00", "12:30", 900)])], [noted(:feeding, "12:00", "12:30")]))
+  day = day_of(yard_of([curve([("12:00", "12:30", 900)])], [noted(:feeding, "12:00", "12:30")]))
   expect day.totals.of(:handling) == 900 and day.stores() == 0
 }
 
 test "rain that soaks in and dries off is neither a gain nor a loss" {
   soaking: Slope = ("14:00", each("14:10", "15:00"), 600)
   readings = curve([soaking, ("16:00", "22:00", -900)])
-  day = day_of(records_of([readings], showers: [shower("14:00", "15:00", 5.0)]))
+  day = day_of(yard_of([readings], showers: [shower("14:00", "15:00", 5.0)]))
   expect day.totals.of(:rain) == 600 and day.totals.of(:runoff) == -600 and day.stores() == -300
 }
 
 test "rain that runs off quickly doesn't excuse the night's drying" {
   readings = curve([("14:00", "14:10", 600), ("14:20", "14:30", -600), ("16:00", "22:00", -900)])
-  day = day_of(records_of([readings], showers: [shower("14:00", "14:10", 5.0)]))
+  day = day_of(yard_of([readings], showers: [shower("14:00", "14:10", 5.0)]))
   expect day.stores() == -900
 }
 
 test "rain at dawn isn't taken for the foragers' return" {
   water: List<Slope> = [("04:00", "05:00", 900), ("05:00", "07:00", -900)]
   readings = curve(water + [("07:00", "09:00", -600), ("09:00", "19:00", 800)])
-  day = day_of(records_of([readings], showers: [shower("04:00", "05:00", 5.0)]))
+  day = day_of(yard_of([readings], showers: [shower("04:00", "05:00", 5.0)]))
   expect (day.totals.of(:departure) + 600).abs() <= 10
     and (day.totals.of(:arrival) - 800).abs() <= 10
 }
 
 test "a drizzle doesn't take the credit for an hour's nectar" {
   readings = curve([("14:00", "15:00", 600)])
-  day = day_of(records_of([readings], showers: [shower("14:00", "15:00", 0.2)]))
+  day = day_of(yard_of([readings], showers: [shower("14:00", "15:00", 0.2)]))
   expect day.totals.of(:rain) == 100 and day.stores() == 500
 }
 
 test "nothing that happens while the scale is silent is nectar" {
   readings = curve([("12:00", "13:00", 150)])
     .filter(reading => { not (at("11:00") < reading.at < at("14:00")) })
-  day = day_of(records_of([readings]))
+  day = day_of(yard_of([readings]))
   expect day.totals.of(:gap) == 150 and day.stores() == 0
 }
 
@@ -146,7 +148,7 @@ test "bees that rush out leave the stores alone, however quickly they come home"
   var readings = curve(fair_day)
   shift(edit readings, start, leaving, -grams)
   shift(edit readings, start + grams.ceil_div(leaving) + 3, homing, grams)
-  records = records_of(List.filled(if is_whole_yard { 3 } else { 1 }, readings))
+  records = yard_of(List.filled(if is_whole_yard { 3 } else { 1 }, readings))
 
   // As README.md says, a yard that leaves briskly and comes home abruptly seems to lose its bees.
   are_abrupt = records.scales[0].steps.map(step => {
@@ -183,8 +185,8 @@ test "a box, noted or not, moves the stores by no more than the bees do in that 
   }
 
   showers = [shower("13:00", "14:00", 0.4)]
-  without = day_of(records_of([curve(fair_day)], showers: showers))
-  expect (day_of(records_of([readings], written, showers)).stores() - without.stores()).abs() <= 10
+  without = day_of(yard_of([curve(fair_day)], showers: showers))
+  expect (day_of(yard_of([readings], written, showers)).stores() - without.stores()).abs() <= 10
 }
 
 type WaterGrams = Int where 100 <= it <= 690
@@ -209,7 +211,7 @@ test "rain leaves the stores alone, however quickly it comes and goes" (
   shift(edit readings, 10 * 60, soaking, grams)
   shift(edit readings, 16 * 60, running_off, -grams)
   curves = List.filled(if is_whole_yard { 3 } else { 1 }, readings)
-  day = day_of(records_of(curves, showers: [shower("10:00", "12:20", 5.0)]))
+  day = day_of(yard_of(curves, showers: [shower("10:00", "12:20", 5.0)]))
   expect (day.stores() + 900).abs() <= 5
 }
 
@@ -227,7 +229,7 @@ test "rain outside their hours doesn't move the foragers' departure or return" (
   shift(edit readings, hour * 60 + 60, 24, -water)
   start = at("00:00") + 1h * hour
   showers = [rain.Shower { span: Span { start, end: start + 1h }, mm: 5.0 }]
-  day = day_of(records_of([readings], showers: showers))
+  day = day_of(yard_of([readings], showers: showers))
 
   // Smoothing blurs a turning point by up to five minutes, of about 5 g each.
   expect (day.totals.of(:departure) + 600).abs() <= 30
@@ -238,7 +240,7 @@ test "an unnoted box that's caught half on in the rain doesn't add to the stores
   (first, second) = each((900, 900), (500, 500), (975, 25), (25, 975), (990, 10))
   drying: Slope = ("16:00", "22:00", -900)
   readings = curve([("14:00", "14:01", first), ("14:01", "14:02", second), drying])
-  day = day_of(records_of([readings], showers: [shower("14:00", "15:00", 5.0)]))
+  day = day_of(yard_of([readings], showers: [shower("14:00", "15:00", 5.0)]))
 
   // A change of under 25 g can't be told from the bees' own.
   expect day.stores() == -900 + if second < 25 { second } else { 0 }
@@ -246,7 +248,7 @@ test "an unnoted box that's caught half on in the rain doesn't add to the stores
 
 test "an unnoted box that goes on in three parts in the rain doesn't add to the stores" {
   readings = curve([("14:00", "14:03", 1350), ("16:00", "22:00", -900)])
-  expect day_of(records_of([readings], showers: [shower("14:00", "15:00", 5.0)])).stores() == -900
+  expect day_of(yard_of([readings], showers: [shower("14:00", "15:00", 5.0)])).stores() == -900
 }
 
 // The limits of 700 g and 6 kg are on the step. That includes the foragers of those minutes, and
@@ -272,13 +274,13 @@ test "a swarm is announced however it leaves, on a noisy scale and a working day
   }
 
   passes_for_foragers = start < 10 * 60 and not is_ever_abrupt(readings)
-  expect passes_for_foragers or not first_hive(records_of([readings])).unseen_swarms([]).is_empty()
+  expect passes_for_foragers or not first_hive(yard_of([readings])).unseen_swarms([]).is_empty()
 }
 
 test "the days add up to all that the scale measured, however wild, across a clock change" (
   moves: List<(u8, i16)>,
 ) {
-  local = helpers.berlin()
+  local = berlin()
   first_date = Date { year: 2026, month: 10, day: 24 }
   var latest = Reading { at: timeline.at_hour(first_date, 22, local), grams: 0 }
   var readings: List<Reading> = [latest]
@@ -287,7 +289,7 @@ test "the days add up to all that the scale measured, however wild, across a clo
     readings.push(latest)
   }
 
-  hive = first_hive(Records { ..records_of([readings]), local })
+  hive = first_hive(Records { ..yard_of([readings]), local })
   days =
     first_date.through(timeline.date_of(latest.at, local)).filter_map(date => hive.day(date, local))
   expect days.sum(day => Cause.all.sum(cause => day.totals.of(cause))) == latest.grams
@@ -297,7 +299,7 @@ test "a change belongs to the day on which it ends, even after days of silence" 
   readings = [(-73h, 0), (-72h, 1), (1m, 11), (24h, 111), (24h + 1m, 1111)].map(
     ((offset, grams)) => Reading { at: at("00:00") + offset, grams }
   )
-  hive = first_hive(records_of([readings]))
+  hive = first_hive(yard_of([readings]))
   dates = Date { ..thursday, day: 9 }.through(Date { ..thursday, day: 16 })
   expect dates.map(date => hive.day(date, utc())?.totals.measured)
     == [none, 1, none, none, none, 110, 1000, none]
@@ -306,7 +308,7 @@ test "a change belongs to the day on which it ends, even after days of silence" 
 test "a week runs from Monday to Sunday" {
   // The hive gains a gram every ten minutes, from the Sunday before until Friday begins.
   readings = List.filled_by(5 * 144 + 1, i => Reading { at: at("00:00") - 96h + 10m * i, grams: i })
-  week = first_hive(records_of([readings])).week(thursday, utc())
+  week = first_hive(yard_of([readings])).week(thursday, utc())
   expect week.days.map(day => day.1) == [144, 144, 144, 144, none, none, none]
   expect week.stores() == 576
 }

@@ -5,10 +5,10 @@ import time
 import ./account { Account }
 import ./findings { Records }
 import ./food
-import ./helpers { utc }
+import ./helpers { utc, yard_of }
 import ./hive { Hive }
 import ./notes { Kind, Note }
-import ./seasons { Move, december_30, figures, may, move, on, weighed, yard_of }
+import ./seasons { Move, counted, december_30, figures, may, move, nightly, on, weighed }
 import ./timeline { Span }
 
 // A hive's ten days run over the new year.
@@ -67,7 +67,7 @@ fn drawn_yard(happenings: [Happening], loss: Int) -> Records {
     length: 1m * (1 + each.minutes / 4),
   })
 
-  flow = seasons.nightly(loss, first_day, last_day) + [move(first_day + 7, "09:00", 900, 9h)]
+  flow = nightly(loss, first_day, last_day) + [move(first_day + 7, "09:00", 900, 9h)]
   yard_of([weighed(moves + flow, last_day, first_day)], happenings.filter_map(each => each.note()))
 }
 
@@ -238,7 +238,7 @@ test "a noted box is never food, whatever else is noted and however seldom the s
   readings = weighed([moved], first_day + 8, first_day + 6)
     .chunks(pick(edit rng, [1, 1, 5, 17, 30]))
     .map(part => part[0])
-  records = yard_of([readings], written + [seasons.counted("20 kg", first_day + 6, "09:00")])
+  records = yard_of([readings], written + [counted("20 kg", first_day + 6, "09:00")])
   own = Account(Hive(records.scales[0], records), records)
   expect [7, 8].all(days => food.on_day(own, may(first_day + days))?.grams == 20_000)
 }

@@ -1,5 +1,5 @@
 import time
-import ./helpers { at, berlin, span, utc }
+import ./helpers { berlin, span, utc }
 
 const by_hand =
   "from,to,hive,kind,text\r\n2026-05-14 11:00, 2026-05-14 11:30, Aster, Inspection\r\n"

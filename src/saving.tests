@@ -4,10 +4,10 @@ import server/scenarios {
   HostProcess, becomes_true, main_host, read_file, remove_file, start_command, write_file,
 }
 import ./findings { Records }
+import ./helpers { yard_of }
 import ./main
 import ./notes
-import ./scale
-import ./seasons
+import ./seasons { counted, fed_and_harvested, move, weighed }
 
 const level = "time,grams\n2025-05-14 11:50,40000\n2025-05-14 12:00,40000\n"
 const swarmed = level + "2025-05-14 12:10,38000\n2025-05-14 12:40,38000\n"
@@ -212,7 +212,7 @@ fn stops_showing(program: HostProcess, text: Str) -> Bool {
 fn all_files() -> Map<Text, List<u8>> { main_host().edit_disk((edit disk) => copy disk.files) }
 
 test "w saves the table for the day shown, over any file of that name" with scenarios {
-  in_yard_view(seasons.fed_and_harvested(), program => {
+  in_yard_view(fed_and_harvested(), program => {
     program.type_text("wmay.csv\r")
     expect shows(program, "Saved may.csv")
     expect read_file("yard/may.csv")
@@ -240,9 +240,7 @@ test "w saves the table for the day shown, over any file of that name" with scen
 
 // The hives are level on 11 May.
 fn level_yard(names: [Text]) -> Records {
-  readings = seasons.weighed([], 11)
-  scales = names.map(name => Frozen.of(scale.Scale(name, readings)))
-  Records { ..seasons.yard_of([], []), scales }
+  yard_of(List.filled(names.size, weighed([], 11)), names: names)
 }
 
 test "a table that isn't saved keeps its box open, to be tried again" with scenarios {
@@ -281,8 +279,8 @@ test "a name that's refused says why, and Esc then writes nothing" with scenario
 
 test "two harvests that are just alike are both kept, and removing either leaves the other"
     with scenarios {
-  log = seasons.weighed([seasons.move(11, "10:04", -24_000)], 11)
-  in_yard_view(seasons.yard_of([log], [seasons.counted("22 kg", 11, "09:00")]), program => {
+  log = weighed([move(11, "10:04", -24_000)], 11)
+  in_yard_view(yard_of([log], [counted("22 kg", 11, "09:00")]), program => {
     count = "2026-05-11 09:00,2026-05-11 09:00,Ash,food_count,22 kg\n"
     harvest = "2026-05-11 10:00,2026-05-11 10:10,Ash,harvest,box 4 kg\n"
     program.type_text("nh10:00-10:10\rbox 4 kg\r")
@@ -315,8 +313,8 @@ test "the hives that are scrolled out of sight are saved too, in order" with sce
 
 test "the letters of a name aren't taken for keys, and w only works in the yard view"
     with scenarios {
-  log = seasons.weighed([seasons.move(11, "12:00", -2000, 8m)], 11)
-  in_yard_view(seasons.yard_of([log], []), program => {
+  log = weighed([move(11, "12:00", -2000, 8m)], 11)
+  in_yard_view(yard_of([log]), program => {
     program.type_text("wquay.csv\r")
     expect shows(program, "Saved quay.csv")
     expect read_file("yard/quay.csv")?.lines()[1] == "Ash,2026-05-11,0,0,0,-2000,-2000,,,"

@@ -4,10 +4,9 @@ import random
 import time { Date }
 import ./account { Season }
 import ./findings { Records }
-import ./helpers { at, thursday, utc }
+import ./helpers { at, thursday, yard_of }
 import ./logs { Reading }
 import ./notes { Kind, Note }
-import ./scale { Scale }
 import ./timeline { Span }
 
 pub fn may(day: Int) -> Date { thursday.plus_days(day - 14) else panic("it's a date") }
@@ -49,12 +48,6 @@ pub fn handled(kind: Kind, day: Int, start: Str, end: Str, text: Str = "") -> No
 
 pub fn counted(text: Str, day: Int, clock: Str, hive: Str = "Ash") -> Note {
   Note { ..handled(:food_count, day, clock, clock, text), hive }
-}
-
-// The hives are Ash and Bay.
-pub fn yard_of(logs: [List<Reading>], written: [Note]) -> Records {
-  scales = List.filled_by(logs.size, i => Frozen.of(Scale(["Ash", "Bay"][i], logs[i])))
-  Records { scales, notes: written, local: utc() }
 }
 
 // From 11 to 13 May, Ash gains each day, and is counted, fed and harvested. Bay is level.

@@ -1,8 +1,8 @@
 import ./app { App }
 import ./findings { Records }
+import ./helpers { yard_of }
 import ./logs
-import ./scale { Scale }
-import ./seasons { counted, fed_and_harvested, may, move, nightly, on, weighed, yard_of }
+import ./seasons { counted, fed_and_harvested, may, move, nightly, on, weighed }
 
 fn saved(records: Records, day: Int) -> Text {
   App(records, on(20, "00:00")).sheet(may(day)).to_csv()
@@ -11,7 +11,7 @@ fn saved(records: Records, day: Int) -> Text {
 // One level hive of that name, on 11 May.
 fn saved_with_name(name: Str) -> Text {
   readings = [on(11, "09:00"), on(11, "09:01")].map(at => logs.Reading { at, grams: 60_000 })
-  saved(Records { ..yard_of([], []), scales: [Frozen.of(Scale(name, readings))] }, 11)
+  saved(yard_of([readings], names: [name]), 11)
 }
 
 test "the file has a line for each hive, and then the yard's totals" {

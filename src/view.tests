@@ -1,12 +1,11 @@
 import random
 import extra/tui
 import ./findings { Records }
-import ./helpers { at, curve, fair_day, noted, records_of, shower }
+import ./helpers { Slope, at, curve, fair_day, noted, shower, utc, yard_of }
 import ./ledger { Cause }
 import ./logs { Reading }
 import ./notes { Kind, Note }
-import ./seasons { counted, fed_and_harvested, move, nightly, weighed, yard_of }
-import ./scale
+import ./seasons { counted, fed_and_harvested, handled, may, move, nightly, on, weighed }
 
 // The program on a terminal of 80 by 24.
 type Screen { app: App, session: ui.Session }
@@ -44,7 +43,7 @@ fn eleven_days() -> List<Reading> {
 }
 
 test "the screen breaks down the day, and shows the week's stores" {
-  var screen = Screen(records_of([curve(fair_day)]))
+  var screen = Screen(yard_of([curve(fair_day)]))
   text = screen.press("")
   expect text.contains("Thu 14 May 2026")
   expect figure(text, each("Foragers leaving", "Loaded return", "Overnight drying")) is not none
@@ -52,13 +51,13 @@ test "the screen breaks down the day, and shows the week's stores" {
 }
 
 test "the stores on the screen leave out boxes, and allow for bees that are out" {
-  boxes: List<helpers.Slope> = [("06:00", "06:01", 8000), ("06:30", "06:31", -3000)]
+  boxes: List<Slope> = [("06:00", "06:01", 8000), ("06:30", "06:31", -3000)]
   today = curve([("00:00", "05:00", -300), ("07:00", "09:00", -600)] + boxes, until: "09:00")
   yesterday = curve(fair_day + [("11:00", "11:01", -1200)])
     .map(reading => Reading { ..reading, at: reading.at - 24h })
   written: List<Note> =
     each([], [noted(:box_added, "06:00", "06:01"), noted(:box_removed, "06:30", "06:31")])
-  var screen = Screen(records_of([yesterday + today], written), now: "09:00")
+  var screen = Screen(yard_of([yesterday + today], written), now: "09:00")
   text = screen.press("")
   expect figure(text, "Measured change") == 4100 and text.contains("g of bees are out")
 
@@ -68,7 +67,7 @@ test "the stores on the screen leave out boxes, and allow for bees that are out"
 }
 
 test "the arrows and brackets move through the recorded days, and t comes back" {
-  var screen = Screen(records_of([eleven_days()]))
+  var screen = Screen(yard_of([eleven_days()]))
   expect screen.press(right).contains("Thu 14 May")
   expect screen.press(left).contains("Wed 13 May")
   expect figure(screen.press("["), "Stores that week") == 7 * 144
@@ -78,7 +77,7 @@ test "the arrows and brackets move through the recorded days, and t comes back" 
 }
 
 test "Tab and the digits choose a hive" {
-  var screen = Screen(records_of([curve([]), curve(fair_day), []]))
+  var screen = Screen(yard_of([curve([]), curve(fair_day), []]))
   expect figure(screen.press("\t"), "Measured change") == 1200
   expect screen.press("39").contains("No readings")
   expect figure(screen.press("\t"), "Measured change") == 0
@@ -87,10 +86,10 @@ test "Tab and the digits choose a hive" {
 
 test "the screen follows the readings past midnight, unless it's on an earlier day" {
   (keys, expected) = each(("", "Fri 15 May"), (left, "Wed 13 May"))
-  var screen = Screen(records_of([eleven_days()]))
+  var screen = Screen(yard_of([eleven_days()]))
   _ = screen.press(keys)
   screen.app.now = at("00:01") + 24h
-  screen.app.update(records_of([eleven_days() + [Reading { at: screen.app.now, grams: 0 }]]))
+  screen.app.update(yard_of([eleven_days() + [Reading { at: screen.app.now, grams: 0 }]]))
   expect screen.press("").contains(expected)
 }
 
@@ -98,22 +97,21 @@ test "the screen follows the readings again once they reach the day that it went
   var screen = on_may_21(stopped_yard([]))
   _ = screen.press("]]")
   for day in [21, 22] {
-    screen.app.now = seasons.on(day, "23:00")
-    screen.app.update(yard_of([weighed([], day)], []))
+    screen.app.now = on(day, "23:00")
+    screen.app.update(yard_of([weighed([], day)]))
     expect screen.press("").contains("{day} May")
   }
 }
 
 test "a reading from the far future doesn't move the screen" {
-  var screen =
-    Screen(records_of([eleven_days() + [Reading { at: at("00:00") + 999_999h, grams: 0 }]]))
+  var screen = Screen(yard_of([eleven_days() + [Reading { at: at("00:00") + 999_999h, grams: 0 }]]))
   expect screen.press("").contains("Thu 14 May 2026")
 }
 
 test "a day's steps and notes are listed, each step with its evidence" {
   own = curve([("09:00", "09:01", 8000), ("14:00", "14:10", 600)])
-  written = [noted(:box_added, "08:55", "09:05"), noted(:feeding, "10:00", "10:05", hive: "Borage")]
-  var screen = Screen(records_of([own, curve([("14:00", "14:10", 500)])], written, [
+  written = [noted(:box_added, "08:55", "09:05"), noted(:feeding, "10:00", "10:05", hive: "Bay")]
+  var screen = Screen(yard_of([own, curve([("14:00", "14:10", 500)])], written, [
     shower("14:00", "14:10", 7.0),
   ]))
   text = screen.press("")
@@ -130,48 +128,47 @@ fn swarming() -> List<Reading> { curve([("12:00", "12:10", -2000)]) }
 
 test "a swarm is announced whichever hive is on the screen, and s goes to it" {
   var screen =
-    Screen(records_of([eleven_days(), swarming()], [noted(:remark, "09:00", "09:00", hive: "")]))
-  expect screen.press(left).contains("Swarm? Borage lost 2.0 kg on 14 May at 12:00")
+    Screen(yard_of([eleven_days(), swarming()], [noted(:remark, "09:00", "09:00", hive: "")]))
+  expect screen.press(left).contains("Swarm? Bay lost 2.0 kg on 14 May at 12:00")
   expect figure(screen.press("s"), "Possible swarm") == -2000
   expect ui.highlighted_text(screen.frame()).contains("12:00-12:10")
 }
 
 test "the banner counts the yard's notices, and shows each in turn from the newest" {
   curves = [curve([("15:00", "15:05", -1000)]), swarming(), curve([("09:00", "09:05", -3000)])]
-  var screen = Screen(records_of(curves)), written = List<Note>()
-  for banner in ["(1 of 3) Aster lost 1.0", "(1 of 2) Borage lost 2.0", "Clover lost 3.0"] {
+  var screen = Screen(yard_of(curves)), written = List<Note>()
+  for banner in ["(1 of 3) Ash lost 1.0", "(1 of 2) Bay lost 2.0", "Cedar lost 3.0"] {
     expect screen.press("").contains("Swarm? {banner}")
     _ = screen.press("a")
     some(:add(note)) = screen.app.unsaved.take() else panic("the key asks for a note")
     written.push(note)
-    screen.app.update(records_of(curves, written))
+    screen.app.update(yard_of(curves, written))
   }
 
   expect not screen.press("").contains("Swarm?")
 }
 
 test "the same drop in a noted inspection isn't announced" {
-  var screen = Screen(records_of([swarming()], [noted(:inspection, "11:45", "12:15")]))
+  var screen = Screen(yard_of([swarming()], [noted(:inspection, "11:45", "12:15")]))
   expect not screen.press("").lower_ascii().contains("swarm")
 }
 
 test "a scale that has stopped is named" {
-  var screen =
-    Screen(records_of([curve([], until: "11:30"), curve([], until: "11:29")]), now: "12:00")
-  expect screen.press("").contains("No recent readings: Borage ")
+  var screen = Screen(yard_of([curve([], until: "11:30"), curve([], until: "11:29")]), now: "12:00")
+  expect screen.press("").contains("No recent readings: Bay ")
 }
 
 test "each hive whose log has gone is named, whatever else is wrong" {
   var screen = Screen(eventful_yard())
-  screen.app.missing_logs = ["Aster", "Borage"]
+  screen.app.missing_logs = ["Ash", "Bay"]
   screen.app.warnings = ["Using older notes", "rain.csv: skipped 1 bad line"]
   screen.session.resize(each((80, 24), (least_columns, least_rows)))
   expect screen.press("")
-    .contains(each("Log missing: Aster, Borage", "No recent readings: Clover", "Using older notes"))
+    .contains(each("Log missing: Ash, Bay", "No recent readings: Cedar", "Using older notes"))
 }
 
 test "a mistyped time is pointed out, and Esc saves nothing" {
-  var screen = Screen(records_of([curve([])]))
+  var screen = Screen(yard_of([curve([])]))
   expect screen.press("ninoon\r\r").contains("Write the time as")
   expect not screen.press("\x1b").contains("Words") and screen.app.unsaved is none
 }
@@ -179,7 +176,7 @@ test "a mistyped time is pointed out, and Esc saves nothing" {
 test "x asks to remove the very note that's chosen, though others are just like it" {
   (twin, other) = (noted(:remark, "09:00", "09:00"), noted(:feeding, "09:00", "09:00"))
   (presses, twins_before) = each((0, 0), (2, 1), (3, 2))
-  var screen = Screen(records_of([curve([])], [twin, other, twin, twin]))
+  var screen = Screen(yard_of([curve([])], [twin, other, twin, twin]))
   _ = screen.press("{down.repeat(presses)}xy")
   expect screen.app.unsaved == :remove(twin, twins_before)
 }
@@ -187,7 +184,7 @@ test "x asks to remove the very note that's chosen, though others are just like 
 test "a weight that isn't valid is pointed out, and can be typed again" {
   (key, kind, start) = each(("c", Kind.food_count, ""), ("h", Kind.harvest, "box "))
   mistaken = start + each("-1 kg", "200.1 kg", "1.25 kg")
-  var screen = Screen(records_of([curve([])]))
+  var screen = Screen(yard_of([curve([])]))
   expect screen.press("n{key}9:00\r{mistaken}\r").contains("Write the weight as {start}")
   expect screen.app.unsaved is none
 
@@ -197,7 +194,7 @@ test "a weight that isn't valid is pointed out, and can be typed again" {
 }
 
 test "a count needs a weight, and a harvest doesn't" {
-  var screen = Screen(records_of([curve([])]))
+  var screen = Screen(yard_of([curve([])]))
   expect screen.press("nc9:00\rplenty\r").contains("Write the weight as")
   expect screen.app.unsaved is none
 
@@ -235,7 +232,7 @@ fn stopped_yard(more: [Note]) -> Records {
 
 fn on_may_21(records: Records) -> Screen {
   var screen = Screen(records)
-  screen.app.now = seasons.on(21, "12:00")
+  screen.app.now = on(21, "12:00")
   screen
 }
 
@@ -253,7 +250,7 @@ test "a count that's dated after today waits for its day" {
   expect has_all(screen.press(""), ["Wed 13 May", "Food: 12,000 g"])
   expect not screen.press("").contains("Hungry")
 
-  screen.app.now = seasons.on(25, "00:00")
+  screen.app.now = on(25, "00:00")
   expect has_all(screen.press(""), ["Mon 25 May", "Food: 2,000 g", "Hungry: Ash"])
 }
 
@@ -294,7 +291,7 @@ test "whenever the scales ran, the last count up to today says who's hungry, and
   })
 
   logs = logged.map(day => if day is some(only) { weighed([], only, only) } else { [] })
-  var app = App(yard_of(logs, written), seasons.on(today, "18:00"))
+  var app = App(yard_of(logs, written), on(today, "18:00"))
   due = written.filter(note => note.span.start <= app.now)
   expect app.hungry_hives() == names.filter(name => {
     due.filter(note => note.hive == name).max_by(note => note.span.start)?.text == "2 kg"
@@ -302,16 +299,15 @@ test "whenever the scales ran, the last count up to today says who's hungry, and
 
   days = counts.map(count => count.0) + logged.filter_map(day => day)
   latest = days.filter(day => day <= today).max() else return
-  expect app.date() == seasons.may(latest)
+  expect app.date() == may(latest)
   for _ in latest..today { app.move_days(1) }
-  expect app.date() == seasons.may(today)
+  expect app.date() == may(today)
 }
 
 test "dew at dawn isn't the return of foragers that are still out" {
   moves = [move(12, "04:00", 60, 2h), move(12, "08:00", -900, 2h), move(12, "15:00", 900, 3h)]
   (readings, count) = (weighed(moves, 13), counted("5.5 kg", 11, "09:00"))
-  var screen =
-    on_may_21(yard_of([readings.filter(each => each.at <= seasons.on(12, "11:00"))], [count]))
+  var screen = on_may_21(yard_of([readings.filter(each => each.at <= on(12, "11:00"))], [count]))
   text = screen.press("")
   expect (figure(text, "Foragers leaving"), figure(text, "Loaded return")) == (-900, 0)
   expect text.contains("About 900 g of bees are out") and not text.contains("Hungry")
@@ -356,11 +352,9 @@ test "hunger hides no swarm and no warning in a small window" {
 // Thirty hives, named from Hive01 on, that are all hungry. The last has swarmed.
 fn large_yard() -> Records {
   names = List.filled_by(30, i => "Hive{(i + 1).zero_pad(2)}")
-  scales = names.map(
-    name => Frozen.of(scale.Scale(name, if name == "Hive30" { swarming() } else { curve([]) }))
-  )
+  logs = List.filled(29, curve([])) + [swarming()]
   written = names.map(name => noted(:food_count, "09:00", "09:00", hive: name, text: "1 kg"))
-  Records { scales, notes: written, local: helpers.utc() }
+  yard_of(logs, written, names: names)
 }
 
 test "every hungry hive is named" {
@@ -397,7 +391,7 @@ test "the table has the mark, how long the food lasts, and the hives' sum" {
   logs = [weighed(nightly(200, 11, 18), 18), weighed([move(12, "23:00", -1000)], 18)]
   written = [counted("6.4 kg", 11, "12:00"), counted("9 kg", 11, "12:00", hive: "Bay")]
   var screen = Screen(yard_of(logs, written))
-  screen.app.now = seasons.on(19, "00:00")
+  screen.app.now = on(19, "00:00")
   text = screen.press("y")
   expect row(text, "Ash") == "-1,600 0 0 0 -1,600 5,000 25"
   expect row(text, "Bay") == "0 0 0 -1,000 -1,000 9,000 recount"
@@ -471,15 +465,15 @@ test "Saved stays until the next key, even one that does nothing, and hides no n
 }
 
 test "the table is saved for the day that was shown at w, though midnight passes" {
-  var screen = Screen(records_of([eleven_days()]))
+  var screen = Screen(yard_of([eleven_days()]))
   _ = screen.press("yw")
   screen.app.now = at("00:01") + 24h
-  screen.app.update(records_of([eleven_days() + [Reading { at: screen.app.now, grams: 0 }]]))
+  screen.app.update(yard_of([eleven_days() + [Reading { at: screen.app.now, grams: 0 }]]))
   expect screen.press("\r").contains("Fri 15 May")
 
   (name, text) = screen.save()
   expect name == "season-2026-05-14.csv"
-  expect text.lines()[1] == "Aster,2026-05-14,1584,0,0,0,1584,,,"
+  expect text.lines()[1] == "Ash,2026-05-14,1584,0,0,0,1584,,,"
 }
 
 test "the saved figures are those on the screen" (seed: u64) {
@@ -491,11 +485,11 @@ test "the saved figures are those on the screen" (seed: u64) {
 
   written = [
     counted("{rng.below(30)} kg", 11, "09:00", hive: if rng.below(2) == 0 { "Ash" } else { "Bay" }),
-    seasons.handled(:feeding, 12, "18:00", "18:05"),
-    seasons.handled(:harvest, 13, "10:00", "10:10", "box 4 kg"),
+    handled(:feeding, 12, "18:00", "18:05"),
+    handled(:harvest, 13, "10:00", "10:10", "box 4 kg"),
   ]
   var screen = Screen(yard_of(logs, written))
-  screen.app.now = seasons.on(20, "00:00")
+  screen.app.now = on(20, "00:00")
   text = screen.press("y{left.repeat(rng.below(9))}")
   _ = screen.press("w\r")
   lines = screen.save().1.lines().map(line => Text(line))
@@ -515,7 +509,7 @@ test "the keys' help has w, and fits the smallest window" {
 
 // Every cause has a part in the first hive's day.
 fn eventful_yard() -> Records {
-  gust: helpers.Slope = ("03:00", "03:02", -400)
+  gust: Slope = ("03:00", "03:02", -400)
   own = curve([
     ("00:00", "07:00", -280),
     gust,
@@ -527,7 +521,7 @@ fn eventful_yard() -> Records {
     ("19:00", "19:05", 300),
     ("22:00", "22:01", 450),
   ]).filter(reading => not (at("01:00") < reading.at < at("02:00")))
-  records_of(
+  yard_of(
     [own, curve([gust]), []],
     [noted(:box_added, "10:00", "10:01")],
     [shower("19:00", "19:05", 3.0)],
@@ -547,11 +541,11 @@ test "on the busiest day all of the figures fit, and add up as they're printed" 
 test "a window that's too small still shows a notice" {
   var screen = Screen(eventful_yard())
   screen.session.resize((60, 10))
-  expect screen.press("").contains(each("Swarm? Aster", "at least 70 by 17"))
+  expect screen.press("").contains(each("Swarm? Ash", "at least 70 by 17"))
 }
 
 test "? lists the keys" {
-  var screen = Screen(records_of([curve([])]))
+  var screen = Screen(yard_of([curve([])]))
   expect screen.press("?").contains("the latest day")
     and not screen.press("?").contains("the latest day")
 }
@@ -576,10 +570,10 @@ test "a scale's clock may say anything" {
   )
   log = logs.parse_scale(
     "{stamp},5\n{stamp.replace(":00", ":01").replace(":59", ":58")},-5000\n",
-    helpers.utc(),
+    utc(),
   )
-  var screen = Screen(records_of([log.entries]))
+  var screen = Screen(yard_of([log.entries]))
   for keys in ["", "[", "]", "s", "t", "b", "y", "[", "nm9:00\r\r"] {
-    expect screen.press(keys).contains("Aster")
+    expect screen.press(keys).contains("Ash")
   }
 }

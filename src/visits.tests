@@ -1,8 +1,8 @@
-import ./helpers { Slope, at, curve, noted, records_of, thursday }
+import ./helpers { Slope, at, curve, noted, thursday, yard_of }
 import ./logs { Reading }
 
 fn visits_of(readings: List<Reading>, written: [Note]) -> List<Visit> {
-  records = records_of([readings], written)
+  records = yard_of([readings], written)
   to_hive(Hive(records.scales[0], records), records)
 }
 
@@ -21,7 +21,7 @@ test "each harvest of a visit has its own empty weight" {
   written = [
     noted(:harvest, "12:20", "12:30", text: "box 4 kg"),
     noted(:harvest, "12:00", "12:10", hive: "", text: "box 3 kg"),
-    noted(:harvest, "12:00", "12:10", hive: "Borage", text: "box 1 kg"),
+    noted(:harvest, "12:00", "12:10", hive: "Bay", text: "box 1 kg"),
   ]
   expect feed_and_honey([("12:05", "12:06", -9000), ("12:38", "12:39", -8000)], written)
     == (0, 10_000)

@@ -3,12 +3,10 @@ import random
 import time
 import ./app { App }
 import ./food { Food }
-import ./helpers
+import ./helpers { utc, yard_of }
 import ./logs { Reading }
 import ./notes { Note }
-import ./seasons {
-  Move, counted, figures, handled, may, move, nightly, noisy, on, shake, weighed, yard_of,
-}
+import ./seasons { Move, counted, figures, handled, may, move, nightly, noisy, on, shake, weighed }
 import ./timeline { Span }
 
 fn yard(readings: List<Reading>, written: [Note]) -> App {
@@ -133,7 +131,7 @@ test "a day that ends in a wobble has the rest of what was measured as unexplain
   var readings = weighed([], 12)
   shake(edit readings, on(12, "00:00"), [-100, 100])
   own = yard(readings, []).hive()
-  days = [11, 12].filter_map(day => own.day(may(day), helpers.utc()))
+  days = [11, 12].filter_map(day => own.day(may(day), utc()))
   expect days.map(day => (day.totals.measured, day.totals.of(:unexplained), day.stores()))
     == [(-100, -100, 0), (100, 100, 0)]
 }
