@@ -1,12 +1,8 @@
 import ./findings { Records }
-import ./helpers { yard_of }
+import ./helpers { at, counted, december_30, may, noted, shower, yard_of }
 import ./hive { Hive }
 import ./notes { Kind, Note }
-import ./rain { Shower }
-import ./seasons {
-  Move, counted, december_30, fed_and_harvested, handled, may, move, nightly, on, weighed,
-}
-import ./timeline { Span }
+import ./seasons { Move, fed_and_harvested, move, nightly, weighed }
 
 fn account_of(records: Records, index: Int = 0) -> Account {
   Account(Hive(records.scales[index], records), records)
@@ -37,7 +33,9 @@ test "the food lasts as long as the last seven days' losses allow" {
     (500, "10.4 kg", 6900, 13),
     (500, "1 kg", 0, 0),
   )
-  own = account_of(yard_of([weighed(nightly(loss, 11, 18), 18)], [counted(count, 11, "12:00")]))
+  own = account_of(
+    yard_of([weighed(nightly(loss, 11, 18), 18)], [counted(count, "12:00", day: 11)])
+  )
   expect on_day(own, may(18)) == sure(grams, days)
   expect on_day(own, may(17)) is some(Food { days_left: none, .. })
 }
@@ -49,7 +47,9 @@ test "a hive is hungry under 5,000 g, or under 14 days" {
     (500, "10.5 kg", false),
     (500, "10.4 kg", true),
   )
-  own = account_of(yard_of([weighed(nightly(loss, 11, 18), 18)], [counted(count, 11, "12:00")]))
+  own = account_of(
+    yard_of([weighed(nightly(loss, 11, 18), 18)], [counted(count, "12:00", day: 11)])
+  )
   expect is_hungry(own, may(18)) == expected and not is_hungry(own, may(17))
 
   // Nothing changes if its scale stops, while the yard's others go on.
@@ -58,34 +58,35 @@ test "a hive is hungry under 5,000 g, or under 14 days" {
 
 test "a count after the scale has stopped decides, once its day has come" {
   (first, second, was_hungry) = each(("3 kg", "20 kg", true), ("20 kg", "3 kg", false))
-  written = [counted(first, 11, "09:00"), counted(second, 15, "09:00")]
+  written = [counted(first, "09:00", day: 11), counted(second, "09:00", day: 15)]
   own = account_of(yard_of([each(weighed([], 11), [])], written))
   expect is_hungry(own, may(14)) == was_hungry and is_hungry(own, may(15)) != was_hungry
   expect not is_hungry(own, may(10))
 }
 
 test "how long it lasts is blank if the week didn't lose, or has a day with no readings" {
-  written = [counted("10 kg", 19, "12:00")]
+  written = [counted("10 kg", "12:00", day: 19)]
   moves = nightly(200, 11, 19)
   expect last_food(moves + [move(14, "10:00", each(1400, 1401), 8h)], written, 19) == sure(10_000)
   expect last_food(moves + [move(14, "10:00", 1399, 8h)], written, 19) == sure(10_000, 70_000)
 
-  readings = weighed(moves, 19).filter(each => not (on(14, "00:00") < each.at <= on(15, "00:00")))
+  readings =
+    weighed(moves, 19).filter(each => not (at("00:00", day: 14) < each.at <= at("00:00", day: 15)))
   expect on_day(account_of(yard_of([readings], written)), may(19)) == sure(10_000)
 }
 
 test "feed adds to a count that's before its feeding starts" {
   moves = [move(11, "11:02", -3000), move(11, "11:22", 2500), move(11, "11:28", 3000)]
   visit: List<Note> = [
-    handled(:inspection, 11, "11:00", "11:30"),
-    handled(:feeding, 11, "11:20", "11:25"),
+    noted(:inspection, "11:00", "11:30", day: 11),
+    noted(:feeding, "11:20", "11:25", day: 11),
   ]
-  written = visit + [counted("4 kg", 11, "11:10")]
+  written = visit + [counted("4 kg", "11:10", day: 11)]
   expect last_food(moves, written) == sure(6500)
-  expect last_food(moves, visit + [counted("4 kg", 11, each("11:20", "11:26"))]) == sure(4000)
+  expect last_food(moves, visit + [counted("4 kg", each("11:20", "11:26"), day: 11)]) == sure(4000)
 
   readings = weighed(moves + [move(12, "09:02", -500)], 12)
-  own = account_of(yard_of([readings], written + [handled(:feeding, 12, "09:00", "09:05")]))
+  own = account_of(yard_of([readings], written + [noted(:feeding, "09:00", "09:05", day: 12)]))
   expect [11, 12].map(day => own.season(may(day)).feed) == [2500, 2000]
   expect on_day(own, may(12)) == sure(6000)
 }
@@ -97,27 +98,27 @@ test "a mixed visit after the count calls for another" {
     ("12:25", "12:00", sure(10_000)),
   )
   written = [
-    counted("10 kg", 11, clock),
-    handled(:feeding, 11, "12:00", "12:05"),
-    handled(:box_added, 11, start, "12:30"),
+    counted("10 kg", clock, day: 11),
+    noted(:feeding, "12:00", "12:05", day: 11),
+    noted(:box_added, start, "12:30", day: 11),
   ]
   expect last_food([move(11, "12:02", 2000), move(11, "12:27", 8000)], written) == expected
 }
 
 test "a loss calls for a recount, until it's noted as a harvest or there's a new count" {
   moves = [move(12, "12:00", -15_000)]
-  first = counted("10 kg", 11, "09:00")
+  first = counted("10 kg", "09:00", day: 11)
   expect last_food(moves, [first], 12) == doubtful(10_000)
-  expect last_food(moves, [first, handled(:harvest, 12, "12:00", "12:01", "box 6 kg")], 12)
+  expect last_food(moves, [first, noted(:harvest, "12:00", "12:01", day: 12, text: "box 6 kg")], 12)
     == sure(1000)
-  expect last_food(moves, [counted("8 kg", 12, "13:00"), first], 12) == sure(8000)
+  expect last_food(moves, [counted("8 kg", "13:00", day: 12), first], 12) == sure(8000)
 
   kind = each(Kind.box_removed, Kind.inspection)
-  expect last_food(moves, [first, handled(kind, 12, "12:00", "12:01")], 12) == doubtful(10_000)
+  expect last_food(moves, [first, noted(kind, "12:00", "12:01", day: 12)], 12) == doubtful(10_000)
 }
 
 test "it takes a loss of 1,000 g on one day, after the count" {
-  written = [counted("10 kg", 11, "09:00")]
+  written = [counted("10 kg", "09:00", day: 11)]
   day = each(11, 12)
   expect last_food([move(day, "23:00", -999)], written, 12) == sure(10_000)
   expect last_food([move(day, "23:00", -1000)], written, 12) == doubtful(10_000)
@@ -130,9 +131,9 @@ test "it takes a loss of 1,000 g on one day, after the count" {
 
 test "rain that dries off and bees that are out call for no recount" {
   moves = [move(11, "22:00", 1500, 1h), move(12, "01:00", -1500, 3h), move(12, "07:00", -1200, 2h)]
-  readings = weighed(moves, 12).filter(each => each.at <= on(12, "10:00"))
-  showers = [Shower { span: Span { start: on(11, "22:00"), end: on(11, "23:00") }, mm: 5.0 }]
-  records = yard_of([readings], [counted("10 kg", 11, "09:00")], showers)
+  readings = weighed(moves, 12).filter(each => each.at <= at("10:00", day: 12))
+  showers = [shower("22:00", "23:00", 5.0, day: 11)]
+  records = yard_of([readings], [counted("10 kg", "09:00", day: 11)], showers)
   expect on_day(account_of(records), may(12)) is some(Food { needs_recount: false, .. })
 }
 
@@ -140,23 +141,25 @@ test "a count carries over the new year, and is in doubt if it's older than the 
   (first, last) = (december_30, december_30 + 3)
   (day, expected) = each((first, sure(9400)), (first - 1, doubtful(9200)))
   readings = weighed(nightly(200, first, last), last, first)
-  written = [counted("10 kg", day, "12:00")]
+  written = [counted("10 kg", "12:00", day: day)]
   expect on_day(account_of(yard_of([readings], written)), may(last)) == expected
   expect on_day(account_of(yard_of([[]], written)), may(last)) == doubtful(10_000)
 }
 
 test "of counts in the same minute the lowest stands, and one at midnight is the next day's" {
-  written = ["7 kg", "6 kg", "8 kg"].map(text => counted(text, 11, "09:00"))
-  expect last_food([], written + [counted("1 kg", 12, "00:00"), counted("2 kg", 11, "08:59")])
-    == sure(6000)
+  written = ["7 kg", "6 kg", "8 kg"].map(text => counted(text, "09:00", day: 11))
+  expect last_food(
+    [],
+    written + [counted("1 kg", "00:00", day: 12), counted("2 kg", "08:59", day: 11)],
+  ) == sure(6000)
 }
 
 test "food under 0 shows as 0, and feed has to make up the shortfall" {
   moves = [move(11, "10:02", -5000), move(12, "10:02", 4000)]
   written = [
-    counted("2 kg", 11, "09:00"),
-    handled(:harvest, 11, "10:00", "10:05"),
-    handled(:feeding, 12, "10:00", "10:05"),
+    counted("2 kg", "09:00", day: 11),
+    noted(:harvest, "10:00", "10:05", day: 11),
+    noted(:feeding, "10:00", "10:05", day: 12),
   ]
   expect last_food(moves, written) == sure(0) and last_food(moves, written, 12) == sure(1000)
 }

@@ -8,10 +8,10 @@ import ./verdict { Verdict }
 // A reading for each minute from midnight to midnight, starting from 45 kg.
 fn whole_day(slopes: [Slope]) -> List<Reading> {
   readings = curve(slopes).map(reading => Reading { ..reading, grams: reading.grams + 5000 })
-  readings + [Reading { at: at("00:00") + 24h, grams: readings[readings.size - 1].grams }]
+  readings + [Reading { at: at("00:00", day: 15), grams: readings[readings.size - 1].grams }]
 }
 
-fn app_of(logs: [List<Reading>]) -> App { App(yard_of(logs), at("00:00") + 24h) }
+fn app_of(logs: [List<Reading>]) -> App { App(yard_of(logs), at("00:00", day: 15)) }
 
 // `steps` are those that are listed, and `notices` has the grams of each.
 data Answer { stores: Int, steps: List<(Verdict, Int)> = [], notices: List<Int> = [] }

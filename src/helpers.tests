@@ -1,4 +1,5 @@
-// What the tests share. Unless a test says otherwise, it's Thursday 14 May 2026, in UTC.
+// What the tests share. Unless a test says otherwise, it's Thursday 14 May 2026, in UTC. Other days
+// are numbered as in that month, and go on past its end.
 import time { Date }
 import zone { Zone }
 import ./findings { Records }
@@ -10,6 +11,10 @@ import ./timeline { Span }
 
 pub const thursday = Date { year: 2026, month: 5, day: 14 }
 
+pub const december_30 = 244
+
+pub fn may(day: Int) -> Date { thursday.plus_days(day - 14) else panic("it's a date") }
+
 pub fn utc() -> Zone { Zone.new_utc() }
 
 // Its clocks go forward on 29 March 2026, and back on 25 October.
@@ -17,11 +22,13 @@ pub fn berlin() -> Zone {
   zone.parse_posix("CET-1CEST,M3.5.0,M10.5.0/3") else panic("it's a zone")
 }
 
-pub fn at(clock: Str) -> Moment {
-  time.parse("2026-05-14T{clock}:00Z") else panic("it's a time")
+pub fn at(clock: Str, day: Int = 14) -> Moment {
+  time.parse("{may(day)}T{clock}:00Z") else panic("it's a time")
 }
 
-pub fn span(start: Str, end: Str) -> Span { Span { start: at(start), end: at(end) } }
+pub fn span(start: Str, end: Str, day: Int = 14) -> Span {
+  Span { start: at(start, day), end: at(end, day) }
+}
 
 // From the first time to the second, the weight changes evenly by that many grams.
 pub type Slope = (Str, Str, Int)
@@ -60,11 +67,24 @@ pub fn yard_of(
   Records { scales, showers, notes: written, local: utc() }
 }
 
-pub fn noted(kind: Kind, start: Str, end: Str, hive: Str = "Ash", text: Str = "") -> Note {
-  Note { span: span(start, end), hive, kind, text }
+pub fn noted(
+  kind: Kind,
+  start: Str,
+  end: Str,
+  day: Int = 14,
+  hive: Str = "Ash",
+  text: Str = "",
+) -> Note {
+  Note { span: span(start, end, day), hive, kind, text }
 }
 
-pub fn shower(start: Str, end: Str, mm: F64) -> Shower { Shower { span: span(start, end), mm } }
+pub fn counted(text: Str, clock: Str, day: Int = 14, hive: Str = "Ash") -> Note {
+  noted(:food_count, clock, clock, day, hive, text)
+}
+
+pub fn shower(start: Str, end: Str, mm: F64, day: Int = 14) -> Shower {
+  Shower { span: span(start, end, day), mm }
+}
 
 // The hive gains 1,200 g over the whole day.
 pub const fair_day: List<Slope> = [

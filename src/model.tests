@@ -5,10 +5,10 @@ import time
 import ./account { Account }
 import ./findings { Records }
 import ./food
-import ./helpers { utc, yard_of }
+import ./helpers { at, counted, december_30, may, utc, yard_of }
 import ./hive { Hive }
 import ./notes { Kind, Note }
-import ./seasons { Move, counted, december_30, figures, may, move, nightly, on, weighed }
+import ./seasons { Move, figures, move, nightly, weighed }
 import ./timeline { Span }
 
 // A hive's ten days run over the new year.
@@ -28,7 +28,7 @@ fn drawn_happening(edit rng: random.Rng) -> Happening {
   day = first_day + pick(edit rng, [7, 7, 7, 7, 7, 7, -1, 2, 9])
   tenths = rng.below(121)
   Happening {
-    start: on(day, "23:00") + 1m * pick(edit rng, [0, 10, 25, 26, 52, 60, -660, -634]),
+    start: at("23:00", day: day) + 1m * pick(edit rng, [0, 10, 25, 26, 52, 60, -660, -634]),
     minutes: pick(edit rng, [0, 5, 5, 5, 12]),
     act: pick(edit rng, [
       Act.inspect,
@@ -157,13 +157,15 @@ fn Model.stores_of(self, first: Int, last: Int) -> Int {
 }
 
 fn Model.visits_between(self, after: Moment, before: Moment) -> List<PlainVisit> {
-  @visits.filter(visit => visit.at() is some(at) and after < at < before)
+  @visits.filter(visit => visit.at() is some(start) and after < start < before)
 }
 
 fn Model.row(self, day: Int) -> List<Int> {
   first = day + 1 - may(day).day_of_year()
-  made = @visits_between(on(first, "00:00") - 1m, on(day + 1, "00:00"))
-  inside = @own.scale.readings.filter(each => on(first, "00:00") <= each.at <= on(day + 1, "00:00"))
+  made = @visits_between(at("00:00", day: first) - 1m, at("00:00", day: day + 1))
+  inside = @own.scale.readings.filter(
+    each => at("00:00", day: first) <= each.at <= at("00:00", day: day + 1)
+  )
   measured = inside[inside.size - 1].grams - inside[0].grams
   stores = @stores_of(first, day)
   (feed, honey) = (made.sum(visit => visit.feed()), made.sum(visit => visit.honey()))
@@ -176,7 +178,7 @@ fn Model.other_changes(self, day: Int, after: Moment) -> Int {
   var grams = 0
   for i, cause in @own.causes {
     if cause is :handling | :shared | :swarm | :unexplained | :gap
-        and max(after, on(day, "00:00")) < readings[i + 1].at <= on(day + 1, "00:00")
+        and max(after, at("00:00", day: day)) < readings[i + 1].at <= at("00:00", day: day + 1)
         and not weighed_for_food.any(visit => visit.changes.has(i)) {
       grams += readings[i + 1].grams - readings[i].grams
     }
@@ -186,17 +188,19 @@ fn Model.other_changes(self, day: Int, after: Moment) -> Int {
 }
 
 fn Model.food(self, day: Int) -> food.Food? {
-  end = on(day + 1, "00:00")
+  end = at("00:00", day: day + 1)
   counts = @written.filter(note => note.kind is :food_count and note.span.start < end)
-  at = try counts.map(note => note.span.start).max()
-  count =
-    try counts.filter(note => note.span.start == at).map(note => kilograms_in(note.text)).min()
-  count_day = day - time.days_between(time.date(at), may(day))
-  made = @visits_between(at, end)
+  counted_at = try counts.map(note => note.span.start).max()
+  count = try counts
+    .filter(note => note.span.start == counted_at)
+    .map(note => kilograms_in(note.text))
+    .min()
+  count_day = day - time.days_between(time.date(counted_at), may(day))
+  made = @visits_between(counted_at, end)
   grams =
     max(count + @stores_of(count_day + 1, day) + made.sum(visit => visit.feed() - visit.honey()), 0)
 
-  losses = List.filled_by(day + 1 - count_day, i => -@other_changes(count_day + i, at))
+  losses = List.filled_by(day + 1 - count_day, i => -@other_changes(count_day + i, counted_at))
   week = [1, 2, 3, 4, 5, 6, 7].filter_map(back => @stores(day - back))
   food.Food {
     grams,
@@ -209,7 +213,12 @@ fn Model.food(self, day: Int) -> food.Food? {
 
 test "the seasons and the food agree with the plain version" (seed: u64) {
   var rng = random.new(seed)
-  opening = Happening { start: on(first_day + 1, "12:00"), minutes: 0, act: :count(rng.below(150)) }
+  opening = Happening {
+    start: at("12:00", day: first_day + 1),
+    minutes: 0,
+    act: :count(rng.below(150)),
+  }
+
   happenings = List.filled_by(rng.between(2, 6), _ => drawn_happening(edit rng))
   records = drawn_yard(happenings + [opening], rng.below(700))
   model = Model(records)
@@ -230,7 +239,7 @@ test "a noted box is never food, whatever else is noted and however seldom the s
 ) {
   var rng = random.new(seed)
   (act, grams) = pick(edit rng, [(Act.add_box, 8000), (Act.remove_box, -8000)])
-  box = Happening { start: on(first_day + 7, "23:26"), minutes: 5, act }
+  box = Happening { start: at("23:26", day: first_day + 7), minutes: 5, act }
   others = List.filled_by(rng.between(1, 4), _ => drawn_happening(edit rng))
   written =
     (others + [box]).filter_map(each => each.note()).filter(note => note.kind != :food_count)
@@ -238,7 +247,7 @@ test "a noted box is never food, whatever else is noted and however seldom the s
   readings = weighed([moved], first_day + 8, first_day + 6)
     .chunks(pick(edit rng, [1, 1, 5, 17, 30]))
     .map(part => part[0])
-  records = yard_of([readings], written + [counted("20 kg", first_day + 6, "09:00")])
+  records = yard_of([readings], written + [counted("20 kg", "09:00", day: first_day + 6)])
   own = Account(Hive(records.scales[0], records), records)
   expect [7, 8].all(days => food.on_day(own, may(first_day + days))?.grams == 20_000)
 }

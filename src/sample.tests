@@ -3,8 +3,7 @@ import ./app { App }
 import ./findings
 import ./folder
 import ./food { Food }
-import ./helpers { at, berlin, thursday }
-import ./seasons { may }
+import ./helpers { at, berlin, may, thursday }
 
 with Fs, Disk, FileInfo, FileControl = FakeDisk.new()
 

@@ -4,10 +4,10 @@ import server/scenarios {
   HostProcess, becomes_true, main_host, read_file, remove_file, start_command, write_file,
 }
 import ./findings { Records }
-import ./helpers { yard_of }
+import ./helpers { counted, yard_of }
 import ./main
 import ./notes
-import ./seasons { counted, fed_and_harvested, move, weighed }
+import ./seasons { fed_and_harvested, move, weighed }
 
 const level = "time,grams\n2025-05-14 11:50,40000\n2025-05-14 12:00,40000\n"
 const swarmed = level + "2025-05-14 12:10,38000\n2025-05-14 12:40,38000\n"
@@ -280,7 +280,7 @@ test "a name that's refused says why, and Esc then writes nothing" with scenario
 test "two harvests that are just alike are both kept, and removing either leaves the other"
     with scenarios {
   log = weighed([move(11, "10:04", -24_000)], 11)
-  in_yard_view(yard_of([log], [counted("22 kg", 11, "09:00")]), program => {
+  in_yard_view(yard_of([log], [counted("22 kg", "09:00", day: 11)]), program => {
     count = "2026-05-11 09:00,2026-05-11 09:00,Ash,food_count,22 kg\n"
     harvest = "2026-05-11 10:00,2026-05-11 10:10,Ash,harvest,box 4 kg\n"
     program.type_text("nh10:00-10:10\rbox 4 kg\r")

@@ -1,25 +1,16 @@
 // Yards that run for several days, in UTC. Days are numbered as in May 2026, and go on past its
 // end.
 import random
-import time { Date }
 import ./account { Season }
 import ./findings { Records }
-import ./helpers { at, thursday, yard_of }
+import ./helpers { at, counted, noted, yard_of }
 import ./logs { Reading }
-import ./notes { Kind, Note }
-import ./timeline { Span }
-
-pub fn may(day: Int) -> Date { thursday.plus_days(day - 14) else panic("it's a date") }
-
-pub fn on(day: Int, clock: Str) -> Moment { at(clock) + 24h * (day - 14) }
-
-pub const december_30 = 244
 
 // From the start, the weight changes evenly by `grams`.
 pub data Move { start: Moment, grams: Int, length: Duration = 1m }
 
 pub fn move(day: Int, clock: Str, grams: Int, length: Duration = 1m) -> Move {
-  Move { start: on(day, clock), grams, length }
+  Move { start: at(clock, day: day), grams, length }
 }
 
 // The same loss from 01:00 to 03:00 on each of those days.
@@ -30,7 +21,7 @@ pub fn nightly(grams: Int, first: Int, last: Int) -> List<Move> {
 // A reading each minute from 60 kg, from the midnight that starts the first day to the one that
 // ends the last.
 pub fn weighed(moves: [Move], last: Int, first: Int = 11) -> List<Reading> {
-  start = on(first, "00:00")
+  start = at("00:00", day: first)
   List.filled_by((last - first + 1) * 1440 + 1, minute => {
     now = start + 1m * minute
     moved = moves.sum(each => {
@@ -42,14 +33,6 @@ pub fn weighed(moves: [Move], last: Int, first: Int = 11) -> List<Reading> {
   })
 }
 
-pub fn handled(kind: Kind, day: Int, start: Str, end: Str, text: Str = "") -> Note {
-  Note { span: Span { start: on(day, start), end: on(day, end) }, hive: "Ash", kind, text }
-}
-
-pub fn counted(text: Str, day: Int, clock: Str, hive: Str = "Ash") -> Note {
-  Note { ..handled(:food_count, day, clock, clock, text), hive }
-}
-
 // From 11 to 13 May, Ash gains each day, and is counted, fed and harvested. Bay is level.
 pub fn fed_and_harvested() -> Records {
   flow = [11, 12, 13].map(day => move(day, "12:00", 1000, 5h))
@@ -57,9 +40,9 @@ pub fn fed_and_harvested() -> Records {
   yard_of(
     [ash, weighed([], 13)],
     [
-      counted("10 kg", 11, "09:00"),
-      handled(:feeding, 12, "18:00", "18:05"),
-      handled(:harvest, 13, "10:00", "10:10", "box 4 kg"),
+      counted("10 kg", "09:00", day: 11),
+      noted(:feeding, "18:00", "18:05", day: 12),
+      noted(:harvest, "10:00", "10:10", day: 13, text: "box 4 kg"),
     ],
   )
 }

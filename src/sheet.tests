@@ -1,16 +1,16 @@
 import ./app { App }
 import ./findings { Records }
-import ./helpers { yard_of }
+import ./helpers { at, counted, may, yard_of }
 import ./logs
-import ./seasons { counted, fed_and_harvested, may, move, nightly, on, weighed }
+import ./seasons { fed_and_harvested, move, nightly, weighed }
 
 fn saved(records: Records, day: Int) -> Text {
-  App(records, on(20, "00:00")).sheet(may(day)).to_csv()
+  App(records, at("00:00", day: 20)).sheet(may(day)).to_csv()
 }
 
 // One level hive of that name, on 11 May.
 fn saved_with_name(name: Str) -> Text {
-  readings = [on(11, "09:00"), on(11, "09:01")].map(at => logs.Reading { at, grams: 60_000 })
+  readings = ["09:00", "09:01"].map(clock => logs.Reading { at: at(clock, day: 11), grams: 60_000 })
   saved(yard_of([readings], names: [name]), 11)
 }
 
@@ -27,14 +27,14 @@ test "the file has a line for each hive, and then the yard's totals" {
 
 test "a hive's line has the mark and how long the food lasts, and the yard's has neither" {
   log = weighed(nightly(200, 11, 18) + [move(12, "23:00", -1000)], 18)
-  expect saved(yard_of([log], [counted("6.4 kg", 11, "12:00")]), 18).lines()[1..] == [
+  expect saved(yard_of([log], [counted("6.4 kg", "12:00", day: 11)]), 18).lines()[1..] == [
     "Ash,2026-05-18,-1600,0,0,-1000,-2600,5000,recount,25",
     ",2026-05-18,-1600,0,0,-1000,-2600,,,",
   ]
 }
 
 test "food that has run out is 0, and not an empty field" {
-  records = yard_of([weighed(nightly(200, 11, 18), 18)], [counted("1 kg", 11, "12:00")])
+  records = yard_of([weighed(nightly(200, 11, 18), 18)], [counted("1 kg", "12:00", day: 11)])
   expect saved(records, 18).lines()[1] == "Ash,2026-05-18,-1600,0,0,0,-1600,0,,0"
 }
 

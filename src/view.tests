@@ -1,17 +1,17 @@
 import random
 import extra/tui
 import ./findings { Records }
-import ./helpers { Slope, at, curve, fair_day, noted, shower, utc, yard_of }
+import ./helpers { Slope, at, counted, curve, fair_day, may, noted, shower, utc, yard_of }
 import ./ledger { Cause }
 import ./logs { Reading }
 import ./notes { Kind, Note }
-import ./seasons { counted, fed_and_harvested, handled, may, move, nightly, on, weighed }
+import ./seasons { fed_and_harvested, move, nightly, weighed }
 
 // The program on a terminal of 80 by 24.
 type Screen { app: App, session: ui.Session }
 
-fn Screen.new(records: Records, now: Str = "23:59") -> Screen {
-  Screen { app: App(records, at(now)), session: ui.Session.new((80, 24)) }
+fn Screen.new(records: Records, now: Moment = at("23:59")) -> Screen {
+  Screen { app: App(records, now), session: ui.Session.new((80, 24)) }
 }
 
 fn Screen.frame(edit self) -> tui.Frame {
@@ -57,7 +57,7 @@ test "the stores on the screen leave out boxes, and allow for bees that are out"
     .map(reading => Reading { ..reading, at: reading.at - 24h })
   written: List<Note> =
     each([], [noted(:box_added, "06:00", "06:01"), noted(:box_removed, "06:30", "06:31")])
-  var screen = Screen(yard_of([yesterday + today], written), now: "09:00")
+  var screen = Screen(yard_of([yesterday + today], written), now: at("09:00"))
   text = screen.press("")
   expect figure(text, "Measured change") == 4100 and text.contains("g of bees are out")
 
@@ -88,7 +88,7 @@ test "the screen follows the readings past midnight, unless it's on an earlier d
   (keys, expected) = each(("", "Fri 15 May"), (left, "Wed 13 May"))
   var screen = Screen(yard_of([eleven_days()]))
   _ = screen.press(keys)
-  screen.app.now = at("00:01") + 24h
+  screen.app.now = at("00:01", day: 15)
   screen.app.update(yard_of([eleven_days() + [Reading { at: screen.app.now, grams: 0 }]]))
   expect screen.press("").contains(expected)
 }
@@ -97,7 +97,7 @@ test "the screen follows the readings again once they reach the day that it went
   var screen = on_may_21(stopped_yard([]))
   _ = screen.press("]]")
   for day in [21, 22] {
-    screen.app.now = on(day, "23:00")
+    screen.app.now = at("23:00", day: day)
     screen.app.update(yard_of([weighed([], day)]))
     expect screen.press("").contains("{day} May")
   }
@@ -154,7 +154,8 @@ test "the same drop in a noted inspection isn't announced" {
 }
 
 test "a scale that has stopped is named" {
-  var screen = Screen(yard_of([curve([], until: "11:30"), curve([], until: "11:29")]), now: "12:00")
+  var screen =
+    Screen(yard_of([curve([], until: "11:30"), curve([], until: "11:29")]), now: at("12:00"))
   expect screen.press("").contains("No recent readings: Bay ")
 }
 
@@ -213,7 +214,7 @@ test "a hive's screen shows its food on the day shown" {
 
 test "noting a step as a harvest ends the call for a recount, and can leave the hive hungry" {
   log = weighed([move(12, "12:00", -15_000)], 12)
-  count = counted("10 kg", 11, "09:00")
+  count = counted("10 kg", "09:00", day: 11)
   var screen = Screen(yard_of([log], [count]))
   expect screen.press("").contains("Food: 10,000 g  recount")
 
@@ -227,30 +228,26 @@ test "noting a step as a harvest ends the call for a recount, and can leave the 
 
 // Ash was counted at 12 kg on the 11th, and its scale stopped after the 13th.
 fn stopped_yard(more: [Note]) -> Records {
-  yard_of([weighed([], 13)], more + [counted("12 kg", 11, "09:00")])
+  yard_of([weighed([], 13)], more + [counted("12 kg", "09:00", day: 11)])
 }
 
-fn on_may_21(records: Records) -> Screen {
-  var screen = Screen(records)
-  screen.app.now = on(21, "12:00")
-  screen
-}
+fn on_may_21(records: Records) -> Screen { Screen(records, now: at("12:00", day: 21)) }
 
 fn has_all(screen: Str, parts: [Str]) -> Bool { parts.all(part => screen.contains(part)) }
 
 test "a count after the scales have stopped is shown, and makes the hive hungry" {
-  var screen = on_may_21(stopped_yard([counted("2 kg", 20, "09:00")]))
+  var screen = on_may_21(stopped_yard([counted("2 kg", "09:00", day: 20)]))
   expect has_all(screen.press(""), ["Wed 20 May", "Food: 2,000 g", "Hungry: Ash"])
   expect has_all(screen.press("["), ["Wed 13 May", "Food: 12,000 g", "Hungry: Ash"])
   expect screen.press("t").contains("Wed 20 May")
 }
 
 test "a count that's dated after today waits for its day" {
-  var screen = on_may_21(stopped_yard([counted("2 kg", 25, "09:00")]))
+  var screen = on_may_21(stopped_yard([counted("2 kg", "09:00", day: 25)]))
   expect has_all(screen.press(""), ["Wed 13 May", "Food: 12,000 g"])
   expect not screen.press("").contains("Hungry")
 
-  screen.app.now = on(25, "00:00")
+  screen.app.now = at("00:00", day: 25)
   expect has_all(screen.press(""), ["Mon 25 May", "Food: 2,000 g", "Hungry: Ash"])
 }
 
@@ -261,7 +258,7 @@ test "the screen goes on to today with no readings, for a note and a table of th
   expect screen.press(right).contains("Thu 21 May")
 
   _ = screen.press("nc09:00\r2 kg\r")
-  count = counted("2 kg", 21, "09:00")
+  count = counted("2 kg", "09:00", day: 21)
   expect screen.app.unsaved.take() == :add(count)
   screen.app.finish_save(none)
   screen.app.update(stopped_yard([count]))
@@ -284,14 +281,14 @@ test "whenever the scales ran, the last count up to today says who's hungry, and
     (day, is_bay, is_low) = counts[i]
     counted(
       if is_low { "2 kg" } else { "12 kg" },
-      day,
       "1{i}:00",
+      day: day,
       hive: if is_bay { "Bay" } else { "Ash" },
     )
   })
 
   logs = logged.map(day => if day is some(only) { weighed([], only, only) } else { [] })
-  var app = App(yard_of(logs, written), on(today, "18:00"))
+  var app = App(yard_of(logs, written), at("18:00", day: today))
   due = written.filter(note => note.span.start <= app.now)
   expect app.hungry_hives() == names.filter(name => {
     due.filter(note => note.hive == name).max_by(note => note.span.start)?.text == "2 kg"
@@ -306,8 +303,9 @@ test "whenever the scales ran, the last count up to today says who's hungry, and
 
 test "dew at dawn isn't the return of foragers that are still out" {
   moves = [move(12, "04:00", 60, 2h), move(12, "08:00", -900, 2h), move(12, "15:00", 900, 3h)]
-  (readings, count) = (weighed(moves, 13), counted("5.5 kg", 11, "09:00"))
-  var screen = on_may_21(yard_of([readings.filter(each => each.at <= on(12, "11:00"))], [count]))
+  (readings, count) = (weighed(moves, 13), counted("5.5 kg", "09:00", day: 11))
+  var screen =
+    on_may_21(yard_of([readings.filter(each => each.at <= at("11:00", day: 12))], [count]))
   text = screen.press("")
   expect (figure(text, "Foragers leaving"), figure(text, "Loaded return")) == (-900, 0)
   expect text.contains("About 900 g of bees are out") and not text.contains("Hungry")
@@ -320,7 +318,10 @@ test "dew at dawn isn't the return of foragers that are still out" {
 // Ash is hungry, and Bay has swarmed.
 fn troubled_yard(more: [Note] = []) -> Records {
   logs = [weighed([], 11), weighed([move(11, "12:00", -2000, 8m)], 11)]
-  yard_of(logs, more + [counted("3 kg", 11, "09:00"), counted("20 kg", 11, "12:04", hive: "Bay")])
+  yard_of(
+    logs,
+    more + [counted("3 kg", "09:00", day: 11), counted("20 kg", "12:04", day: 11, hive: "Bay")],
+  )
 }
 
 test "hunger and a swarm are announced together, and only the swarm can be marked as seen" {
@@ -353,7 +354,7 @@ test "hunger hides no swarm and no warning in a small window" {
 fn large_yard() -> Records {
   names = List.filled_by(30, i => "Hive{(i + 1).zero_pad(2)}")
   logs = List.filled(29, curve([])) + [swarming()]
-  written = names.map(name => noted(:food_count, "09:00", "09:00", hive: name, text: "1 kg"))
+  written = names.map(name => counted("1 kg", "09:00", hive: name))
   yard_of(logs, written, names: names)
 }
 
@@ -389,9 +390,8 @@ test "y opens and closes the yard's table, which runs through the day shown" {
 
 test "the table has the mark, how long the food lasts, and the hives' sum" {
   logs = [weighed(nightly(200, 11, 18), 18), weighed([move(12, "23:00", -1000)], 18)]
-  written = [counted("6.4 kg", 11, "12:00"), counted("9 kg", 11, "12:00", hive: "Bay")]
-  var screen = Screen(yard_of(logs, written))
-  screen.app.now = on(19, "00:00")
+  written = [counted("6.4 kg", "12:00", day: 11), counted("9 kg", "12:00", day: 11, hive: "Bay")]
+  var screen = Screen(yard_of(logs, written), now: at("00:00", day: 19))
   text = screen.press("y")
   expect row(text, "Ash") == "-1,600 0 0 0 -1,600 5,000 25"
   expect row(text, "Bay") == "0 0 0 -1,000 -1,000 9,000 recount"
@@ -467,7 +467,7 @@ test "Saved stays until the next key, even one that does nothing, and hides no n
 test "the table is saved for the day that was shown at w, though midnight passes" {
   var screen = Screen(yard_of([eleven_days()]))
   _ = screen.press("yw")
-  screen.app.now = at("00:01") + 24h
+  screen.app.now = at("00:01", day: 15)
   screen.app.update(yard_of([eleven_days() + [Reading { at: screen.app.now, grams: 0 }]]))
   expect screen.press("\r").contains("Fri 15 May")
 
@@ -484,12 +484,16 @@ test "the saved figures are those on the screen" (seed: u64) {
   })
 
   written = [
-    counted("{rng.below(30)} kg", 11, "09:00", hive: if rng.below(2) == 0 { "Ash" } else { "Bay" }),
-    handled(:feeding, 12, "18:00", "18:05"),
-    handled(:harvest, 13, "10:00", "10:10", "box 4 kg"),
+    counted(
+      "{rng.below(30)} kg",
+      "09:00",
+      day: 11,
+      hive: if rng.below(2) == 0 { "Ash" } else { "Bay" },
+    ),
+    noted(:feeding, "18:00", "18:05", day: 12),
+    noted(:harvest, "10:00", "10:10", day: 13, text: "box 4 kg"),
   ]
-  var screen = Screen(yard_of(logs, written))
-  screen.app.now = on(20, "00:00")
+  var screen = Screen(yard_of(logs, written), now: at("00:00", day: 20))
   text = screen.press("y{left.repeat(rng.below(9))}")
   _ = screen.press("w\r")
   lines = screen.save().1.lines().map(line => Text(line))

@@ -3,14 +3,14 @@ import random
 import time
 import ./app { App }
 import ./food { Food }
-import ./helpers { utc, yard_of }
+import ./helpers { at, counted, may, noted, utc, yard_of }
 import ./logs { Reading }
 import ./notes { Note }
-import ./seasons { Move, counted, figures, handled, may, move, nightly, noisy, on, shake, weighed }
+import ./seasons { Move, figures, move, nightly, noisy, shake, weighed }
 import ./timeline { Span }
 
 fn yard(readings: List<Reading>, written: [Note]) -> App {
-  App(yard_of([readings], written), on(62, "12:00"))
+  App(yard_of([readings], written), at("12:00", day: 62))
 }
 
 fn stores(app: App) -> Int { app.sheet(app.date()).total().stores }
@@ -22,22 +22,24 @@ fn has_notice(app: App) -> Bool {
 test "twelve wobbles in a morning leave a level hive's stores and food alone" {
   offsets = each([-100, 100], [100, -100])
   var readings = weighed([], 13)
-  for hour in 0..12 { shake(edit readings, on(12, "00:30") + 1h * hour, offsets) }
+  for hour in 0..12 {
+    shake(edit readings, at("00:30", day: 12) + 1h * hour, offsets)
+  }
 
-  app = yard(readings, [counted("5.5 kg", 11, "09:00")])
+  app = yard(readings, [counted("5.5 kg", "09:00", day: 11)])
   expect figures(app.sheet(app.date()).total()) == [0, 0, 0, 0, 0] and not has_notice(app)
   expect app.food() == Food { grams: 5500, needs_recount: false, days_left: none }
 }
 
 test "a month of noise doesn't drain a level hive" {
-  app = yard(noisy(weighed([], 40), 50.0, each(0..5)), [counted("12 kg", 11, "09:00")])
+  app = yard(noisy(weighed([], 40), 50.0, each(0..5)), [counted("12 kg", "09:00", day: 11)])
   expect stores(app).abs() <= 1000 and not has_notice(app)
 }
 
 test "nectar, a swarm and a box are told apart in that noise" {
   flow = [11, 12, 13].map(day => move(day, "12:00", 1000, 5h))
   moves = flow + [move(12, "12:00", -2000, 8m), move(13, "15:00", 8000)]
-  app = yard(noisy(weighed(moves, 13), 50.0, each(0..20)), [counted("5.5 kg", 11, "09:00")])
+  app = yard(noisy(weighed(moves, 13), 50.0, each(0..20)), [counted("5.5 kg", "09:00", day: 11)])
   expect app.notices().map(notice => time.date(notice.step.span.start)) == [may(12)]
   expect (stores(app) - 3000).abs() <= 500
 }
@@ -53,9 +55,9 @@ fn busy_days() -> (List<Reading>, List<Note>) {
     move(12, "13:00", -800, 4m),
   ]
   written = [
-    counted("9 kg", 11, "06:00"),
-    handled(:feeding, 11, "18:00", "18:30"),
-    handled(:harvest, 12, "10:00", "10:30", "box 4 kg"),
+    counted("9 kg", "06:00", day: 11),
+    noted(:feeding, "18:00", "18:30", day: 11),
+    noted(:harvest, "10:00", "10:30", day: 12, text: "box 4 kg"),
   ]
   (weighed(nightly(200, 11, 12) + flights + steps, 12), written)
 }
@@ -82,9 +84,9 @@ test "however many wobbles there are, the table and the notices are those of a c
   (calm_readings, written) = busy_days()
   calm = yard(calm_readings, written)
   var rng = random.new(seed), readings = copy calm_readings
-  var start = on(11, "00:10") + 1m * rng.below(60)
+  var start = at("00:10", day: 11) + 1m * rng.below(60)
   longest_lull = rng.between(10, 120)
-  while start < on(12, "23:45") {
+  while start < at("23:45", day: 12) {
     // README.md says that a wobble this close to a real step is part of it.
     reach = Span { start: start - 5m, end: start + 8m }
     if calm.hive().scale.steps_touching(reach).is_empty() {
@@ -109,7 +111,7 @@ test "however many wobbles there are, the table and the notices are those of a c
 // One day's stores, with those offsets from 08:20 on.
 fn stores_with(moves: [Move], offsets: [Int]) -> Int {
   var readings = weighed(moves, 11)
-  shake(edit readings, on(11, "08:20"), offsets)
+  shake(edit readings, at("08:20", day: 11), offsets)
   stores(yard(readings, []))
 }
 
@@ -129,7 +131,7 @@ test "a wobble doesn't make a swarm of a strong colony's foragers" {
 
 test "a day that ends in a wobble has the rest of what was measured as unexplained" {
   var readings = weighed([], 12)
-  shake(edit readings, on(12, "00:00"), [-100, 100])
+  shake(edit readings, at("00:00", day: 12), [-100, 100])
   own = yard(readings, []).hive()
   days = [11, 12].filter_map(day => own.day(may(day), utc()))
   expect days.map(day => (day.totals.measured, day.totals.of(:unexplained), day.stores()))
@@ -145,7 +147,7 @@ test "a jump that lasts isn't nectar, wherever it falls among wobbles" (
   minute: Minute,
 ) {
   box = Move {
-    start: on(11, "12:00") + 1m * minute,
+    start: at("12:00", day: 11) + 1m * minute,
     grams: if is_removed { -grams } else { grams },
   }
 
