@@ -1,15 +1,11 @@
 // Foragers in a hurry, from the readings to what the screen is given.
 import ./app { App }
-import ./helpers { Slope, at, curve, shift, thursday, utc, yard_of }
+import ./helpers { Move, at, move, shift, span, thursday, utc, weighed, whole_days, yard_of }
 import ./hive { Day }
 import ./logs { Reading }
 import ./verdict { Verdict }
 
-// A reading for each minute from midnight to midnight, starting from 45 kg.
-fn whole_day(slopes: [Slope]) -> List<Reading> {
-  readings = curve(slopes).map(reading => Reading { ..reading, grams: reading.grams + 5000 })
-  readings + [Reading { at: at("00:00", day: 15), grams: readings[readings.size - 1].grams }]
-}
+const whole_thursday = whole_days(14, 14)
 
 fn app_of(logs: [List<Reading>]) -> App { App(yard_of(logs), at("00:00", day: 15)) }
 
@@ -40,18 +36,18 @@ fn answers_in(take yard: App) -> List<Answer> {
   found
 }
 
-fn alone(slopes: [Slope]) -> Answer { answers_in(app_of([whole_day(slopes)]))[0] }
+fn alone(moves: [Move]) -> Answer { answers_in(app_of([weighed(moves, whole_thursday)]))[0] }
 
 fn swarm_of(grams: Int, stores: Int) -> Answer {
   Answer { stores, steps: [(:swarm, grams)], notices: [grams] }
 }
 
-const loaded_return: Slope = ("11:00", "18:00", 2100)
-const strong_colony: List<Slope> = [("09:00", "09:40", -1200), loaded_return]
+const loaded_return = move("11:00", "18:00", 2100)
+const strong_colony: List<Move> = [move("09:00", "09:40", -1200), loaded_return]
 
 test "a strong colony's foragers are a departure, alone or beside another" {
   hives = each(1, 2)
-  yard = app_of(List.filled(hives, whole_day(strong_colony)))
+  yard = app_of(List.filled(hives, weighed(strong_colony, whole_thursday)))
   expect answers_in(yard) == List.filled(hives, Answer { stores: 900 })
 
   totals = day_of(yard, each(0..hives)).totals
@@ -60,30 +56,36 @@ test "a strong colony's foragers are a departure, alone or beside another" {
 
 test "foragers that rush home are part of the return, alone or beside others" {
   hives = each(1, 2)
-  readings = whole_day([("07:00", "10:00", -900), ("11:00", "13:00", 600), ("15:00", "15:15", 900)])
+  readings = weighed(
+    [move("07:00", "10:00", -900), move("11:00", "13:00", 600), move("15:00", "15:15", 900)],
+    whole_thursday,
+  )
   yard = app_of(List.filled(hives, readings))
   expect answers_in(yard) == List.filled(hives, Answer { stores: 600 })
   expect day_of(yard, each(0..hives)).totals.of(:arrival) == 1500
 }
 
 test "a brisk drop can be a swarm from 10:00 on" {
-  expect alone([("09:59", "10:39", -1200), loaded_return]) == Answer { stores: 900 }
-  expect alone([("10:00", "10:40", -1200), loaded_return]) == swarm_of(-1200, stores: 2100)
+  expect alone([move("09:59", "10:39", -1200), loaded_return]) == Answer { stores: 900 }
+  expect alone([move("10:00", "10:40", -1200), loaded_return]) == swarm_of(-1200, stores: 2100)
 }
 
 test "400 g in five minutes is too quick for foragers" {
-  expect alone([("09:00", "09:20", -1580), loaded_return]) == Answer { stores: 520 }
-  expect alone([("09:00", "09:20", -1600), loaded_return]) == swarm_of(-1600, stores: 2100)
+  expect alone([move("09:00", "09:20", -1580), loaded_return]) == Answer { stores: 520 }
+  expect alone([move("09:00", "09:20", -1600), loaded_return]) == swarm_of(-1600, stores: 2100)
 }
 
 test "one hive's foragers don't explain away a swarm next door" {
-  yard = app_of([whole_day([("09:20", "09:28", -1600)]), whole_day(strong_colony)])
+  yard = app_of([
+    weighed([move("09:20", "09:28", -1600)], whole_thursday),
+    weighed(strong_colony, whole_thursday),
+  ])
   expect answers_in(yard) == [swarm_of(-1600, stores: 0), Answer { stores: 900 }]
 }
 
 // One goes in every third minute from 12:00.
 fn ten_frames(grams: Int) -> Answer {
-  var readings = whole_day([])
+  var readings = weighed([], whole_thursday)
   for minute, edit reading in readings {
     reading.grams += grams * (minute - 12 * 60).ceil_div(3).clamp(0, 10)
   }
@@ -97,12 +99,12 @@ test "frames of 150 g aren't foragers, though lighter ones pass for them" {
 }
 
 test "a rise at night isn't foragers" {
-  expect answers_in(app_of(List.filled(2, whole_day([("23:00", "23:15", 900)]))))
+  expect answers_in(app_of(List.filled(2, weighed([move("23:00", "23:15", 900)], whole_thursday))))
     == List.filled(2, Answer { stores: 0, steps: [(:shared, 900)] })
 }
 
 test "a swarm that comes home briskly came and went" {
-  expect alone([("12:00", "12:08", -2000), ("13:00", "13:40", 2000)])
+  expect alone([move("12:00", "12:08", -2000), move("13:00", "13:40", 2000)])
     == Answer { stores: 0, steps: [(:passing, -2000), (:passing, 2000)] }
 }
 
@@ -118,7 +120,7 @@ test "a day of foraging gains what the scale gained, at any pace up to brisk" (
   homing: (HomingMinute, FlightPace, FlightGrams),
   hives: HiveCount,
 ) {
-  var readings = whole_day([])
+  var readings = weighed([], whole_thursday)
   shift(edit readings, leaving.0, leaving.1, -leaving.2)
   shift(edit readings, homing.0, homing.1, homing.2)
   expect answers_in(app_of(List.filled(hives, readings)))
@@ -138,8 +140,8 @@ test "whatever the hive gained or lost at dawn, its foragers are out until they 
   home: HomeGrams,
 ) {
   until = each("18:00", "23:59")
-  dawn: List<Slope> = [("03:30", "04:30", -drying), ("04:45", "06:45", dew)]
-  var readings = curve(dawn + [("15:30", "17:30", home)], until: until)
+  dawn = [move("03:30", "04:30", -drying), move("04:45", "06:45", dew)]
+  var readings = weighed(dawn + [move("15:30", "17:30", home)], span("00:00", until))
   shift(edit readings, leaving.0, 10, -leaving.1)
 
   day = day_of(app_of([readings]), 0)

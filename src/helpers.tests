@@ -30,20 +30,33 @@ pub fn span(start: Str, end: Str, day: Int = 14) -> Span {
   Span { start: at(start, day), end: at(end, day) }
 }
 
-// From the first time to the second, the weight changes evenly by that many grams.
-pub type Slope = (Str, Str, Int)
+// From the midnight that starts the first day to the one that ends the last.
+pub fn whole_days(first: Int, last: Int) -> Span {
+  Span { start: at("00:00", first), end: at("00:00", last + 1) }
+}
 
-// A reading for each minute from midnight to `until`, starting from 40 kg.
-pub fn curve(slopes: [Slope], until: Str = "23:59") -> List<Reading> {
-  spans = slopes.map(((start, end, grams)) => (span(start, end), grams))
-  List.filled_by((at(until) - at("00:00")).seconds() / 60 + 1, minute => {
-    now = at("00:00") + 1m * minute
-    moved = spans.sum(((during, grams)) => {
-      length = during.length().seconds()
-      grams * (now - during.start).seconds().clamp(0, length) / length
+// During the span, the weight changes evenly by `grams`.
+pub data Move { span: Span, grams: Int }
+
+pub fn move(start: Str, end: Str, grams: Int, day: Int = 14) -> Move {
+  Move { span: span(start, end, day), grams }
+}
+
+// The same loss from 01:00 to 03:00 on each of those days.
+pub fn nightly(grams: Int, first: Int, last: Int) -> List<Move> {
+  List.filled_by(last - first + 1, i => move("01:00", "03:00", -grams, day: first + i))
+}
+
+// A log that starts from 60 kg, with a reading for each minute of the span, including both ends.
+pub fn weighed(moves: [Move], during: Span = span("00:00", "23:59")) -> List<Reading> {
+  List.filled_by(during.length().seconds() / 60 + 1, minute => {
+    now = during.start + 1m * minute
+    moved = moves.sum(each => {
+      length = each.span.length().seconds()
+      each.grams * (now - each.span.start).seconds().clamp(0, length) / length
     })
 
-    Reading { at: now, grams: 40_000 + moved }
+    Reading { at: now, grams: 60_000 + moved }
   })
 }
 
@@ -87,9 +100,9 @@ pub fn shower(start: Str, end: Str, mm: F64, day: Int = 14) -> Shower {
 }
 
 // The hive gains 1,200 g over the whole day.
-pub const fair_day: List<Slope> = [
-  ("00:00", "07:00", -280),
-  ("07:00", "09:00", -600),
-  ("09:00", "19:00", 2300),
-  ("19:00", "23:59", -220),
+pub const fair_day: List<Move> = [
+  move("00:00", "07:00", -280),
+  move("07:00", "09:00", -600),
+  move("09:00", "19:00", 2300),
+  move("19:00", "23:59", -220),
 ]

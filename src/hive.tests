@@ -1,6 +1,6 @@
 import random
 import ./helpers {
-  Slope, at, berlin, curve, fair_day, noted, shift, shower, thursday, utc, yard_of,
+  Move, at, berlin, fair_day, move, noted, shift, shower, span, thursday, utc, weighed, yard_of,
 }
 import ./logs { Reading }
 import ./notes { Note }
@@ -13,10 +13,10 @@ fn day_of(records: Records) -> Day {
   first_hive(records).day(thursday, utc()) else panic("there are readings on that day")
 }
 
-fn fair_day_with(slopes: [Slope]) -> List<Reading> { curve(fair_day + slopes) }
+fn fair_day_with(moves: [Move]) -> List<Reading> { weighed(fair_day + moves) }
 
 test "a fair day is a departure, a return and a night's drying" {
-  day = day_of(yard_of([curve(fair_day)]))
+  day = day_of(yard_of([weighed(fair_day)]))
   expect day.stores() == 1200 and day.totals.measured == 1200
   for (cause, grams) in [(Cause.departure, -600), (Cause.arrival, 2300), (Cause.drying, -500)] {
     expect (day.totals.of(cause) - grams).abs() <= 10
@@ -24,38 +24,38 @@ test "a fair day is a departure, a return and a night's drying" {
 }
 
 test "foragers that are out aren't lost stores" {
-  day = day_of(yard_of([curve(fair_day, until: "09:00")]))
+  day = day_of(yard_of([weighed(fair_day, span("00:00", "09:00"))]))
   expect day.totals.measured == -880 and (day.stores() + 280).abs() <= 10
 }
 
 test "a loss after the foragers have come home isn't another departure" {
-  slopes: List<Slope> = each(
-    [("05:00", "06:00", -600), ("07:00", "09:30", 900), ("12:00", "17:00", -200)],
-    [("08:00", "10:00", -200), ("12:00", "16:00", 1000), ("18:00", "21:00", -700)],
-    [("08:00", "09:00", 1100), ("18:00", "21:00", -1000)],
+  moves: List<Move> = each(
+    [move("05:00", "06:00", -600), move("07:00", "09:30", 900), move("12:00", "17:00", -200)],
+    [move("08:00", "10:00", -200), move("12:00", "16:00", 1000), move("18:00", "21:00", -700)],
+    [move("08:00", "09:00", 1100), move("18:00", "21:00", -1000)],
   )
-  day = day_of(yard_of([curve(slopes, until: "21:00")]))
+  day = day_of(yard_of([weighed(moves, span("00:00", "21:00"))]))
   expect day.foragers_out == 0 and day.stores() == 100
 }
 
 // README.md lists these, so a change here needs one there.
 test "where telling dew from the return stops" {
-  (slopes, out): (List<Slope>, Int) = each(
-    ([("08:00", "09:00", 500), ("12:00", "17:00", -200)], 200),
-    ([("10:30", "11:30", 500), ("12:00", "14:00", -400)], 0),
-    ([("04:00", "05:00", -300), ("05:30", "07:00", 400), ("08:00", "10:00", -200)], 0),
+  (moves, out): (List<Move>, Int) = each(
+    ([move("08:00", "09:00", 500), move("12:00", "17:00", -200)], 200),
+    ([move("10:30", "11:30", 500), move("12:00", "14:00", -400)], 0),
+    ([move("04:00", "05:00", -300), move("05:30", "07:00", 400), move("08:00", "10:00", -200)], 0),
   )
-  expect day_of(yard_of([curve(slopes, until: "17:30")])).foragers_out == out
+  expect day_of(yard_of([weighed(moves, span("00:00", "17:30"))])).foragers_out == out
 }
 
 test "dew stays in the stores of a finished day on which rain is drying off" {
-  slopes: List<Slope> = [("01:00", "02:00", 600), ("04:00", "06:00", 60), ("08:00", "10:00", -300)]
-  day = day_of(yard_of([curve(slopes)], showers: [shower("01:00", "02:00", 5.0)]))
+  moves = [move("01:00", "02:00", 600), move("04:00", "06:00", 60), move("08:00", "10:00", -300)]
+  day = day_of(yard_of([weighed(moves)], showers: [shower("01:00", "02:00", 5.0)]))
   expect day.totals.of(:runoff) == -300 and day.stores() == 60
 }
 
 test "bees that rush out and drift home aren't nectar" {
-  readings = fair_day_with([("12:00", "12:05", -800), ("12:10", "12:45", 800)])
+  readings = fair_day_with([move("12:00", "12:05", -800), move("12:10", "12:45", 800)])
   day = day_of(yard_of(List.filled(each(1, 3), readings)))
   expect (day.stores() - 1200).abs() <= 50
 }
@@ -63,60 +63,70 @@ test "bees that rush out and drift home aren't nectar" {
 // README.md lists these, so a change here needs one there.
 test "where telling foragers from steps stops" {
   (leaving, homing, stores) = each(
-    (("07:00", "07:30", -900), ("09:00", "19:00", 900), 0),
-    (("07:00", "07:10", -900), ("09:00", "19:00", 900), 900),
-    (("10:00", "10:30", -900), ("12:00", "19:00", 900), 900),
-    (("07:00", "09:00", -900), ("16:00", "16:15", 900), 0),
-    (("07:00", "09:00", -900), ("16:00", "16:10", 900), -900),
+    (move("07:00", "07:30", -900), move("09:00", "19:00", 900), 0),
+    (move("07:00", "07:10", -900), move("09:00", "19:00", 900), 900),
+    (move("10:00", "10:30", -900), move("12:00", "19:00", 900), 900),
+    (move("07:00", "09:00", -900), move("16:00", "16:15", 900), 0),
+    (move("07:00", "09:00", -900), move("16:00", "16:10", 900), -900),
   )
-  expect day_of(yard_of([curve([leaving, homing])])).stores() == stores
+  expect day_of(yard_of([weighed([leaving, homing])])).stores() == stores
 }
 
 test "bees that rush out and come home briskly aren't nectar" {
-  readings = curve([("12:00", "12:04", -600), ("12:10", "12:17", 420), ("12:30", "12:48", 180)])
+  readings = weighed([
+    move("12:00", "12:04", -600),
+    move("12:10", "12:17", 420),
+    move("12:30", "12:48", 180),
+  ])
   records = yard_of(List.filled(each(1, 3), readings))
   expect first_hive(records).findings[1].verdict is :bees and day_of(records).stores() == 0
 }
 
 test "a swarm isn't lost stores" {
-  day = day_of(yard_of([curve([("12:00", "12:10", -2000)])]))
+  day = day_of(yard_of([weighed([move("12:00", "12:10", -2000)])]))
   expect day.totals.of(:swarm) == -2000 and day.stores() == 0
 }
 
 test "syrup that's poured slowly is handling" {
-  day = day_of(yard_of([curve([("12:00", "12:30", 900)])], [noted(:feeding, "12:00", "12:30")]))
+  day = day_of(
+    yard_of([weighed([move("12:00", "12:30", 900)])], [noted(:feeding, "12:00", "12:30")])
+  )
   expect day.totals.of(:handling) == 900 and day.stores() == 0
 }
 
 test "rain that soaks in and dries off is neither a gain nor a loss" {
-  soaking: Slope = ("14:00", each("14:10", "15:00"), 600)
-  readings = curve([soaking, ("16:00", "22:00", -900)])
+  soaking = move("14:00", each("14:10", "15:00"), 600)
+  readings = weighed([soaking, move("16:00", "22:00", -900)])
   day = day_of(yard_of([readings], showers: [shower("14:00", "15:00", 5.0)]))
   expect day.totals.of(:rain) == 600 and day.totals.of(:runoff) == -600 and day.stores() == -300
 }
 
 test "rain that runs off quickly doesn't excuse the night's drying" {
-  readings = curve([("14:00", "14:10", 600), ("14:20", "14:30", -600), ("16:00", "22:00", -900)])
+  readings = weighed([
+    move("14:00", "14:10", 600),
+    move("14:20", "14:30", -600),
+    move("16:00", "22:00", -900),
+  ])
   day = day_of(yard_of([readings], showers: [shower("14:00", "14:10", 5.0)]))
   expect day.stores() == -900
 }
 
 test "rain at dawn isn't taken for the foragers' return" {
-  water: List<Slope> = [("04:00", "05:00", 900), ("05:00", "07:00", -900)]
-  readings = curve(water + [("07:00", "09:00", -600), ("09:00", "19:00", 800)])
+  water = [move("04:00", "05:00", 900), move("05:00", "07:00", -900)]
+  readings = weighed(water + [move("07:00", "09:00", -600), move("09:00", "19:00", 800)])
   day = day_of(yard_of([readings], showers: [shower("04:00", "05:00", 5.0)]))
   expect (day.totals.of(:departure) + 600).abs() <= 10
     and (day.totals.of(:arrival) - 800).abs() <= 10
 }
 
 test "a drizzle doesn't take the credit for an hour's nectar" {
-  readings = curve([("14:00", "15:00", 600)])
+  readings = weighed([move("14:00", "15:00", 600)])
   day = day_of(yard_of([readings], showers: [shower("14:00", "15:00", 0.2)]))
   expect day.totals.of(:rain) == 100 and day.stores() == 500
 }
 
 test "nothing that happens while the scale is silent is nectar" {
-  readings = curve([("12:00", "13:00", 150)])
+  readings = weighed([move("12:00", "13:00", 150)])
     .filter(reading => { not (at("11:00") < reading.at < at("14:00")) })
   day = day_of(yard_of([readings]))
   expect day.totals.of(:gap) == 150 and day.stores() == 0
@@ -145,7 +155,7 @@ test "bees that rush out leave the stores alone, however quickly they come home"
   homing: HomingPace,
   is_whole_yard: Bool,
 ) {
-  var readings = curve(fair_day)
+  var readings = weighed(fair_day)
   shift(edit readings, start, leaving, -grams)
   shift(edit readings, start + grams.ceil_div(leaving) + 3, homing, grams)
   records = yard_of(List.filled(if is_whole_yard { 3 } else { 1 }, readings))
@@ -175,7 +185,7 @@ test "a box, noted or not, moves the stores by no more than the bees do in that 
   is_noted: Bool,
 ) {
   moment = at("00:00") + 1m * minute
-  var readings = curve(fair_day), written = List<Note>()
+  var readings = weighed(fair_day), written = List<Note>()
   for edit reading in readings[minute..] {
     reading.grams += if is_removed { -grams } else { grams }
   }
@@ -185,7 +195,7 @@ test "a box, noted or not, moves the stores by no more than the bees do in that 
   }
 
   showers = [shower("13:00", "14:00", 0.4)]
-  without = day_of(yard_of([curve(fair_day)], showers: showers))
+  without = day_of(yard_of([weighed(fair_day)], showers: showers))
   expect (day_of(yard_of([readings], written, showers)).stores() - without.stores()).abs() <= 10
 }
 
@@ -200,14 +210,14 @@ test "rain leaves the stores alone, however quickly it comes and goes" (
   disturbance: Disturbance,
   is_whole_yard: Bool,
 ) {
-  meanwhile: List<Slope> = match disturbance {
+  meanwhile: List<Move> = match disturbance {
     :nothing => []
-    :gust_up => [("12:30", "12:35", 800), ("12:45", "12:50", -800)]
-    :gust_down => [("12:30", "12:35", -800), ("12:45", "12:50", 800)]
-    :box_off => [("12:30", "12:31", -9000)]
+    :gust_up => [move("12:30", "12:35", 800), move("12:45", "12:50", -800)]
+    :gust_down => [move("12:30", "12:35", -800), move("12:45", "12:50", 800)]
+    :box_off => [move("12:30", "12:31", -9000)]
   }
 
-  var readings = curve(meanwhile + [("19:00", "23:00", -900)])
+  var readings = weighed(meanwhile + [move("19:00", "23:00", -900)])
   shift(edit readings, 10 * 60, soaking, grams)
   shift(edit readings, 16 * 60, running_off, -grams)
   curves = List.filled(if is_whole_yard { 3 } else { 1 }, readings)
@@ -224,7 +234,7 @@ test "rain outside their hours doesn't move the foragers' departure or return" (
   water: SoakingGrams,
   load: LoadGrams,
 ) {
-  var readings = curve([("07:00", "09:00", -600), ("09:00", "18:30", load)])
+  var readings = weighed([move("07:00", "09:00", -600), move("09:00", "18:30", load)])
   shift(edit readings, hour * 60, 24, water)
   shift(edit readings, hour * 60 + 60, 24, -water)
   start = at("00:00") + 1h * hour
@@ -238,8 +248,8 @@ test "rain outside their hours doesn't move the foragers' departure or return" (
 
 test "an unnoted box that's caught half on in the rain doesn't add to the stores" {
   (first, second) = each((900, 900), (500, 500), (975, 25), (25, 975), (990, 10))
-  drying: Slope = ("16:00", "22:00", -900)
-  readings = curve([("14:00", "14:01", first), ("14:01", "14:02", second), drying])
+  drying = move("16:00", "22:00", -900)
+  readings = weighed([move("14:00", "14:01", first), move("14:01", "14:02", second), drying])
   day = day_of(yard_of([readings], showers: [shower("14:00", "15:00", 5.0)]))
 
   // A change of under 25 g can't be told from the bees' own.
@@ -247,7 +257,7 @@ test "an unnoted box that's caught half on in the rain doesn't add to the stores
 }
 
 test "an unnoted box that goes on in three parts in the rain doesn't add to the stores" {
-  readings = curve([("14:00", "14:03", 1350), ("16:00", "22:00", -900)])
+  readings = weighed([move("14:00", "14:03", 1350), move("16:00", "22:00", -900)])
   expect day_of(yard_of([readings], showers: [shower("14:00", "15:00", 5.0)])).stores() == -900
 }
 
@@ -267,7 +277,7 @@ test "a swarm is announced however it leaves, on a noisy scale and a working day
 ) {
   // It's gone by 19:00, since a step that starts later isn't in swarming hours.
   start = min(latest_start, 19 * 60 - grams.ceil_div(pace))
-  var readings = curve(fair_day), noise = random.new(seed)
+  var readings = weighed(fair_day), noise = random.new(seed)
   for minute, edit reading in readings {
     bursts = max(minute - start, 0).ceil_div(minutes_between_bursts)
     reading.grams += noise.between(-5, 5) - min(bursts * minutes_between_bursts * pace, grams)

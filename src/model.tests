@@ -5,10 +5,12 @@ import time
 import ./account { Account }
 import ./findings { Records }
 import ./food
-import ./helpers { at, counted, december_30, may, utc, yard_of }
+import ./helpers {
+  Move, at, counted, december_30, may, move, nightly, utc, weighed, whole_days, yard_of,
+}
 import ./hive { Hive }
 import ./notes { Kind, Note }
-import ./seasons { Move, figures, move, nightly, weighed }
+import ./seasons { figures }
 import ./timeline { Span }
 
 // A hive's ten days run over the new year.
@@ -28,7 +30,7 @@ fn drawn_happening(edit rng: random.Rng) -> Happening {
   day = first_day + pick(edit rng, [7, 7, 7, 7, 7, 7, -1, 2, 9])
   tenths = rng.below(121)
   Happening {
-    start: at("23:00", day: day) + 1m * pick(edit rng, [0, 10, 25, 26, 52, 60, -660, -634]),
+    start: at("23:00", day) + 1m * pick(edit rng, [0, 10, 25, 26, 52, 60, -660, -634]),
     minutes: pick(edit rng, [0, 5, 5, 5, 12]),
     act: pick(edit rng, [
       Act.inspect,
@@ -61,14 +63,16 @@ fn Happening.note(self) -> Note? {
 }
 
 fn drawn_yard(happenings: [Happening], loss: Int) -> Records {
-  moves = happenings.map(each => Move {
-    start: each.start + 1m * each.delay,
-    grams: each.grams,
-    length: 1m * (1 + each.minutes / 4),
+  moves = happenings.map(each => {
+    start = each.start + 1m * each.delay
+    Move { span: Span { start, end: start + 1m * (1 + each.minutes / 4) }, grams: each.grams }
   })
 
-  flow = nightly(loss, first_day, last_day) + [move(first_day + 7, "09:00", 900, 9h)]
-  yard_of([weighed(moves + flow, last_day, first_day)], happenings.filter_map(each => each.note()))
+  flow = nightly(loss, first_day, last_day) + [move("09:00", "18:00", 900, day: first_day + 7)]
+  yard_of(
+    [weighed(moves + flow, whole_days(first_day, last_day))],
+    happenings.filter_map(each => each.note()),
+  )
 }
 
 fn are_within(margin: Duration, a: Span, b: Span) -> Bool {
@@ -178,7 +182,7 @@ fn Model.other_changes(self, day: Int, after: Moment) -> Int {
   var grams = 0
   for i, cause in @own.causes {
     if cause is :handling | :shared | :swarm | :unexplained | :gap
-        and max(after, at("00:00", day: day)) < readings[i + 1].at <= at("00:00", day: day + 1)
+        and max(after, at("00:00", day)) < readings[i + 1].at <= at("00:00", day: day + 1)
         and not weighed_for_food.any(visit => visit.changes.has(i)) {
       grams += readings[i + 1].grams - readings[i].grams
     }
@@ -243,8 +247,9 @@ test "a noted box is never food, whatever else is noted and however seldom the s
   others = List.filled_by(rng.between(1, 4), _ => drawn_happening(edit rng))
   written =
     (others + [box]).filter_map(each => each.note()).filter(note => note.kind != :food_count)
-  moved = Move { start: box.start + 1m * pick(edit rng, [-11, -10, -5, 2, 14, 15]), grams }
-  readings = weighed([moved], first_day + 8, first_day + 6)
+  start = box.start + 1m * pick(edit rng, [-11, -10, -5, 2, 14, 15])
+  moved = Move { span: Span { start, end: start + 1m }, grams }
+  readings = weighed([moved], whole_days(first_day + 6, first_day + 8))
     .chunks(pick(edit rng, [1, 1, 5, 17, 30]))
     .map(part => part[0])
   records = yard_of([readings], written + [counted("20 kg", "09:00", day: first_day + 6)])

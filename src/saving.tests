@@ -4,10 +4,10 @@ import server/scenarios {
   HostProcess, becomes_true, main_host, read_file, remove_file, start_command, write_file,
 }
 import ./findings { Records }
-import ./helpers { counted, yard_of }
+import ./helpers { counted, move, weighed, whole_days, yard_of }
 import ./main
 import ./notes
-import ./seasons { fed_and_harvested, move, weighed }
+import ./seasons { fed_and_harvested }
 
 const level = "time,grams\n2025-05-14 11:50,40000\n2025-05-14 12:00,40000\n"
 const swarmed = level + "2025-05-14 12:10,38000\n2025-05-14 12:40,38000\n"
@@ -240,7 +240,7 @@ test "w saves the table for the day shown, over any file of that name" with scen
 
 // The hives are level on 11 May.
 fn level_yard(names: [Text]) -> Records {
-  yard_of(List.filled(names.size, weighed([], 11)), names: names)
+  yard_of(List.filled(names.size, weighed([], whole_days(11, 11))), names: names)
 }
 
 test "a table that isn't saved keeps its box open, to be tried again" with scenarios {
@@ -279,7 +279,7 @@ test "a name that's refused says why, and Esc then writes nothing" with scenario
 
 test "two harvests that are just alike are both kept, and removing either leaves the other"
     with scenarios {
-  log = weighed([move(11, "10:04", -24_000)], 11)
+  log = weighed([move("10:04", "10:05", -24_000, day: 11)], whole_days(11, 11))
   in_yard_view(yard_of([log], [counted("22 kg", "09:00", day: 11)]), program => {
     count = "2026-05-11 09:00,2026-05-11 09:00,Ash,food_count,22 kg\n"
     harvest = "2026-05-11 10:00,2026-05-11 10:10,Ash,harvest,box 4 kg\n"
@@ -313,7 +313,7 @@ test "the hives that are scrolled out of sight are saved too, in order" with sce
 
 test "the letters of a name aren't taken for keys, and w only works in the yard view"
     with scenarios {
-  log = weighed([move(11, "12:00", -2000, 8m)], 11)
+  log = weighed([move("12:00", "12:08", -2000, day: 11)], whole_days(11, 11))
   in_yard_view(yard_of([log]), program => {
     program.type_text("wquay.csv\r")
     expect shows(program, "Saved quay.csv")

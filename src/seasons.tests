@@ -3,42 +3,18 @@
 import random
 import ./account { Season }
 import ./findings { Records }
-import ./helpers { at, counted, noted, yard_of }
+import ./helpers { counted, move, noted, weighed, whole_days, yard_of }
 import ./logs { Reading }
-
-// From the start, the weight changes evenly by `grams`.
-pub data Move { start: Moment, grams: Int, length: Duration = 1m }
-
-pub fn move(day: Int, clock: Str, grams: Int, length: Duration = 1m) -> Move {
-  Move { start: at(clock, day: day), grams, length }
-}
-
-// The same loss from 01:00 to 03:00 on each of those days.
-pub fn nightly(grams: Int, first: Int, last: Int) -> List<Move> {
-  List.filled_by(last - first + 1, i => move(first + i, "01:00", -grams, 2h))
-}
-
-// A reading each minute from 60 kg, from the midnight that starts the first day to the one that
-// ends the last.
-pub fn weighed(moves: [Move], last: Int, first: Int = 11) -> List<Reading> {
-  start = at("00:00", day: first)
-  List.filled_by((last - first + 1) * 1440 + 1, minute => {
-    now = start + 1m * minute
-    moved = moves.sum(each => {
-      length = each.length.seconds()
-      each.grams * (now - each.start).seconds().clamp(0, length) / length
-    })
-
-    Reading { at: now, grams: 60_000 + moved }
-  })
-}
 
 // From 11 to 13 May, Ash gains each day, and is counted, fed and harvested. Bay is level.
 pub fn fed_and_harvested() -> Records {
-  flow = [11, 12, 13].map(day => move(day, "12:00", 1000, 5h))
-  ash = weighed(flow + [move(12, "18:01", 3000), move(13, "10:05", -12_000)], 13)
+  flow = [11, 12, 13].map(day => move("12:00", "17:00", 1000, day))
+  ash = weighed(
+    flow + [move("18:01", "18:02", 3000, day: 12), move("10:05", "10:06", -12_000, day: 13)],
+    whole_days(11, 13),
+  )
   yard_of(
-    [ash, weighed([], 13)],
+    [ash, weighed([], whole_days(11, 13))],
     [
       counted("10 kg", "09:00", day: 11),
       noted(:feeding, "18:00", "18:05", day: 12),

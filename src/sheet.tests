@@ -1,8 +1,7 @@
 import ./app { App }
 import ./findings { Records }
-import ./helpers { at, counted, may, yard_of }
-import ./logs
-import ./seasons { fed_and_harvested, move, nightly, weighed }
+import ./helpers { at, counted, may, move, nightly, span, weighed, whole_days, yard_of }
+import ./seasons { fed_and_harvested }
 
 fn saved(records: Records, day: Int) -> Text {
   App(records, at("00:00", day: 20)).sheet(may(day)).to_csv()
@@ -10,7 +9,7 @@ fn saved(records: Records, day: Int) -> Text {
 
 // One level hive of that name, on 11 May.
 fn saved_with_name(name: Str) -> Text {
-  readings = ["09:00", "09:01"].map(clock => logs.Reading { at: at(clock, day: 11), grams: 60_000 })
+  readings = weighed([], span("09:00", "09:01", day: 11))
   saved(yard_of([readings], names: [name]), 11)
 }
 
@@ -26,7 +25,7 @@ test "the file has a line for each hive, and then the yard's totals" {
 }
 
 test "a hive's line has the mark and how long the food lasts, and the yard's has neither" {
-  log = weighed(nightly(200, 11, 18) + [move(12, "23:00", -1000)], 18)
+  log = weighed(nightly(200, 11, 18) + [move("23:00", "23:01", -1000, day: 12)], whole_days(11, 18))
   expect saved(yard_of([log], [counted("6.4 kg", "12:00", day: 11)]), 18).lines()[1..] == [
     "Ash,2026-05-18,-1600,0,0,-1000,-2600,5000,recount,25",
     ",2026-05-18,-1600,0,0,-1000,-2600,,,",
@@ -34,7 +33,10 @@ test "a hive's line has the mark and how long the food lasts, and the yard's has
 }
 
 test "food that has run out is 0, and not an empty field" {
-  records = yard_of([weighed(nightly(200, 11, 18), 18)], [counted("1 kg", "12:00", day: 11)])
+  records = yard_of(
+    [weighed(nightly(200, 11, 18), whole_days(11, 18))],
+    [counted("1 kg", "12:00", day: 11)],
+  )
   expect saved(records, 18).lines()[1] == "Ash,2026-05-18,-1600,0,0,0,-1600,0,,0"
 }
 

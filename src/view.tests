@@ -1,11 +1,13 @@
 import random
 import extra/tui
 import ./findings { Records }
-import ./helpers { Slope, at, counted, curve, fair_day, may, noted, shower, utc, yard_of }
+import ./helpers {
+  at, counted, fair_day, may, move, nightly, noted, shower, span, utc, weighed, whole_days, yard_of,
+}
 import ./ledger { Cause }
 import ./logs { Reading }
 import ./notes { Kind, Note }
-import ./seasons { fed_and_harvested, move, nightly, weighed }
+import ./seasons { fed_and_harvested }
 
 // The program on a terminal of 80 by 24.
 type Screen { app: App, session: ui.Session }
@@ -43,7 +45,7 @@ fn eleven_days() -> List<Reading> {
 }
 
 test "the screen breaks down the day, and shows the week's stores" {
-  var screen = Screen(yard_of([curve(fair_day)]))
+  var screen = Screen(yard_of([weighed(fair_day)]))
   text = screen.press("")
   expect text.contains("Thu 14 May 2026")
   expect figure(text, each("Foragers leaving", "Loaded return", "Overnight drying")) is not none
@@ -51,9 +53,12 @@ test "the screen breaks down the day, and shows the week's stores" {
 }
 
 test "the stores on the screen leave out boxes, and allow for bees that are out" {
-  boxes: List<Slope> = [("06:00", "06:01", 8000), ("06:30", "06:31", -3000)]
-  today = curve([("00:00", "05:00", -300), ("07:00", "09:00", -600)] + boxes, until: "09:00")
-  yesterday = curve(fair_day + [("11:00", "11:01", -1200)])
+  boxes = [move("06:00", "06:01", 8000), move("06:30", "06:31", -3000)]
+  today = weighed(
+    [move("00:00", "05:00", -300), move("07:00", "09:00", -600)] + boxes,
+    span("00:00", "09:00"),
+  )
+  yesterday = weighed(fair_day + [move("11:00", "11:01", -1200)])
     .map(reading => Reading { ..reading, at: reading.at - 24h })
   written: List<Note> =
     each([], [noted(:box_added, "06:00", "06:01"), noted(:box_removed, "06:30", "06:31")])
@@ -77,7 +82,7 @@ test "the arrows and brackets move through the recorded days, and t comes back" 
 }
 
 test "Tab and the digits choose a hive" {
-  var screen = Screen(yard_of([curve([]), curve(fair_day), []]))
+  var screen = Screen(yard_of([weighed([]), weighed(fair_day), []]))
   expect figure(screen.press("\t"), "Measured change") == 1200
   expect screen.press("39").contains("No readings")
   expect figure(screen.press("\t"), "Measured change") == 0
@@ -97,8 +102,8 @@ test "the screen follows the readings again once they reach the day that it went
   var screen = on_may_21(stopped_yard([]))
   _ = screen.press("]]")
   for day in [21, 22] {
-    screen.app.now = at("23:00", day: day)
-    screen.app.update(yard_of([weighed([], day)]))
+    screen.app.now = at("23:00", day)
+    screen.app.update(yard_of([weighed([], whole_days(11, day))]))
     expect screen.press("").contains("{day} May")
   }
 }
@@ -109,9 +114,9 @@ test "a reading from the far future doesn't move the screen" {
 }
 
 test "a day's steps and notes are listed, each step with its evidence" {
-  own = curve([("09:00", "09:01", 8000), ("14:00", "14:10", 600)])
+  own = weighed([move("09:00", "09:01", 8000), move("14:00", "14:10", 600)])
   written = [noted(:box_added, "08:55", "09:05"), noted(:feeding, "10:00", "10:05", hive: "Bay")]
-  var screen = Screen(yard_of([own, curve([("14:00", "14:10", 500)])], written, [
+  var screen = Screen(yard_of([own, weighed([move("14:00", "14:10", 500)])], written, [
     shower("14:00", "14:10", 7.0),
   ]))
   text = screen.press("")
@@ -124,7 +129,7 @@ test "a day's steps and notes are listed, each step with its evidence" {
   expect screen.press("\t").contains("Feeding")
 }
 
-fn swarming() -> List<Reading> { curve([("12:00", "12:10", -2000)]) }
+fn swarming() -> List<Reading> { weighed([move("12:00", "12:10", -2000)]) }
 
 test "a swarm is announced whichever hive is on the screen, and s goes to it" {
   var screen =
@@ -135,7 +140,11 @@ test "a swarm is announced whichever hive is on the screen, and s goes to it" {
 }
 
 test "the banner counts the yard's notices, and shows each in turn from the newest" {
-  curves = [curve([("15:00", "15:05", -1000)]), swarming(), curve([("09:00", "09:05", -3000)])]
+  curves = [
+    weighed([move("15:00", "15:05", -1000)]),
+    swarming(),
+    weighed([move("09:00", "09:05", -3000)]),
+  ]
   var screen = Screen(yard_of(curves)), written = List<Note>()
   for banner in ["(1 of 3) Ash lost 1.0", "(1 of 2) Bay lost 2.0", "Cedar lost 3.0"] {
     expect screen.press("").contains("Swarm? {banner}")
@@ -154,8 +163,10 @@ test "the same drop in a noted inspection isn't announced" {
 }
 
 test "a scale that has stopped is named" {
-  var screen =
-    Screen(yard_of([curve([], until: "11:30"), curve([], until: "11:29")]), now: at("12:00"))
+  var screen = Screen(
+    yard_of([weighed([], span("00:00", "11:30")), weighed([], span("00:00", "11:29"))]),
+    now: at("12:00"),
+  )
   expect screen.press("").contains("No recent readings: Bay ")
 }
 
@@ -169,7 +180,7 @@ test "each hive whose log has gone is named, whatever else is wrong" {
 }
 
 test "a mistyped time is pointed out, and Esc saves nothing" {
-  var screen = Screen(yard_of([curve([])]))
+  var screen = Screen(yard_of([weighed([])]))
   expect screen.press("ninoon\r\r").contains("Write the time as")
   expect not screen.press("\x1b").contains("Words") and screen.app.unsaved is none
 }
@@ -177,7 +188,7 @@ test "a mistyped time is pointed out, and Esc saves nothing" {
 test "x asks to remove the very note that's chosen, though others are just like it" {
   (twin, other) = (noted(:remark, "09:00", "09:00"), noted(:feeding, "09:00", "09:00"))
   (presses, twins_before) = each((0, 0), (2, 1), (3, 2))
-  var screen = Screen(yard_of([curve([])], [twin, other, twin, twin]))
+  var screen = Screen(yard_of([weighed([])], [twin, other, twin, twin]))
   _ = screen.press("{down.repeat(presses)}xy")
   expect screen.app.unsaved == :remove(twin, twins_before)
 }
@@ -185,7 +196,7 @@ test "x asks to remove the very note that's chosen, though others are just like 
 test "a weight that isn't valid is pointed out, and can be typed again" {
   (key, kind, start) = each(("c", Kind.food_count, ""), ("h", Kind.harvest, "box "))
   mistaken = start + each("-1 kg", "200.1 kg", "1.25 kg")
-  var screen = Screen(yard_of([curve([])]))
+  var screen = Screen(yard_of([weighed([])]))
   expect screen.press("n{key}9:00\r{mistaken}\r").contains("Write the weight as {start}")
   expect screen.app.unsaved is none
 
@@ -195,7 +206,7 @@ test "a weight that isn't valid is pointed out, and can be typed again" {
 }
 
 test "a count needs a weight, and a harvest doesn't" {
-  var screen = Screen(yard_of([curve([])]))
+  var screen = Screen(yard_of([weighed([])]))
   expect screen.press("nc9:00\rplenty\r").contains("Write the weight as")
   expect screen.app.unsaved is none
 
@@ -213,7 +224,7 @@ test "a hive's screen shows its food on the day shown" {
 }
 
 test "noting a step as a harvest ends the call for a recount, and can leave the hive hungry" {
-  log = weighed([move(12, "12:00", -15_000)], 12)
+  log = weighed([move("12:00", "12:01", -15_000, day: 12)], whole_days(11, 12))
   count = counted("10 kg", "09:00", day: 11)
   var screen = Screen(yard_of([log], [count]))
   expect screen.press("").contains("Food: 10,000 g  recount")
@@ -228,7 +239,7 @@ test "noting a step as a harvest ends the call for a recount, and can leave the 
 
 // Ash was counted at 12 kg on the 11th, and its scale stopped after the 13th.
 fn stopped_yard(more: [Note]) -> Records {
-  yard_of([weighed([], 13)], more + [counted("12 kg", "09:00", day: 11)])
+  yard_of([weighed([], whole_days(11, 13))], more + [counted("12 kg", "09:00", day: 11)])
 }
 
 fn on_may_21(records: Records) -> Screen { Screen(records, now: at("12:00", day: 21)) }
@@ -287,7 +298,7 @@ test "whenever the scales ran, the last count up to today says who's hungry, and
     )
   })
 
-  logs = logged.map(day => if day is some(only) { weighed([], only, only) } else { [] })
+  logs = logged.map(day => if day is some(only) { weighed([], whole_days(only, only)) } else { [] })
   var app = App(yard_of(logs, written), at("18:00", day: today))
   due = written.filter(note => note.span.start <= app.now)
   expect app.hungry_hives() == names.filter(name => {
@@ -302,8 +313,12 @@ test "whenever the scales ran, the last count up to today says who's hungry, and
 }
 
 test "dew at dawn isn't the return of foragers that are still out" {
-  moves = [move(12, "04:00", 60, 2h), move(12, "08:00", -900, 2h), move(12, "15:00", 900, 3h)]
-  (readings, count) = (weighed(moves, 13), counted("5.5 kg", "09:00", day: 11))
+  moves = [
+    move("04:00", "06:00", 60, day: 12),
+    move("08:00", "10:00", -900, day: 12),
+    move("15:00", "18:00", 900, day: 12),
+  ]
+  (readings, count) = (weighed(moves, whole_days(11, 13)), counted("5.5 kg", "09:00", day: 11))
   var screen =
     on_may_21(yard_of([readings.filter(each => each.at <= at("11:00", day: 12))], [count]))
   text = screen.press("")
@@ -317,7 +332,10 @@ test "dew at dawn isn't the return of foragers that are still out" {
 
 // Ash is hungry, and Bay has swarmed.
 fn troubled_yard(more: [Note] = []) -> Records {
-  logs = [weighed([], 11), weighed([move(11, "12:00", -2000, 8m)], 11)]
+  logs = [
+    weighed([], whole_days(11, 11)),
+    weighed([move("12:00", "12:08", -2000, day: 11)], whole_days(11, 11)),
+  ]
   yard_of(
     logs,
     more + [counted("3 kg", "09:00", day: 11), counted("20 kg", "12:04", day: 11, hive: "Bay")],
@@ -353,7 +371,7 @@ test "hunger hides no swarm and no warning in a small window" {
 // Thirty hives, named from Hive01 on, that are all hungry. The last has swarmed.
 fn large_yard() -> Records {
   names = List.filled_by(30, i => "Hive{(i + 1).zero_pad(2)}")
-  logs = List.filled(29, curve([])) + [swarming()]
+  logs = List.filled(29, weighed([])) + [swarming()]
   written = names.map(name => counted("1 kg", "09:00", hive: name))
   yard_of(logs, written, names: names)
 }
@@ -389,7 +407,10 @@ test "y opens and closes the yard's table, which runs through the day shown" {
 }
 
 test "the table has the mark, how long the food lasts, and the hives' sum" {
-  logs = [weighed(nightly(200, 11, 18), 18), weighed([move(12, "23:00", -1000)], 18)]
+  logs = [
+    weighed(nightly(200, 11, 18), whole_days(11, 18)),
+    weighed([move("23:00", "23:01", -1000, day: 12)], whole_days(11, 18)),
+  ]
   written = [counted("6.4 kg", "12:00", day: 11), counted("9 kg", "12:00", day: 11, hive: "Bay")]
   var screen = Screen(yard_of(logs, written), now: at("00:00", day: 19))
   text = screen.press("y")
@@ -479,8 +500,11 @@ test "the table is saved for the day that was shown at w, though midnight passes
 test "the saved figures are those on the screen" (seed: u64) {
   var rng = random.new(seed)
   logs = List.filled_by(2, _ => {
-    steps = [move(12, "18:01", rng.below(9000)), move(13, "10:05", -rng.below(20_000))]
-    weighed(nightly(rng.between(-300, 900), 11, 19) + steps, 19)
+    steps = [
+      move("18:01", "18:02", rng.below(9000), day: 12),
+      move("10:05", "10:06", -rng.below(20_000), day: 13),
+    ]
+    weighed(nightly(rng.between(-300, 900), 11, 19) + steps, whole_days(11, 19))
   })
 
   written = [
@@ -513,20 +537,20 @@ test "the keys' help has w, and fits the smallest window" {
 
 // Every cause has a part in the first hive's day.
 fn eventful_yard() -> Records {
-  gust: Slope = ("03:00", "03:02", -400)
-  own = curve([
-    ("00:00", "07:00", -280),
+  gust = move("03:00", "03:02", -400)
+  own = weighed([
+    move("00:00", "07:00", -280),
     gust,
-    ("07:00", "09:00", -600),
-    ("09:00", "16:00", 2300),
-    ("10:00", "10:01", 8000),
-    ("12:00", "12:10", -2000),
-    ("16:00", "23:59", -700),
-    ("19:00", "19:05", 300),
-    ("22:00", "22:01", 450),
+    move("07:00", "09:00", -600),
+    move("09:00", "16:00", 2300),
+    move("10:00", "10:01", 8000),
+    move("12:00", "12:10", -2000),
+    move("16:00", "23:59", -700),
+    move("19:00", "19:05", 300),
+    move("22:00", "22:01", 450),
   ]).filter(reading => not (at("01:00") < reading.at < at("02:00")))
   yard_of(
-    [own, curve([gust]), []],
+    [own, weighed([gust]), []],
     [noted(:box_added, "10:00", "10:01")],
     [shower("19:00", "19:05", 3.0)],
   )
@@ -549,7 +573,7 @@ test "a window that's too small still shows a notice" {
 }
 
 test "? lists the keys" {
-  var screen = Screen(yard_of([curve([])]))
+  var screen = Screen(yard_of([weighed([])]))
   expect screen.press("?").contains("the latest day")
     and not screen.press("?").contains("the latest day")
 }

@@ -3,10 +3,10 @@ import random
 import time
 import ./app { App }
 import ./food { Food }
-import ./helpers { at, counted, may, noted, utc, yard_of }
+import ./helpers { Move, at, counted, may, move, nightly, noted, utc, weighed, whole_days, yard_of }
 import ./logs { Reading }
 import ./notes { Note }
-import ./seasons { Move, figures, move, nightly, noisy, shake, weighed }
+import ./seasons { figures, noisy, shake }
 import ./timeline { Span }
 
 fn yard(readings: List<Reading>, written: [Note]) -> App {
@@ -21,7 +21,7 @@ fn has_notice(app: App) -> Bool {
 
 test "twelve wobbles in a morning leave a level hive's stores and food alone" {
   offsets = each([-100, 100], [100, -100])
-  var readings = weighed([], 13)
+  var readings = weighed([], whole_days(11, 13))
   for hour in 0..12 {
     shake(edit readings, at("00:30", day: 12) + 1h * hour, offsets)
   }
@@ -32,14 +32,16 @@ test "twelve wobbles in a morning leave a level hive's stores and food alone" {
 }
 
 test "a month of noise doesn't drain a level hive" {
-  app = yard(noisy(weighed([], 40), 50.0, each(0..5)), [counted("12 kg", "09:00", day: 11)])
+  readings = noisy(weighed([], whole_days(11, 40)), 50.0, each(0..5))
+  app = yard(readings, [counted("12 kg", "09:00", day: 11)])
   expect stores(app).abs() <= 1000 and not has_notice(app)
 }
 
 test "nectar, a swarm and a box are told apart in that noise" {
-  flow = [11, 12, 13].map(day => move(day, "12:00", 1000, 5h))
-  moves = flow + [move(12, "12:00", -2000, 8m), move(13, "15:00", 8000)]
-  app = yard(noisy(weighed(moves, 13), 50.0, each(0..20)), [counted("5.5 kg", "09:00", day: 11)])
+  flow = [11, 12, 13].map(day => move("12:00", "17:00", 1000, day))
+  moves = flow + [move("12:00", "12:08", -2000, day: 12), move("15:00", "15:01", 8000, day: 13)]
+  readings = noisy(weighed(moves, whole_days(11, 13)), 50.0, each(0..20))
+  app = yard(readings, [counted("5.5 kg", "09:00", day: 11)])
   expect app.notices().map(notice => time.date(notice.step.span.start)) == [may(12)]
   expect (stores(app) - 3000).abs() <= 500
 }
@@ -47,19 +49,20 @@ test "nectar, a swarm and a box are told apart in that noise" {
 // In two days the bees fly, a box goes on unnoted, there's a feeding and a harvest, and a swarm
 // leaves. The hive is level at midnight, and as each note starts and ends.
 fn busy_days() -> (List<Reading>, List<Note>) {
-  flights = [11, 12].flat_map(day => [move(day, "07:00", -900, 2h), move(day, "11:00", 1800, 6h)])
+  flights =
+    [11, 12].flat_map(day => [move("07:00", "09:00", -900, day), move("11:00", "17:00", 1800, day)])
   steps = [
-    move(11, "14:00", 8000),
-    move(11, "18:15", 2000),
-    move(12, "10:15", -9000),
-    move(12, "13:00", -800, 4m),
+    move("14:00", "14:01", 8000, day: 11),
+    move("18:15", "18:16", 2000, day: 11),
+    move("10:15", "10:16", -9000, day: 12),
+    move("13:00", "13:04", -800, day: 12),
   ]
   written = [
     counted("9 kg", "06:00", day: 11),
     noted(:feeding, "18:00", "18:30", day: 11),
     noted(:harvest, "10:00", "10:30", day: 12, text: "box 4 kg"),
   ]
-  (weighed(nightly(200, 11, 12) + flights + steps, 12), written)
+  (weighed(nightly(200, 11, 12) + flights + steps, whole_days(11, 12)), written)
 }
 
 // Up to two readings are too high and up to two too low, by enough to make a step.
@@ -110,8 +113,8 @@ test "however many wobbles there are, the table and the notices are those of a c
 
 // One day's stores, with those offsets from 08:20 on.
 fn stores_with(moves: [Move], offsets: [Int]) -> Int {
-  var readings = weighed(moves, 11)
-  shake(edit readings, at("08:20", day: 11), offsets)
+  var readings = weighed(moves, whole_days(14, 14))
+  shake(edit readings, at("08:20"), offsets)
   stores(yard(readings, []))
 }
 
@@ -121,16 +124,16 @@ fn repeated(offsets: [Int], minutes: Size) -> List<Int> {
 
 test "a whole day of wind leaves that day's nectar" {
   gust: List<Int> = each([100, -100], [0, 0, 0, 250], [100, 100, 100, -100, -100, -100])
-  expect stores_with([move(11, "12:00", 1000, 5h)], repeated(gust, 720)) == 1000
+  expect stores_with([move("12:00", "17:00", 1000)], repeated(gust, 720)) == 1000
 }
 
 test "a wobble doesn't make a swarm of a strong colony's foragers" {
   offsets = List.filled(each(0..50), 0) + each([100, -100], [-100, 100])
-  expect stores_with([move(11, "08:25", -1200, 40m), move(11, "11:00", 2100, 7h)], offsets) == 900
+  expect stores_with([move("08:25", "09:05", -1200), move("11:00", "18:00", 2100)], offsets) == 900
 }
 
 test "a day that ends in a wobble has the rest of what was measured as unexplained" {
-  var readings = weighed([], 12)
+  var readings = weighed([], whole_days(11, 12))
   shake(edit readings, at("00:00", day: 12), [-100, 100])
   own = yard(readings, []).hive()
   days = [11, 12].filter_map(day => own.day(may(day), utc()))
@@ -146,8 +149,9 @@ test "a jump that lasts isn't nectar, wherever it falls among wobbles" (
   is_removed: Bool,
   minute: Minute,
 ) {
+  start = at("12:00") + 1m * minute
   box = Move {
-    start: at("12:00", day: 11) + 1m * minute,
+    span: Span { start, end: start + 1m },
     grams: if is_removed { -grams } else { grams },
   }
 
@@ -159,17 +163,17 @@ test "a jump that lasts isn't nectar, wherever it falls among wobbles" (
 }
 
 test "a jump of 200 g isn't nectar while the foragers move the other way" {
-  expect stores_with([move(11, "08:00", -1200, 1h), move(11, "08:30", 220)], []) == -1180
+  expect stores_with([move("08:00", "09:00", -1200), move("08:30", "08:31", 220)], []) == -1180
 }
 
 test "a box that's quickly swapped for one much like it isn't a wobble" {
-  expect stores_with([move(11, "12:00", -8000), move(11, "12:01", 8100)], []) == 0
+  expect stores_with([move("12:00", "12:01", -8000), move("12:01", "12:02", 8100)], []) == 0
 }
 
 // README.md lists these, so a change here needs one there.
 test "where telling wobbles from steps stops" {
-  expect stores_with([move(11, "12:00", -500), move(11, "12:01", 649)], []) == 149
-  expect stores_with([move(11, "12:00", -500), move(11, "12:01", 650)], []) == 0
-  expect stores_with([move(11, "12:00", 1000, 5h)], repeated([150, -150], 720)).abs() < 50
-  expect stores_with([move(11, "08:10", -1200, 20m)], [100, -100]) == 0
+  expect stores_with([move("12:00", "12:01", -500), move("12:01", "12:02", 649)], []) == 149
+  expect stores_with([move("12:00", "12:01", -500), move("12:01", "12:02", 650)], []) == 0
+  expect stores_with([move("12:00", "17:00", 1000)], repeated([150, -150], 720)).abs() < 50
+  expect stores_with([move("08:10", "08:30", -1200)], [100, -100]) == 0
 }
