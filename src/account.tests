@@ -1,12 +1,8 @@
 import ./helpers {
-  Move, december_30, may, move, nightly, noted, span, weighed, whole_days, yard_of,
+  Move, account_of, december_30, fed_and_harvested, figures, hive_of, may, move, nightly, noted,
+  span, weighed, whole_days, yard_of,
 }
 import ./notes { Note }
-import ./seasons { fed_and_harvested, figures }
-
-fn account_of(records: Records, index: Int = 0) -> Account {
-  Account(Hive(records.scales[index], records), records)
-}
 
 // The stores, feed, honey taken, other and measured change of one hive on its last day.
 fn row(moves: [Move], written: [Note], last: Int = 11) -> List<Int> {
@@ -45,7 +41,7 @@ test "a harvest that loses less than its box gives no honey, and is never a swar
   expect row(moves, written) == [0, 0, honey, other, -3000]
 
   records = yard_of([weighed(moves, whole_days(11, 11))], written)
-  expect Hive(records.scales[0], records).unseen_swarms(written).is_empty()
+  expect hive_of(records).unseen_swarms(written).is_empty()
 }
 
 test "a season starts on 1 January" {

@@ -1,12 +1,10 @@
-import ./helpers { at, move, noted, thursday, utc, weighed, yard_of }
+import ./helpers { at, day_of, hive_of, move, noted, thursday, weighed, yard_of }
 import ./findings { Records }
 
 // Draws the first hive with a column for each hour.
 fn drawn(records: Records, shown: Curve = :measured) -> List<Text> {
-  hive = Hive(records.scales[0], records)
-  day = hive.day(thursday, utc()) else panic("there are readings on that day")
   var frame = Frame.new((margin + 24, 5))
-  Chart(hive, day.stretch, shown, thursday, records.local).draw(edit frame)
+  Chart(hive_of(records), day_of(records).stretch, shown, thursday, records.local).draw(edit frame)
   frame.text().lines().map(line => Text(line))
 }
 

@@ -1,14 +1,8 @@
-import ./findings { Records }
 import ./helpers {
-  Move, at, counted, december_30, may, move, nightly, noted, shower, weighed, whole_days, yard_of,
+  Move, account_of, at, counted, december_30, fed_and_harvested, may, move, nightly, noted, shower,
+  weighed, whole_days, yard_of,
 }
-import ./hive { Hive }
 import ./notes { Kind, Note }
-import ./seasons { fed_and_harvested }
-
-fn account_of(records: Records, index: Int = 0) -> Account {
-  Account(Hive(records.scales[index], records), records)
-}
 
 fn last_food(moves: [Move], written: [Note], last: Int = 11) -> Food? {
   on_day(account_of(yard_of([weighed(moves, whole_days(11, last))], written)), may(last))

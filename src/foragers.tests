@@ -1,23 +1,16 @@
 // Foragers in a hurry, from the readings to what the screen is given.
 import ./app { App }
-import ./helpers { Move, at, move, shift, span, thursday, utc, weighed, whole_days, yard_of }
-import ./hive { Day }
-import ./logs { Reading }
+import ./findings { Records }
+import ./helpers { Move, day_of, move, shift, span, weighed, whole_days, yard_of }
 import ./verdict { Verdict }
 
 const whole_thursday = whole_days(14, 14)
 
-fn app_of(logs: [List<Reading>]) -> App { App(yard_of(logs), at("00:00", day: 15)) }
-
 // `steps` are those that are listed, and `notices` has the grams of each.
 data Answer { stores: Int, steps: List<(Verdict, Int)> = [], notices: List<Int> = [] }
 
-fn day_of(yard: App, index: Size) -> Day {
-  yard.hives[index].day(thursday, utc()) else panic("there are readings on that day")
-}
-
-fn answers_in(take yard: App) -> List<Answer> {
-  var shown = yard, found = List<Answer>()
+fn answers_in(yard: Records) -> List<Answer> {
+  var shown = App(yard, whole_thursday.end), found = List<Answer>()
   for index in 0..shown.hives.size {
     shown.select_hive(index)
     steps = shown.events().filter_map(event => match event {
@@ -27,7 +20,7 @@ fn answers_in(take yard: App) -> List<Answer> {
 
     notices = shown.notices().filter(notice => notice.hive_index == index)
     found.push(Answer {
-      stores: day_of(shown, index).stores(),
+      stores: (shown.day() else panic("there are readings on that day")).stores(),
       steps,
       notices: notices.map(notice => notice.step.grams),
     })
@@ -36,7 +29,7 @@ fn answers_in(take yard: App) -> List<Answer> {
   found
 }
 
-fn alone(moves: [Move]) -> Answer { answers_in(app_of([weighed(moves, whole_thursday)]))[0] }
+fn alone(moves: [Move]) -> Answer { answers_in(yard_of([weighed(moves, whole_thursday)]))[0] }
 
 fn swarm_of(grams: Int, stores: Int) -> Answer {
   Answer { stores, steps: [(:swarm, grams)], notices: [grams] }
@@ -47,7 +40,7 @@ const strong_colony: List<Move> = [move("09:00", "09:40", -1200), loaded_return]
 
 test "a strong colony's foragers are a departure, alone or beside another" {
   hives = each(1, 2)
-  yard = app_of(List.filled(hives, weighed(strong_colony, whole_thursday)))
+  yard = yard_of(List.filled(hives, weighed(strong_colony, whole_thursday)))
   expect answers_in(yard) == List.filled(hives, Answer { stores: 900 })
 
   totals = day_of(yard, each(0..hives)).totals
@@ -60,7 +53,7 @@ test "foragers that rush home are part of the return, alone or beside others" {
     [move("07:00", "10:00", -900), move("11:00", "13:00", 600), move("15:00", "15:15", 900)],
     whole_thursday,
   )
-  yard = app_of(List.filled(hives, readings))
+  yard = yard_of(List.filled(hives, readings))
   expect answers_in(yard) == List.filled(hives, Answer { stores: 600 })
   expect day_of(yard, each(0..hives)).totals.of(:arrival) == 1500
 }
@@ -76,7 +69,7 @@ test "400 g in five minutes is too quick for foragers" {
 }
 
 test "one hive's foragers don't explain away a swarm next door" {
-  yard = app_of([
+  yard = yard_of([
     weighed([move("09:20", "09:28", -1600)], whole_thursday),
     weighed(strong_colony, whole_thursday),
   ])
@@ -90,7 +83,7 @@ fn ten_frames(grams: Int) -> Answer {
     reading.grams += grams * (minute - 12 * 60).ceil_div(3).clamp(0, 10)
   }
 
-  answers_in(app_of([readings]))[0]
+  answers_in(yard_of([readings]))[0]
 }
 
 test "frames of 150 g aren't foragers, though lighter ones pass for them" {
@@ -99,7 +92,7 @@ test "frames of 150 g aren't foragers, though lighter ones pass for them" {
 }
 
 test "a rise at night isn't foragers" {
-  expect answers_in(app_of(List.filled(2, weighed([move("23:00", "23:15", 900)], whole_thursday))))
+  expect answers_in(yard_of(List.filled(2, weighed([move("23:00", "23:15", 900)], whole_thursday))))
     == List.filled(2, Answer { stores: 0, steps: [(:shared, 900)] })
 }
 
@@ -123,7 +116,7 @@ test "a day of foraging gains what the scale gained, at any pace up to brisk" (
   var readings = weighed([], whole_thursday)
   shift(edit readings, leaving.0, leaving.1, -leaving.2)
   shift(edit readings, homing.0, homing.1, homing.2)
-  expect answers_in(app_of(List.filled(hives, readings)))
+  expect answers_in(yard_of(List.filled(hives, readings)))
     == List.filled(hives, Answer { stores: homing.2 - leaving.2 })
 }
 
@@ -144,7 +137,7 @@ test "whatever the hive gained or lost at dawn, its foragers are out until they 
   var readings = weighed(dawn + [move("15:30", "17:30", home)], span("00:00", until))
   shift(edit readings, leaving.0, 10, -leaving.1)
 
-  day = day_of(app_of([readings]), 0)
+  day = day_of(yard_of([readings]))
   out = if until == "18:00" { max(leaving.1 - home, 0) } else { 0 }
   expect (day.totals.of(:departure), day.totals.of(:arrival)) == (-leaving.1, home)
   expect day.foragers_out == out and day.stores() == dew - drying + home - leaving.1 + out

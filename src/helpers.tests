@@ -1,8 +1,14 @@
-// What the tests share. Unless a test says otherwise, it's Thursday 14 May 2026, in UTC. Other days
-// are numbered as in that month, and go on past its end.
+// What the tests share. To make a yard, describe what happens to a hive with `move`, turn that into
+// a log with `weighed`, and give the logs to `yard_of`, with any notes and showers.
+//
+// Unless a test says otherwise, it's Thursday 14 May 2026, in UTC. Other days are numbered as in
+// that month, and go on past its end.
+import random
 import time { Date }
 import zone { Zone }
+import ./account { Account, Season }
 import ./findings { Records }
+import ./hive { Day, Hive }
 import ./logs { Reading }
 import ./notes { Kind, Note }
 import ./rain { Shower }
@@ -60,24 +66,33 @@ pub fn weighed(moves: [Move], during: Span = span("00:00", "23:59")) -> List<Rea
   })
 }
 
-// From the start, the weight changes by `pace` grams a minute until that comes to `grams`.
+// For a move that's known by its pace. From the log's minute `start`, the weight changes by `pace`
+// grams a minute until that comes to `grams`.
 pub fn shift(edit readings: [Reading], start: Int, pace: Int, grams: Int) {
   for minute, edit reading in readings {
     reading.grams += grams.sign() * ((minute - start) * pace).clamp(0, grams.abs())
   }
 }
 
-const usual_names: List<Text> = ["Ash", "Bay", "Cedar"]
+// Adds to the readings from the start on, one offset to each.
+pub fn shake(edit readings: [Reading], start: Moment, offsets: [Int]) {
+  first = readings.partition_point(reading => reading.at < start)
+  for i, offset in offsets { readings[first + i].grams += offset }
+}
 
-// A yard with a hive for each log, and the names in the same order.
-pub fn yard_of(
-  logs: [List<Reading>],
-  written: [Note] = [],
-  showers: [Shower] = [],
-  names: [Text] = usual_names,
-) -> Records {
-  scales = List.filled_by(logs.size, i => Frozen.of(Scale(names[i], logs[i])))
-  Records { scales, showers, notes: written, local: utc() }
+pub type Noise = up_to(grams: Int) | normal(deviation: F64)
+
+// Each reading gets its own noise.
+pub fn noisy(readings: [Reading], noise: Noise, seed: i128) -> List<Reading> {
+  var rng = random.new(seed)
+  readings.map(reading => {
+    offset = match noise {
+      :up_to(grams) => rng.between(-grams, grams)
+      :normal(deviation) => (rng.normal() * deviation).round().to_int() else panic("it's small")
+    }
+
+    Reading { ..reading, grams: reading.grams + offset }
+  })
 }
 
 pub fn noted(
@@ -99,6 +114,34 @@ pub fn shower(start: Str, end: Str, mm: F64, day: Int = 14) -> Shower {
   Shower { span: span(start, end, day), mm }
 }
 
+const usual_names: List<Text> = ["Ash", "Bay", "Cedar"]
+
+// A yard with a hive for each log, and the names in the same order.
+pub fn yard_of(
+  logs: [List<Reading>],
+  written: [Note] = [],
+  showers: [Shower] = [],
+  names: [Text] = usual_names,
+) -> Records {
+  scales = List.filled_by(logs.size, i => Frozen.of(Scale(names[i], logs[i])))
+  Records { scales, showers, notes: written, local: utc() }
+}
+
+pub fn hive_of(records: Records, index: Size = 0) -> Hive { Hive(records.scales[index], records) }
+
+pub fn account_of(records: Records, index: Size = 0) -> Account {
+  Account(hive_of(records, index), records)
+}
+
+pub fn day_of(records: Records, index: Size = 0) -> Day {
+  hive_of(records, index).day(thursday, utc()) else panic("there are readings on that day")
+}
+
+// In the order of the yard view's columns.
+pub fn figures(season: Season) -> List<Int> {
+  [season.stores, season.feed, season.honey, season.other, season.measured]
+}
+
 // The hive gains 1,200 g over the whole day.
 pub const fair_day: List<Move> = [
   move("00:00", "07:00", -280),
@@ -106,3 +149,20 @@ pub const fair_day: List<Move> = [
   move("09:00", "19:00", 2300),
   move("19:00", "23:59", -220),
 ]
+
+// From 11 to 13 May, Ash gains each day, and is counted, fed and harvested. Bay is level.
+pub fn fed_and_harvested() -> Records {
+  flow = [11, 12, 13].map(day => move("12:00", "17:00", 1000, day))
+  ash = weighed(
+    flow + [move("18:01", "18:02", 3000, day: 12), move("10:05", "10:06", -12_000, day: 13)],
+    whole_days(11, 13),
+  )
+  yard_of(
+    [ash, weighed([], whole_days(11, 13))],
+    [
+      counted("10 kg", "09:00", day: 11),
+      noted(:feeding, "18:00", "18:05", day: 12),
+      noted(:harvest, "10:00", "10:10", day: 13, text: "box 4 kg"),
+    ],
+  )
+}

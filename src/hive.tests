@@ -1,17 +1,11 @@
-import random
 import ./helpers {
-  Move, at, berlin, fair_day, move, noted, shift, shower, span, thursday, utc, weighed, yard_of,
+  Move, at, berlin, day_of, fair_day, hive_of, move, noisy, noted, shift, shower, span, thursday,
+  utc, weighed, yard_of,
 }
 import ./logs { Reading }
 import ./notes { Note }
 import ./rain
 import ./timeline { Span }
-
-fn first_hive(records: Records) -> Hive { Hive(records.scales[0], records) }
-
-fn day_of(records: Records) -> Day {
-  first_hive(records).day(thursday, utc()) else panic("there are readings on that day")
-}
 
 fn fair_day_with(moves: [Move]) -> List<Reading> { weighed(fair_day + moves) }
 
@@ -79,7 +73,7 @@ test "bees that rush out and come home briskly aren't nectar" {
     move("12:30", "12:48", 180),
   ])
   records = yard_of(List.filled(each(1, 3), readings))
-  expect first_hive(records).findings[1].verdict is :bees and day_of(records).stores() == 0
+  expect hive_of(records).findings[1].verdict is :bees and day_of(records).stores() == 0
 }
 
 test "a swarm isn't lost stores" {
@@ -170,7 +164,7 @@ test "bees that rush out leave the stores alone, however quickly they come home"
   // The day's flow is under 4 g a minute, and what it brings during a step goes with the step.
   // A minute's slow change isn't split between two labels. It's under 40 g, unless it's brisk.
   unsplit = if are_abrupt.get(1) == false { max(40, homing + 4) } else { 40 }
-  sudden = first_hive(records).findings.filter(finding => finding.verdict is not :bees)
+  sudden = hive_of(records).findings.filter(finding => finding.verdict is not :bees)
   minutes = sudden.sum(finding => finding.step.stretch.last - finding.step.stretch.first)
   expect expected - 4 * minutes - unsplit < day_of(records).stores() < expected + 40
 }
@@ -277,14 +271,14 @@ test "a swarm is announced however it leaves, on a noisy scale and a working day
 ) {
   // It's gone by 19:00, since a step that starts later isn't in swarming hours.
   start = min(latest_start, 19 * 60 - grams.ceil_div(pace))
-  var readings = weighed(fair_day), noise = random.new(seed)
+  var readings = noisy(weighed(fair_day), :up_to(5), seed)
   for minute, edit reading in readings {
     bursts = max(minute - start, 0).ceil_div(minutes_between_bursts)
-    reading.grams += noise.between(-5, 5) - min(bursts * minutes_between_bursts * pace, grams)
+    reading.grams -= min(bursts * minutes_between_bursts * pace, grams)
   }
 
   passes_for_foragers = start < 10 * 60 and not is_ever_abrupt(readings)
-  expect passes_for_foragers or not first_hive(yard_of([readings])).unseen_swarms([]).is_empty()
+  expect passes_for_foragers or not hive_of(yard_of([readings])).unseen_swarms([]).is_empty()
 }
 
 test "the days add up to all that the scale measured, however wild, across a clock change" (
@@ -299,7 +293,7 @@ test "the days add up to all that the scale measured, however wild, across a clo
     readings.push(latest)
   }
 
-  hive = first_hive(Records { ..yard_of([readings]), local })
+  hive = hive_of(Records { ..yard_of([readings]), local })
   days =
     first_date.through(timeline.date_of(latest.at, local)).filter_map(date => hive.day(date, local))
   expect days.sum(day => Cause.all.sum(cause => day.totals.of(cause))) == latest.grams
@@ -309,7 +303,7 @@ test "a change belongs to the day on which it ends, even after days of silence" 
   readings = [(-73h, 0), (-72h, 1), (1m, 11), (24h, 111), (24h + 1m, 1111)].map(
     ((offset, grams)) => Reading { at: at("00:00") + offset, grams }
   )
-  hive = first_hive(yard_of([readings]))
+  hive = hive_of(yard_of([readings]))
   dates = Date { ..thursday, day: 9 }.through(Date { ..thursday, day: 16 })
   expect dates.map(date => hive.day(date, utc())?.totals.measured)
     == [none, 1, none, none, none, 110, 1000, none]
@@ -318,7 +312,7 @@ test "a change belongs to the day on which it ends, even after days of silence" 
 test "a week runs from Monday to Sunday" {
   // The hive gains a gram every ten minutes, from the Sunday before until Friday begins.
   readings = List.filled_by(5 * 144 + 1, i => Reading { at: at("00:00") - 96h + 10m * i, grams: i })
-  week = first_hive(yard_of([readings])).week(thursday, utc())
+  week = hive_of(yard_of([readings])).week(thursday, utc())
   expect week.days.map(day => day.1) == [144, 144, 144, 144, none, none, none]
   expect week.stores() == 576
 }

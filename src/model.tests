@@ -6,11 +6,11 @@ import ./account { Account }
 import ./findings { Records }
 import ./food
 import ./helpers {
-  Move, at, counted, december_30, may, move, nightly, utc, weighed, whole_days, yard_of,
+  Move, account_of, at, counted, december_30, figures, hive_of, may, move, nightly, utc, weighed,
+  whole_days, yard_of,
 }
 import ./hive { Hive }
 import ./notes { Kind, Note }
-import ./seasons { figures }
 import ./timeline { Span }
 
 // A hive's ten days run over the new year.
@@ -150,7 +150,7 @@ fn plain_visits(own: Hive, written: [Note]) -> List<PlainVisit> {
 type Model { own: Hive, written: List<Note>, visits: List<PlainVisit> }
 
 fn Model.new(records: Records) -> Model {
-  own = Hive(records.scales[0], records)
+  own = hive_of(records)
   Model { visits: plain_visits(own, records.notes), own, written: records.notes }
 }
 
@@ -253,6 +253,6 @@ test "a noted box is never food, whatever else is noted and however seldom the s
     .chunks(pick(edit rng, [1, 1, 5, 17, 30]))
     .map(part => part[0])
   records = yard_of([readings], written + [counted("20 kg", "09:00", day: first_day + 6)])
-  own = Account(Hive(records.scales[0], records), records)
+  own = account_of(records)
   expect [7, 8].all(days => food.on_day(own, may(first_day + days))?.grams == 20_000)
 }

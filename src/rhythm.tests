@@ -1,5 +1,4 @@
-import random
-import ./helpers { at, fair_day, move, span, thursday, utc, weighed }
+import ./helpers { at, fair_day, move, noisy, span, thursday, utc, weighed }
 
 fn rhythm_of(readings: [Reading]) -> Rhythm {
   of_day(readings, List.filled(ledger.change_count(readings), Cause.resting), thursday, utc())
@@ -11,11 +10,6 @@ fn is_near(found: Span?, start: Str, end: Str, margin: Duration) -> Bool {
     and at(end) - margin <= flight.end <= at(end) + margin
 }
 
-fn with_noise(take readings: List<Reading>, seed: Int) -> List<Reading> {
-  var rng = random.new(seed)
-  readings.map(reading => Reading { ..reading, grams: reading.grams + rng.between(-15, 15) })
-}
-
 test "the turning points of a fair day are found" {
   found = rhythm_of(weighed(fair_day))
   expect is_near(found.departure, "07:00", "09:00", 5m)
@@ -25,7 +19,7 @@ test "the turning points of a fair day are found" {
 }
 
 test "noise hardly moves them" {
-  found = rhythm_of(with_noise(weighed(fair_day), each(0..20)))
+  found = rhythm_of(noisy(weighed(fair_day), :up_to(15), each(0..20)))
   expect is_near(found.departure, "07:00", "09:00", 20m)
   expect is_near(found.arrival, "09:00", "19:00", 20m)
 }
@@ -36,7 +30,7 @@ test "in the morning there's a departure, and no return yet" {
 }
 
 test "nobody flies on a winter's day" {
-  found = rhythm_of(with_noise(weighed([move("00:00", "23:59", -80)]), each(0..20)))
+  found = rhythm_of(noisy(weighed([move("00:00", "23:59", -80)]), :up_to(15), each(0..20)))
   expect found.departure is none and found.arrival is none
   expect found.cause_at(at("12:00")) == :resting
 }

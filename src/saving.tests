@@ -4,10 +4,9 @@ import server/scenarios {
   HostProcess, becomes_true, main_host, read_file, remove_file, start_command, write_file,
 }
 import ./findings { Records }
-import ./helpers { counted, move, weighed, whole_days, yard_of }
+import ./helpers { counted, fed_and_harvested, move, weighed, whole_days, yard_of }
 import ./main
 import ./notes
-import ./seasons { fed_and_harvested }
 
 const level = "time,grams\n2025-05-14 11:50,40000\n2025-05-14 12:00,40000\n"
 const swarmed = level + "2025-05-14 12:10,38000\n2025-05-14 12:40,38000\n"

@@ -1,5 +1,4 @@
-import random
-import ./helpers { at, move, span, weighed }
+import ./helpers { at, move, noisy, span, weighed }
 
 fn steps_in(readings: [Reading]) -> List<(Span, Int)> {
   Scale("Aster", readings).steps.map(step => (step.span, step.grams))
@@ -21,9 +20,8 @@ test "a swarm that pauses is still one step" {
 }
 
 test "a strong flow on a noisy scale has no steps" {
-  var readings = weighed([move("07:00", "08:30", -1200), move("10:00", "19:00", 7000)])
-  var rng = random.new(1)
-  for edit reading in readings { reading.grams += rng.between(-40, 40) }
+  readings =
+    noisy(weighed([move("07:00", "08:30", -1200), move("10:00", "19:00", 7000)]), :up_to(40), 1)
   expect steps_in(readings).is_empty()
 }
 
@@ -75,7 +73,6 @@ test "a slide takes in no box, and no silence" {
 }
 
 test "the quickest foragers aren't a slide, even on a noisy scale" (seed: u32) {
-  var readings = weighed([move("08:00", "10:00", -2400)]), rng = random.new(seed)
-  for edit reading in readings { reading.grams += rng.between(-40, 40) }
+  readings = noisy(weighed([move("08:00", "10:00", -2400)]), :up_to(40), seed)
   expect steps_in(readings).is_empty()
 }

@@ -1,7 +1,8 @@
 import ./app { App }
 import ./findings { Records }
-import ./helpers { at, counted, may, move, nightly, span, weighed, whole_days, yard_of }
-import ./seasons { fed_and_harvested }
+import ./helpers {
+  at, counted, fed_and_harvested, may, move, nightly, span, weighed, whole_days, yard_of,
+}
 
 fn saved(records: Records, day: Int) -> Text {
   App(records, at("00:00", day: 20)).sheet(may(day)).to_csv()

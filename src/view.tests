@@ -2,12 +2,12 @@ import random
 import extra/tui
 import ./findings { Records }
 import ./helpers {
-  at, counted, fair_day, may, move, nightly, noted, shower, span, utc, weighed, whole_days, yard_of,
+  at, counted, fair_day, fed_and_harvested, may, move, nightly, noted, shower, span, utc, weighed,
+  whole_days, yard_of,
 }
 import ./ledger { Cause }
 import ./logs { Reading }
 import ./notes { Kind, Note }
-import ./seasons { fed_and_harvested }
 
 // The program on a terminal of 80 by 24.
 type Screen { app: App, session: ui.Session }

@@ -1,9 +1,9 @@
-import ./helpers { Move, at, move, noted, thursday, weighed, yard_of }
+import ./helpers { Move, at, hive_of, move, noted, thursday, weighed, yard_of }
 import ./logs { Reading }
 
 fn visits_of(readings: List<Reading>, written: [Note]) -> List<Visit> {
   records = yard_of([readings], written)
-  to_hive(Hive(records.scales[0], records), records)
+  to_hive(hive_of(records), records)
 }
 
 fn feed_and_honey(moves: [Move], written: [Note]) -> (Int, Int) {

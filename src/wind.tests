@@ -3,13 +3,15 @@ import random
 import time
 import ./app { App }
 import ./food { Food }
-import ./helpers { Move, at, counted, may, move, nightly, noted, utc, weighed, whole_days, yard_of }
+import ./helpers {
+  Move, at, counted, figures, may, move, nightly, noisy, noted, shake, utc, weighed, whole_days,
+  yard_of,
+}
 import ./logs { Reading }
 import ./notes { Note }
-import ./seasons { figures, noisy, shake }
 import ./timeline { Span }
 
-fn yard(readings: List<Reading>, written: [Note]) -> App {
+fn app_of(readings: List<Reading>, written: [Note]) -> App {
   App(yard_of([readings], written), at("12:00", day: 62))
 }
 
@@ -26,22 +28,22 @@ test "twelve wobbles in a morning leave a level hive's stores and food alone" {
     shake(edit readings, at("00:30", day: 12) + 1h * hour, offsets)
   }
 
-  app = yard(readings, [counted("5.5 kg", "09:00", day: 11)])
+  app = app_of(readings, [counted("5.5 kg", "09:00", day: 11)])
   expect figures(app.sheet(app.date()).total()) == [0, 0, 0, 0, 0] and not has_notice(app)
   expect app.food() == Food { grams: 5500, needs_recount: false, days_left: none }
 }
 
 test "a month of noise doesn't drain a level hive" {
-  readings = noisy(weighed([], whole_days(11, 40)), 50.0, each(0..5))
-  app = yard(readings, [counted("12 kg", "09:00", day: 11)])
+  readings = noisy(weighed([], whole_days(11, 40)), :normal(50.0), each(0..5))
+  app = app_of(readings, [counted("12 kg", "09:00", day: 11)])
   expect stores(app).abs() <= 1000 and not has_notice(app)
 }
 
 test "nectar, a swarm and a box are told apart in that noise" {
   flow = [11, 12, 13].map(day => move("12:00", "17:00", 1000, day))
   moves = flow + [move("12:00", "12:08", -2000, day: 12), move("15:00", "15:01", 8000, day: 13)]
-  readings = noisy(weighed(moves, whole_days(11, 13)), 50.0, each(0..20))
-  app = yard(readings, [counted("5.5 kg", "09:00", day: 11)])
+  readings = noisy(weighed(moves, whole_days(11, 13)), :normal(50.0), each(0..20))
+  app = app_of(readings, [counted("5.5 kg", "09:00", day: 11)])
   expect app.notices().map(notice => time.date(notice.step.span.start)) == [may(12)]
   expect (stores(app) - 3000).abs() <= 500
 }
@@ -85,7 +87,7 @@ test "however many wobbles there are, the table and the notices are those of a c
   seed: u64,
 ) {
   (calm_readings, written) = busy_days()
-  calm = yard(calm_readings, written)
+  calm = app_of(calm_readings, written)
   var rng = random.new(seed), readings = copy calm_readings
   var start = at("00:10", day: 11) + 1m * rng.below(60)
   longest_lull = rng.between(10, 120)
@@ -99,7 +101,7 @@ test "however many wobbles there are, the table and the notices are those of a c
     start += 1m * rng.between(10, longest_lull)
   }
 
-  windy = yard(readings, written)
+  windy = app_of(readings, written)
   expect swarms(windy) == swarms(calm) and windy.hungry_hives() == calm.hungry_hives()
   for day in [11, 12] {
     (found, expected) = (windy.sheet(may(day)).rows[0], calm.sheet(may(day)).rows[0])
@@ -115,7 +117,7 @@ test "however many wobbles there are, the table and the notices are those of a c
 fn stores_with(moves: [Move], offsets: [Int]) -> Int {
   var readings = weighed(moves, whole_days(14, 14))
   shake(edit readings, at("08:20"), offsets)
-  stores(yard(readings, []))
+  stores(app_of(readings, []))
 }
 
 fn repeated(offsets: [Int], minutes: Size) -> List<Int> {
@@ -135,7 +137,7 @@ test "a wobble doesn't make a swarm of a strong colony's foragers" {
 test "a day that ends in a wobble has the rest of what was measured as unexplained" {
   var readings = weighed([], whole_days(11, 12))
   shake(edit readings, at("00:00", day: 12), [-100, 100])
-  own = yard(readings, []).hive()
+  own = app_of(readings, []).hive()
   days = [11, 12].filter_map(day => own.day(may(day), utc()))
   expect days.map(day => (day.totals.measured, day.totals.of(:unexplained), day.stores()))
     == [(-100, -100, 0), (100, 100, 0)]
