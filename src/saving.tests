@@ -1,40 +1,23 @@
 // These tests run the whole program on a simulated machine, and type into its terminal.
-import extra/tui
 import server/scenarios {
   HostProcess, becomes_true, main_host, read_file, remove_file, start_command, write_file,
 }
 import ./findings { Records }
 import ./helpers { counted, fed_and_harvested, move, weighed, whole_days, yard_of }
 import ./main
-import ./notes
+import ./machine { header, quit, screen, shows, stops_showing, write_yard }
 
 const level = "time,grams\n2025-05-14 11:50,40000\n2025-05-14 12:00,40000\n"
 const swarmed = level + "2025-05-14 12:10,38000\n2025-05-14 12:40,38000\n"
-const header = "from,to,hive,kind,text\n"
 
 fn in_yard(log: Str, scene: fn()) {
   scenarios.run(main.main, autostart: false, files: [("yard/hives/Aster.csv", log)], scene)
-}
-
-fn screen(program: HostProcess) -> Text {
-  var pane = tui.Pane.new(80, 24, 0)
-  _ = pane.push(program.terminal_output().bytes)
-  pane.frame(0).text()
-}
-
-fn shows(program: HostProcess, text: Str) -> Bool {
-  becomes_true(15s, () => screen(program).contains(text))
 }
 
 fn start() -> HostProcess {
   program = start_command("yard", has_terminal: true)
   expect shows(program, "Aster")
   program
-}
-
-fn quit(program: HostProcess) {
-  program.type_text("q")
-  expect program.wait_for_exit(10s) == 0
 }
 
 test "a swarm is announced as the scale writes it, and stays seen after a restart" with scenarios {
@@ -157,6 +140,39 @@ test "a note that can't be saved stays on the screen, to be tried again" with sc
   })
 }
 
+test "a note that was written though its save failed is only added again if that was given up"
+    with scenarios {
+  (gives_up, copies) = each((false, 1), (true, 2))
+  row = "2025-05-14 09:00,2025-05-14 09:00,Aster,remark,calm\n"
+  in_yard(level, () => {
+    program = start()
+
+    // The new file is synced and takes its place, and then its folder's sync fails.
+    main_host().edit_disk((edit disk) => { disk.syncs_before_failure = 1 })
+    program.type_text("nm9:00\rcalm\r")
+    expect shows(program, "Not saved") and read_file("yard/notes.csv") == header + row
+
+    // A try that fails before it writes doesn't make the program forget the first.
+    main_host().edit_disk((edit disk) => { disk.syncs_before_failure = none })
+    write_file("yard/notes.csv", "half an edit")
+    program.type_text("\r")
+    expect shows(program, "line 1")
+    write_file("yard/notes.csv", header + row)
+
+    if gives_up {
+      program.type_text("\x1b")
+      expect stops_showing(program, "Not saved")
+      program.type_text("nm9:00\rcalm")
+      expect shows(program, "Words  calm")
+    }
+
+    program.type_text("\r")
+    expect stops_showing(program, "Words")
+    quit(program)
+    expect read_file("yard/notes.csv") == header + row.repeat(copies)
+  })
+}
+
 test "two screens that save at once both keep their notes" with scenarios {
   in_yard(level, () => {
     (kitchen, shed) = (start(), start())
@@ -186,15 +202,7 @@ const columns = "hive,date,stores,feed,honey_taken,other,measured,food,mark,last
 // Writes those records to the folder, and starts the program in the yard view.
 fn in_yard_view(records: Records, scene: fn(HostProcess)) {
   scenarios.run(main.main, autostart: false, () => {
-    for own in records.scales {
-      lines = own.readings.map(reading => "{reading.at},{reading.grams}\n")
-      write_file("yard/hives/{own.name}.csv", lines.join(""))
-    }
-
-    var written = Text(header)
-    for note in records.notes { written = notes.with_added(written, note, records.local) }
-    write_file("yard/notes.csv", written)
-
+    write_yard(records)
     program = start_command("yard", has_terminal: true)
     expect shows(program, "What changed")
     program.type_text("y")
@@ -202,10 +210,6 @@ fn in_yard_view(records: Records, scene: fn(HostProcess)) {
     scene(program)
     quit(program)
   })
-}
-
-fn stops_showing(program: HostProcess, text: Str) -> Bool {
-  becomes_true(15s, () => not screen(program).contains(text))
 }
 
 fn all_files() -> Map<Text, List<u8>> { main_host().edit_disk((edit disk) => copy disk.files) }
