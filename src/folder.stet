@@ -1,8 +1,5 @@
 // The yard's folder, which has hives/NAME.csv for each scale, and may have rain.csv and notes.csv.
-import file_details
 import io
-import system
-import unicode
 import zone { Zone }
 import ./findings { Records }
 import ./logs { Damage, DeviceLog }
@@ -97,7 +94,7 @@ fn Snapshot.is_same_hive(self, known: ScaleFile, found: ScaleFile) -> Bool {
   is_new and not known.scale.readings.is_empty() and found.scale.continues(known.scale.value)
 }
 
-fn hive_names(path: Path) -> List<Text> {
+pub fn hive_names(path: Path) -> List<Text> {
   visible = io.list_names("{path}/hives").filter(name => not name.starts_with("."))
   visible.filter_map(name => name.strip_suffix(".csv").map(stem => Text(stem)))
 }
@@ -128,7 +125,7 @@ fn Snapshot.refresh_rain(edit self, path: Path) {
 }
 
 // If the folder was moved or its disk unmounted, a file that seems to be missing is still in it.
-fn is_away(path: Path) -> Bool { not io.exists("{path}/hives") }
+pub fn is_away(path: Path) -> Bool { not io.exists("{path}/hives") }
 
 fn notes_file(path: Path) -> Path { "{path}/notes.csv" }
 
@@ -175,88 +172,6 @@ pub fn change_notes(path: Path, change: notes.Change, local: Zone, edit failed: 
   failed = none
 }
 
-pub table Refusal | message: LogLine {
-  outside         | "that leads outside the yard's folder, or through one that can't be opened"
-  reserved        | "that name is kept for the notes, the rain or a scale's log"
-  away            | "hives/ can't be found, so the yard's folder may be away"
-}
-
-pub Refusal is Shown {
-  fn text(self) -> LogLine { @message }
-}
-
-// Replaces any file of that name, unless it's one that the yard's records are read from.
-pub fn save_table(path: Path, name: Str, contents: Str) {
-  // **Rule 10.** All of the text goes in one durable save, which replaces a file whole or not at
-  // all.
-  claim never uses files except [files.read, io.Folder.open_to_edit, io.Folder.save]
-  claim io.Folder.save.calls.size <= 1
-  claim before io.Folder.save(_, _, text, _, durable) { text == contents.bytes and durable }
-  claim if succeeds { io.Folder.save returned _ }
-  claim before io.Folder.save(_, written, _, _, _) {
-    any file_details.resolve_inside_text(_, asked, _) returned found {
-      asked == name and found == written
-    }
-  }
-
-  // **Rule 5.**
-  claim before io.Folder.save(_, written, _, _, _) {
-    last is_reserved(_, judged) returned false and judged == written
-  }
-
-  if is_away(path) { fail Refusal.away }
-
-  place = file_details.resolve_inside_text(path, name, :follow) catch e {
-    if e.reason is :denied { fail Refusal.outside }
-    fail io.Error { ..e, path: name }
-  }
-
-  if place.is_empty() { fail io.error(path, :is_folder) }
-  if is_reserved(path, place) { fail Refusal.reserved }
-
-  // A Folder follows no links, so the file that's replaced is the one that was just judged.
-  io.Folder.open_to_edit(path).save(place, contents)
-}
-
-// `place` has no links or dots in it, but the records may be links to it. Capitals are ignored,
-// since some disks ignore them.
-fn is_reserved(path: Path, place: Str) -> Bool {
-  var reserved = hive_names(path).map(name => "hives/{name}.csv") + ["notes.csv", "rain.csv"]
-
-  // A new file among the logs would be read as a hive, or as the return of a log that has gone.
-  (before, after) = place.cut_last('/')
-  file_name = after else before
-  if file_name.lower_ascii().ends_with(".csv") { reserved.push("hives/{file_name}") }
-
-  yard = io.real_path(path)
-  key = unicode.name_key("{yard}/{place}")
-  reserved.any(name => {
-    // A link that loops, or ends outside the folder, mustn't stop every save.
-    found = destination("{yard}/{name}") catch e {
-      if e.reason is :not_folder | :invalid | :denied { return false }
-      fail e
-    }
-
-    unicode.name_key(found) == key
-  })
-}
-
-// The real path of the file that a full path leads to, or else of the first name on the way that's
-// missing. A link may be spelled by way of other folders, so this takes any path. It reads no file,
-// and the limits in package.stet still refuse one that ends outside the yard's folder.
-fn destination(full_path: Str) -> Text {
-  file = system.any_path(full_path)
-  if io.stat(file) is not none { return io.real_path(file) }
-
-  (folder, some(name)) = full_path.cut_last('/') else panic("a full path starts with a slash")
-  parent = system.any_path("{folder}/")
-  if io.stat(parent) is none { return destination(folder) }
-  if file_details.metadata(file, false) is none { return "{io.real_path(parent)}/{name}" }
-
-  target = system.decode_file_name(file_details.link_target(file))
-  destination(if target.starts_with("/") { target } else { "{folder}/{target}" })
-}
-
 pub fn Snapshot.records(self) -> Records {
   Records {
     scales: @scales.map(file => file.scale),
@@ -284,24 +199,4 @@ pub fn Snapshot.warnings(self) -> List<Text> {
 
 fn describe(file: Str, damage: Damage) -> Text {
   "{file}: skipped {damage.lines.with_noun("bad line", "bad lines")}, from line {damage.first_line}"
-}
-
-// Refuses a folder that has anything in it, so that made-up files never mix with real ones.
-pub fn create(path: Path, files: [(Text, Text)]) {
-  // **Rule 5.** `save_new` never replaces a file.
-  claim never uses files except [
-    files.read,
-    io.Folder.open_or_create,
-    io.Folder.make_folders,
-    io.Folder.save_new,
-  ]
-  claim before io.Folder.save_new(_, _, _) {
-    last io.Folder.list_names(_, below) returned names and below == "" and names.is_empty()
-  }
-
-  yard = io.Folder.open_or_create(path)
-  if not yard.list_names("").is_empty() { fail io.error(path, :not_empty) }
-
-  yard.make_folders("hives")
-  for (name, contents) in files { yard.save_new(name, contents) }
 }

@@ -11,6 +11,7 @@ import extra/term_ui as ui
 import ./app { App }
 import ./folder { Snapshot }
 import ./sample
+import ./table_file
 import ./view
 
 // Explains the changes in each hive's weight. FOLDER has hives/NAME.csv for each scale, and may
@@ -23,10 +24,10 @@ data Options {
 Options is cli.Cli { folder as "FOLDER" }
 
 // **Rule 5.** Only the notes, the yard's table and a new sample are ever written.
-claim never uses files except [files.read, folder.change_notes, folder.save_table, folder.create]
-claim never uses folder.save_table except [State.save_table]
+claim never uses files except [files.read, folder.change_notes, table_file.save, sample.create]
+claim never uses table_file.save except [State.save_table]
 claim never uses folder.change_notes except [State.save_notes]
-claim never uses folder.create except [load]
+claim never uses sample.create except [load]
 
 // **Rule 10.**
 claim never uses App.finish_table_save except [State.save_table]
@@ -67,25 +68,25 @@ fn State.save_notes(edit self, path: Path) {
 fn State.save_table(edit self, path: Path) {
   // **Rules 9 and 10.** The screen only names a file once the whole table has been saved to it.
   claim before App.finish_table_save(_, shown) {
-    any folder.save_table(_, file, _) returned _ { file == shown }
+    any table_file.save(_, file, _) returned _ { file == shown }
   }
 
-  claim before folder.save_table(_, _, text) {
+  claim before table_file.save(_, _, text) {
     old @app.unsaved_table is some(asked) and text == (old @app).sheet(asked.date).to_csv()
   }
 
   request = @app.unsaved_table.take() else return
   name = request.file_name()
   contents = @app.sheet(request.date).to_csv()
-  folder.save_table(path, name, contents) catch e { return @app.finish_save("{e}") }
+  table_file.save(path, name, contents) catch e { return @app.finish_save("{e}") }
   @app.finish_table_save(name)
 }
 
 fn load(path: Path, makes_sample: Bool) -> State {
-  claim if not makes_sample { folder.create never called }
+  claim if not makes_sample { sample.create never called }
 
   local = zone.local(system.time_zone())
-  if makes_sample { folder.create(path, sample.files(Clock.now(), local)) }
+  if makes_sample { sample.create(path, Clock.now(), local) }
 
   snapshot = folder.open(path, local)
   var app = App(snapshot.records(), Clock.now())

@@ -1,5 +1,6 @@
 // A made-up yard, so that the program can be tried with no scales. It has three hives in a nectar
 // flow, one of which is going hungry, and something of each kind happens in the last week.
+import io
 import random
 import time { Date }
 import zone { Zone }
@@ -51,8 +52,28 @@ const happenings: List<Happening> = [
   Happening { hive: "Borage", days_ago: 1, start: 12h + 40m, length: 9m, grams: -2100 },
 ]
 
+// Refuses a folder that has anything in it, so that made-up files never mix with real ones.
+pub fn create(path: Path, now: Moment, local: Zone) {
+  // **Rule 5.** `save_new` never replaces a file.
+  claim never uses files except [
+    files.read,
+    io.Folder.open_or_create,
+    io.Folder.make_folders,
+    io.Folder.save_new,
+  ]
+  claim before io.Folder.save_new(_, _, _) {
+    last io.Folder.list_names(_, below) returned names and below == "" and names.is_empty()
+  }
+
+  yard = io.Folder.open_or_create(path)
+  if not yard.list_names("").is_empty() { fail io.error(path, :not_empty) }
+
+  yard.make_folders("hives")
+  for (name, contents) in made_up_files(now, local) { yard.save_new(name, contents) }
+}
+
 // Returns each file's name in the yard's folder, and its contents.
-pub fn files(now: Moment, local: Zone) -> List<(Text, Text)> {
+fn made_up_files(now: Moment, local: Zone) -> List<(Text, Text)> {
   today = timeline.date_of(now, local)
   midnights = List.filled_by(days_before_today + 1, days_ago => {
     local.start_of_day(Date.from_day_number(today.day_number() - days_ago))

@@ -9,7 +9,7 @@ with Fs, Disk, FileInfo, FileControl = FakeDisk.new()
 
 test "each thing that happens in the sample is seen for what it is" {
   run_as_written()
-  folder.create("yard", files(at("10:00"), berlin()))
+  create("yard", at("10:00"), berlin())
   snapshot = folder.open("yard", berlin())
   expect snapshot.warnings().is_empty()
 
@@ -23,7 +23,7 @@ test "each thing that happens in the sample is seen for what it is" {
 
 test "the sample has honey, feed, a hive to recount and one that's hungry" {
   run_as_written()
-  folder.create("yard", files(at("10:00"), berlin()))
+  create("yard", at("10:00"), berlin())
   app = App(folder.open("yard", berlin()).records(), at("10:00"))
   [aster, borage, clover] = app.accounts else panic("there are three hives")
 

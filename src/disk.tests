@@ -1,0 +1,17 @@
+// A small yard on a fake disk, for the tests of the modules that read and write its folder.
+import io
+import ./folder { Snapshot }
+import ./helpers { utc }
+
+pub const one_reading = "time,grams\n2026-05-14 09:30,41250\n"
+pub const one_note = "from,to,hive,kind,text\n2026-05-14 11:00,2026-05-14 11:30,Ash,inspection,\n"
+
+pub fn opened() -> Snapshot {
+  run_as_written()
+  io.make_folders("yard/hives")
+  io.save("yard/hives/Ash.csv", one_reading)
+  io.save("yard/hives/._Ash.csv", "")
+  io.save("yard/hives/README", "")
+  io.save("yard/notes.csv", one_note)
+  folder.open("yard", utc())
+}
