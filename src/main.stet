@@ -9,8 +9,9 @@ import terminal
 import zone
 import extra/term_ui as ui
 import ./app { App }
-import ./folder { Snapshot }
+import ./notes_file
 import ./sample
+import ./snapshot { Snapshot }
 import ./table_file
 import ./view
 
@@ -24,9 +25,9 @@ data Options {
 Options is cli.Cli { folder as "FOLDER" }
 
 // **Rule 5.** Only the notes, the yard's table and a new sample are ever written.
-claim never uses files except [files.read, folder.change_notes, table_file.save, sample.create]
+claim never uses files except [files.read, notes_file.save, table_file.save, sample.create]
 claim never uses table_file.save except [State.save_table]
-claim never uses folder.change_notes except [State.save_notes]
+claim never uses notes_file.save except [State.save_notes]
 claim never uses sample.create except [load]
 
 // **Rule 10.**
@@ -37,7 +38,7 @@ const refresh_interval = 10s
 // How long the program has to finish after a signal such as SIGTERM.
 const time_to_stop = 5s
 
-type State { app: App, snapshot: Snapshot, failed_save: folder.Attempt? = none }
+type State { app: App, snapshot: Snapshot, failed_save: notes_file.Attempt? = none }
   // **Rules 3 and 4.** The screen has the notes that were read last.
   claim @app.records.notes == @snapshot.notes
 
@@ -50,14 +51,14 @@ fn State.refresh(edit self, path: Path) {
 
 fn State.save_notes(edit self, path: Path) {
   // **Rule 5.** The screen is only told that a note was saved if it was.
-  claim before App.finish_save(_, failure) { failure is not none or folder.change_notes returned _ }
-  claim after folder.change_notes(_, _, _, _) returned _ { folder.Snapshot.refresh called }
+  claim before App.finish_save(_, failure) { failure is not none or notes_file.save returned _ }
+  claim after notes_file.save(_, _, _, _) returned _ { Snapshot.refresh called }
 
   change = @app.unsaved.take() else return
 
   // Once the keeper has given up on a save, the same note again is a new one.
   if @app.save_failure is none { @failed_save = none }
-  folder.change_notes(path, change, @app.records.local, edit @failed_save) catch e {
+  notes_file.save(path, change, @app.records.local, edit @failed_save) catch e {
     return @app.finish_save("{e}")
   }
 
@@ -88,10 +89,10 @@ fn load(path: Path, makes_sample: Bool) -> State {
   local = zone.local(system.time_zone())
   if makes_sample { sample.create(path, Clock.now(), local) }
 
-  snapshot = folder.open(path, local)
-  var app = App(snapshot.records(), Clock.now())
-  app.warnings = snapshot.warnings()
-  State { app, snapshot }
+  found = snapshot.open(path, local)
+  var app = App(found.records(), Clock.now())
+  app.warnings = found.warnings()
+  State { app, snapshot: found }
 }
 
 fn run_on_screen(path: Path, edit state: State) -> ui.Ending {

@@ -1,19 +1,19 @@
 import system { FakeDisk }
 import ./app { App }
 import ./findings
-import ./folder
 import ./food { Food }
 import ./helpers { at, berlin, may, thursday }
+import ./snapshot
 
 with Fs, Disk, FileInfo, FileControl = FakeDisk.new()
 
 test "each thing that happens in the sample is seen for what it is" {
   run_as_written()
   create("yard", at("10:00"), berlin())
-  snapshot = folder.open("yard", berlin())
-  expect snapshot.warnings().is_empty()
+  found = snapshot.open("yard", berlin())
+  expect found.warnings().is_empty()
 
-  records = snapshot.records()
+  records = found.records()
   verdicts =
     records.scales.map(scale => findings.for_scale(scale.value, records).map(each => each.verdict))
   expect verdicts[0] == [:shared, :shared, :rain, :noted, :noted, :noted, :noted]
@@ -24,7 +24,7 @@ test "each thing that happens in the sample is seen for what it is" {
 test "the sample has honey, feed, a hive to recount and one that's hungry" {
   run_as_written()
   create("yard", at("10:00"), berlin())
-  app = App(folder.open("yard", berlin()).records(), at("10:00"))
+  app = App(snapshot.open("yard", berlin()).records(), at("10:00"))
   [aster, borage, clover] = app.accounts else panic("there are three hives")
 
   // The bees' own work in those minutes goes with the visit.

@@ -3,6 +3,7 @@ import system { FakeDisk }
 import tasks
 import ./disk { one_note, one_reading, opened }
 import ./helpers { utc }
+import ./snapshot
 
 with Fs, Disk, FileInfo, FileControl = FakeDisk.new()
 
@@ -108,7 +109,7 @@ test "a table isn't saved where a broken link for the records points, but is bes
   link(name, target)
   expect save("yard", "raw/n.csv", new_table) fails Refusal.reserved
   expect io.list_names("yard/raw").is_empty()
-  expect try_to_save("raw/may.csv") and folder.open("yard", utc()).notes.is_empty()
+  expect try_to_save("raw/may.csv") and snapshot.open("yard", utc()).notes.is_empty()
 }
 
 test "a log that's a broken link, or one that leads outside, doesn't stop a save" {
@@ -145,13 +146,13 @@ test "whatever the name, the yard reads as it did, and nothing outside it change
   more: [u8?; 3],
   ignores_case: Bool,
 ) {
-  var snapshot = opened()
+  var found = opened()
   io.make_folders("yard/reports")
   link("logs", "hives")
   Fs.ignores_case = ignores_case
   picks = [first] + more.filter_map(pick => pick)
   _ = try_to_save(picks.map(pick => name_parts[pick % name_parts.size]).join("/"))
-  expect not snapshot.refresh("yard") and snapshot.warnings().is_empty()
+  expect not found.refresh("yard") and found.warnings().is_empty()
   expect Fs.files.all((name, _) => name.starts_with("yard/"))
 }
 
