@@ -1,13 +1,13 @@
 // Reads notes.csv, and saves a change to it.
 import io
 import zone { Zone }
-import ./folder { NoHives }
+import ./folder { NoHives, Record }
 import ./notes { Note }
 
 const wait_for_other_screens = 5s
 
 pub fn load(path: Path, local: Zone) -> List<Note> {
-  contents = io.read_text(folder.notes_file(path)) catch io.Error { reason: :missing, .. } {
+  contents = io.read_text(Record.notes.file(path)) catch io.Error { reason: :missing, .. } {
     if folder.is_away(path) { fail NoHives {} }
     ""
   }
@@ -23,12 +23,12 @@ pub type Attempt { change: notes.Change, contents: Text }
 pub fn save(path: Path, change: notes.Change, local: Zone, edit failed: Attempt?) {
   // **Rule 5.** Saving a note writes notes.csv and no other file.
   claim never uses files except [files.read, io.update]
-  claim before io.update(written, _, _, _) { identical(written, folder.notes_file(path)) }
+  claim before io.update(written, _, _, _) { identical(written, Record.notes.file(path)) }
 
   claim if succeeds { io.update returned _ }
   claim never uses notes.with_added except [notes.with_change]
 
-  file = folder.notes_file(path)
+  file = Record.notes.file(path)
   earlier = copy failed
   io.update(file, wait: wait_for_other_screens, had => {
     contents = if had is some(bytes) {

@@ -4,6 +4,7 @@ import io
 import random
 import time { Date }
 import zone { Zone }
+import ./folder { Record }
 import ./notes { Kind, Note }
 import ./timeline { Span }
 
@@ -68,7 +69,7 @@ pub fn create(path: Path, now: Moment, local: Zone) {
   yard = io.Folder.open_or_create(path)
   if not yard.list_names("").is_empty() { fail io.error(path, :not_empty) }
 
-  yard.make_folders("hives")
+  yard.make_folders(folder.logs_place)
   for (name, contents) in made_up_files(now, local) { yard.save_new(name, contents) }
 }
 
@@ -80,11 +81,11 @@ fn made_up_files(now: Moment, local: Zone) -> List<(Text, Text)> {
   })
 
   var made: List<(Text, Text)> = [
-    ("notes.csv", notes_file(midnights, local)),
-    ("rain.csv", rain_file(midnights, local)),
+    (Record.notes.place, notes_file(midnights, local)),
+    (Record.rain.place, rain_file(midnights, local)),
   ]
   for colony in Colony.all {
-    made.push(("hives/{colony.title}.csv", scale_file(colony, midnights, now, local)))
+    made.push((folder.log_place(colony.title), scale_file(colony, midnights, now, local)))
   }
 
   made

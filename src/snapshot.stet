@@ -2,7 +2,7 @@
 import io
 import zone { Zone }
 import ./findings { Records }
-import ./folder { NoHives }
+import ./folder { NoHives, Record }
 import ./logs { Damage, DeviceLog }
 import ./notes { Note }
 import ./notes_file
@@ -87,7 +87,7 @@ fn Snapshot.is_same_hive(self, known: ScaleFile, found: ScaleFile) -> Bool {
 }
 
 fn read_scale(path: Path, name: Str, known: ScaleFile?, local: Zone) -> ScaleFile {
-  file: Path = "{path}/hives/{name}.csv"
+  file = folder.log_file(path, name)
 
   // This comes before the read, so that a line that's added meanwhile is noticed next time.
   stat = io.stat(file)
@@ -97,11 +97,11 @@ fn read_scale(path: Path, name: Str, known: ScaleFile?, local: Zone) -> ScaleFil
 
   // The names in notes.csv are trimmed too, and have to match.
   scale = Frozen.of(Scale(name.trim(), log.entries))
-  ScaleFile { file_name: "{name}.csv", stat, scale, damage: log.damage }
+  ScaleFile { file_name: folder.log_name(name), stat, scale, damage: log.damage }
 }
 
 fn Snapshot.refresh_rain(edit self, path: Path) {
-  file: Path = "{path}/rain.csv"
+  file = Record.rain.file(path)
   stat = io.stat(file)
   if stat == @gauge.stat or (stat is none and folder.is_away(path)) { return }
   @gauge = if stat is none {
@@ -129,10 +129,12 @@ pub fn Snapshot.warnings(self) -> List<Text> {
   }
 
   for file in @scales {
-    if file.damage is some(damage) { found.push(describe("{file.scale.name}.csv", damage)) }
+    if file.damage is some(damage) {
+      found.push(describe(folder.log_name(file.scale.name), damage))
+    }
   }
 
-  if @gauge.log.damage is some(damage) { found.push(describe("rain.csv", damage)) }
+  if @gauge.log.damage is some(damage) { found.push(describe(Record.rain.place, damage)) }
   found
 }
 

@@ -51,12 +51,12 @@ pub fn save(path: Path, name: Str, contents: Str) {
 // `place` has no links or dots in it, but the records may be links to it. Capitals are ignored,
 // since some disks ignore them.
 fn is_reserved(path: Path, place: Str) -> Bool {
-  var reserved = folder.hive_names(path).map(name => "hives/{name}.csv") + ["notes.csv", "rain.csv"]
+  var reserved = folder.record_places(path)
 
   // A new file among the logs would be read as a hive, or as the return of a log that has gone.
   (before, after) = place.cut_last('/')
   file_name = after else before
-  if file_name.lower_ascii().ends_with(".csv") { reserved.push("hives/{file_name}") }
+  if folder.could_name_log(file_name) { reserved.push("{folder.logs_place}/{file_name}") }
 
   yard = io.real_path(path)
   key = unicode.name_key("{yard}/{place}")
