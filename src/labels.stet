@@ -1,5 +1,6 @@
 // Gives each change its cause. Every change starts as the bees' own. Each pass then takes some
 // away from them, and none gives any back.
+import time { Date }
 import zone { Zone }
 import ./findings { Finding, Records }
 import ./ledger { Cause, Stretch, change_count }
@@ -52,12 +53,9 @@ pub fn assign(own: Scale, found: [Finding], records: Records) -> List<Cause> {
     label_soaking(edit causes, own.readings, spell, records.showers)
   }
 
-  // Water would pass for a day's turning points, so they're found once the rain is out. Telling its
-  // drying off from the day's largest gain needs them, even if that's dew. Then they're found again
-  // without the drying off, which only moves grams among the bees' own labels.
-  label_rhythm(edit causes, own.readings, records.local, skips_dew: false)
-  label_runoff(edit causes, own)
-  label_rhythm(edit causes, own.readings, records.local, skips_dew: true)
+  // Water would pass for a day's turning points, so they're found once it has come and gone.
+  label_runoff(edit causes, own, records.local)
+  label_rhythm(edit causes, own.readings, records.local)
   causes
 }
 
@@ -179,20 +177,30 @@ fn label_homing(
   }
 }
 
-fn label_rhythm(edit causes: [Cause], readings: [Reading], local: Zone, skips_dew: Bool) {
+// Divides what's still the bees' own among their four labels.
+fn label_rhythm(edit causes: [Cause], readings: [Reading], local: Zone) {
   claim keeps_boxes_out(old causes, causes) and keeps_swarms(old causes, causes)
 
-  var i = 0
-  while i < causes.size {
-    date = timeline.date_of(readings[i + 1].at, local)
-    today = rhythm.of_day(readings, causes, date, local, skips_dew)
-    midnight = timeline.day_span(date, local).end
-    loop {
-      if causes[i].is_nectar { causes[i] = today.cause_at(readings[i + 1].at) }
-      i += 1
-      if i == causes.size or readings[i + 1].at >= midnight { break }
+  for (date, stretch) in changes_by_date(readings, local) {
+    day = rhythm.of_day(readings, causes, date, local)
+    for i in stretch.first..stretch.last {
+      if causes[i].is_nectar { causes[i] = day.cause_at(readings[i + 1].at) }
     }
   }
+}
+
+// Groups the changes by the date that the clock shows as they end.
+fn changes_by_date(readings: [Reading], local: Zone) -> List<(Date, Stretch)> {
+  var groups = List<(Date, Stretch)>(), first = 0
+  while first < change_count(readings) {
+    date = timeline.date_of(readings[first + 1].at, local)
+    midnight = timeline.day_span(date, local).end
+    last = first + 1 + readings[first + 2..].partition_point(reading => reading.at < midnight)
+    groups.push((date, Stretch { first, last }))
+    first = last
+  }
+
+  groups
 }
 
 // What a hive gains slowly in the rain is water, up to what that much rain could weigh.
@@ -214,12 +222,14 @@ fn label_soaking(edit causes: [Cause], readings: [Reading], spell: Span, showers
 }
 
 // The water leaves again, which mustn't count as lost stores. So the next losses are the rain's,
-// until they make up what it added. Some may run off as a step, which keeps its own label.
-fn label_runoff(edit causes: [Cause], own: Scale) {
+// until they make up what it added. Some may run off as a step, which keeps its own label. A
+// day's largest gain isn't water leaving, so it stays the bees' own.
+fn label_runoff(edit causes: [Cause], own: Scale, local: Zone) {
   claim keeps_boxes_out(old causes, causes) and keeps_swarms(old causes, causes)
 
   readings = own.readings
   abrupt = changes_in_abrupt_steps(own)
+  is_gaining = in_largest_gains(causes, readings, local)
 
   // `stepped` is a net amount, so that a gust that comes and goes doesn't dry the hive.
   var water = 0, stepped = 0, dry_by = Moment.epoch()
@@ -234,10 +244,23 @@ fn label_runoff(edit causes: [Cause], own: Scale) {
     }
 
     is_wet = water + min(stepped, 0) > 0
-    if is_wet and causes[i] is :departure | :drying | :resting { causes[i] = :runoff }
+    if is_wet and causes[i].is_nectar and not is_gaining[i] { causes[i] = :runoff }
     if causes[i] is :rain | :runoff { water += grams }
     if causes[i] is :shared | :unexplained and not abrupt.has(i) { stepped += grams }
   }
+}
+
+// Says of each change whether it's part of its day's largest gain.
+fn in_largest_gains(causes: [Cause], readings: [Reading], local: Zone) -> List<Bool> {
+  var is_in_gain = List.filled(causes.size, false)
+  for (date, stretch) in changes_by_date(readings, local) {
+    gain = rhythm.largest_gain(readings, causes, date, local) else continue
+    for i in stretch.first..stretch.last {
+      is_in_gain[i] = gain.start < readings[i + 1].at <= gain.end
+    }
+  }
+
+  is_in_gain
 }
 
 // Any of these may be part of a box.

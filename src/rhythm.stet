@@ -22,36 +22,40 @@ const smoothing_radius = 5
 // The weight that the bees alone have added since the early morning.
 type Point { at: Moment, grams: Int }
 
+// A rise or a fall, by the indexes of the points at its two ends.
+type Leg { first: Int, last: Int }
+
+fn Leg.grams(self, points: [Point]) -> Int { points[@last].grams - points[@first].grams }
+
+fn Leg.span(self, points: [Point]) -> Span {
+  Span { start: points[@first].at, end: points[@last].at }
+}
+
 pub data Rhythm { departure: Span? = none, arrival: Span? = none, daylight: Span }
 
-// Unless it `skips_dew`, the return is the day's largest rise, even if that's before anyone left.
-pub fn of_day(
-  readings: [Reading],
-  causes: [Cause],
-  date: Date,
-  local: Zone,
-  skips_dew: Bool = true,
-) -> Rhythm {
+// A gain before the foragers have left is dew, so their return is only looked for after that.
+pub fn of_day(readings: [Reading], causes: [Cause], date: Date, local: Zone) -> Rhythm {
   daylight = hours(date, broad_daylight, local)
-  stretch = Stretch.ending_in(readings, flying_time(date, local)) else return Rhythm { daylight }
-  points = smoothed(bees_own_curve(readings, causes, stretch))
-  (at_home, away) = if skips_dew {
-    morning_fall(points, timeline.at_hour(date, last_dew_hour, local), daylight.end)
-  } else {
-    (0, 0)
-  }
+  points = flying_curve(readings, causes, date, local) else return Rhythm { daylight }
+  leaving = morning_fall(points, timeline.at_hour(date, last_dew_hour, local), daylight.end)
+  away = leaving?.last else 0
+  homing = largest_rise(points, away)
 
-  (trough, peak) = largest_rise(points, away)
+  // The departure ends where the return starts, or at the lowest point if nothing has come home.
+  trough = homing?.first else lowest_point(points, away)
+  earliest = points[leaving?.first else 0].at
   Rhythm {
     departure: bend(points[..=trough])
-      .map(start => Span { start: max(start, points[at_home].at), end: points[trough].at }),
-    arrival: if peak > trough {
-      Span { start: points[trough].at, end: points[peak].at }
-    } else {
-      none
-    },
+      .map(start => Span { start: max(start, earliest), end: points[trough].at }),
+    arrival: homing.map(rise => rise.span(points)),
     daylight,
   }
+}
+
+// The largest rise in that day's flying hours, whether it's the foragers' return or dew.
+pub fn largest_gain(readings: [Reading], causes: [Cause], date: Date, local: Zone) -> Span? {
+  points = try flying_curve(readings, causes, date, local)
+  largest_rise(points, 0).map(rise => rise.span(points))
 }
 
 // The cause of a change of the bees' own that ends at that moment.
@@ -70,6 +74,12 @@ fn hours(date: Date, range: (Int, Int), local: Zone) -> Span {
     start: timeline.at_hour(date, range.0, local),
     end: timeline.at_hour(date, range.1, local),
   }
+}
+
+// Returns none if no change ends in that day's flying hours.
+fn flying_curve(readings: [Reading], causes: [Cause], date: Date, local: Zone) -> List<Point>? {
+  stretch = try Stretch.ending_in(readings, flying_time(date, local))
+  smoothed(bees_own_curve(readings, causes, stretch))
 }
 
 fn bees_own_curve(readings: [Reading], causes: [Cause], stretch: Stretch) -> List<Point> {
@@ -91,38 +101,34 @@ fn smoothed(points: [Point]) -> List<Point> {
   })
 }
 
-// The largest fall within those times is taken for the foragers leaving. Returns where it starts
-// and ends, or the first point twice if there's none.
-fn morning_fall(points: [Point], starts_by: Moment, ends_by: Moment) -> (Int, Int) {
-  var highest = 0, top = 0, bottom = 0
+// The largest fall within those times is taken for the foragers leaving.
+fn morning_fall(points: [Point], starts_by: Moment, ends_by: Moment) -> Leg? {
+  var highest = 0, largest = Leg { first: 0, last: 0 }
   for i, point in points {
     if point.at > ends_by { break }
     if point.at <= starts_by and point.grams > points[highest].grams { highest = i }
-    if points[highest].grams - point.grams > points[top].grams - points[bottom].grams {
-      (top, bottom) = (highest, i)
-    }
+    fall = Leg { first: highest, last: i }
+    if fall.grams(points) < largest.grams(points) { largest = fall }
   }
 
-  if points[top].grams - points[bottom].grams < least_flight { (0, 0) } else { (top, bottom) }
+  if -largest.grams(points) < least_flight { none } else { largest }
 }
 
-// Looks from point `first` on, and returns where it starts and ends. If nothing has come home, both
-// are the lowest point.
-fn largest_rise(points: [Point], first: Int) -> (Int, Int) {
-  var lowest = first, trough = first, peak = first
+// Looks from point `first` on.
+fn largest_rise(points: [Point], first: Int) -> Leg? {
+  var lowest = first, largest = Leg { first, last: first }
   for i in first..points.size {
-    point = points[i]
-    if point.grams < points[lowest].grams { lowest = i }
-    if point.grams - points[lowest].grams > points[peak].grams - points[trough].grams {
-      (trough, peak) = (lowest, i)
-    }
+    if points[i].grams < points[lowest].grams { lowest = i }
+    rise = Leg { first: lowest, last: i }
+    if rise.grams(points) > largest.grams(points) { largest = rise }
   }
 
-  if points[peak].grams - points[trough].grams < least_flight {
-    (lowest, lowest)
-  } else {
-    (trough, peak)
-  }
+  if largest.grams(points) < least_flight { none } else { largest }
+}
+
+// The earliest of the lowest, from point `first` on.
+fn lowest_point(points: [Point], first: Int) -> Int {
+  first + (points[first..].find_min_by(point => point.grams) else panic("it has the first"))
 }
 
 // Finds when the night's slow loss turns into the morning's quick one. That's the point that stands
