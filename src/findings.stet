@@ -3,6 +3,7 @@
 import zone { Zone }
 import ./ledger { Stretch }
 import ./notes { Kind, Note }
+import ./pace
 import ./rain { Shower }
 import ./recovery
 import ./rhythm { flying_hours }
@@ -233,7 +234,7 @@ fn mark_canceling(steps: [Step], edit is_marked: [Bool]) {
   for first, opening in steps {
     if is_marked[first] { continue }
 
-    tolerance = (opening.grams.abs() / 4).clamp(scale.step_grams / 2, most_left_after_canceling)
+    tolerance = (opening.grams.abs() / 4).clamp(pace.step_grams / 2, most_left_after_canceling)
     var net = 0
     for last in first..steps.size {
       invariant if every i in first..last { steps[i].grams <= 0 } {

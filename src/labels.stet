@@ -6,6 +6,7 @@ import ./findings { Finding, Records }
 import ./ledger { Cause, Stretch, change_count }
 import ./logs { Reading }
 import ./notes { Note }
+import ./pace
 import ./rain { Shower }
 import ./recovery
 import ./rhythm
@@ -32,7 +33,7 @@ pub fn assign(own: Scale, found: [Finding], records: Records) -> List<Cause> {
   claim result.size == change_count(own.readings)
   claim every i in 0..result.size {
     if moves_stores(result[i]) {
-      (own.readings[i + 1].grams - own.readings[i].grams).abs() < scale.step_grams
+      (own.readings[i + 1].grams - own.readings[i].grams).abs() < pace.step_grams
     }
   }
 
@@ -106,8 +107,8 @@ spec fn is_kept_out(span: Span, causes: [Cause], readings: [Reading]) -> Bool {
 
 // A jump is kept from the bees here, so that rule 2 doesn't depend on how steps are found.
 fn by_itself(readings: [Reading], index: Size) -> Cause {
-  if scale.is_silence(Stretch.of_change(index).span(readings)) { return :gap }
-  if scale.jump(index, readings) >= scale.step_grams { :unexplained } else { :resting }
+  if pace.is_silence(Stretch.of_change(index).span(readings)) { return :gap }
+  if pace.jump(index, readings) >= pace.step_grams { :unexplained } else { :resting }
 }
 
 fn label_steps(edit causes: [Cause], found: [Finding]) {
@@ -136,9 +137,9 @@ fn label_steps(edit causes: [Cause], found: [Finding]) {
 
 // While the hive is open even a slow change, such as syrup being poured, is the keeper's.
 fn label_handling(edit causes: [Cause], readings: [Reading], span: Span) {
-  claim if scale.is_in_order(readings) { is_kept_out(span, causes, readings) }
+  claim if ledger.is_in_order(readings) { is_kept_out(span, causes, readings) }
   claim keeps_boxes_out(old causes, causes)
-  claim if scale.is_in_order(readings) and causes.size == change_count(readings) {
+  claim if ledger.is_in_order(readings) and causes.size == change_count(readings) {
     every i, cause in causes {
       cause == (old causes)[i] or (cause is :handling and is_during(span, i, readings))
     }

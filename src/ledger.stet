@@ -2,7 +2,6 @@
 // runs from reading `i` to reading `i + 1`. Each has exactly one cause, and nothing is rounded,
 // which is why the causes add up.
 import ./logs { Reading }
-import ./scale
 import ./timeline { Span }
 
 // What the bees carry in, less what they dry off and eat, is what they've stored.
@@ -20,6 +19,12 @@ pub table Cause | title: Str         | is_nectar: Bool {
   gap           | "Scale silent"     | false
 }
 
+pub spec fn is_in_order(readings: [Reading]) -> Bool {
+  every i in 0..readings.size {
+    every j in 0..i { readings[j].at <= readings[i].at }
+  }
+}
+
 // The changes from `first` up to `last`, which are also the readings at its two ends.
 pub data Stretch { first: Size, last: Size } where first <= last
 
@@ -31,7 +36,7 @@ pub fn Stretch.of_change(index: Size) -> Stretch { Stretch { first: index, last:
 // as two days, share no change and leave none out. Returns none if there aren't any.
 pub fn Stretch.ending_in(readings: [Reading], span: Span) -> Stretch? {
   claim if result is some(stretch) { stretch.first < stretch.last < readings.size }
-  claim if scale.is_in_order(readings) {
+  claim if is_in_order(readings) {
     every i in 0..readings.size - 1 {
       (result is some(stretch) and stretch.has(i)) == (span.start < readings[i + 1].at <= span.end)
     }

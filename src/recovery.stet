@@ -2,6 +2,7 @@
 // anyway. `sudden` has those of its steps that don't count as slow.
 import ./findings { Records }
 import ./ledger { Stretch }
+import ./pace
 import ./rain
 import ./scale { Scale, Step }
 import ./timeline { Span }
@@ -45,7 +46,7 @@ fn slow_gain(own: Scale, sudden: [Step], span: Span) -> Size {
   for i in stretch.first..stretch.last {
     change = Stretch.of_change(i)
     is_in_step = steps.any(step => step.stretch.first <= i < step.stretch.last)
-    if is_in_step or scale.is_silence(change.span(own.readings)) { continue }
+    if is_in_step or pace.is_silence(change.span(own.readings)) { continue }
     gained += change.grams(own.readings)
   }
 

@@ -1,12 +1,11 @@
 // One scale's readings, and the sudden steps in them.
-import ./ledger { Stretch, change_count }
+import ./ledger { Stretch, change_count, is_in_order }
 import ./logs { Grams, Reading }
+import ./pace {
+  is_quick, is_silence, jump, lightest_swarm, longest_silence, step_grams, step_window,
+}
 import ./timeline { Span }
 import ./wobble
-
-// Foragers usually shift a hive by up to about 20 g a minute, and most swarms by 100 g or more.
-pub const step_grams = 200
-const step_window = 5m
 
 // Even in a hurry, they move less than these between two readings, and within `step_window`.
 const flying_grams_per_change = 150
@@ -14,14 +13,12 @@ const flying_grams_per_window = 400
 
 // A swarm may also leave slowly, or in bursts. A *slide* is a run of small drops, and of falls that
 // are too quick for foragers. It's one step if it adds up to a small cast.
-pub const lightest_swarm = 700
 const slide_grams_per_minute = 25
 const longest_lull = 15m
 
 // A step's edges are where the weight moves by less than this from one reading to the next.
 const calm_grams = 25
 const longest_pause = 2m
-const longest_silence = 30m
 
 // A step is gradual if none of its changes would be a step by itself, so that no box is in it.
 // It has a flying pace if foragers could have made it.
@@ -74,12 +71,6 @@ pub spec fn keeps_flying_pace(stretch: Stretch, readings: [Reading]) -> Bool {
         (readings[j].grams - readings[i].grams).abs() < 400
       }
     }
-  }
-}
-
-pub spec fn is_in_order(readings: [Reading]) -> Bool {
-  every i in 0..readings.size {
-    every j in 0..i { readings[j].at <= readings[i].at }
   }
 }
 
@@ -140,9 +131,6 @@ pub fn Scale.was_reporting(self, span: Span) -> Bool {
 pub fn Scale.is_silent(self, now: Moment) -> Bool {
   not @was_reporting(Span { start: now - longest_silence, end: now })
 }
-
-// Whether this is so long to go without a reading that anything could have happened.
-pub fn is_silence(span: Span) -> Bool { span.length() > longest_silence }
 
 fn sudden_stretches(readings: [Reading]) -> List<Stretch> {
   claim every i in 0..result.size {
@@ -221,12 +209,6 @@ fn sudden_changes(readings: [Reading]) -> List<Bool> {
   is_sudden
 }
 
-// Whether it takes little enough time to be a step.
-pub fn is_quick(window: Stretch, readings: [Reading]) -> Bool {
-  span = window.span(readings)
-  not is_silence(span) and (window.last == window.first + 1 or span.length() <= step_window)
-}
-
 fn without_calm_edges(window: Stretch, readings: [Reading]) -> Stretch {
   var first = window.first, last = window.last
   while first < last and jump(first, readings) < calm_grams { first += 1 }
@@ -268,11 +250,6 @@ fn slide_from(first: Size, readings: [Reading], is_drop: [Bool]) -> Stretch {
 
 fn outpaces_foragers(before: Reading, after: Reading) -> Bool {
   (before.grams - after.grams) * 60 > slide_grams_per_minute * (after.at - before.at).seconds()
-}
-
-// The size of one change, whichever way it goes.
-pub fn jump(index: Size, readings: [Reading]) -> Int {
-  Stretch.of_change(index).grams(readings).abs()
 }
 
 fn measure(stretch: Stretch, readings: [Reading]) -> Step {

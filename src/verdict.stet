@@ -1,7 +1,8 @@
 // Decides what a sudden step was, from the evidence about it.
 import ./ledger { Cause }
 import ./notes { Kind }
-import ./scale { Step, lightest_swarm }
+import ./pace { lightest_swarm }
+import ./scale { Step }
 
 // This is a very large prime swarm.
 const heaviest_swarm = 6000

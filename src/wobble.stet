@@ -3,7 +3,7 @@
 // step is only its widest part, and the way there and back would be charged to the bees.
 import ./ledger { Stretch, change_count }
 import ./logs { Grams, Reading }
-import ./scale { lightest_swarm, step_grams }
+import ./pace { lightest_swarm, step_grams }
 import ./timeline { Span }
 
 // With a reading each minute, the usual weight comes from seven of them.
@@ -47,7 +47,7 @@ pub fn steadied(readings: [Reading]) -> List<Reading> {
 
   // **Rule 2.** No part of a jump is left to count as nectar.
   for i in 0..change_count(readings) {
-    if scale.jump(i, readings) >= step_grams and scale.jump(i, steady) < step_grams {
+    if pace.jump(i, readings) >= step_grams and pace.jump(i, steady) < step_grams {
       steady[i + 1].grams = steady[i].grams
     }
   }
@@ -70,7 +70,7 @@ fn swings(readings: [Reading]) -> List<Stretch> {
   for last in 1..readings.size {
     for first in reverse earliest..last {
       swing = Stretch { first, last }
-      if not scale.is_quick(swing, readings) { break }
+      if not pace.is_quick(swing, readings) { break }
       if swing.grams(readings).abs() < step_grams { continue }
 
       found.push(swing)
