@@ -11,7 +11,7 @@ import ./visits { Visit }
 
 // A day that has readings. `unaccounted` is the sum of its changes outside the stores, the rain and
 // its drying off, and the visits for honey or feed.
-pub data Entry { date: Date, stores: Int, measured: Int, unaccounted: Int }
+pub data Entry { date: Date, stores: Int, measured_change: Int, unaccounted: Int }
 
 // The keeper's estimate of the food. Its `unaccounted` is for the rest of its day.
 pub data Count { at: Moment, date: Date, grams: Weight, unaccounted: Int }
@@ -42,7 +42,9 @@ pub fn Account.new(own: Hive, records: Records) -> Account {
 
 spec fn is_entry_of(own: Hive, entry: Entry, local: Zone) -> Bool {
   if own.day(entry.date, local) returns found {
-    found is some(day) and entry.stores == day.stores() and entry.measured == day.totals.measured
+    found is some(day)
+      and entry.stores == day.stores()
+      and entry.measured_change == day.totals.measured_change
   }
 }
 
@@ -58,7 +60,7 @@ fn entries(own: Hive, weighed: Set<Size>, local: Zone) -> List<Entry> {
       days.push(Entry {
         date,
         stores: day.stores(),
-        measured: day.totals.measured,
+        measured_change: day.totals.measured_change,
         unaccounted: unaccounted(own, day.stretch, weighed),
       })
 
@@ -101,17 +103,17 @@ pub type Season {
   pub readonly feed: Int,
   pub readonly honey: Int,
   pub readonly other: Int,
-  pub readonly measured: Int,
+  pub readonly measured_change: Int,
 }
   // **Rule 7.** A hive's row adds up, and so does the yard's.
-  claim @stores + @feed - @honey + @other == @measured
+  claim @stores + @feed - @honey + @other == @measured_change
 
 // From 1 January through that date.
 pub fn Account.season(self, date: Date) -> Season {
   claim result.stores
     == @days.sum(day => if is_since_new_year(day.date, date) { day.stores } else { 0 })
-  claim result.measured
-    == @days.sum(day => if is_since_new_year(day.date, date) { day.measured } else { 0 })
+  claim result.measured_change
+    == @days.sum(day => if is_since_new_year(day.date, date) { day.measured_change } else { 0 })
   claim result.feed
     == @visits.sum(visit => if is_since_new_year(visit.date, date) { visit.feed() } else { 0 })
   claim result.honey
@@ -119,9 +121,9 @@ pub fn Account.season(self, date: Date) -> Season {
 
   days = @days.filter(day => is_in_season(day.date, date))
   made = @visits.filter(visit => is_in_season(visit.date, date))
-  (stores, measured) = (days.sum(day => day.stores), days.sum(day => day.measured))
+  (stores, measured_change) = (days.sum(day => day.stores), days.sum(day => day.measured_change))
   (feed, honey) = (made.sum(visit => visit.feed()), made.sum(visit => visit.honey()))
-  Season { stores, feed, honey, other: measured - stores - feed + honey, measured }
+  Season { stores, feed, honey, other: measured_change - stores - feed + honey, measured_change }
 }
 
 spec fn is_since_new_year(date: Date, last: Date) -> Bool {
@@ -134,16 +136,16 @@ pub fn Season.total(seasons: [Season]) -> Season {
   claim result.stores == seasons.sum(each => each.stores)
   claim result.feed == seasons.sum(each => each.feed)
   claim result.honey == seasons.sum(each => each.honey)
-  claim result.measured == seasons.sum(each => each.measured)
+  claim result.measured_change == seasons.sum(each => each.measured_change)
 
-  var total = Season { stores: 0, feed: 0, honey: 0, other: 0, measured: 0 }
+  var total = Season { stores: 0, feed: 0, honey: 0, other: 0, measured_change: 0 }
   for each in seasons {
     total = Season {
       stores: total.stores + each.stores,
       feed: total.feed + each.feed,
       honey: total.honey + each.honey,
       other: total.other + each.other,
-      measured: total.measured + each.measured,
+      measured_change: total.measured_change + each.measured_change,
     }
   }
 

@@ -24,7 +24,7 @@ fn day_table(day: Day) {
     }
   }
 
-  amount("Measured change", day.totals.measured, look.heading)
+  amount("Measured change", day.totals.measured_change, look.heading)
   if day.foragers_out > 0 {
     ui.label("About {day.foragers_out.with_commas()} g of bees are out", style: look.muted)
   }

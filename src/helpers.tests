@@ -139,7 +139,7 @@ pub fn day_of(records: Records, index: Size = 0) -> Day {
 
 // In the order of the yard view's columns.
 pub fn figures(season: Season) -> List<Int> {
-  [season.stores, season.feed, season.honey, season.other, season.measured]
+  [season.stores, season.feed, season.honey, season.other, season.measured_change]
 }
 
 // The hive gains 1,200 g over the whole day.

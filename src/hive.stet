@@ -137,12 +137,12 @@ pub fn Hive.day(self, date: Date, local: Zone) -> Day? {
 
   claim if result is some(day) {
     day.stretch.first < day.stretch.last < readings.size
-      and day.totals.measured
+      and day.totals.measured_change
         == @scale.measured[day.stretch.last] - @scale.measured[day.stretch.first]
   }
 
   claim if result is some(day) {
-    day.totals == Totals(@scale.readings, @causes, day.stretch, day.totals.measured)
+    day.totals == Totals(@scale.readings, @causes, day.stretch, day.totals.measured_change)
   }
 
   // Bees only count as out until 22:00, and only the weight that left and hasn't come home.
@@ -162,8 +162,8 @@ pub fn Hive.day(self, date: Date, local: Zone) -> Day? {
   }
 
   stretch = try Stretch.ending_in(@scale.readings, timeline.day_span(date, local))
-  measured = @scale.measured[stretch.last] - @scale.measured[stretch.first]
-  totals = Totals(@scale.readings, @causes, stretch, measured)
+  measured_change = @scale.measured[stretch.last] - @scale.measured[stretch.first]
+  totals = Totals(@scale.readings, @causes, stretch, measured_change)
   is_cut_short = @scale.readings[stretch.last].at < rhythm.flying_time(date, local).end
   not_home = max(-(totals.of(:departure) + totals.of(:arrival)), 0)
   proof stores_by_label(self, stretch.first, stretch.last, is_cut_short and not_home > 0)

@@ -11,7 +11,7 @@ fn fair_day_with(moves: [Move]) -> List<Reading> { weighed(fair_day + moves) }
 
 test "a fair day is a departure, a return and a night's drying" {
   day = day_of(yard_of([weighed(fair_day)]))
-  expect day.stores() == 1200 and day.totals.measured == 1200
+  expect day.stores() == 1200 and day.totals.measured_change == 1200
   for (cause, grams) in [(Cause.departure, -600), (Cause.arrival, 2300), (Cause.drying, -500)] {
     expect (day.totals.of(cause) - grams).abs() <= 10
   }
@@ -19,7 +19,7 @@ test "a fair day is a departure, a return and a night's drying" {
 
 test "foragers that are out aren't lost stores" {
   day = day_of(yard_of([weighed(fair_day, span("00:00", "09:00"))]))
-  expect day.totals.measured == -880 and (day.stores() + 280).abs() <= 10
+  expect day.totals.measured_change == -880 and (day.stores() + 280).abs() <= 10
 }
 
 test "a loss after the foragers have come home isn't another departure" {
@@ -305,7 +305,7 @@ test "a change belongs to the day on which it ends, even after days of silence" 
   )
   hive = hive_of(yard_of([readings]))
   dates = Date { ..thursday, day: 9 }.through(Date { ..thursday, day: 16 })
-  expect dates.map(date => hive.day(date, utc())?.totals.measured)
+  expect dates.map(date => hive.day(date, utc())?.totals.measured_change)
     == [none, 1, none, none, none, 110, 1000, none]
 }
 

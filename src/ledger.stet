@@ -64,18 +64,23 @@ pub fn Stretch.grams(self, readings: [Reading]) -> Int {
 
 pub fn change_count(readings: [Reading]) -> Size { max(readings.size - 1, 0) }
 
-pub type Totals { pub readonly by_cause: List<Int>, pub readonly measured: Int }
+pub type Totals { pub readonly by_cause: List<Int>, pub readonly measured_change: Int }
   claim @by_cause.size == Cause.all.size
   // **Rule 1.** The labeled changes add up to the measured change, to the gram.
-  claim @by_cause.sum() == @measured
+  claim @by_cause.sum() == @measured_change
 
-// `measured` only differs from the readings' own change if the stretch starts or ends in a wobble.
-// That part is unexplained.
-pub fn Totals.new(readings: [Reading], causes: [Cause], stretch: Stretch, measured: Int) -> Totals {
+// `measured_change` only differs from the readings' own change if the stretch starts or ends in a
+// wobble. That part is unexplained.
+pub fn Totals.new(
+  readings: [Reading],
+  causes: [Cause],
+  stretch: Stretch,
+  measured_change: Int,
+) -> Totals {
   require stretch.last < readings.size and stretch.last <= causes.size
 
-  spec wobbled = measured - (readings[stretch.last].grams - readings[stretch.first].grams)
-  claim result.measured == measured
+  spec wobbled = measured_change - (readings[stretch.last].grams - readings[stretch.first].grams)
+  claim result.measured_change == measured_change
   claim every cause: Cause {
     result.of(cause)
       == grams_labeled(cause, readings, causes, stretch.first, stretch.last)
@@ -90,8 +95,8 @@ pub fn Totals.new(readings: [Reading], causes: [Cause], stretch: Stretch, measur
     by_cause[Int(causes[i])] += readings[i + 1].grams - readings[i].grams
   }
 
-  by_cause[Int(Cause.unexplained)] += measured - stretch.grams(readings)
-  Totals { by_cause, measured }
+  by_cause[Int(Cause.unexplained)] += measured_change - stretch.grams(readings)
+  Totals { by_cause, measured_change }
 }
 
 pub spec fn grams_labeled(

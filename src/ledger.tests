@@ -8,7 +8,7 @@ test "each change goes to its cause" {
   readings = each_minute([100, 90, 8090, 8115])
   totals =
     Totals.new(readings, [:departure, :handling, :arrival], Stretch { first: 0, last: 3 }, 8015)
-  expect totals.of(:handling) == 8000 and totals.nectar() == 15 and totals.measured == 8015
+  expect totals.of(:handling) == 8000 and totals.nectar() == 15 and totals.measured_change == 8015
 }
 
 test "a span with no change in it has no stretch" {

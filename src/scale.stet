@@ -35,7 +35,7 @@ pub type Scale {
   claim is_in_order(@readings)
   claim wobble.hides_no_jump(@readings, @measured)
   // A step's times and weight are those of its readings.
-  claim every step in @steps { is_measured(step, @readings) }
+  claim every step in @steps { agrees_with_readings(step, @readings) }
   claim are_apart(@steps) and are_in_time_order(@steps)
 
 // The steps are in order, and no two share a change.
@@ -51,7 +51,7 @@ pub spec fn are_in_time_order(steps: [Step]) -> Bool {
   }
 }
 
-spec fn is_measured(step: Step, readings: [Reading]) -> Bool {
+spec fn agrees_with_readings(step: Step, readings: [Reading]) -> Bool {
   readings.get(step.stretch.first) is some(before)
     and readings.get(step.stretch.last) is some(after)
     and step.span.start == before.at
@@ -91,7 +91,7 @@ pub fn Scale.new(name: Str, logged: [Reading]) -> Scale {
 
   readings = wobble.steadied(logged)
   stretches = sudden_stretches(readings)
-  steps = stretches.map(stretch => measure(stretch, readings))
+  steps = stretches.map(stretch => step_over(stretch, readings))
   Scale { name, readings, measured: logged.map(reading => reading.grams), steps }
 }
 
@@ -252,10 +252,10 @@ fn outpaces_foragers(before: Reading, after: Reading) -> Bool {
   (before.grams - after.grams) * 60 > slide_grams_per_minute * (after.at - before.at).seconds()
 }
 
-fn measure(stretch: Stretch, readings: [Reading]) -> Step {
+fn step_over(stretch: Stretch, readings: [Reading]) -> Step {
   proved require is_in_order(readings)
 
-  claim result.stretch == stretch and is_measured(result, readings)
+  claim result.stretch == stretch and agrees_with_readings(result, readings)
 
   var is_gradual = true
   for i in stretch.first..stretch.last {

@@ -39,7 +39,7 @@ fn cells(row: Row, date: Date) -> List<Text> {
     "{row.season.feed}",
     "{row.season.honey}",
     "{row.season.other}",
-    "{row.season.measured}",
+    "{row.season.measured_change}",
   ] + food_cells(row.food)
 }
 

@@ -109,7 +109,7 @@ test "however many wobbles there are, the table and the notices are those of a c
     expect figures(found.season)[..3] == figures(expected.season)[..3]
 
     // A day may end in a wobble, and the measured change is still what the scale read.
-    expect found.season.measured == readings[(day - 10) * 1440].grams - readings[0].grams
+    expect found.season.measured_change == readings[(day - 10) * 1440].grams - readings[0].grams
   }
 }
 
@@ -139,7 +139,7 @@ test "a day that ends in a wobble has the rest of what was measured as unexplain
   shake(edit readings, at("00:00", day: 12), [-100, 100])
   own = app_of(readings, []).hive()
   days = [11, 12].filter_map(day => own.day(may(day), utc()))
-  expect days.map(day => (day.totals.measured, day.totals.of(:unexplained), day.stores()))
+  expect days.map(day => (day.totals.measured_change, day.totals.of(:unexplained), day.stores()))
     == [(-100, -100, 0), (100, 100, 0)]
 }
 

@@ -36,7 +36,7 @@ fn season_cells(season: Season) -> List<Text> {
     look.signed(season.feed),
     season.honey.with_commas(),
     look.signed(season.other),
-    look.signed(season.measured),
+    look.signed(season.measured_change),
   ]
 }
 
