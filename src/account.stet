@@ -92,7 +92,7 @@ fn unaccounted(own: Hive, stretch: Stretch, weighed: Set<Size>) -> Int {
   for i in stretch.first..stretch.last {
     cause = own.causes[i]
     if cause.is_nectar or cause is :rain | :runoff or weighed.has(i) { continue }
-    grams += Stretch.of_change(i).grams(own.scale.readings)
+    grams += Stretch.of_change(i).steady_change(own.scale.readings)
   }
 
   grams

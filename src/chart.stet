@@ -28,15 +28,15 @@ type Segment { span: Span, before: Int, after: Int, cause: Cause }
 pub type Chart { segments: List<Segment>, date: Date, local: read Zone }
 
 pub fn Chart.new(hive: Hive, stretch: Stretch, curve: Curve, date: Date, local: Zone) -> Chart {
-  (readings, measured) = (hive.scale.readings[..], hive.scale.measured[..])
+  readings = hive.scale.readings
   var segments = List<Segment>()
-  var level: Int = if curve is :measured { measured[stretch.first] } else { 0 }
+  var level: Int = if curve is :measured { readings[stretch.first].measured } else { 0 }
   for i in stretch.first..stretch.last {
     (change, cause, before) = (Stretch.of_change(i), hive.causes[i], level)
     if curve is :measured {
-      level = measured[i + 1]
+      level = readings[i + 1].measured
     } else if cause.is_nectar {
-      level += change.grams(readings)
+      level += change.steady_change(readings)
     }
 
     segments.push(Segment { span: change.span(readings), before, after: level, cause })

@@ -123,7 +123,7 @@ spec fn stays_away(own: Scale, index: Int) -> Bool {
   (every i in index + 1..own.steps.size { own.steps[i].span.start >= step.span.end + 30m })
     and any i in 1..own.readings.size {
       own.readings[i - 1].at < step.span.end + 30m <= own.readings[i].at
-        and 2 * (own.readings[i].grams - before.grams) <= step.grams
+        and 2 * (own.readings[i].steady - before.steady) <= step.grams
     }
 }
 
@@ -261,12 +261,12 @@ fn aftermath(own: Scale, index: Size, is_accounted_for: [Bool], records: Records
   last = own.readings.partition_point(reading => reading.at < step.span.end + time_to_last)
   if last == own.readings.size { return :too_soon }
 
-  var remaining = Stretch { first: step.stretch.first, last }.grams(own.readings)
+  var remaining = Stretch { first: step.stretch.first, last }.steady_change(own.readings)
   for i in index + 1..own.steps.size {
     later = own.steps[i].stretch
     if later.first >= last { break }
     if is_accounted_for[i] or overshoots(own.steps[i], step) {
-      remaining -= Stretch { ..later, last: min(later.last, last) }.grams(own.readings)
+      remaining -= Stretch { ..later, last: min(later.last, last) }.steady_change(own.readings)
     }
   }
 

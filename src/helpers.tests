@@ -9,7 +9,7 @@ import zone { Zone }
 import ./account { Account, Season }
 import ./findings { Records }
 import ./hive { Day, Hive }
-import ./logs { Reading }
+import ./logs { RawReading }
 import ./notes { Kind, Note }
 import ./rain { Shower }
 import ./scale { Scale }
@@ -54,7 +54,7 @@ pub fn nightly(grams: Int, first: Int, last: Int) -> List<Move> {
 }
 
 // A log that starts from 60 kg, with a reading for each minute of the span, including both ends.
-pub fn weighed(moves: [Move], during: Span = span("00:00", "23:59")) -> List<Reading> {
+pub fn weighed(moves: [Move], during: Span = span("00:00", "23:59")) -> List<RawReading> {
   List.filled_by(during.length().seconds() / 60 + 1, minute => {
     now = during.start + 1m * minute
     moved = moves.sum(each => {
@@ -62,20 +62,20 @@ pub fn weighed(moves: [Move], during: Span = span("00:00", "23:59")) -> List<Rea
       each.grams * (now - each.span.start).seconds().clamp(0, length) / length
     })
 
-    Reading { at: now, grams: 60_000 + moved }
+    RawReading { at: now, grams: 60_000 + moved }
   })
 }
 
 // For a move that's known by its pace. From the log's minute `start`, the weight changes by `pace`
 // grams a minute until that comes to `grams`.
-pub fn shift(edit readings: [Reading], start: Int, pace: Int, grams: Int) {
+pub fn shift(edit readings: [RawReading], start: Int, pace: Int, grams: Int) {
   for minute, edit reading in readings {
     reading.grams += grams.sign() * ((minute - start) * pace).clamp(0, grams.abs())
   }
 }
 
 // Adds to the readings from the start on, one offset to each.
-pub fn shake(edit readings: [Reading], start: Moment, offsets: [Int]) {
+pub fn shake(edit readings: [RawReading], start: Moment, offsets: [Int]) {
   first = readings.partition_point(reading => reading.at < start)
   for i, offset in offsets { readings[first + i].grams += offset }
 }
@@ -83,7 +83,7 @@ pub fn shake(edit readings: [Reading], start: Moment, offsets: [Int]) {
 pub type Noise = up_to(grams: Int) | normal(deviation: F64)
 
 // Each reading gets its own noise.
-pub fn noisy(readings: [Reading], noise: Noise, seed: i128) -> List<Reading> {
+pub fn noisy(readings: [RawReading], noise: Noise, seed: i128) -> List<RawReading> {
   var rng = random.new(seed)
   readings.map(reading => {
     offset = match noise {
@@ -91,7 +91,7 @@ pub fn noisy(readings: [Reading], noise: Noise, seed: i128) -> List<Reading> {
       :normal(deviation) => (rng.normal() * deviation).round().to_int() else panic("it's small")
     }
 
-    Reading { ..reading, grams: reading.grams + offset }
+    RawReading { ..reading, grams: reading.grams + offset }
   })
 }
 
@@ -118,7 +118,7 @@ const usual_names: List<Text> = ["Ash", "Bay", "Cedar"]
 
 // A yard with a hive for each log, and the names in the same order.
 pub fn yard_of(
-  logs: [List<Reading>],
+  logs: [List<RawReading>],
   written: [Note] = [],
   showers: [Shower] = [],
   names: [Text] = usual_names,

@@ -30,8 +30,8 @@ pub type Hive {
   // Nor does a gram of a jump that the scale measured count as either, even in a wobble.
   claim every i, cause in @causes {
     if cause.is_nectar or cause is :rain | :runoff {
-      (@scale.measured[i + 1] - @scale.measured[i]).abs() < 200
-        or @scale.readings[i + 1].grams == @scale.readings[i].grams
+      (@scale.readings[i + 1].measured - @scale.readings[i].measured).abs() < 200
+        or @scale.readings[i + 1].steady == @scale.readings[i].steady
     }
   }
   // **Rule 3.** A swarm is wholly before or wholly after each of the hive's noted inspections.
@@ -63,7 +63,7 @@ pub spec fn avoids_inspections(hive: Str, step: Step, written: [Note]) -> Bool {
 spec fn could_be_box(own: Scale, change: Int, written: [Note]) -> Bool {
   before = own.readings.get(change) else return false
   after = own.readings.get(change + 1) else return false
-  not (-200 < after.grams - before.grams < 200) or any note in written {
+  not (-200 < after.steady - before.steady < 200) or any note in written {
     note.kind is :box_added | :box_removed | :harvest
       and note.is_about(own.name)
       and before.at <= note.span.end
@@ -138,12 +138,10 @@ pub fn Hive.day(self, date: Date, local: Zone) -> Day? {
   claim if result is some(day) {
     day.stretch.first < day.stretch.last < readings.size
       and day.totals.measured_change
-        == @scale.measured[day.stretch.last] - @scale.measured[day.stretch.first]
+        == readings[day.stretch.last].measured - readings[day.stretch.first].measured
   }
 
-  claim if result is some(day) {
-    day.totals == Totals(@scale.readings, @causes, day.stretch, day.totals.measured_change)
-  }
+  claim if result is some(day) { day.totals == Totals(@scale.readings, @causes, day.stretch) }
 
   // Bees only count as out until 22:00, and only the weight that left and hasn't come home.
   claim if result is some(day) {
@@ -162,8 +160,7 @@ pub fn Hive.day(self, date: Date, local: Zone) -> Day? {
   }
 
   stretch = try Stretch.ending_in(@scale.readings, timeline.day_span(date, local))
-  measured_change = @scale.measured[stretch.last] - @scale.measured[stretch.first]
-  totals = Totals(@scale.readings, @causes, stretch, measured_change)
+  totals = Totals(@scale.readings, @causes, stretch)
   is_cut_short = @scale.readings[stretch.last].at < rhythm.flying_time(date, local).end
   not_home = max(-(totals.of(:departure) + totals.of(:arrival)), 0)
   proof stores_by_label(self, stretch.first, stretch.last, is_cut_short and not_home > 0)
@@ -173,8 +170,8 @@ pub fn Hive.day(self, date: Date, local: Zone) -> Day? {
 
 spec fn Hive.grams_stored(self, first: Int, last: Int, are_bees_out: Bool) -> Int {
   range_list(first, last).sum(i => match @causes.get(i) {
-    some(:drying | :resting) => @change(i)
-    some(:departure | :arrival) if not are_bees_out => @change(i)
+    some(:drying | :resting) => @steady_change(i)
+    some(:departure | :arrival) if not are_bees_out => @steady_change(i)
     else => 0
   })
 }
@@ -188,12 +185,12 @@ spec fn Hive.losses_without_boxes(self, first: Int, last: Int) -> Int {
 }
 
 spec fn Hive.change_unless_box(self, i: Int) -> Int {
-  if could_be_box(@scale.value, i, @records.notes) { 0 } else { @change(i) }
+  if could_be_box(@scale.value, i, @records.notes) { 0 } else { @steady_change(i) }
 }
 
-pub spec fn Hive.change(self, i: Int) -> Int {
+pub spec fn Hive.steady_change(self, i: Int) -> Int {
   readings = @scale.readings
-  if 0 <= i < readings.size - 1 { readings[i + 1].grams - readings[i].grams } else { 0 }
+  if 0 <= i < readings.size - 1 { readings[i + 1].steady - readings[i].steady } else { 0 }
 }
 
 spec fn has_change(day: Day?, change: Int) -> Bool {

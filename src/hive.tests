@@ -2,12 +2,12 @@ import ./helpers {
   Move, at, berlin, day_of, fair_day, hive_of, move, noisy, noted, shift, shower, span, thursday,
   utc, weighed, yard_of,
 }
-import ./logs { Reading }
+import ./logs { RawReading }
 import ./notes { Note }
 import ./rain
 import ./timeline { Span }
 
-fn fair_day_with(moves: [Move]) -> List<Reading> { weighed(fair_day + moves) }
+fn fair_day_with(moves: [Move]) -> List<RawReading> { weighed(fair_day + moves) }
 
 test "a fair day is a departure, a return and a night's drying" {
   day = day_of(yard_of([weighed(fair_day)]))
@@ -127,7 +127,7 @@ test "nothing that happens while the scale is silent is nectar" {
 }
 
 // Whether the weight ever moves too quickly to be brisk, with a reading every minute.
-fn is_ever_abrupt(readings: [Reading]) -> Bool {
+fn is_ever_abrupt(readings: [RawReading]) -> Bool {
   for first, before in readings {
     for minutes, after in readings[first..].first_items(6) {
       if (after.grams - before.grams).abs() >= if minutes == 1 { 150 } else { 400 } { return true }
@@ -286,10 +286,10 @@ test "the days add up to all that the scale measured, however wild, across a clo
 ) {
   local = berlin()
   first_date = Date { year: 2026, month: 10, day: 24 }
-  var latest = Reading { at: timeline.at_hour(first_date, 22, local), grams: 0 }
-  var readings: List<Reading> = [latest]
+  var latest = RawReading { at: timeline.at_hour(first_date, 22, local), grams: 0 }
+  var readings: List<RawReading> = [latest]
   for (minutes, grams) in moves {
-    latest = Reading { at: latest.at + 1m * (Int(minutes) + 1), grams: latest.grams + grams }
+    latest = RawReading { at: latest.at + 1m * (Int(minutes) + 1), grams: latest.grams + grams }
     readings.push(latest)
   }
 
@@ -301,7 +301,7 @@ test "the days add up to all that the scale measured, however wild, across a clo
 
 test "a change belongs to the day on which it ends, even after days of silence" {
   readings = [(-73h, 0), (-72h, 1), (1m, 11), (24h, 111), (24h + 1m, 1111)].map(
-    ((offset, grams)) => Reading { at: at("00:00") + offset, grams }
+    ((offset, grams)) => RawReading { at: at("00:00") + offset, grams }
   )
   hive = hive_of(yard_of([readings]))
   dates = Date { ..thursday, day: 9 }.through(Date { ..thursday, day: 16 })
@@ -311,7 +311,8 @@ test "a change belongs to the day on which it ends, even after days of silence" 
 
 test "a week runs from Monday to Sunday" {
   // The hive gains a gram every ten minutes, from the Sunday before until Friday begins.
-  readings = List.filled_by(5 * 144 + 1, i => Reading { at: at("00:00") - 96h + 10m * i, grams: i })
+  readings =
+    List.filled_by(5 * 144 + 1, i => RawReading { at: at("00:00") - 96h + 10m * i, grams: i })
   week = hive_of(yard_of([readings])).week(thursday, utc())
   expect week.days.map(day => day.1) == [144, 144, 144, 144, none, none, none]
   expect week.stores() == 576

@@ -3,8 +3,7 @@
 import time { Date }
 import zone { Zone }
 import ./findings { Finding, Records }
-import ./ledger { Cause, Stretch, change_count }
-import ./logs { Reading }
+import ./ledger { Cause, Reading, Stretch, change_count }
 import ./notes { Note }
 import ./pace
 import ./rain { Shower }
@@ -33,7 +32,7 @@ pub fn assign(own: Scale, found: [Finding], records: Records) -> List<Cause> {
   claim result.size == change_count(own.readings)
   claim every i in 0..result.size {
     if moves_stores(result[i]) {
-      (own.readings[i + 1].grams - own.readings[i].grams).abs() < pace.step_grams
+      (own.readings[i + 1].steady - own.readings[i].steady).abs() < pace.step_grams
     }
   }
 
@@ -108,7 +107,7 @@ spec fn is_kept_out(span: Span, causes: [Cause], readings: [Reading]) -> Bool {
 // A jump is kept from the bees here, so that rule 2 doesn't depend on how steps are found.
 fn by_itself(readings: [Reading], index: Size) -> Cause {
   if pace.is_silence(Stretch.of_change(index).span(readings)) { return :gap }
-  if pace.jump(index, readings) >= pace.step_grams { :unexplained } else { :resting }
+  if pace.steady_jump(index, readings) >= pace.step_grams { :unexplained } else { :resting }
 }
 
 fn label_steps(edit causes: [Cause], found: [Finding]) {
@@ -173,7 +172,7 @@ fn label_homing(
     if still_out <= 0 { break }
     if causes[i].is_nectar {
       causes[i] = finding.verdict.cause
-      still_out -= Stretch.of_change(i).grams(own.readings)
+      still_out -= Stretch.of_change(i).steady_change(own.readings)
     }
   }
 }
@@ -212,7 +211,10 @@ fn label_soaking(edit causes: [Cause], readings: [Reading], spell: Span, showers
   limit = verdict.most_rain_grams(rain.mm_around(showers, spell))
   var gained = 0, most_gained = 0, wettest = stretch.first
   for i in stretch.first..stretch.last {
-    if causes[i].is_nectar or causes[i] is :rain { gained += Stretch.of_change(i).grams(readings) }
+    if causes[i].is_nectar or causes[i] is :rain {
+      gained += Stretch.of_change(i).steady_change(readings)
+    }
+
     if gained > limit { break }
     if gained > most_gained { (most_gained, wettest) = (gained, i + 1) }
   }
@@ -235,7 +237,7 @@ fn label_runoff(edit causes: [Cause], own: Scale, local: Zone) {
   // `stepped` is a net amount, so that a gust that comes and goes doesn't dry the hive.
   var water = 0, stepped = 0, dry_by = Moment.epoch()
   for i in 0..causes.size {
-    grams = Stretch.of_change(i).grams(readings)
+    grams = Stretch.of_change(i).steady_change(readings)
     if readings[i].at >= dry_by { water = 0 }
     if causes[i] is :rain {
       dry_by = readings[i + 1].at + time_to_dry_off

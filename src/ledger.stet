@@ -1,8 +1,19 @@
 // The bookkeeping. A *change* is the difference between one reading and the next, and change `i`
-// runs from reading `i` to reading `i + 1`. Each has exactly one cause, and nothing is rounded,
-// which is why the causes add up.
-import ./logs { Reading }
+// runs from reading `i` to reading `i + 1`. Each has exactly one cause, and nothing is rounded, so
+// the causes add up to the change in the steady weight. That differs from the measured change if a
+// stretch starts or ends in a wobble, and `Totals.new` puts the remainder in "Unexplained".
+import ./logs { Grams }
 import ./timeline { Span }
+
+// `measured` is what the scale read. `steady` is the same with the wobbles taken out, and is what
+// steps, causes and stores are worked out from.
+pub data Reading { at: Moment, measured: Grams, steady: Grams }
+
+pub spec fn is_in_order(readings: [Reading]) -> Bool {
+  every i in 0..readings.size {
+    every j in 0..i { readings[j].at <= readings[i].at }
+  }
+}
 
 // What the bees carry in, less what they dry off and eat, is what they've stored.
 pub table Cause | title: Str         | is_nectar: Bool {
@@ -17,12 +28,6 @@ pub table Cause | title: Str         | is_nectar: Bool {
   swarm         | "Possible swarm"   | false
   unexplained   | "Unexplained"      | false
   gap           | "Scale silent"     | false
-}
-
-pub spec fn is_in_order(readings: [Reading]) -> Bool {
-  every i in 0..readings.size {
-    every j in 0..i { readings[j].at <= readings[i].at }
-  }
 }
 
 // The changes from `first` up to `last`, which are also the readings at its two ends.
@@ -58,8 +63,12 @@ pub fn Stretch.span(self, readings: [Reading]) -> Span {
   Span { start: readings[@first].at, end: readings[@last].at }
 }
 
-pub fn Stretch.grams(self, readings: [Reading]) -> Int {
-  readings[@last].grams - readings[@first].grams
+pub fn Stretch.steady_change(self, readings: [Reading]) -> Int {
+  readings[@last].steady - readings[@first].steady
+}
+
+pub fn Stretch.measured_change(self, readings: [Reading]) -> Int {
+  readings[@last].measured - readings[@first].measured
 }
 
 pub fn change_count(readings: [Reading]) -> Size { max(readings.size - 1, 0) }
@@ -69,18 +78,12 @@ pub type Totals { pub readonly by_cause: List<Int>, pub readonly measured_change
   // **Rule 1.** The labeled changes add up to the measured change, to the gram.
   claim @by_cause.sum() == @measured_change
 
-// `measured_change` only differs from the readings' own change if the stretch starts or ends in a
-// wobble. That part is unexplained.
-pub fn Totals.new(
-  readings: [Reading],
-  causes: [Cause],
-  stretch: Stretch,
-  measured_change: Int,
-) -> Totals {
+pub fn Totals.new(readings: [Reading], causes: [Cause], stretch: Stretch) -> Totals {
   require stretch.last < readings.size and stretch.last <= causes.size
 
-  spec wobbled = measured_change - (readings[stretch.last].grams - readings[stretch.first].grams)
-  claim result.measured_change == measured_change
+  spec measured = readings[stretch.last].measured - readings[stretch.first].measured
+  spec wobbled = measured - (readings[stretch.last].steady - readings[stretch.first].steady)
+  claim result.measured_change == measured
   claim every cause: Cause {
     result.of(cause)
       == grams_labeled(cause, readings, causes, stretch.first, stretch.last)
@@ -90,12 +93,13 @@ pub fn Totals.new(
   var by_cause = List.filled(Cause.all.size, 0)
   for i in stretch.first..stretch.last {
     // Each reading ends one change and starts the next, so all but the two at the ends cancel.
-    invariant by_cause.sum() == readings[i].grams - readings[stretch.first].grams
+    invariant by_cause.sum() == readings[i].steady - readings[stretch.first].steady
 
-    by_cause[Int(causes[i])] += readings[i + 1].grams - readings[i].grams
+    by_cause[Int(causes[i])] += readings[i + 1].steady - readings[i].steady
   }
 
-  by_cause[Int(Cause.unexplained)] += measured_change - stretch.grams(readings)
+  measured_change = stretch.measured_change(readings)
+  by_cause[Int(Cause.unexplained)] += measured_change - stretch.steady_change(readings)
   Totals { by_cause, measured_change }
 }
 
@@ -107,7 +111,12 @@ pub spec fn grams_labeled(
   last: Int,
 ) -> Int {
   if not (0 <= first < last < readings.size and last <= causes.size) { return 0 }
-  own = if causes[last - 1] == cause { readings[last].grams - readings[last - 1].grams } else { 0 }
+  own = if causes[last - 1] == cause {
+    readings[last].steady - readings[last - 1].steady
+  } else {
+    0
+  }
+
   grams_labeled(cause, readings, causes, first, last - 1) + own
 }
 

@@ -1,13 +1,16 @@
 import ./helpers { at, span }
 
 fn each_minute(weights: [logs.Grams]) -> List<Reading> {
-  List.filled_by(weights.size, i => Reading { at: at("10:00") + 1m * i, grams: weights[i] })
+  List.filled_by(weights.size, i => Reading {
+    at: at("10:00") + 1m * i,
+    measured: weights[i],
+    steady: weights[i],
+  })
 }
 
 test "each change goes to its cause" {
   readings = each_minute([100, 90, 8090, 8115])
-  totals =
-    Totals.new(readings, [:departure, :handling, :arrival], Stretch { first: 0, last: 3 }, 8015)
+  totals = Totals.new(readings, [:departure, :handling, :arrival], Stretch { first: 0, last: 3 })
   expect totals.of(:handling) == 8000 and totals.nectar() == 15 and totals.measured_change == 8015
 }
 

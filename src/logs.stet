@@ -7,7 +7,8 @@ import ./timeline
 // A scale that's been zeroed can read below zero. The range only keeps sums from overflowing.
 pub type Grams = Int where -1_000_000_000 <= it <= 1_000_000_000
 
-pub data Reading { at: Moment, grams: Grams }
+// One line of a scale's log.
+pub data RawReading { at: Moment, grams: Grams }
 
 pub data Damage { first_line: Int, lines: Int }
 
@@ -15,10 +16,13 @@ pub data Damage { first_line: Int, lines: Int }
 pub data DeviceLog<T> { entries: List<T>, damage: Damage? }
 
 // Keeps the first reading of each minute.
-pub fn parse_scale(contents: [u8], local: Zone) -> DeviceLog<Reading> {
+pub fn parse_scale(contents: [u8], local: Zone) -> DeviceLog<RawReading> {
   var log = parse_log(contents, "time,grams", local, parse_grams)
   log.entries.dedup_by(entry => entry.0)
-  DeviceLog { entries: log.entries.map(((at, grams)) => Reading { at, grams }), damage: log.damage }
+  DeviceLog {
+    entries: log.entries.map(((at, grams)) => RawReading { at, grams }),
+    damage: log.damage,
+  }
 }
 
 fn parse_grams(text: Str) -> Grams? { Grams.of(try text.to_int()) }

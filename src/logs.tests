@@ -6,7 +6,7 @@ fn weights(contents: Str) -> List<Int> {
 
 test "a log may have a header, blank lines and Windows line ends" {
   log = parse_scale("\u{feff}time,grams\r\n\r\n2026-05-14 09:30, 41250\r\n", utc())
-  expect log.entries == [Reading { at: at("09:30"), grams: 41250 }] and log.damage is none
+  expect log.entries == [RawReading { at: at("09:30"), grams: 41250 }] and log.damage is none
 }
 
 test "a line that's still being written is left for later" {
@@ -44,7 +44,7 @@ test "a repeated line isn't the clocks going back" {
 
 test "any minutes can be repeated as the clocks go back" (repeated: List<u8>) {
   start = timeline.parse("2026-10-25 01:00", berlin()) else panic("it's a time")
-  written = List.filled_by(256, minute => Reading { at: start + 1m * minute, grams: minute })
+  written = List.filled_by(256, minute => RawReading { at: start + 1m * minute, grams: minute })
   var contents = ""
   for minute, reading in written {
     line = "{berlin().format("%Y-%m-%d %H:%M", reading.at)},{reading.grams}\n"

@@ -9,7 +9,7 @@ pub const header = "from,to,hive,kind,text\n"
 // Writes the logs and the notes to the folder yard/.
 pub fn write_yard(records: Records) {
   for own in records.scales {
-    lines = own.readings.map(reading => "{reading.at},{reading.grams}\n")
+    lines = own.readings.map(reading => "{reading.at},{reading.measured}\n")
     write_file("yard/hives/{own.name}.csv", lines.join(""))
   }
 

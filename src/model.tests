@@ -141,7 +141,7 @@ fn plain_visits(own: Hive, written: [Note]) -> List<PlainVisit> {
     edit visit = found.first_where(each => each.notes.any(note => explains(note, i, own)))
       else panic("handling has a note")
     visit.changes.push(i)
-    visit.grams += own.scale.readings[i + 1].grams - own.scale.readings[i].grams
+    visit.grams += own.scale.readings[i + 1].steady - own.scale.readings[i].steady
   }
 
   found
@@ -170,7 +170,7 @@ fn Model.row(self, day: Int) -> List<Int> {
   inside = @own.scale.readings.filter(
     each => at("00:00", day: first) <= each.at <= at("00:00", day: day + 1)
   )
-  measured = inside[inside.size - 1].grams - inside[0].grams
+  measured = inside[inside.size - 1].measured - inside[0].measured
   stores = @stores_of(first, day)
   (feed, honey) = (made.sum(visit => visit.feed()), made.sum(visit => visit.honey()))
   [stores, feed, honey, measured - (stores + feed - honey), measured]
@@ -184,7 +184,7 @@ fn Model.other_changes(self, day: Int, after: Moment) -> Int {
     if cause is :handling | :shared | :swarm | :unexplained | :gap
         and max(after, at("00:00", day)) < readings[i + 1].at <= at("00:00", day: day + 1)
         and not weighed_for_food.any(visit => visit.changes.has(i)) {
-      grams += readings[i + 1].grams - readings[i].grams
+      grams += readings[i + 1].steady - readings[i].steady
     }
   }
 

@@ -1,7 +1,6 @@
 // How much, and how quickly, a hive's weight has to move to be sudden. Steps and wobbles both go by
 // this.
-import ./ledger { Stretch }
-import ./logs { Reading }
+import ./ledger { Reading, Stretch }
 import ./timeline { Span }
 
 // Foragers usually shift a hive by up to about 20 g a minute, and most swarms by 100 g or more.
@@ -22,7 +21,7 @@ pub fn is_quick(window: Stretch, readings: [Reading]) -> Bool {
   not is_silence(span) and (window.last == window.first + 1 or span.length() <= step_window)
 }
 
-// The size of one change, whichever way it goes.
-pub fn jump(index: Size, readings: [Reading]) -> Int {
-  Stretch.of_change(index).grams(readings).abs()
+// The size of one change in the steady weight, whichever way it goes.
+pub fn steady_jump(index: Size, readings: [Reading]) -> Int {
+  Stretch.of_change(index).steady_change(readings).abs()
 }

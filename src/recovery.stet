@@ -47,7 +47,7 @@ fn slow_gain(own: Scale, sudden: [Step], span: Span) -> Size {
     change = Stretch.of_change(i)
     is_in_step = steps.any(step => step.stretch.first <= i < step.stretch.last)
     if is_in_step or pace.is_silence(change.span(own.readings)) { continue }
-    gained += change.grams(own.readings)
+    gained += change.steady_change(own.readings)
   }
 
   max(gained, 0)

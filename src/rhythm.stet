@@ -2,8 +2,7 @@
 // The turning points come from the curve, since they move with the season and the weather.
 import time { Date }
 import zone { Zone }
-import ./ledger { Cause, Stretch }
-import ./logs { Reading }
+import ./ledger { Cause, Reading, Stretch }
 import ./timeline { Span }
 
 pub const flying_hours = (4, 22)
@@ -85,7 +84,7 @@ fn flying_curve(readings: [Reading], causes: [Cause], date: Date, local: Zone) -
 fn bees_own_curve(readings: [Reading], causes: [Cause], stretch: Stretch) -> List<Point> {
   var points: List<Point> = [Point { at: readings[stretch.first].at, grams: 0 }], grams = 0
   for i in stretch.first..stretch.last {
-    if causes[i].is_nectar { grams += Stretch.of_change(i).grams(readings) }
+    if causes[i].is_nectar { grams += Stretch.of_change(i).steady_change(readings) }
     points.push(Point { at: readings[i + 1].at, grams })
   }
 

@@ -1,6 +1,9 @@
 import ./helpers { at, fair_day, move, noisy, span, thursday, utc, weighed }
+import ./logs { RawReading }
+import ./wobble
 
-fn rhythm_of(readings: [Reading]) -> Rhythm {
+fn rhythm_of(log: [RawReading]) -> Rhythm {
+  readings = wobble.steadied(log)
   of_day(readings, List.filled(ledger.change_count(readings), Cause.resting), thursday, utc())
 }
 

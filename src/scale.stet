@@ -1,8 +1,8 @@
 // One scale's readings, and the sudden steps in them.
-import ./ledger { Stretch, change_count, is_in_order }
-import ./logs { Grams, Reading }
+import ./ledger { Reading, Stretch, change_count, is_in_order }
+import ./logs { RawReading }
 import ./pace {
-  is_quick, is_silence, jump, lightest_swarm, longest_silence, step_grams, step_window,
+  is_quick, is_silence, steady_jump, lightest_swarm, longest_silence, step_grams, step_window,
 }
 import ./timeline { Span }
 import ./wobble
@@ -20,20 +20,18 @@ const longest_lull = 15m
 const calm_grams = 25
 const longest_pause = 2m
 
-// A step is gradual if none of its changes would be a step by itself, so that no box is in it.
+// A step's grams are its change in the steady weight.
+// It's gradual if none of its changes would be a step by itself, so that no box is in it.
 // It has a flying pace if foragers could have made it.
 pub data Step { stretch: Stretch, span: Span, grams: Int, is_gradual: Bool, has_flying_pace: Bool }
 
 pub type Scale {
   pub readonly name: Text,
-  // These have the wobbles taken out, and everything is worked out from them.
   pub readonly readings: List<Reading>,
-  // What the scale itself said at each of those times.
-  pub readonly measured: List<Grams>,
   pub readonly steps: List<Step>,
 }
   claim is_in_order(@readings)
-  claim wobble.hides_no_jump(@readings, @measured)
+  claim wobble.hides_no_jump(@readings)
   // A step's times and weight are those of its readings.
   claim every step in @steps { agrees_with_readings(step, @readings) }
   claim are_apart(@steps) and are_in_time_order(@steps)
@@ -56,9 +54,9 @@ spec fn agrees_with_readings(step: Step, readings: [Reading]) -> Bool {
     and readings.get(step.stretch.last) is some(after)
     and step.span.start == before.at
     and step.span.end == after.at
-    and step.grams == after.grams - before.grams
+    and step.grams == after.steady - before.steady
     and step.is_gradual == every i in step.stretch.first..step.stretch.last {
-      (readings[i + 1].grams - readings[i].grams).abs() < 200
+      (readings[i + 1].steady - readings[i].steady).abs() < 200
     }
     and step.has_flying_pace == keeps_flying_pace(step.stretch, readings)
 }
@@ -66,20 +64,21 @@ spec fn agrees_with_readings(step: Step, readings: [Reading]) -> Bool {
 // Under 150 g from each reading to the next, and under 400 g within any five minutes.
 pub spec fn keeps_flying_pace(stretch: Stretch, readings: [Reading]) -> Bool {
   stretch.last < readings.size and every i in stretch.first..stretch.last {
-    (readings[i + 1].grams - readings[i].grams).abs() < 150 and every j in i + 1..stretch.last + 1 {
-      if readings[j].at - readings[i].at <= 5m {
-        (readings[j].grams - readings[i].grams).abs() < 400
+    (readings[i + 1].steady - readings[i].steady).abs() < 150
+      and every j in i + 1..stretch.last + 1 {
+        if readings[j].at - readings[i].at <= 5m {
+          (readings[j].steady - readings[i].steady).abs() < 400
+        }
       }
-    }
   }
 }
 
-pub fn Scale.new(name: Str, logged: [Reading]) -> Scale {
+pub fn Scale.new(name: Str, logged: [RawReading]) -> Scale {
   require logged.is_sorted_by(reading => reading.at)
 
   claim result.name == name and result.readings.size == logged.size
   claim every i, reading in logged {
-    result.readings[i].at == reading.at and result.measured[i] == reading.grams
+    result.readings[i].at == reading.at and result.readings[i].measured == reading.grams
   }
 
   // No jump of 200 g is missed, unless it's a wobble or the scale was silent for over half an hour.
@@ -92,18 +91,22 @@ pub fn Scale.new(name: Str, logged: [Reading]) -> Scale {
   readings = wobble.steadied(logged)
   stretches = sudden_stretches(readings)
   steps = stretches.map(stretch => step_over(stretch, readings))
-  Scale { name, readings, measured: logged.map(reading => reading.grams), steps }
+  Scale { name, readings, steps }
 }
 
 // Whether its log starts with all of the other's. Later readings can show that an earlier one was a
 // wobble, so this goes by what was measured.
 pub fn Scale.continues(self, earlier: Scale) -> Bool {
-  @measured.starts_with(earlier.measured)
-    and @readings.map(each => each.at).starts_with(earlier.readings.map(each => each.at))
+  if @readings.size < earlier.readings.size { return false }
+  for i, before in earlier.readings {
+    if @readings[i].at != before.at or @readings[i].measured != before.measured { return false }
+  }
+
+  true
 }
 
 spec fn is_jump(before: Reading, after: Reading) -> Bool {
-  (after.grams - before.grams).abs() >= 200 and after.at - before.at <= 30m
+  (after.steady - before.steady).abs() >= 200 and after.at - before.at <= 30m
 }
 
 pub fn Scale.steps_touching(self, span: Span) -> [Step] {
@@ -149,7 +152,7 @@ fn sudden_stretches(readings: [Reading]) -> List<Stretch> {
   for step in joined(is_sudden, readings) {
     invariant has_every_jump(is_sudden, readings, readings.size)
 
-    if -lightest_swarm < step.grams(readings) < 0 { continue }
+    if -lightest_swarm < step.steady_change(readings) < 0 { continue }
     mark_slides(edit is_sudden[first..step.first], readings[first..=step.first])
     first = step.last
   }
@@ -199,7 +202,7 @@ fn sudden_changes(readings: [Reading]) -> List<Bool> {
     for last in first + 1..readings.size {
       window = Stretch { first, last }
       if not is_quick(window, readings) { break }
-      if window.grams(readings).abs() < step_grams { continue }
+      if window.steady_change(readings).abs() < step_grams { continue }
 
       core = without_calm_edges(window, readings)
       for i in core.first..core.last { is_sudden[i] = true }
@@ -211,8 +214,8 @@ fn sudden_changes(readings: [Reading]) -> List<Bool> {
 
 fn without_calm_edges(window: Stretch, readings: [Reading]) -> Stretch {
   var first = window.first, last = window.last
-  while first < last and jump(first, readings) < calm_grams { first += 1 }
-  while first < last and jump(last - 1, readings) < calm_grams { last -= 1 }
+  while first < last and steady_jump(first, readings) < calm_grams { first += 1 }
+  while first < last and steady_jump(last - 1, readings) < calm_grams { last -= 1 }
   Stretch { first, last }
 }
 
@@ -222,7 +225,7 @@ fn mark_slides(edit is_sudden: [Bool], readings: [Reading]) {
   var first = 0
   while first < is_sudden.size {
     slide = slide_from(first, readings, is_sudden)
-    if slide.grams(readings) <= -lightest_swarm {
+    if slide.steady_change(readings) <= -lightest_swarm {
       for i in slide.first..slide.last { is_sudden[i] = true }
     }
 
@@ -249,7 +252,7 @@ fn slide_from(first: Size, readings: [Reading], is_drop: [Bool]) -> Stretch {
 }
 
 fn outpaces_foragers(before: Reading, after: Reading) -> Bool {
-  (before.grams - after.grams) * 60 > slide_grams_per_minute * (after.at - before.at).seconds()
+  (before.steady - after.steady) * 60 > slide_grams_per_minute * (after.at - before.at).seconds()
 }
 
 fn step_over(stretch: Stretch, readings: [Reading]) -> Step {
@@ -259,13 +262,13 @@ fn step_over(stretch: Stretch, readings: [Reading]) -> Step {
 
   var is_gradual = true
   for i in stretch.first..stretch.last {
-    if jump(i, readings) >= step_grams { is_gradual = false }
+    if steady_jump(i, readings) >= step_grams { is_gradual = false }
   }
 
   Step {
     stretch,
     span: stretch.span(readings),
-    grams: stretch.grams(readings),
+    grams: stretch.steady_change(readings),
     is_gradual,
     has_flying_pace: could_be_flown(stretch, readings),
   }
@@ -278,11 +281,11 @@ fn could_be_flown(stretch: Stretch, readings: [Reading]) -> Bool {
   claim result == keeps_flying_pace(stretch, readings)
 
   for first in stretch.first..stretch.last {
-    if jump(first, readings) >= flying_grams_per_change { return false }
+    if steady_jump(first, readings) >= flying_grams_per_change { return false }
     for last in first + 1..stretch.last + 1 {
       window = Stretch { first, last }
       if window.span(readings).length() > step_window { break }
-      if window.grams(readings).abs() >= flying_grams_per_window { return false }
+      if window.steady_change(readings).abs() >= flying_grams_per_window { return false }
     }
   }
 

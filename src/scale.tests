@@ -1,6 +1,6 @@
 import ./helpers { at, move, noisy, span, weighed }
 
-fn steps_in(readings: [Reading]) -> List<(Span, Int)> {
+fn steps_in(readings: [RawReading]) -> List<(Span, Int)> {
   Scale("Aster", readings).steps.map(step => (step.span, step.grams))
 }
 

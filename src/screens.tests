@@ -2,14 +2,14 @@
 import server/scenarios { HostProcess, read_file, start_command, write_file }
 import ./findings { Records }
 import ./helpers { Move, at, counted, move, noted, span, weighed, whole_days, yard_of }
-import ./logs { Reading }
+import ./logs { RawReading }
 import ./machine { header, quit, screen, shows, stops_showing, write_yard }
 import ./main
 
 const swarm = move("12:00", "12:08", -2000, day: 11)
 const swarm_notice = "Swarm? Ash lost 2.0 kg on 11 May at 12:00"
 
-fn may_11(moves: [Move]) -> List<Reading> { weighed(moves, whole_days(11, 11)) }
+fn may_11(moves: [Move]) -> List<RawReading> { weighed(moves, whole_days(11, 11)) }
 
 fn on_may_21(scene: fn()) {
   scenarios.run(main.main, autostart: false, () => {

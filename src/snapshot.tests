@@ -72,7 +72,7 @@ test "a log that's renamed is one hive, though its new lines show that it had en
   io.append_lines("yard/hives/Ash.csv", "2026-05-14 09:32,41250\n2026-05-14 09:33,41250\n")
   io.rename("yard/hives/Ash.csv", "yard/hives/Bay.csv")
   expect snapshot.refresh("yard") and snapshot.missing_logs.is_empty()
-  expect snapshot.records().scales.map(own => own.readings[1].grams) == [41_250]
+  expect snapshot.records().scales.map(own => own.readings[1].steady) == [41_250]
 }
 
 test "a log that has gone isn't taken for a neighbor's with the same readings" {
@@ -153,7 +153,7 @@ test "however their logs come and go, the hives stay in order, as they were last
     }
 
     expect snapshot.missing_logs == missing
-    expect snapshot.records().scales.map(own => (own.name, Int(own.readings[0].grams))) == expected
+    expect snapshot.records().scales.map(own => (own.name, Int(own.readings[0].steady))) == expected
   }
 }
 

@@ -6,7 +6,7 @@ import ./helpers {
   whole_days, yard_of,
 }
 import ./ledger { Cause }
-import ./logs { Reading }
+import ./logs { RawReading }
 import ./notes { Kind, Note }
 
 // The program on a terminal of 80 by 24.
@@ -40,8 +40,8 @@ fn figure(screen: Str, title: Str) -> Int? {
 }
 
 // A gram every ten minutes, from Monday 4 May until Thursday 14 May ends.
-fn eleven_days() -> List<Reading> {
-  List.filled_by(11 * 144 + 1, i => Reading { at: at("00:00") - 240h + 10m * i, grams: i })
+fn eleven_days() -> List<RawReading> {
+  List.filled_by(11 * 144 + 1, i => RawReading { at: at("00:00") - 240h + 10m * i, grams: i })
 }
 
 test "the screen breaks down the day, and shows the week's stores" {
@@ -59,7 +59,7 @@ test "the stores on the screen leave out boxes, and allow for bees that are out"
     span("00:00", "09:00"),
   )
   yesterday = weighed(fair_day + [move("11:00", "11:01", -1200)])
-    .map(reading => Reading { ..reading, at: reading.at - 24h })
+    .map(reading => RawReading { ..reading, at: reading.at - 24h })
   written: List<Note> =
     each([], [noted(:box_added, "06:00", "06:01"), noted(:box_removed, "06:30", "06:31")])
   var screen = Screen(yard_of([yesterday + today], written), now: at("09:00"))
@@ -94,7 +94,7 @@ test "the screen follows the readings past midnight, unless it's on an earlier d
   var screen = Screen(yard_of([eleven_days()]))
   _ = screen.press(keys)
   screen.app.now = at("00:01", day: 15)
-  screen.app.update(yard_of([eleven_days() + [Reading { at: screen.app.now, grams: 0 }]]))
+  screen.app.update(yard_of([eleven_days() + [RawReading { at: screen.app.now, grams: 0 }]]))
   expect screen.press("").contains(expected)
 }
 
@@ -109,7 +109,8 @@ test "the screen follows the readings again once they reach the day that it went
 }
 
 test "a reading from the far future doesn't move the screen" {
-  var screen = Screen(yard_of([eleven_days() + [Reading { at: at("00:00") + 999_999h, grams: 0 }]]))
+  var screen =
+    Screen(yard_of([eleven_days() + [RawReading { at: at("00:00") + 999_999h, grams: 0 }]]))
   expect screen.press("").contains("Thu 14 May 2026")
 }
 
@@ -129,7 +130,7 @@ test "a day's steps and notes are listed, each step with its evidence" {
   expect screen.press("\t").contains("Feeding")
 }
 
-fn swarming() -> List<Reading> { weighed([move("12:00", "12:10", -2000)]) }
+fn swarming() -> List<RawReading> { weighed([move("12:00", "12:10", -2000)]) }
 
 test "a swarm is announced whichever hive is on the screen, and s goes to it" {
   var screen =
@@ -489,7 +490,7 @@ test "the table is saved for the day that was shown at w, though midnight passes
   var screen = Screen(yard_of([eleven_days()]))
   _ = screen.press("yw")
   screen.app.now = at("00:01", day: 15)
-  screen.app.update(yard_of([eleven_days() + [Reading { at: screen.app.now, grams: 0 }]]))
+  screen.app.update(yard_of([eleven_days() + [RawReading { at: screen.app.now, grams: 0 }]]))
   expect screen.press("\r").contains("Fri 15 May")
 
   (name, text) = screen.save()

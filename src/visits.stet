@@ -129,10 +129,12 @@ fn free_changes(own: Hive, span: Span, taken: Set<Size>) -> List<Size> {
 }
 
 fn weight_of(changes: [Size], own: Hive) -> Int {
-  claim result == changes.sum(i => own.change(i))
+  claim result == changes.sum(i => own.steady_change(i))
 
   var grams = 0
-  for i in changes { grams += Stretch.of_change(i).grams(own.scale.readings) }
+  for i in changes {
+    grams += Stretch.of_change(i).steady_change(own.scale.readings)
+  }
 
   grams
 }
@@ -154,7 +156,7 @@ spec fn is_rising(changes: [Size]) -> Bool {
 }
 
 spec fn is_weighed(visit: Visit, own: Hive) -> Bool {
-  visit.grams == visit.changes.sum(i => own.change(i))
+  visit.grams == visit.changes.sum(i => own.steady_change(i))
     and (every i in visit.changes { own.causes.get(i) is some(:handling) })
     and is_rising(visit.changes)
 }

@@ -1,7 +1,7 @@
 import ./helpers { Move, at, hive_of, move, noted, thursday, weighed, yard_of }
-import ./logs { Reading }
+import ./logs { RawReading }
 
-fn visits_of(readings: List<Reading>, written: [Note]) -> List<Visit> {
+fn visits_of(readings: List<RawReading>, written: [Note]) -> List<Visit> {
   records = yard_of([readings], written)
   to_hive(hive_of(records), records)
 }

@@ -7,11 +7,11 @@ import ./helpers {
   Move, at, counted, figures, may, move, nightly, noisy, noted, shake, utc, weighed, whole_days,
   yard_of,
 }
-import ./logs { Reading }
+import ./logs { RawReading }
 import ./notes { Note }
 import ./timeline { Span }
 
-fn app_of(readings: List<Reading>, written: [Note]) -> App {
+fn app_of(readings: List<RawReading>, written: [Note]) -> App {
   App(yard_of([readings], written), at("12:00", day: 62))
 }
 
@@ -50,7 +50,7 @@ test "nectar, a swarm and a box are told apart in that noise" {
 
 // In two days the bees fly, a box goes on unnoted, there's a feeding and a harvest, and a swarm
 // leaves. The hive is level at midnight, and as each note starts and ends.
-fn busy_days() -> (List<Reading>, List<Note>) {
+fn busy_days() -> (List<RawReading>, List<Note>) {
   flights =
     [11, 12].flat_map(day => [move("07:00", "09:00", -900, day), move("11:00", "17:00", 1800, day)])
   steps = [

@@ -1,8 +1,8 @@
 // Takes the wobbles out of a scale's readings. A *wobble* is a swing, as in wind, that leaves the
 // hive's usual weight about as it was. Leaving it out of the stores as a step wouldn't do, since a
 // step is only its widest part, and the way there and back would be charged to the bees.
-import ./ledger { Stretch, change_count }
-import ./logs { Grams, Reading }
+import ./ledger { Reading, Stretch, change_count }
+import ./logs { Grams, RawReading }
 import ./pace { lightest_swarm, step_grams }
 import ./timeline { Span }
 
@@ -23,17 +23,22 @@ const wobble_margin = 2m
 // Foragers take longer than this to make a swing.
 const most_abrupt_changes = 2
 
-// Each reading in a wobble gets the hive's usual weight, and the rest stay as they are.
-pub fn steadied(readings: [Reading]) -> List<Reading> {
-  claim result.size == readings.size and every i, reading in result { reading.at == readings[i].at }
-  claim hides_no_jump(result, readings.map(reading => reading.grams))
+// In a wobble, a reading's steady weight is the hive's usual one. Elsewhere it's what was measured.
+pub fn steadied(logged: [RawReading]) -> List<Reading> {
+  claim result.size == logged.size and every i, reading in result {
+    reading.at == logged[i].at and reading.measured == logged[i].grams
+  }
 
-  var steady = copy readings, abrupt = List<Stretch>()
+  claim hides_no_jump(result)
+
+  var readings = logged.map(raw => Reading { at: raw.at, measured: raw.grams, steady: raw.grams })
+  var abrupt = List<Stretch>()
   for swing in swings(readings) {
     if is_wobble(swing, readings) {
       (first, end) = indexes_in(swing.span(readings).widened(wobble_margin), readings)
       for i in first..end {
-        steady[i].grams = usual_weight(readings[i].at, readings) else panic("it has this reading")
+        usual = usual_weight(readings[i].at, readings) else panic("it has this reading")
+        readings[i].steady = usual
       }
     } else if swing.last - swing.first <= most_abrupt_changes {
       abrupt.push(swing)
@@ -42,24 +47,26 @@ pub fn steadied(readings: [Reading]) -> List<Reading> {
 
   // The usual weight follows a slope, but would blur a small box into one.
   for swing in abrupt {
-    for i in swing.first..=swing.last { steady[i].grams = readings[i].grams }
+    for i in swing.first..=swing.last { readings[i].steady = readings[i].measured }
   }
 
   // **Rule 2.** No part of a jump is left to count as nectar.
   for i in 0..change_count(readings) {
-    if pace.jump(i, readings) >= step_grams and pace.jump(i, steady) < step_grams {
-      steady[i + 1].grams = steady[i].grams
+    is_jump = Stretch.of_change(i).measured_change(readings).abs() >= step_grams
+    if is_jump and pace.steady_jump(i, readings) < step_grams {
+      readings[i + 1].steady = readings[i].steady
     }
   }
 
-  steady
+  readings
 }
 
 // Each jump that the scale measured is still a jump, or else counts for nothing.
-pub spec fn hides_no_jump(steady: [Reading], measured: [Grams]) -> Bool {
-  steady.size == measured.size and every i in 0..steady.size - 1 {
-    if (measured[i + 1] - measured[i]).abs() >= 200 {
-      steady[i + 1].grams == steady[i].grams or (steady[i + 1].grams - steady[i].grams).abs() >= 200
+pub spec fn hides_no_jump(readings: [Reading]) -> Bool {
+  every i in 0..readings.size - 1 {
+    if (readings[i + 1].measured - readings[i].measured).abs() >= 200 {
+      readings[i + 1].steady == readings[i].steady
+        or (readings[i + 1].steady - readings[i].steady).abs() >= 200
     }
   }
 }
@@ -71,7 +78,7 @@ fn swings(readings: [Reading]) -> List<Stretch> {
     for first in reverse earliest..last {
       swing = Stretch { first, last }
       if not pace.is_quick(swing, readings) { break }
-      if swing.grams(readings).abs() < step_grams { continue }
+      if swing.measured_change(readings).abs() < step_grams { continue }
 
       found.push(swing)
       earliest = first + 1
@@ -84,7 +91,7 @@ fn swings(readings: [Reading]) -> List<Stretch> {
 
 // A swing as heavy as a swarm may be a box, so it's never a wobble.
 fn is_wobble(swing: Stretch, readings: [Reading]) -> Bool {
-  if swing.grams(readings).abs() >= lightest_swarm or not swings_back(swing, readings) {
+  if swing.measured_change(readings).abs() >= lightest_swarm or not swings_back(swing, readings) {
     return false
   }
 
@@ -105,7 +112,7 @@ fn swings_back(swing: Stretch, readings: [Reading]) -> Bool {
   (first, end) = indexes_in(swing.span(readings).widened(2 * usual_radius), readings)
   for i in first..end - 1 {
     change = Stretch.of_change(i)
-    back = -change.grams(readings) * swing.grams(readings).sign()
+    back = -change.measured_change(readings) * swing.measured_change(readings).sign()
     if back * 60 >= least_swing_back_per_minute * change.span(readings).length().seconds() {
       return true
     }
@@ -119,7 +126,7 @@ fn usual_weight(at: Moment, readings: [Reading]) -> Grams? {
   (first, end) = indexes_in(Span { start: at, end: at }.widened(usual_radius), readings)
   if first == end { return none }
 
-  weights = readings[first..end].map(reading => Int(reading.grams)).sorted()
+  weights = readings[first..end].map(reading => Int(reading.measured)).sorted()
   middle = weights[weights.size / 3..weights.size - weights.size / 3]
   middle.sum() / middle.size
 }
