@@ -8,7 +8,7 @@ import ./findings { Finding, Records }
 import ./food { Food }
 import ./hive { Day, Hive }
 import ./look
-import ./notes { Kind, Note }
+import ./notes { Attempt, Kind, Note }
 import ./scale { Step }
 import ./sheet { Request, Row, Sheet }
 import ./timeline { Span }
@@ -32,6 +32,15 @@ pub type Dialog =
   | removing(Note, twins_before: Size)
   | naming_file(Request)
 
+// A note's save is a retry if it comes with the attempt that an earlier failure left.
+pub type Save = note(notes.Change, earlier: Attempt?) | sheet(Request)
+
+pub type Outcome = note_saved | sheet_saved(name: Text) | failed(Failure)
+
+// The attempt goes when the reason leaves the screen. So once the keeper has given up on a save,
+// the same note again is a new one.
+pub data Failure { reason: Text, attempt: Attempt? = none }
+
 pub type App {
   pub readonly records: Frozen<Records>,
   pub readonly hives: List<Frozen<Hive>>,
@@ -46,11 +55,9 @@ pub type App {
   pub now: Moment,
   pub warnings: List<Text> = [],
   pub missing_logs: List<Text> = [],
-  // A change to the notes, for the caller to take and save. It then calls `finish_save`.
-  pub unsaved: notes.Change? = none,
-  // The same for the yard's table. If that's saved, the caller calls `finish_table_save` instead.
-  pub unsaved_table: Request? = none,
-  pub save_failure: Text? = none,
+  // For the caller to take and save. It then calls `finish_save`.
+  pub unsaved: Save? = none,
+  pub save_failure: Failure? = none,
   // The file that the table was saved to, until the next key.
   pub readonly saved_name: Text? = none,
 }
@@ -59,9 +66,7 @@ pub type App {
   claim are_accounted(@accounts, @hives, @records.value)
   claim every method except [update] { identical(@records, old @records) }
   // **Rule 10.** Nothing else makes the screen say "Saved".
-  claim every method except [finish_table_save] {
-    @saved_name is none or @saved_name == old @saved_name
-  }
+  claim every method except [finish_save] { @saved_name is none or @saved_name == old @saved_name }
 
 spec fn are_current(hives: [Frozen<Hive>], records: Records) -> Bool {
   hives.size == records.scales.size and every i, each in hives {
@@ -211,7 +216,7 @@ pub fn App.go_to_notice(edit self) {
 pub fn App.mark_notice_seen(edit self) {
   notice = @notices().last() else return
   name = @hives[notice.hive_index].scale.name
-  @unsaved = :add(Note { span: notice.step.span, hive: name, kind: :notice_seen })
+  @ask_to_change_notes(:add(Note { span: notice.step.span, hive: name, kind: :notice_seen }))
 }
 
 pub fn App.begin_note(edit self, suggested: Span? = none) {
@@ -230,21 +235,33 @@ pub fn App.ask_to_remove_selected_note(edit self) {
     :removing(note, events[..@event_index].count(event => event is :note(each) and each == note))
 }
 
-// After a failure the dialog stays open, so that what was typed isn't lost.
-pub fn App.finish_save(edit self, take failure: Text?) {
-  if failure is none { @dialog = none }
-  @save_failure = failure
-}
-
 pub fn App.ask_for_file_name(edit self) {
   @dialog = :naming_file(Request { date: @date() })
   @save_failure = none
 }
 
-pub fn App.finish_table_save(edit self, name: Str) {
-  @finish_save(none)
-  @saved_name = name
+pub fn App.ask_to_change_notes(edit self, take change: notes.Change) {
+  @unsaved = :note(change, @save_failure?.attempt)
 }
+
+pub fn App.ask_to_save_sheet(edit self, take request: Request) { @unsaved = :sheet(request) }
+
+// After a failure the dialog stays open, so that what was typed isn't lost.
+pub fn App.finish_save(edit self, outcome: Outcome) {
+  // **Rule 10.**
+  claim @saved_name == if outcome is :sheet_saved(name) { some(name) } else { old @saved_name }
+
+  match outcome {
+    :note_saved => @close_dialog()
+    :sheet_saved(name) => {
+      @close_dialog()
+      @saved_name = name
+    }
+    :failed(failure) => @save_failure = failure
+  }
+}
+
+pub fn App.close_dialog(edit self) { (@dialog, @save_failure) = (none, none) }
 
 pub fn App.forget_saved_name(edit self) { @saved_name = none }
 

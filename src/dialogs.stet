@@ -98,14 +98,14 @@ fn submit(edit app: App, kind: Kind, edit draft: Draft) {
     return ui.focus(if mistake is :bad_count | :bad_box { "Words" } else { "Time" })
   }
 
-  app.unsaved = :add(note)
+  app.ask_to_change_notes(:add(note))
 }
 
 fn confirm_removal(edit app: App, note: Note, twins_before: Size) {
   ui.dialog("remove", "Remove this note?", () => {
     ui.text("{look.span_text(note.span, app.records.local)} {note.kind.title}  {note.text}")
     if note.hive.is_empty() { ui.text("It's a note for every hive.") }
-    if ui.is_pressed(:char('y')) { app.unsaved = :remove(note, twins_before) }
+    if ui.is_pressed(:char('y')) { app.ask_to_change_notes(:remove(note, twins_before)) }
     footer(edit app, "y remove  Esc keep")
   })
 }
@@ -113,7 +113,7 @@ fn confirm_removal(edit app: App, note: Note, twins_before: Size) {
 fn name_file(edit app: App, take request: Request) {
   ui.dialog("file", "Save the table for {look.date_text(request.date, "%a %-d %b")}", () => {
     usual_name = Request { date: request.date }.file_name()
-    if field("File", edit request.typed, usual_name) { app.unsaved_table = request }
+    if field("File", edit request.typed, usual_name) { app.ask_to_save_sheet(request) }
 
     app.dialog = :naming_file(request)
     footer(edit app, "Enter save  Esc cancel")
@@ -121,9 +121,12 @@ fn name_file(edit app: App, take request: Request) {
 }
 
 fn footer(edit app: App, keys: Str) {
-  if app.save_failure is some(failure) { ui.text("Not saved: {failure}", style: look.warning) }
+  if app.save_failure is some(failure) {
+    ui.text("Not saved: {failure.reason}", style: look.warning)
+  }
+
   ui.label(keys, style: look.muted)
-  if ui.is_pressed(:escape) { (app.dialog, app.save_failure) = (none, none) }
+  if ui.is_pressed(:escape) { app.close_dialog() }
 }
 
 fn subject(draft: Draft) -> Text { "{draft.hive}, {look.date_text(draft.date, "%a %-d %b")}" }

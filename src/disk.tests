@@ -1,8 +1,8 @@
 // A small yard on a fake disk, for the tests of the modules that read and write its folder.
 import io
 import ./helpers { utc }
-import ./notes { Note }
-import ./notes_file { Attempt }
+import ./notes { Attempt, Note }
+import ./notes_file
 import ./snapshot { Snapshot }
 
 pub const one_reading = "time,grams\n2026-05-14 09:30,41250\n"

@@ -6,11 +6,13 @@ import io
 import screen_io { ScreenIo }
 import system
 import terminal
-import zone
+import zone { Zone }
 import extra/term_ui as ui
-import ./app { App }
+import ./app { App, Failure, Outcome }
+import ./notes { Attempt }
 import ./notes_file
 import ./sample
+import ./sheet { Sheet }
 import ./snapshot { Snapshot }
 import ./table_file
 import ./view
@@ -26,19 +28,19 @@ Options is cli.Cli { folder as "FOLDER" }
 
 // **Rule 5.** Only the notes, the yard's table and a new sample are ever written.
 claim never uses files except [files.read, notes_file.save, table_file.save, sample.create]
-claim never uses table_file.save except [State.save_table]
-claim never uses notes_file.save except [State.save_notes]
+claim never uses table_file.save except [State.save]
+claim never uses notes_file.save except [State.save]
 claim never uses sample.create except [load]
 
 // **Rule 10.**
-claim never uses App.finish_table_save except [State.save_table]
+claim never uses App.finish_save except [State.save]
 
 const refresh_interval = 10s
 
 // How long the program has to finish after a signal such as SIGTERM.
 const time_to_stop = 5s
 
-type State { app: App, snapshot: Snapshot, failed_save: notes_file.Attempt? = none }
+type State { app: App, snapshot: Snapshot }
   // **Rules 3 and 4.** The screen has the notes that were read last.
   claim @app.records.notes == @snapshot.notes
 
@@ -49,38 +51,48 @@ fn State.refresh(edit self, path: Path) {
   @app.now = Clock.now()
 }
 
-fn State.save_notes(edit self, path: Path) {
-  // **Rule 5.** The screen is only told that a note was saved if it was.
-  claim before App.finish_save(_, failure) { failure is not none or notes_file.save returned _ }
+// Saves what the keeper has asked to, if anything, and tells the screen how that went.
+fn State.save(edit self, path: Path) {
+  // **Rules 5 and 10.** The screen is only told that a note was saved if it was, and only names a
+  // file once the whole table has been saved to it.
+  claim before App.finish_save(_, outcome) {
+    match outcome {
+      :note_saved => notes_file.save returned _
+      :sheet_saved(shown) => any table_file.save(_, file, _) returned _ { file == shown }
+      :failed(_) => true
+    }
+  }
+
   claim after notes_file.save(_, _, _, _) returned _ { Snapshot.refresh called }
 
-  change = @app.unsaved.take() else return
-
-  // Once the keeper has given up on a save, the same note again is a new one.
-  if @app.save_failure is none { @failed_save = none }
-  notes_file.save(path, change, @app.records.local, edit @failed_save) catch e {
-    return @app.finish_save("{e}")
+  // **Rule 9.**
+  claim before table_file.save(_, _, text) {
+    old @app.unsaved is some(:sheet(asked)) and text == (old @app).sheet(asked.date).to_csv()
   }
 
-  @app.finish_save(none)
-  @refresh(path)
+  outcome = match @app.unsaved.take() else return {
+    :note(change, earlier) => save_note(path, change, @app.records.local, earlier)
+    :sheet(request) => save_sheet(path, request.file_name(), @app.sheet(request.date))
+  }
+
+  @app.finish_save(outcome)
+  if outcome is :note_saved { @refresh(path) }
 }
 
-fn State.save_table(edit self, path: Path) {
-  // **Rules 9 and 10.** The screen only names a file once the whole table has been saved to it.
-  claim before App.finish_table_save(_, shown) {
-    any table_file.save(_, file, _) returned _ { file == shown }
+fn save_note(path: Path, change: notes.Change, local: Zone, take attempt: Attempt?) -> Outcome {
+  notes_file.save(path, change, local, edit attempt) catch e {
+    return :failed(Failure { reason: "{e}", attempt })
   }
 
-  claim before table_file.save(_, _, text) {
-    old @app.unsaved_table is some(asked) and text == (old @app).sheet(asked.date).to_csv()
+  :note_saved
+}
+
+fn save_sheet(path: Path, name: Str, figures: Sheet) -> Outcome {
+  table_file.save(path, name, figures.to_csv()) catch e {
+    return :failed(Failure { reason: "{e}" })
   }
 
-  request = @app.unsaved_table.take() else return
-  name = request.file_name()
-  contents = @app.sheet(request.date).to_csv()
-  table_file.save(path, name, contents) catch e { return @app.finish_save("{e}") }
-  @app.finish_table_save(name)
+  :sheet_saved(name)
 }
 
 fn load(path: Path, makes_sample: Bool) -> State {
@@ -102,8 +114,7 @@ fn run_on_screen(path: Path, edit state: State) -> ui.Ending {
       ui.Options { uses_mouse: false },
       (edit draft, edit provider) => with ui.View = edit provider {
         view.show(edit draft.app)
-        draft.save_notes(path)
-        draft.save_table(path)
+        draft.save(path)
         if ui.every("refresh", refresh_interval) { draft.refresh(path) }
       },
     )

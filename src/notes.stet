@@ -71,6 +71,9 @@ pub fn Note.problem(self) -> Problem? {
 // them.
 pub type Change = add(Note) | remove(Note, twins_before: Size)
 
+// What a save of the notes set out to write. If the save failed, that may be in the file even so.
+pub data Attempt { change: Change, contents: Text }
+
 pub table Problem | message: LogLine {
   bad_csv         | "it isn't valid CSV"
   bad_header      | "the first line must be from,to,hive,kind,text"

@@ -2,7 +2,7 @@
 import io
 import zone { Zone }
 import ./folder { NoHives, Record }
-import ./notes { Note }
+import ./notes { Attempt, Note }
 
 const wait_for_other_screens = 5s
 
@@ -14,9 +14,6 @@ pub fn load(path: Path, local: Zone) -> List<Note> {
 
   notes.parse(contents, local)
 }
-
-// What a save of the notes set out to write. If the save failed, that may be in the file even so.
-pub type Attempt { change: notes.Change, contents: Text }
 
 // This starts from what the file holds now, since another screen or an editor may have changed it.
 // A failure leaves its attempt in `failed`, so that trying again doesn't make the change twice.

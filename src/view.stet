@@ -140,7 +140,9 @@ fn saved_line(app: App) {
 }
 
 fn warnings(app: App) {
-  if app.save_failure is some(failure) { ui.text("Not saved: {failure}", style: look.warning) }
+  if app.save_failure is some(failure) {
+    ui.text("Not saved: {failure.reason}", style: look.warning)
+  }
 
   // This has its own line, so that it neither hides another warning nor is hidden by one.
   if not app.missing_logs.is_empty() {

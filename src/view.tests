@@ -26,6 +26,12 @@ fn Screen.press(edit self, keys: Str) -> Text {
   @frame().text()
 }
 
+// Takes the change to the notes that the keys asked for, as main does.
+fn Screen.take_change(edit self) -> notes.Change? {
+  :note(change, _) = try @app.unsaved.take() else panic("the keys ask for a note")
+  change
+}
+
 const left = "\x1b[D"
 const up = "\x1b[A"
 const down = "\x1b[B"
@@ -150,7 +156,7 @@ test "the banner counts the yard's notices, and shows each in turn from the newe
   for banner in ["(1 of 3) Ash lost 1.0", "(1 of 2) Bay lost 2.0", "Cedar lost 3.0"] {
     expect screen.press("").contains("Swarm? {banner}")
     _ = screen.press("a")
-    some(:add(note)) = screen.app.unsaved.take() else panic("the key asks for a note")
+    some(:add(note)) = screen.take_change() else panic("the key asks for a note")
     written.push(note)
     screen.app.update(yard_of(curves, written))
   }
@@ -191,7 +197,7 @@ test "x asks to remove the very note that's chosen, though others are just like 
   (presses, twins_before) = each((0, 0), (2, 1), (3, 2))
   var screen = Screen(yard_of([weighed([])], [twin, other, twin, twin]))
   _ = screen.press("{down.repeat(presses)}xy")
-  expect screen.app.unsaved == :remove(twin, twins_before)
+  expect screen.take_change() == :remove(twin, twins_before)
 }
 
 test "a weight that isn't valid is pointed out, and can be typed again" {
@@ -203,7 +209,7 @@ test "a weight that isn't valid is pointed out, and can be typed again" {
 
   text = start + each("0 kg", "12.5 kg, five frames")
   _ = screen.press("{backspace.repeat(mistaken.size)}{text}\r")
-  expect screen.app.unsaved == :add(noted(kind, "09:00", "09:00", text: text))
+  expect screen.take_change() == :add(noted(kind, "09:00", "09:00", text: text))
 }
 
 test "a count needs a weight, and a harvest doesn't" {
@@ -213,7 +219,7 @@ test "a count needs a weight, and a harvest doesn't" {
 
   _ = screen.press("\x1b")
   _ = screen.press("nh9:00\r2 supers\r")
-  expect screen.app.unsaved == :add(noted(:harvest, "09:00", "09:00", text: "2 supers"))
+  expect screen.take_change() == :add(noted(:harvest, "09:00", "09:00", text: "2 supers"))
 }
 
 test "a hive's screen shows its food on the day shown" {
@@ -231,8 +237,8 @@ test "noting a step as a harvest ends the call for a recount, and can leave the 
   expect screen.press("").contains("Food: 10,000 g  recount")
 
   _ = screen.press("\rhbox 6 kg\r")
-  some(:add(harvest)) = screen.app.unsaved.take() else panic("the keys ask for a note")
-  screen.app.finish_save(none)
+  some(:add(harvest)) = screen.take_change() else panic("the keys ask for a note")
+  screen.app.finish_save(:note_saved)
   screen.app.update(yard_of([log], [count, harvest]))
   expect screen.press("").contains("Food: 1,000 g") and not screen.press("").contains("recount")
   expect screen.press(each("", left)).contains("Hungry: Ash")
@@ -271,8 +277,8 @@ test "the screen goes on to today with no readings, for a note and a table of th
 
   _ = screen.press("nc09:00\r2 kg\r")
   count = counted("2 kg", "09:00", day: 21)
-  expect screen.app.unsaved.take() == :add(count)
-  screen.app.finish_save(none)
+  expect screen.take_change() == :add(count)
+  screen.app.finish_save(:note_saved)
   screen.app.update(stopped_yard([count]))
   expect has_all(screen.press(""), ["Food: 2,000 g", "Hungry: Ash"])
 
@@ -350,7 +356,7 @@ test "hunger and a swarm are announced together, and only the swarm can be marke
   expect text.contains("Swarm? Bay lost 2.0 kg")
 
   _ = screen.press("a")
-  some(:add(seen)) = screen.app.unsaved.take() else panic("the key asks for a note")
+  some(:add(seen)) = screen.take_change() else panic("the key asks for a note")
   screen.app.update(troubled_yard([seen]))
   after = screen.press("a")
   expect after.contains("Hungry: Ash") and not after.contains("Swarm?")
@@ -457,8 +463,8 @@ test "a large yard scrolls, and keeps its totals, notices and warnings in sight"
 
 // Does what main does after a save that works, and returns the file's name and text.
 fn Screen.save(edit self) -> (Text, Text) {
-  request = @app.unsaved_table.take() else panic("the keys ask for a save")
-  @app.finish_table_save(request.file_name())
+  some(:sheet(request)) = @app.unsaved.take() else panic("the keys ask for a save")
+  @app.finish_save(:sheet_saved(request.file_name()))
   (request.file_name(), @app.sheet(request.date).to_csv())
 }
 
