@@ -1,7 +1,7 @@
 // The boxes that open over the screen, to list the keys, write or remove a note, or name a file.
 import extra/term_ui as ui
 import ./app { App }
-import ./draft { Draft }
+import ./draft { Draft, advice }
 import ./look
 import ./notes { Kind, Note }
 import ./sheet { Request }
@@ -67,7 +67,7 @@ fn write(edit app: App, kind: Kind, take draft: Draft) {
     if draft.suggested is not none { ui.autofocus("Words") }
     if field("Time", edit draft.times, "11:00-11:30") { ui.focus("Words") }
     if field("Words", edit draft.words, words_hint(kind)) { submit(edit app, kind, edit draft) }
-    if draft.mistake is some(mistake) { ui.text(mistake.message, style: look.warning) }
+    if draft.mistake is some(mistake) { ui.text(advice(mistake), style: look.warning) }
 
     app.dialog = :writing(kind, draft)
     footer(edit app, "Tab move  Enter next, then save  Esc cancel")
@@ -95,7 +95,7 @@ fn submit(edit app: App, kind: Kind, edit draft: Draft) {
   draft.mistake = none
   note = draft.to_note(kind, app.records.local) catch mistake {
     draft.mistake = mistake
-    return ui.focus(if mistake is :bad_count | :bad_box { "Words" } else { "Time" })
+    return ui.focus(if mistake is :flawed(:bad_count | :bad_box) { "Words" } else { "Time" })
   }
 
   app.ask_to_change_notes(:add(note))

@@ -3,7 +3,7 @@
 import time { Date }
 import zone { Zone }
 import ./look
-import ./notes { Kind, Note }
+import ./notes { Flaw, Kind, Note }
 import ./timeline { Span }
 
 pub data Draft {
@@ -16,19 +16,20 @@ pub data Draft {
   mistake: Mistake? = none,
 }
 
-pub table Mistake | message: Str {
-  not_times       | "Write the time as 11:00 or 11:00-11:30."
-  ends_first      | "That ends before it starts."
-  no_hive         | "A food count needs a hive."
-  bad_count       | "Write the weight as 12.5 kg, from 0 to 200, with one decimal at most."
-  bad_box         | "Write the weight as box 4.5 kg, from 0 to 200, with one decimal at most."
+pub type Mistake = not_times | flawed(Flaw)
+
+pub table advice(mistake: Mistake) -> Str {
+  :not_times           => "Write the time as 11:00 or 11:00-11:30."
+  :flawed(:ends_first) => "That ends before it starts."
+  :flawed(:no_hive)    => "A food count needs a hive."
+  :flawed(:bad_count)  => "Write the weight as 12.5 kg, from 0 to 200, with one decimal at most."
+  :flawed(:bad_box)    => "Write the weight as box 4.5 kg, from 0 to 200, with one decimal at most."
 }
 
 pub fn Draft.to_note(self, kind: Kind, local: Zone) -> Note {
   note = Note { span: @span(local), hive: @hive, kind, text: @words.trim() }
-  problem = note.problem() else return note
-  if problem is :no_hive { fail Mistake.no_hive }
-  fail if problem is :bad_box { Mistake.bad_box } else { Mistake.bad_count }
+  if note.flaw() is some(flaw) { fail Mistake.flawed(flaw) }
+  note
 }
 
 // Times that were typed never run past midnight, or a slip could hide a whole day's swarms.
@@ -37,7 +38,7 @@ fn Draft.span(self, local: Zone) -> Span {
 
   (first, second) = @times.cut('-')
   typed = Span { start: @moment(first, local), end: @moment(second else first, local) }
-  if typed.end < typed.start { fail Mistake.ends_first }
+  if typed.end < typed.start { fail Mistake.flawed(:ends_first) }
   typed
 }
 

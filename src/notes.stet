@@ -57,8 +57,11 @@ fn parse_weight(kilograms: Str) -> Weight? {
   )
 }
 
-// What keeps a note from being saved or read, apart from its times.
-pub fn Note.problem(self) -> Problem? {
+// What can be wrong with a note, whether it's in the file or being typed.
+pub type Flaw = ends_first | no_hive | bad_count | bad_box
+
+// Its times are checked as they're read, before there's a note.
+pub fn Note.flaw(self) -> Flaw? {
   match @kind {
     :food_count if @hive.is_empty() => :no_hive
     :food_count if @counted_grams() is none => :bad_count
@@ -74,22 +77,25 @@ pub type Change = add(Note) | remove(Note, twins_before: Size)
 // What a save of the notes set out to write. If the save failed, that may be in the file even so.
 pub data Attempt { change: Change, contents: Text }
 
-pub table Problem | message: LogLine {
-  bad_csv         | "it isn't valid CSV"
-  bad_header      | "the first line must be from,to,hive,kind,text"
-  bad_columns     | "expected from,to,hive,kind,text, with quotes around text that has a comma"
-  bad_time        | "expected times such as 2026-05-14 09:30"
-  ends_first      | "the note ends before it starts"
-  bad_kind        | "the kind must be inspection, box_added, box_removed, feeding, harvest, food_count or remark"
-  no_hive         | "a food count must name its hive"
-  bad_count       | "a food count must start like 12.5 kg, from 0 to 200 with one decimal at most"
-  bad_box         | "a box's weight must be like box 4.5 kg, from 0 to 200 with one decimal at most"
+// What can be wrong with a line of the file.
+pub type Problem = bad_csv | bad_header | bad_columns | bad_time | bad_kind | flawed(Flaw)
+
+table explanation(problem: Problem) -> LogLine {
+  :bad_csv             => "it isn't valid CSV"
+  :bad_header          => "the first line must be from,to,hive,kind,text"
+  :bad_columns         => "expected from,to,hive,kind,text, with quotes around text that has a comma"
+  :bad_time            => "expected times such as 2026-05-14 09:30"
+  :bad_kind            => "the kind must be inspection, box_added, box_removed, feeding, harvest, food_count or remark"
+  :flawed(:ends_first) => "the note ends before it starts"
+  :flawed(:no_hive)    => "a food count must name its hive"
+  :flawed(:bad_count)  => "a food count must start like 12.5 kg, from 0 to 200 with one decimal at most"
+  :flawed(:bad_box)    => "a box's weight must be like box 4.5 kg, from 0 to 200 with one decimal at most"
 }
 
 pub data BadNotes { line: Int, problem: Problem }
 
 pub BadNotes is Shown {
-  fn text(self) -> LogLine { "notes.csv, line {@line}: {@problem.message}" }
+  fn text(self) -> LogLine { "notes.csv, line {@line}: {explanation(@problem)}" }
 }
 
 pub type WouldNotReadBack {}
@@ -209,7 +215,7 @@ fn parse_note(cells: [Text], local: Zone) -> Note {
 
   start = timeline.parse(cells[0].trim(), local) else fail Problem.bad_time
   end = timeline.parse(cells[1].trim(), local) else fail Problem.bad_time
-  if end < start { fail Problem.ends_first }
+  if end < start { fail Problem.flawed(:ends_first) }
 
   note = Note {
     span: Span { start, end },
@@ -218,7 +224,7 @@ fn parse_note(cells: [Text], local: Zone) -> Note {
     text: if cells.size == 5 { csv.unescape_formula(cells[4]) } else { "" },
   }
 
-  if note.problem() is some(problem) { fail problem }
+  if note.flaw() is some(flaw) { fail Problem.flawed(flaw) }
   note
 }
 

@@ -18,7 +18,7 @@ test "a bad row is refused, with its line" {
   (row, problem) = each(
     ("2026-05-14 11:00,Aster,inspection", Problem.bad_columns),
     ("2026-05-14 11:00,,Aster,inspection,", Problem.bad_time),
-    ("2026-05-14 11:00,2026-05-14 10:00,Aster,inspection,", Problem.ends_first),
+    ("2026-05-14 11:00,2026-05-14 10:00,Aster,inspection,", Problem.flawed(:ends_first)),
     ("2026-05-14 11:00,2026-05-14 11:30,Aster,inspecton,", Problem.bad_kind),
     ("2026-05-14 11:00,2026-05-14 11:30,Aster,remark,\"open", Problem.bad_csv),
   )
@@ -39,10 +39,14 @@ test "a count starts with its weight" {
 
 test "a count without a hive or a valid weight is a bad row" {
   text = each("plenty", "-1 kg", "200.1 kg", "1.25 kg", "", "12", "kg", "1. kg", "1,5 kg", "+1 kg")
-  expect parse(row_of(:food_count, text), utc()) fails BadNotes { line: 3, problem: :bad_count }
+  expect parse(row_of(:food_count, text), utc()) fails BadNotes {
+    line: 3,
+    problem: :flawed(:bad_count),
+  }
+
   expect parse(row_of(:food_count, "5 kg", hive: " "), utc()) fails BadNotes {
     line: 3,
-    problem: :no_hive,
+    problem: :flawed(:no_hive),
   }
 }
 
@@ -61,7 +65,7 @@ test "a harvest may start with its empty weight" {
 test "a harvest whose empty weight isn't valid is a bad row" {
   text =
     each("box -1 kg", "box 200.1 kg", "box 4.25 kg", "box 4,5 kg", "box 99999999999999999999 kg")
-  expect parse(row_of(:harvest, text), utc()) fails BadNotes { line: 3, problem: :bad_box }
+  expect parse(row_of(:harvest, text), utc()) fails BadNotes { line: 3, problem: :flawed(:bad_box) }
 }
 
 test "a file with no header is refused" {

@@ -52,7 +52,9 @@ fn food_cells(found: Food?) -> List<Text> {
   ]
 }
 
-// Marks a name such as =Ash with a ', as in notes.csv, so that a spreadsheet doesn't run it.
+// Marks a name such as =Ash with a ', as in notes.csv, so that a spreadsheet doesn't run it. The
+// csv library has no call for just that, and only its writer for people knows which names need the
+// mark. That writer also adds quotes, so the row is read back to get the marked name without them.
 fn without_formula(name: Str) -> Text {
   var writer = csv.Writer.for_people(',')
   writer.write_row([name])
