@@ -17,8 +17,9 @@ pub data Entry { date: Date, stores: Int, measured_change: Int, unaccounted: Int
 pub data Count { at: Moment, date: Date, grams: Weight, unaccounted: Int }
 
 pub type Account {
-  // The day of the log's first reading.
+  // The day of the log's first reading, and the day that its last one closes.
   pub readonly began: Date?,
+  pub readonly ended: Date?,
   pub readonly days: List<Entry>,
   pub readonly visits: List<Visit>,
   pub readonly counts: List<Count>,
@@ -34,6 +35,8 @@ pub fn Account.new(own: Hive, records: Records) -> Account {
   written = records.notes.filter(note => note.kind is :food_count and note.hive == own.scale.name)
   Account {
     began: own.scale.readings.first().map(reading => timeline.date_of(reading.at, records.local)),
+    ended: own.scale.readings.last()
+      .map(reading => timeline.date_closed_by(reading.at, records.local)),
     days: entries(own, weighed, records.local),
     visits: made,
     counts: written.map(note => count_of(note, own, weighed, records.local)),
@@ -54,8 +57,7 @@ fn entries(own: Hive, weighed: Set<Size>, local: Zone) -> List<Entry> {
 
   var days = List<Entry>(), next = 0
   while next < own.causes.size {
-    // A reading at midnight closes the day before it.
-    date = timeline.date_of(own.scale.readings[next + 1].at - 1s, local)
+    date = timeline.date_closed_by(own.scale.readings[next + 1].at, local)
     if own.day(date, local) is some(day) and day.stretch.last > next {
       days.push(Entry {
         date,

@@ -2,6 +2,7 @@
 // caller supplies the records and the time.
 import time { Date }
 import ./account { Account }
+import ./calendar
 import ./chart { Curve }
 import ./draft { Draft }
 import ./findings { Finding, Records }
@@ -46,7 +47,7 @@ pub type App {
   pub readonly hives: List<Frozen<Hive>>,
   pub readonly accounts: List<Frozen<Account>>,
   pub readonly hive_index: Size = 0,
-  // While this is none, the screen follows the latest day.
+  // While this is none, the screen follows the opening date as that moves on.
   chosen_date: Date? = none,
   pub readonly curve: Curve = :measured,
   pub shows_yard: Bool = false,
@@ -104,7 +105,7 @@ pub fn App.update(edit self, take records: Records) {
   @records = Frozen.of(records)
 
   // If the records have caught up with the screen, it follows them again.
-  if @chosen_date == @latest_date() { @chosen_date = none }
+  if @chosen_date == @opening_date() { @chosen_date = none }
 }
 
 fn analyzed(records: Records) -> List<Frozen<Hive>> {
@@ -121,13 +122,17 @@ fn accounts_of(hives: [Frozen<Hive>], records: Records) -> List<Frozen<Account>>
 
 pub fn App.hive(self) -> read Hive { @hives[@hive_index].value }
 
-pub fn App.date(self) -> Date { @chosen_date else @latest_date() }
+pub fn App.shown_date(self) -> Date { @chosen_date else @opening_date() }
 
+// The day by the clock, whether or not anything was recorded on it.
 pub fn App.today(self) -> Date { @date_of(@now) }
 
-pub fn App.day(self) -> Day? { @hive().day(@date(), @records.local) }
+// Where the screen is until the keeper moves it, and where `t` takes it.
+fn App.opening_date(self) -> Date { calendar.opening_date(@accounts, @today()) }
 
-pub fn App.food(self) -> Food? { food.on_day(@accounts[@hive_index].value, @date()) }
+pub fn App.day(self) -> Day? { @hive().day(@shown_date(), @records.local) }
+
+pub fn App.food(self) -> Food? { food.on_day(@accounts[@hive_index].value, @shown_date()) }
 
 pub fn App.sheet(self, date: Date) -> Sheet {
   // **Rule 9.** Every hive has its row, in order, with its own figures for that date.
@@ -150,7 +155,7 @@ pub fn App.sheet(self, date: Date) -> Sheet {
 // The steps and notes of the hive and the day on the screen, in order of time. Steps that are the
 // bees' own are left out.
 pub fn App.events(self) -> List<Event> {
-  day = timeline.day_span(@date(), @records.local)
+  day = timeline.day_span(@shown_date(), @records.local)
   written =
     @records.notes.filter(note => note.span.touches(day) and note.is_about(@hive().scale.name))
   found = @hive().findings
@@ -221,7 +226,8 @@ pub fn App.mark_notice_seen(edit self) {
 
 pub fn App.begin_note(edit self, suggested: Span? = none) {
   times = if suggested is some(span) { look.span_text(span, @records.local) } else { "" }
-  @dialog = :choosing_kind(Draft { hive: @hive().scale.name, date: @date(), suggested, times })
+  @dialog =
+    :choosing_kind(Draft { hive: @hive().scale.name, date: @shown_date(), suggested, times })
 }
 
 pub fn App.explain_selected_step(edit self) {
@@ -236,7 +242,7 @@ pub fn App.ask_to_remove_selected_note(edit self) {
 }
 
 pub fn App.ask_for_file_name(edit self) {
-  @dialog = :naming_file(Request { date: @date() })
+  @dialog = :naming_file(Request { date: @shown_date() })
   @save_failure = none
 }
 
@@ -302,37 +308,16 @@ pub fn App.switch_curve(edit self) {
   @curve = if @curve is :measured { :bees_only } else { :measured }
 }
 
-// Stops at the first day that any scale recorded, and at today unless one recorded a later day.
 pub fn App.move_days(edit self, days: Int) {
-  (first_logged, last_logged) = @recorded_dates()
-  (first, last) = (min(first_logged, @latest_date()), max(last_logged, @today()))
-  if @date().plus_days(days) is some(date) { @go_to(min(max(date, first), last)) }
+  date = @shown_date().plus_days(days) else return
+  @go_to(calendar.nearest_reachable(date, @accounts, @today()))
 }
 
-pub fn App.go_to_latest(edit self) { @go_to(@latest_date()) }
+pub fn App.go_to_opening_date(edit self) { @go_to(@opening_date()) }
 
 fn App.go_to(edit self, date: Date) {
-  @chosen_date = if date == @latest_date() { none } else { date }
+  @chosen_date = if date == @opening_date() { none } else { date }
   @event_index = 0
-}
-
-// The yard's last day with readings or a count. That's up to today, so that a scale whose clock
-// jumped ahead doesn't take the screen with it.
-fn App.latest_date(self) -> Date {
-  today = @today()
-
-  // A log's very first reading ends no change, so it's in none of its account's days.
-  starts = @accounts.filter_map(own => own.began).filter(date => date <= today)
-  (starts + @accounts.filter_map(own => food.latest_day(own.value, today))).max()
-    else @recorded_dates().0
-}
-
-fn App.recorded_dates(self) -> (Date, Date) {
-  start = @records.scales.filter_map(own => own.readings.first()?.at).min() else @now
-  end = @records.scales.filter_map(own => own.readings.last()?.at).max() else @now
-
-  // A reading at midnight closes the day before it.
-  (@date_of(start), @date_of(max(end - 1s, start)))
 }
 
 fn App.date_of(self, moment: Moment) -> Date { timeline.date_of(moment, @records.local) }

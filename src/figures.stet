@@ -31,13 +31,13 @@ fn day_table(day: Day) {
 }
 
 fn week_table(app: App) {
-  week = app.hive().week(app.date(), app.records.local)
-  is_this_week = app.date().monday() == app.today().monday()
+  week = app.hive().week(app.shown_date(), app.records.local)
+  is_this_week = app.shown_date().monday() == app.today().monday()
   amount("Stores {if is_this_week { "this" } else { "that" }} week", week.stores(), look.heading)
 
   largest = week.days.filter_map(day => day.1?.abs()).max() else 0
   for (date, stores) in week.days {
-    name = "{if date == app.date() { "▸" } else { " " }} {look.date_text(date, "%a %e")}"
+    name = "{if date == app.shown_date() { "▸" } else { " " }} {look.date_text(date, "%a %e")}"
     if stores is some(grams) {
       amount("{name} {bar(grams, largest)}", grams, Style {
         color: if grams > 0 { :yellow } else { :usual },

@@ -3,6 +3,7 @@ part proofs/food
 
 import time { Date }
 import ./account { Account, Count, Entry }
+import ./calendar { is_latest_day, latest_day }
 import ./visits { Visit }
 
 const least_loss_to_recount = 1000
@@ -104,25 +105,6 @@ pub fn is_hungry(own: Account, until: Date) -> Bool {
   latest = latest_day(own, until) else return false
   left = on_day(own, latest) else return false
   left.grams < least_grams or (left.days_left is some(days) and days < least_days)
-}
-
-// The last day with readings or a count, up to that one.
-pub fn latest_day(own: Account, until: Date) -> Date? {
-  claim if result is some(date) { is_latest_day(own, date, until) }
-  claim every date: Date {
-    if is_latest_day(own, date, until) { result == date }
-  }
-
-  dates = own.days.map(day => day.date) + own.counts.map(count => count.date)
-  dates.filter(date => date <= until).max()
-}
-
-spec fn is_latest_day(own: Account, date: Date, until: Date) -> Bool {
-  date <= until
-    and ((any day in own.days { day.date == date })
-      or any count in own.counts { count.date == date })
-    and (every day in own.days { not (date < day.date <= until) })
-    and every count in own.counts { not (date < count.date <= until) }
 }
 
 // The latest, and of those in the same minute the lowest.

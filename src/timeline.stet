@@ -36,6 +36,9 @@ pub fn parse(text: Str, local: Zone, after: Moment? = none) -> Moment? {
 
 pub fn date_of(moment: Moment, local: Zone) -> Date { local.to_local(moment).date }
 
+// The day of a change that ends at that moment. A reading at midnight closes the day before it.
+pub fn date_closed_by(moment: Moment, local: Zone) -> Date { date_of(moment - 1s, local) }
+
 pub fn hour_of(moment: Moment, local: Zone) -> time.Hour { local.to_local(moment).time.hour }
 
 // The moment at which the clock first shows that hour.

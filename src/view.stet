@@ -75,7 +75,7 @@ fn header(app: App) {
       height: :fixed(1),
       (columns, _) => ui.styled_text(hive_tabs(app, columns), wraps: false),
     )
-    ui.label(look.date_text(app.date(), "%a %-d %b %Y"), style: look.heading)
+    ui.label(look.date_text(app.shown_date(), "%a %-d %b %Y"), style: look.heading)
   })
 }
 
@@ -131,7 +131,7 @@ fn day_chart(app: App) {
   ui.label(app.curve.title, style: look.heading)
   day = app.day() else return ui.spacer()
   ui.canvas((edit frame) => {
-    Chart(app.hive(), day.stretch, app.curve, app.date(), app.records.local).draw(edit frame)
+    Chart(app.hive(), day.stretch, app.curve, app.shown_date(), app.records.local).draw(edit frame)
   })
 }
 
@@ -164,7 +164,7 @@ fn handle_keys(edit app: App) {
   if ui.is_pressed(:right) { app.move_days(1) }
   if ui.is_pressed(:char('[')) { app.move_days(-7) }
   if ui.is_pressed(:char(']')) { app.move_days(7) }
-  if ui.is_pressed(:char('t')) { app.go_to_latest() }
+  if ui.is_pressed(:char('t')) { app.go_to_opening_date() }
 
   if ui.is_pressed(:tab) { app.cycle_hives(1) }
   if ui.is_pressed(:tab, mods: :shift) { app.cycle_hives(-1) }

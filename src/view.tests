@@ -314,9 +314,9 @@ test "whenever the scales ran, the last count up to today says who's hungry, and
 
   days = counts.map(count => count.0) + logged.filter_map(day => day)
   latest = days.filter(day => day <= today).max() else return
-  expect app.date() == may(latest)
+  expect app.shown_date() == may(latest)
   for _ in latest..today { app.move_days(1) }
-  expect app.date() == may(today)
+  expect app.shown_date() == may(today)
 }
 
 test "dew at dawn isn't the return of foragers that are still out" {

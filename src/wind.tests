@@ -15,7 +15,7 @@ fn app_of(readings: List<RawReading>, written: [Note]) -> App {
   App(yard_of([readings], written), at("12:00", day: 62))
 }
 
-fn stores(app: App) -> Int { app.sheet(app.date()).total().stores }
+fn stores(app: App) -> Int { app.sheet(app.shown_date()).total().stores }
 
 fn has_notice(app: App) -> Bool {
   not app.notices().is_empty() or not app.hungry_hives().is_empty()
@@ -29,7 +29,7 @@ test "twelve wobbles in a morning leave a level hive's stores and food alone" {
   }
 
   app = app_of(readings, [counted("5.5 kg", "09:00", day: 11)])
-  expect figures(app.sheet(app.date()).total()) == [0, 0, 0, 0, 0] and not has_notice(app)
+  expect figures(app.sheet(app.shown_date()).total()) == [0, 0, 0, 0, 0] and not has_notice(app)
   expect app.food() == Food { grams: 5500, needs_recount: false, days_left: none }
 }
 

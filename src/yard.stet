@@ -11,7 +11,7 @@ const upper_titles: List<Text> = ["", "", "Honey", "", "Measured", "", "", "Last
 const lower_titles: List<Text> = ["Stores", "Feed", "taken", "Other", "change", "Food", "", "days"]
 
 pub fn show(edit app: App) {
-  sheet = app.sheet(app.date())
+  sheet = app.sheet(app.shown_date())
   rows = sheet.rows.map(row => season_cells(row.season) + food_cells(row.food))
   totals = season_cells(sheet.total()) + ["", "", ""]
   lines = aligned([upper_titles, lower_titles, totals] + rows)
